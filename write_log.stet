@@ -1,0 +1,36 @@
+// The fields that have been written, and that the copier has yet to replay.
+//
+// An entry holds no value, since replaying it reads the original. So one entry covers any number of
+// writes to its field, and the log can't outgrow the space.
+import bitset { BitSet }
+import ./space { WordCount }
+
+// The offsets of an object's header and of one of its fields, in the originals.
+internal data Entry { object: u32, field: u32 }
+
+internal type WriteLog { internal readonly entries: List<Entry>, fields: BitSet }
+  claim every entry in @entries { @fields.has(entry.field) }
+  // No field waits in the log twice.
+  claim every i in 0..@entries.size, j in 0..i { @entries[i].field != @entries[j].field }
+
+// Returns a log with room for every field of a space, so that no write waits for it to grow.
+internal fn WriteLog.new(capacity: WordCount) -> WriteLog {
+  var entries = List<Entry>()
+  entries.reserve(capacity)
+  WriteLog { entries, fields: BitSet.of_words(List.filled(capacity.ceil_div(64), u64(0))) }
+}
+
+internal fn WriteLog.size(self) -> Size { @entries.size }
+
+internal fn WriteLog.record(edit self, entry: Entry) {
+  claim @entries == old @entries or @entries == old @entries + [entry]
+
+  if @fields.add(entry.field) { @entries.push(entry) }
+}
+
+// Takes an entry to replay. The next write to its field will be logged again.
+internal fn WriteLog.pop(edit self) -> Entry? {
+  entry = try @entries.pop()
+  @fields.remove(entry.field)
+  entry
+}
