@@ -71,6 +71,17 @@ internal fn Space.offset_of(self, object: Ref) -> Size {
 
 internal fn Space.header_at(self, offset: Int) -> Header { Header { word: @words[offset] } }
 
+internal fn Space.link_offset(self, object: Size, index: Int) -> Size {
+  if not 0 <= index < @header_at(object).link_count() { panic("there's no such link") }
+  object + 1 + index
+}
+
+internal fn Space.number_offset(self, object: Size, index: Int) -> Size {
+  header = @header_at(object)
+  if not 0 <= index < header.number_count() { panic("there's no such number") }
+  object + 1 + header.link_count() + index
+}
+
 fn Space.header_of(self, object: Ref) -> Header { @header_at(@offset_of(object)) }
 
 // Whatever objects can be read from. A read panics if the object has no such field.
@@ -84,18 +95,13 @@ pub fn Objects.root(self, index: Int) -> Ref? uses nothing { @link(@space().root
 
 pub fn Objects.link(self, object: Ref, index: Int) -> Ref? uses nothing {
   space = @space()
-  offset = space.offset_of(object)
-  if not 0 <= index < space.header_at(offset).link_count() { panic("there's no such link") }
-  address = space.words[offset + 1 + index]
+  address = space.words[space.link_offset(space.offset_of(object), index)]
   if address == no_link { none } else { Ref { address } }
 }
 
 pub fn Objects.number(self, object: Ref, index: Int) -> Int uses nothing {
   space = @space()
-  offset = space.offset_of(object)
-  header = space.header_at(offset)
-  if not 0 <= index < header.number_count() { panic("there's no such number") }
-  space.words[offset + 1 + header.link_count() + index]
+  space.words[space.number_offset(space.offset_of(object), index)]
 }
 
 // Lends all of an object's numbers, without copying them.

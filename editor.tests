@@ -1,0 +1,81 @@
+import sim
+import tasks
+
+fn new_editor(capacity: WordCount) -> Editor {
+  Editor { originals: Space.new(capacity, 1), log: WriteLog.new(capacity), unseen_from: 0 }
+}
+
+test "what's written is read back" {
+  var editor = new_editor(20)
+  peer = editor.new_immutable([none], [10, Int.min_value()])
+  link = editor.new_mutable(2, 2)
+  editor.set_link(link, 1, peer)
+  editor.set_number(link, 0, 256)
+  editor.set_root(0, link)
+
+  expect editor.root(0) == link and editor.is_mutable(link) and not editor.is_mutable(peer)
+  expect editor.link(link, 0) is none and editor.link(link, 1) == peer
+  expect editor.numbers(link) == [256, 0] and editor.numbers(peer) == [10, Int.min_value()]
+}
+
+test "a space can be filled to its last word, and no further" {
+  var editor = new_editor(10)
+  expect editor.new_mutable(4, 4) fails NoRoom { wanted: 9, room: 8 }
+  expect editor.new_mutable(1 << 56, 1 << 56) fails NoRoom { .. }
+  _ = editor.new_mutable(3, 4)
+  expect editor.new_immutable([], []) fails NoRoom { wanted: 2, room: 0 }
+}
+
+test "only writes to objects that the copier may have seen are logged" {
+  var editor = new_editor(20)
+  seen = editor.new_mutable(1, 1)
+  editor.set_number(seen, 0, 1)
+  expect editor.log.size() == 0
+
+  editor.unseen_from = editor.originals.used
+  unseen = editor.new_mutable(1, 0)
+  constant = editor.new_immutable([seen], [1, 2])
+  editor.set_link(unseen, 0, constant)
+  expect editor.log.size() == 0
+
+  for cost in 0..100 { editor.set_number(seen, 0, cost) }
+  editor.set_link(seen, 0, unseen)
+  editor.set_root(0, seen)
+  expect editor.log.size() == 3
+}
+
+type Misuse =
+  | immutable_number
+  | immutable_link
+  | number_past_end
+  | number_before_start
+  | link_past_end
+  | root_past_end
+  | stale_read
+  | stale_target
+  | stale_initial_link
+
+fn commit(misuse: Misuse) {
+  var editor = new_editor(20)
+  editor.originals.base = 100
+  stale = Ref { address: 99 }
+  mutable = editor.new_mutable(1, 1)
+  constant = editor.new_immutable([none], [1])
+  match misuse {
+    :immutable_number => editor.set_number(constant, 0, 2)
+    :immutable_link => editor.set_link(constant, 0, mutable)
+    :number_past_end => editor.set_number(mutable, 1, 2)
+    :number_before_start => _ = editor.number(mutable, -1)
+    :link_past_end => _ = editor.link(mutable, 1)
+    :root_past_end => editor.set_root(1, mutable)
+    :stale_read => _ = editor.numbers(stale)
+    :stale_target => editor.set_link(mutable, 0, stale)
+    :stale_initial_link => _ = editor.new_immutable([stale], [])
+  }
+}
+
+test "a misuse panics" {
+  misuse = each(Misuse.all)
+  sim.allow_panics(1)
+  expect tasks.isolated(() => commit(misuse)) fails tasks.StopReport { .. }
+}
