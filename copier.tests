@@ -1,0 +1,92 @@
+import random
+import ./editor { Editor }
+import ./model { Model }
+import ./space { Objects }
+
+// A copier and its originals on one thread, so that a test can choose how their steps interleave.
+type Rig { editor: Editor, copier: Copier }
+
+fn Rig.new(capacity: WordCount, root_count: WordCount) -> Rig {
+  originals = Space.new(capacity, root_count)
+  Rig {
+    editor: Editor { originals, log: WriteLog.new(capacity), unseen_from: 0 },
+    copier: Copier.new(capacity),
+  }
+}
+
+fn Rig.begin(edit self) { @copier.begin(@editor.originals) }
+
+fn Rig.advance(edit self, budget: Size) -> ignorable Size {
+  @editor.unseen_from = @editor.originals.used
+  swap(edit @editor.log, edit @copier.log)
+  steps = @copier.advance(@editor.originals, budget)
+  expect steps == budget or (steps < budget and @copier.known_work() == 0)
+  swap(edit @editor.log, edit @copier.log)
+  steps
+}
+
+fn Rig.finish(edit self) {
+  @advance(1_000_000)
+  @copier.switch(edit @editor.originals)
+  @editor.unseen_from = 0
+}
+
+test "a write is kept wherever the scan has got to" {
+  var rig = Rig.new(100, 2)
+  early = rig.editor.new_mutable(1, 1)
+  late = rig.editor.new_mutable(1, 0)
+  peer = rig.editor.new_immutable([early], [42])
+  rig.editor.set_link(late, 0, peer)
+  rig.editor.set_root(0, early)
+  rig.editor.set_root(1, late)
+  rig.begin()
+  rig.advance(each(0..=11))
+
+  // The only link to the peer moves back, to an object that's scanned sooner.
+  rig.editor.set_link(early, 0, peer)
+  rig.editor.set_link(late, 0, none)
+  rig.editor.set_number(early, 0, 7)
+  rig.advance(each(0..=5))
+  rig.editor.set_number(early, 0, 8)
+  rig.finish()
+
+  new_early = try rig.editor.root(0)
+  new_peer = try rig.editor.link(new_early, 0)
+  expect rig.editor.numbers(new_early) == [8] and rig.editor.numbers(new_peer) == [42]
+  expect rig.editor.link(new_peer, 0) == new_early
+  expect rig.editor.link(try rig.editor.root(1), 0) is none
+}
+
+test "a large object is copied across many batches, and repeated writes cost one step" {
+  var rig = Rig.new(2000, 1)
+  costs = rig.editor.new_mutable(0, 997)
+  rig.editor.set_root(0, costs)
+  rig.begin()
+  for _ in 0..100 { expect rig.advance(10) == 10 }
+  expect rig.advance(10) == 0
+
+  for cost in 1..=500 { rig.editor.set_number(costs, 3, cost) }
+  expect rig.advance(10) == 1
+  rig.finish()
+  expect rig.editor.number(try rig.editor.root(0), 3) == 500
+}
+
+test "the replica matches the model, however writes and batches interleave" (seed: u32) {
+  var rig = Rig.new(3000, 8), model = Model.new(8), rng = random.new(seed)
+  model.scramble(edit rig.editor, edit rng, 60)
+  for _ in 0..4 {
+    rig.begin()
+    for _ in 0..rng.below(25) {
+      rig.advance(rng.below(12))
+      model.scramble(edit rig.editor, edit rng, 4)
+    }
+
+    rig.finish()
+    _ = model.expect_match(rig.editor)
+  }
+
+  // With no writes meanwhile, a replica has the reachable objects and nothing else.
+  rig.begin()
+  rig.finish()
+  expect rig.editor.originals.used == 9 + model.words_of(model.expect_match(rig.editor).keys())
+}

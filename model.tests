@@ -1,0 +1,122 @@
+// A plain model of a heap, whose objects never move or die, and random programs to run on both.
+import random
+import ./editor { Editor }
+import ./space { Objects, Ref }
+
+// Links are positions in the model's list of objects.
+data Object { links: List<Int?>, numbers: List<Int>, is_mutable: Bool }
+
+pub type Model { roots: List<Int?>, objects: List<Object> = [] }
+
+pub fn Model.new(root_count: Size) -> Model { Model { roots: List.filled(root_count, none) } }
+
+// Expects the heap to have the model's graph: the same fields, with the same sharing and cycles.
+// Returns the Ref of each object that can be reached.
+pub fn Model.expect_match(self, heap: any Objects) -> Map<Int, Ref> {
+  var refs = Map<Int, Ref>(), pending = List<(Int?, Ref?)>()
+  for index, root in @roots { pending.push((root, heap.root(index))) }
+  while pending.pop() is some((expected, found)) {
+    expect (expected is none) == (found is none)
+    id = expected else continue
+    ref = found else continue
+    if refs.has(id) {
+      expect refs.get(id) == ref
+      continue
+    }
+
+    refs[id] = ref
+    object = @objects[id]
+    expect heap.numbers(ref) == object.numbers and heap.is_mutable(ref) == object.is_mutable
+    expect heap.link_count(ref) == object.links.size
+    for index, link in object.links { pending.push((link, heap.link(ref, index))) }
+  }
+
+  expect Set.of(refs.values()).size == refs.size
+  refs
+}
+
+// Returns the words that these objects take.
+pub fn Model.words_of(self, ids: [Int]) -> Int {
+  ids.sum(id => max(2, 1 + @objects[id].links.size + @objects[id].numbers.size))
+}
+
+// The most words that one of `scramble`'s edits allocates.
+pub const largest_object = 7
+
+// Makes the same random edits to the heap and the model.
+pub fn Model.scramble(edit self, edit editor: Editor, edit rng: random.Rng, edits: Int) {
+  // An object stays in here once it's cut off, so a later edit may write to it or bring it back.
+  var refs = @expect_match(editor)
+  for _ in 0..edits {
+    match rng.below(4) {
+      0 => @write_number(edit editor, edit rng, refs)
+      1 => {
+        target = pick(edit rng, refs)
+        @write_link(edit editor, edit rng, refs, target)
+      }
+      else => {
+        id = @add_object(edit editor, edit rng, edit refs)
+        @write_link(edit editor, edit rng, refs, id)
+      }
+    }
+  }
+}
+
+// Picks one of the objects, or sometimes none.
+fn pick(edit rng: random.Rng, refs: Map<Int, Ref>) -> Int? {
+  refs.keys().get(rng.below(refs.size + 1))
+}
+
+fn ref_of(refs: Map<Int, Ref>, id: Int?) -> Ref? { refs.get(try id) }
+
+fn Model.add_object(
+  edit self,
+  edit editor: Editor,
+  edit rng: random.Rng,
+  edit refs: Map<Int, Ref>,
+) -> Int {
+  id = @objects.size
+  is_mutable = rng.below(3) > 0
+  link_count = rng.below(4)
+  number_count = rng.below(4)
+  links =
+    List<Int?>.filled_by(link_count, _ => if is_mutable { none } else { pick(edit rng, refs) })
+  numbers = List<Int>.filled_by(number_count, _ => if is_mutable { 0 } else { rng.below(1000) })
+  refs[id] = if is_mutable {
+    editor.new_mutable(link_count, number_count)
+  } else {
+    editor.new_immutable(links.map(link => ref_of(refs, link)), numbers)
+  }
+
+  @objects.push(Object { links, numbers, is_mutable })
+  id
+}
+
+fn Model.write_number(edit self, edit editor: Editor, edit rng: random.Rng, refs: Map<Int, Ref>) {
+  id = pick(edit rng, refs) else return
+  edit object = @objects[id]
+  if not object.is_mutable or object.numbers.is_empty() { return }
+
+  index = rng.below(object.numbers.size)
+  object.numbers[index] = rng.below(1000) - 100
+  editor.set_number(refs[id], index, object.numbers[index])
+}
+
+// Stores the target in some object's link, or in a root if that object has none to write.
+fn Model.write_link(
+  edit self,
+  edit editor: Editor,
+  edit rng: random.Rng,
+  refs: Map<Int, Ref>,
+  target: Int?,
+) {
+  if pick(edit rng, refs) is some(id) and @objects[id].is_mutable and @objects[id].links.size > 0 {
+    index = rng.below(@objects[id].links.size)
+    @objects[id].links[index] = target
+    editor.set_link(refs[id], index, ref_of(refs, target))
+  } else {
+    index = rng.below(@roots.size)
+    @roots[index] = target
+    editor.set_root(index, ref_of(refs, target))
+  }
+}
