@@ -11,6 +11,8 @@ import ./write_log { Entry, WriteLog }
 // gives the same word's offset in the originals.
 data Cursor { to_original: Int = 0, links_end: Size = 0, end: Size = 0 }
 
+internal data Pause { steps: Size, has_switched: Bool }
+
 internal type Copier {
   internal log: WriteLog,
   replica: Space,
@@ -20,6 +22,8 @@ internal type Copier {
   // The replica's words before this offset match the originals, apart from fields in the log.
   internal readonly scanned: Size = 0,
   cursor: Cursor = Cursor {},
+  // A pause found more work than was known, and the copier hasn't caught up since.
+  has_hidden_work: Bool = false,
 }
 
 internal fn Copier.new(capacity: WordCount) -> Copier {
@@ -56,6 +60,7 @@ internal fn Copier.advance(edit self, originals: Space, budget: Size) -> ignorab
 
   start = @scanned
   @scan_to(originals, start + budget - replayed)
+  if @known_work() == 0 { @has_hidden_work = false }
   replayed + @scanned - start
 }
 
@@ -116,12 +121,25 @@ fn Copier.forward(edit self, originals: Space, address: Int) -> Int {
   forwarded
 }
 
-// Makes the replica the originals, and keeps the old space for the next replica. The roots are a
-// space's first object, so this switches them all at once.
-internal fn Copier.switch(edit self, edit originals: Space) {
-  require @known_work() == 0
+// A long chain looks like one object's work at every link. So after one pause has been wasted, the
+// next waits until the copier has caught up.
+internal fn Copier.is_worth_a_pause(self, budget: Size) -> Bool {
+  not @has_hidden_work and @known_work() <= budget
+}
 
-  swap(edit originals, edit @replica)
+// Finishes the replica and switches to it, if that fits the budget. Otherwise the originals stay,
+// and the steps that were taken still count toward a later switch.
+internal fn Copier.try_switch(edit self, edit originals: Space, budget: Size) -> Pause {
+  claim result.steps == steps_between(old self, self) and result.steps <= budget
+  claim result.has_switched or identical(originals, old originals)
+  claim if result.has_switched { @log.size() == 0 and @scanned == originals.used }
+
+  steps = @advance(originals, budget)
+  has_switched = @known_work() == 0
+
+  // The roots are a space's first object, so swapping the spaces switches them all at once.
+  if has_switched { swap(edit originals, edit @replica) } else { @has_hidden_work = true }
+  Pause { steps, has_switched }
 }
 
 // The words that were copied and the writes that were replayed.

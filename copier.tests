@@ -27,7 +27,7 @@ fn Rig.advance(edit self, budget: Size) -> ignorable Size {
 
 fn Rig.finish(edit self) {
   @advance(1_000_000)
-  @copier.switch(edit @editor.originals)
+  expect @copier.try_switch(edit @editor.originals, 0).has_switched
   @editor.unseen_from = 0
 }
 
@@ -89,4 +89,37 @@ test "the replica matches the model, however writes and batches interleave" (see
   rig.begin()
   rig.finish()
   expect rig.editor.originals.used == 9 + model.words_of(model.expect_match(rig.editor).keys())
+}
+
+// Begins to copy a chain of ten objects, which is 22 steps with the roots.
+fn rig_with_chain() -> Rig {
+  var rig = Rig.new(100, 1)
+  for _ in 0..10 {
+    head = rig.editor.new_immutable([rig.editor.root(0)], [])
+    rig.editor.set_root(0, head)
+  }
+
+  rig.begin()
+  rig
+}
+
+test "the switch goes ahead exactly when the remaining work fits the budget" {
+  var rig = rig_with_chain()
+  head = rig.editor.root(0)
+  budget = each(0..30)
+  pause = rig.copier.try_switch(edit rig.editor.originals, budget)
+  expect pause == Pause { steps: min(budget, 22), has_switched: budget >= 22 }
+  expect (rig.editor.root(0) == head) == (budget < 22)
+}
+
+test "after a wasted pause, there's no other until the copier has caught up" {
+  var rig = rig_with_chain()
+  expect rig.copier.is_worth_a_pause(4) and not rig.copier.is_worth_a_pause(1)
+  expect not rig.copier.try_switch(edit rig.editor.originals, 4).has_switched
+  for _ in 4..22 {
+    expect not rig.copier.is_worth_a_pause(4)
+    rig.advance(1)
+  }
+
+  expect rig.copier.is_worth_a_pause(4)
 }
