@@ -43,9 +43,10 @@ internal fn Copier.begin(edit self, originals: Space) {
   _ = @forward(originals, originals.roots().address)
 }
 
-// Returns the steps that are known to be left, which is 0 once the replica is up to date. Taking
-// them may find more objects.
-internal fn Copier.known_work(self) -> Int { @log.size() + @replica.used - @scanned }
+internal fn Copier.has_caught_up(self) -> Bool { @log.size() == 0 and @scanned == @replica.used }
+
+// Returns the steps that are known to be left. Taking them may find more objects.
+fn Copier.known_work(self) -> Int { @log.size() + @replica.used - @scanned }
 
 // Works until the replica is up to date or the budget is spent, and returns the steps that it took.
 internal fn Copier.advance(edit self, originals: Space, budget: Size) -> ignorable Size {
@@ -60,7 +61,7 @@ internal fn Copier.advance(edit self, originals: Space, budget: Size) -> ignorab
 
   start = @scanned
   @scan_to(originals, start + budget - replayed)
-  if @known_work() == 0 { @has_hidden_work = false }
+  if @has_caught_up() { @has_hidden_work = false }
   replayed + @scanned - start
 }
 
@@ -135,7 +136,7 @@ internal fn Copier.try_switch(edit self, edit originals: Space, budget: Size) ->
   claim if result.has_switched { @log.size() == 0 and @scanned == originals.used }
 
   steps = @advance(originals, budget)
-  has_switched = @known_work() == 0
+  has_switched = @has_caught_up()
 
   // The roots are a space's first object, so swapping the spaces switches them all at once.
   if has_switched { swap(edit originals, edit @replica) } else { @has_hidden_work = true }

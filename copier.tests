@@ -20,7 +20,7 @@ fn Rig.advance(edit self, budget: Size) -> ignorable Size {
   @editor.unseen_from = @editor.originals.used
   swap(edit @editor.log, edit @copier.log)
   steps = @copier.advance(@editor.originals, budget)
-  expect steps == budget or (steps < budget and @copier.known_work() == 0)
+  expect steps == budget or (steps < budget and @copier.has_caught_up())
   swap(edit @editor.log, edit @copier.log)
   steps
 }
