@@ -1,0 +1,152 @@
+// The heap as the program's thread sees it: reads, changes and safepoints.
+import ./copier { Copier }
+import ./editor { Editor }
+import ./handover { Collector }
+import ./options { Options }
+import ./space { Objects, Space }
+import ./write_log { WriteLog }
+
+// This is more steps than any collection has.
+const no_budget: Size = 1 << 40
+
+pub unique type Heap {
+  options: Options,
+  originals: Frozen<Space>,
+  // This is none while it's lent.
+  copier: Copier?,
+  pub readonly is_collecting: Bool = false,
+  room_after_switch: Int,
+  pub readonly stats: Stats = Stats {},
+}
+
+pub data Stats {
+  switches: Int = 0,
+  // The switches that ignored the budget, because memory had run out.
+  forced_switches: Int = 0,
+  // The most steps in one pause, apart from forced ones.
+  longest_pause: Int = 0,
+  // The entries that were added to the log, after merging.
+  logged_writes: Int = 0,
+}
+
+// The reachable objects leave too little room.
+pub data OutOfMemory { wanted: Int, room: Int }
+
+OutOfMemory is Shown {
+  fn text(self) -> Text {
+    "{@wanted} words are wanted, and the heap's capacity leaves {@room}"
+  }
+}
+
+pub Heap is Objects {
+  fn space(self) -> read Space uses nothing { @originals.value }
+}
+
+internal fn Heap.new(options: Options) -> Heap {
+  originals = Space.new(options.capacity, options.root_count)
+  Heap {
+    options,
+    room_after_switch: originals.room(),
+    originals: Frozen.of(originals),
+    copier: Copier.new(options.capacity),
+  }
+}
+
+// Returns how many words can be allocated before the next switch.
+pub fn Heap.room(self) -> Int { @originals.value.room() }
+
+// Lets `body` make and write objects, while the copier stands aside. No object moves. If `body`
+// fails, what it has already done stays done.
+pub fn Heap.change<R: Owned, E>(edit self, body: nonblocking fn(edit Editor) -> R fails E) -> R
+    fails E uses Collector {
+  var copier = @fetch_copier()
+  originals = @thaw()
+  var editor = Editor {
+    unseen_from: if @is_collecting { originals.used } else { 0 },
+    originals: take originals,
+    log: replace(edit copier.log, WriteLog.new(0)),
+  }
+
+  log_size = editor.log.size()
+  result = body(edit editor) catch failure {
+    @end_change(take copier, editor, log_size)
+    fail failure
+  }
+
+  @end_change(take copier, editor, log_size)
+  result
+}
+
+fn Heap.end_change(edit self, take copier: Copier, take editor: Editor, log_size_before: Size) {
+  Editor { originals, log, .. } = take editor
+  @stats.logged_writes += log.size() - log_size_before
+  @originals = Frozen.of(take originals)
+  copier.log = take log
+  @release_copier(take copier)
+  if 2 * @room() < @room_after_switch { @start_collection() }
+}
+
+// Starts a collection, unless one is under way. One also starts by itself, once half of the room
+// that the last switch left is used.
+pub fn Heap.start_collection(edit self) uses Collector {
+  if @is_collecting { return }
+
+  var copier = @fetch_copier()
+  copier.begin(@originals.value)
+  @is_collecting = true
+  @release_copier(take copier)
+}
+
+// Switches to the replica if the remaining work fits the pause budget, and makes sure that `room`
+// words can be allocated. If they can't be, memory has run out, and this pauses for as long as it
+// takes to find them.
+//
+// This is the only call that moves objects. Keep no Ref across it, even if it fails.
+pub fn Heap.safepoint(edit self, room: Size) fails OutOfMemory uses Collector {
+  claim succeeds == (@room() >= room)
+  claim if room <= old @room() { Heap.force_switch never called }
+
+  if @is_collecting and handover.status().is_worth_a_pause {
+    steps = @pause(@options.pause_budget)
+    @stats.longest_pause = max(@stats.longest_pause, steps)
+  }
+
+  // A collection that's under way keeps whatever died after it was copied. So it may take a second,
+  // with no writes in it, to free everything.
+  if @room() < room and @is_collecting { @force_switch() }
+  if @room() < room { @force_switch() }
+  if @room() < room { fail OutOfMemory { wanted: room, room: @room() } }
+}
+
+fn Heap.force_switch(edit self) {
+  @start_collection()
+  _ = @pause(no_budget)
+  @stats.forced_switches += 1
+}
+
+// Tries to finish the collection on this thread, and returns the steps that it took.
+fn Heap.pause(edit self, budget: Size) -> Size {
+  claim result <= budget
+
+  var copier = @fetch_copier()
+  var originals = @thaw()
+  pause = copier.try_switch(edit originals, budget)
+  @originals = Frozen.of(take originals)
+  if pause.has_switched {
+    @is_collecting = false
+    @room_after_switch = @room()
+    @stats.switches += 1
+  }
+
+  @release_copier(take copier)
+  pause.steps
+}
+
+fn Heap.fetch_copier(edit self) -> Copier { @copier.take() else handover.recall() }
+
+fn Heap.release_copier(edit self, take copier: Copier) {
+  if @is_collecting { handover.lend(take copier, @originals, @options) } else { @copier = copier }
+}
+
+// Takes the originals out, to be changed. Fetch the copier first, or this copies the whole space.
+fn Heap.thaw(edit self) -> Space { replace(edit @originals, Frozen.of(Space {})).into_owned() }

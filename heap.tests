@@ -1,0 +1,148 @@
+// There's no copier's thread in these tests. They run its batches themselves.
+import random
+import ./editor { NoRoom }
+import ./model { Model, largest_object }
+
+with Collector = handover.new_stations()
+
+fn catch_up() {
+  while handover.run_batch() {}
+}
+
+// Puts a new table of this many words in root 0.
+fn Heap.replace_table(edit self, words: Size) {
+  @change(editor => {
+    costs = editor.new_mutable(0, words - 1)
+    editor.set_root(0, costs)
+  })
+}
+
+fn Heap.write_costs(edit self, from: Int, to: Int, cost: Int) {
+  costs = @root(0) else panic("there's a table")
+  @change(editor => {
+    for index in from..to { editor.set_number(costs, index, cost) }
+  })
+}
+
+test "a collection starts once half of the room is used, and objects only move at a safepoint" {
+  var heap = Heap.new(Options { capacity: 102 })
+  for _ in 0..5 { heap.replace_table(10) }
+  expect not heap.is_collecting and heap.stats.logged_writes == 0
+  heap.replace_table(10)
+  expect heap.is_collecting
+
+  costs = try heap.root(0)
+  catch_up()
+  heap.write_costs(0, 1, 5)
+  expect heap.root(0) == costs and heap.number(costs, 0) == 5
+
+  heap.safepoint(room: 0)
+  expect heap.root(0) != costs and heap.number(try heap.root(0), 0) == 5
+  expect heap.room() == 90 and not heap.is_collecting
+  expect heap.stats == Stats { switches: 1, longest_pause: 1, logged_writes: 1 }
+}
+
+test "a batch takes no more than its size" {
+  var heap = Heap.new(Options { capacity: 1000, batch_size: 10 })
+  heap.replace_table(98)
+  heap.start_collection()
+  var batches = 0
+  while handover.run_batch() { batches += 1 }
+  expect batches == 10
+}
+
+test "a log that's longer than the budget puts off the switch" {
+  var heap = Heap.new(Options { capacity: 1000, pause_budget: 10 })
+  heap.replace_table(100)
+  heap.start_collection()
+  catch_up()
+  writes = each(9, 10, 11, 99)
+  heap.write_costs(0, writes, 5)
+  heap.safepoint(room: heap.room())
+  expect heap.is_collecting == (writes > 10)
+  expect heap.stats.longest_pause == if writes > 10 { 0 } else { writes }
+}
+
+test "when memory has run out, the switch ignores the budget" {
+  var heap = Heap.new(Options { capacity: 302, pause_budget: 10 })
+  for _ in 0..2 { heap.replace_table(100) }
+  heap.write_costs(0, 99, 5)
+  heap.safepoint(room: 100)
+  expect heap.stats.switches == 0
+
+  heap.safepoint(room: 101)
+  expect heap.stats.forced_switches == 1 and heap.room() == 200
+  expect heap.numbers(try heap.root(0)) == List.filled(99, 5)
+}
+
+test "what died after it was copied is freed before memory is refused" {
+  var heap = Heap.new(Options { capacity: 102, pause_budget: each(0, 10) })
+  heap.replace_table(100)
+  catch_up()
+  heap.change(editor => editor.set_root(0, none))
+  heap.safepoint(room: 100)
+  expect heap.room() == 100
+}
+
+test "a heap that has refused memory keeps its objects, and recovers" {
+  var heap = Heap.new(Options { capacity: 102 })
+  heap.replace_table(90)
+  heap.write_costs(0, 89, 5)
+  expect heap.safepoint(room: 11) fails OutOfMemory { wanted: 11, room: 10 }
+  expect heap.numbers(try heap.root(0)) == List.filled(89, 5)
+
+  heap.replace_table(10)
+  expect heap.safepoint(room: 90) succeeds
+}
+
+test "the smallest heaps collect" {
+  capacity = each(2, 3)
+  var heap = Heap.new(Options { capacity, root_count: each(0, 1) })
+  expect heap.safepoint(room: 2) fails OutOfMemory { wanted: 2, room: capacity - 2 }
+}
+
+test "the writes of a change that fails still reach the replica" {
+  var heap = Heap.new(Options { capacity: 100 })
+  heap.replace_table(60)
+  costs = try heap.root(0)
+  catch_up()
+  expect heap.change(editor => {
+    editor.set_number(costs, 0, 5)
+    editor.new_mutable(0, 100)
+  }) fails NoRoom { .. }
+
+  heap.safepoint(room: 0)
+  expect heap.stats.switches == 1 and heap.number(try heap.root(0), 0) == 5
+}
+
+test "a small heap matches the model, and keeps to its budget while it has room" (seed: u32) {
+  var rng = random.new(seed)
+  options = Options {
+    capacity: 60 + rng.below(200),
+    root_count: 8,
+    batch_size: 1 + rng.below(8),
+    pause_budget: rng.below(8),
+  }
+
+  var heap = Heap.new(options), model = Model.new(8)
+  for _ in 0..100 {
+    edits = rng.below(6)
+    wanted = edits * largest_object
+    had_room = heap.room() >= wanted
+    forced_switches = heap.stats.forced_switches
+    live_words = 9 + model.words_of(model.expect_match(heap).keys())
+    if live_words + wanted > options.capacity {
+      expect heap.safepoint(wanted) fails OutOfMemory { .. }
+      continue
+    }
+
+    heap.safepoint(wanted)
+    expect heap.stats.longest_pause <= options.pause_budget
+    if had_room { expect heap.stats.forced_switches == forced_switches }
+
+    heap.change(editor => model.scramble(edit editor, edit rng, edits))
+    for _ in 0..rng.below(5) { _ = handover.run_batch() }
+  }
+
+  expect heap.stats.switches > 0
+}

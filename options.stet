@@ -1,0 +1,12 @@
+// A heap's size, and how its collector works. A step copies one word, or replays one logged write.
+import ./space { WordCount, size_of }
+
+pub data Options {
+  // The words in each of the two spaces.
+  capacity: WordCount,
+  root_count: WordCount = 1,
+  // The most steps that the copier takes while it holds the lock. A change may wait that long.
+  batch_size: Size where it > 0 = 256,
+  // The most steps that a safepoint takes, unless memory has run out.
+  pause_budget: Size = 1024,
+} where size_of(root_count, 0) <= capacity, "the capacity has to hold the roots"
