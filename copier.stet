@@ -13,7 +13,7 @@ data Cursor { to_original: Int = 0, links_end: Size = 0, end: Size = 0 }
 
 internal data Pause { steps: Size, has_switched: Bool }
 
-internal type Copier {
+internal unique type Copier {
   internal log: WriteLog,
   replica: Space,
   // Each original's address in the replica, at half its offset. Addresses only grow, so anything

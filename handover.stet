@@ -3,23 +3,23 @@
 // During a collection the program *lends* the copier and a reference to the originals, and both
 // threads then read those freely. To write, the program *recalls* them, which waits for the batch
 // that's under way.
+import tasks { Notify }
 import ./copier { Copier }
 import ./options { Options }
+import ./replica { Collector }
 import ./space { Space }
 
-// There are two stations, each with its own lock. A lock isn't fair, so with just one the copier
-// would take it for batch after batch while a writer waited. Instead it looks at the notice between
-// batches, and a writer posts that without waiting.
-pub locked port Collector = Station
-
+// The Collector is two stations, each with its own lock. A lock isn't fair, so with just one the
+// copier would take it for batch after batch while a writer waited. Instead it looks at the notice
+// between batches, and a writer posts that without waiting.
 const job_station = 0
 const notice_station = 1
 
-pub port type Station { job: Job? = none, notice: Notice = Notice {} }
+internal port type Station { job: Job? = none, notice: Notice = Notice {} }
 
 internal fn new_stations() -> List<Station> { [Station {}, Station {}] }
 
-type Job { copier: Copier, originals: Frozen<Space>, options: Options }
+internal data Job { copier: Copier, originals: Frozen<Space>, options: Options }
 
 // The serial counts the program's notices, so that a late report can't overwrite a newer one.
 data Notice { serial: Int = 0, status: Status = :recalled }
@@ -32,11 +32,11 @@ internal table Status | has_work: Bool | is_worth_a_pause: Bool {
   closed              | false          | false
 }
 
-internal fn lend(take copier: Copier, take originals: Frozen<Space>, options: Options) {
-  job = Job { copier, originals, options }
+internal fn lend(take job: Job, wakeup: Notify) {
   first_status = job.status()
   Collector.put_job(job_station, job)
   Collector.post(notice_station, first_status)
+  if first_status.has_work { wakeup.wake_all() }
 }
 
 // Afterward the caller has the only reference to the originals, and so can change them in place.
@@ -46,6 +46,28 @@ internal fn recall() -> Copier {
 }
 
 internal fn status() -> Status { Collector.read_notice(notice_station).status }
+
+// Tells the copier's thread to end.
+internal fn close(wakeup: Notify) {
+  Collector.post(notice_station, :closed)
+  _ = Collector.end_job(job_station)
+  wakeup.wake_all()
+}
+
+// Undoes `close`, so that one Collector can serve one heap after another.
+internal fn open() { Collector.post(notice_station, :recalled) }
+
+// The whole life of the copier's thread, which sleeps while it has nothing to do.
+internal fn run_batches(wakeup: Notify) {
+  while wakeup.wait_until(is_needed) and status() != :closed {
+    while run_batch() {}
+  }
+}
+
+fn is_needed() -> Bool {
+  current = status()
+  current.has_work or current == :closed
+}
 
 // Runs one batch, or returns false if the copier has nothing to do for now.
 internal fn run_batch() -> Bool {

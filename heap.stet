@@ -1,10 +1,5 @@
 // The heap as the program's thread sees it: reads, changes and safepoints.
-import ./copier { Copier }
-import ./editor { Editor }
-import ./handover { Collector }
-import ./options { Options }
-import ./space { Objects, Space }
-import ./write_log { WriteLog }
+part of replica
 
 // This is more steps than any collection has.
 const no_budget: Size = 1 << 40
@@ -14,10 +9,11 @@ pub unique type Heap {
   originals: Frozen<Space>,
   // This is none while it's lent.
   copier: Copier?,
+  wakeup: Notify,
   pub readonly is_collecting: Bool = false,
   room_after_switch: Int,
   pub readonly stats: Stats = Stats {},
-}
+} cleanup handover.close(wakeup)
 
 pub data Stats {
   switches: Int = 0,
@@ -42,13 +38,15 @@ pub Heap is Objects {
   fn space(self) -> read Space uses nothing { @originals.value }
 }
 
-internal fn Heap.new(options: Options) -> Heap {
+fn Heap.new(options: Options) -> Heap {
+  handover.open()
   originals = Space.new(options.capacity, options.root_count)
   Heap {
     options,
     room_after_switch: originals.room(),
     originals: Frozen.of(originals),
     copier: Copier.new(options.capacity),
+    wakeup: Notify.new(),
   }
 }
 
@@ -58,7 +56,7 @@ pub fn Heap.room(self) -> Int { @originals.value.room() }
 // Lets `body` make and write objects, while the copier stands aside. No object moves. If `body`
 // fails, what it has already done stays done.
 pub fn Heap.change<R: Owned, E>(edit self, body: nonblocking fn(edit Editor) -> R fails E) -> R
-    fails E uses Collector {
+    fails E uses Collector, tasks {
   var copier = @fetch_copier()
   originals = @thaw()
   var editor = Editor {
@@ -88,7 +86,7 @@ fn Heap.end_change(edit self, take copier: Copier, take editor: Editor, log_size
 
 // Starts a collection, unless one is under way. One also starts by itself, once half of the room
 // that the last switch left is used.
-pub fn Heap.start_collection(edit self) uses Collector {
+pub fn Heap.start_collection(edit self) uses Collector, tasks {
   if @is_collecting { return }
 
   var copier = @fetch_copier()
@@ -102,7 +100,7 @@ pub fn Heap.start_collection(edit self) uses Collector {
 // takes to find them.
 //
 // This is the only call that moves objects. Keep no Ref across it, even if it fails.
-pub fn Heap.safepoint(edit self, room: Size) fails OutOfMemory uses Collector {
+pub fn Heap.safepoint(edit self, room: Size) fails OutOfMemory uses Collector, tasks {
   claim succeeds == (@room() >= room)
   claim if room <= old @room() { Heap.force_switch never called }
 
@@ -145,7 +143,11 @@ fn Heap.pause(edit self, budget: Size) -> Size {
 fn Heap.fetch_copier(edit self) -> Copier { @copier.take() else handover.recall() }
 
 fn Heap.release_copier(edit self, take copier: Copier) {
-  if @is_collecting { handover.lend(take copier, @originals, @options) } else { @copier = copier }
+  if @is_collecting {
+    handover.lend(Job { copier: take copier, originals: @originals, options: @options }, @wakeup)
+  } else {
+    @copier = copier
+  }
 }
 
 // Takes the originals out, to be changed. Fetch the copier first, or this copies the whole space.

@@ -1,0 +1,66 @@
+// These tests run the copier's thread beside the program's.
+import random
+import ./model { Model, largest_object }
+
+with Collector = new_collector()
+
+fn Heap.wait_for_switch(edit self) {
+  for _ in 0..100 {
+    @safepoint(room: 0)
+    if not @is_collecting { return }
+    _ = tasks.sleep(1s)
+  }
+
+  panic("the copier's thread never caught up")
+}
+
+test "the background thread does all the copying while the program only reads" {
+  simulate(only: [], () => run(Options { capacity: 100, batch_size: 2, pause_budget: 0 }, heap => {
+    heap.change(editor => {
+      peer = editor.new_immutable([], [1, 2, 3])
+      editor.set_root(0, peer)
+    })
+
+    heap.start_collection()
+    expect heap.numbers(heap.root(0) else panic("it was set")) == [1, 2, 3]
+    heap.wait_for_switch()
+    expect heap.numbers(heap.root(0) else panic("it was set")) == [1, 2, 3]
+    expect heap.stats == Stats { switches: 1 }
+  }))
+}
+
+test "no write and no wakeup is lost, in whatever order the two threads run" (seed: u32) {
+  options = Options { capacity: 400, root_count: 4, batch_size: 4, pause_budget: 2 }
+  simulate(only: [], () => run(options, heap => {
+    var model = Model.new(4), rng = random.new(seed)
+    for _ in 0..8 {
+      heap.start_collection()
+      heap.change(editor => model.scramble(edit editor, edit rng, 5))
+      heap.safepoint(room: 5 * largest_object)
+      _ = model.expect_match(heap)
+      if rng.below(3) == 0 { _ = tasks.sleep(1ms) }
+    }
+
+    heap.wait_for_switch()
+    _ = model.expect_match(heap)
+    expect heap.stats.switches > 0 and heap.stats.forced_switches == 0
+  }))
+}
+
+test "a run that ends during a collection stops its copier, and another run can follow" {
+  simulate(only: [], () => {
+    expect run(Options { capacity: 10 }, heap => {
+      heap.start_collection()
+      heap.change(editor => editor.new_mutable(0, 10))
+    }) fails NoRoom { .. }
+
+    switches = run(Options { capacity: 10, pause_budget: 0 }, heap => {
+      heap.start_collection()
+      heap.wait_for_switch()
+      heap.start_collection()
+      heap.stats.switches
+    })
+
+    expect switches == 1
+  })
+}
