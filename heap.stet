@@ -10,7 +10,8 @@ pub unique type Heap {
   // This is none while it's lent.
   copier: Copier?,
   wakeup: Notify,
-  pub readonly is_collecting: Bool = false,
+  // This is none between collections.
+  pacer: Pacer? = none,
   room_after_switch: Int,
   pub readonly stats: Stats = Stats {},
 } cleanup handover.close(wakeup)
@@ -23,6 +24,8 @@ pub data Stats {
   longest_pause: Int = 0,
   // The entries that were added to the log, after merging.
   logged_writes: Int = 0,
+  // The steps that changes were made to take, to slow them.
+  writer_steps: Int = 0,
 }
 
 // The reachable objects leave too little room.
@@ -53,6 +56,8 @@ fn Heap.new(options: Options) -> Heap {
 // Returns how many words can be allocated before the next switch.
 pub fn Heap.room(self) -> Int { @originals.value.room() }
 
+pub fn Heap.is_collecting(self) -> Bool { @pacer is not none }
+
 // Lets `body` make and write objects, while the copier stands aside. No object moves. If `body`
 // fails, what it has already done stays done.
 pub fn Heap.change<R: Owned, E>(edit self, body: nonblocking fn(edit Editor) -> R fails E) -> R
@@ -60,26 +65,40 @@ pub fn Heap.change<R: Owned, E>(edit self, body: nonblocking fn(edit Editor) -> 
   var copier = @fetch_copier()
   originals = @thaw()
   var editor = Editor {
-    unseen_from: if @is_collecting { originals.used } else { 0 },
+    unseen_from: if @is_collecting() { originals.used } else { 0 },
     originals: take originals,
     log: replace(edit copier.log, WriteLog.new(0)),
   }
 
-  log_size = editor.log.size()
+  before = Usage { words: editor.originals.used, log_size: editor.log.size() }
   result = body(edit editor) catch failure {
-    @end_change(take copier, editor, log_size)
+    @end_change(take copier, editor, before)
     fail failure
   }
 
-  @end_change(take copier, editor, log_size)
+  @end_change(take copier, editor, before)
   result
 }
 
-fn Heap.end_change(edit self, take copier: Copier, take editor: Editor, log_size_before: Size) {
+data Usage { words: Size, log_size: Size }
+
+fn Heap.end_change(edit self, take copier: Copier, take editor: Editor, before: Usage) {
   Editor { originals, log, .. } = take editor
-  @stats.logged_writes += log.size() - log_size_before
-  @originals = Frozen.of(take originals)
   copier.log = take log
+  if edit @pacer is some(pacer) {
+    change = Change {
+      logged: u32(copier.log.size() - before.log_size),
+      allocated: u32(originals.used - before.words),
+      log_size: u32(copier.log.size()),
+      room: u32(originals.room()),
+      uncopied: u32(originals.used - copier.scanned),
+    }
+
+    @stats.logged_writes += change.logged
+    @stats.writer_steps += copier.advance(originals, pacer.charge(change, @options))
+  }
+
+  @originals = Frozen.of(take originals)
   @release_copier(take copier)
   if 2 * @room() < @room_after_switch { @start_collection() }
 }
@@ -87,11 +106,11 @@ fn Heap.end_change(edit self, take copier: Copier, take editor: Editor, log_size
 // Starts a collection, unless one is under way. One also starts by itself, once half of the room
 // that the last switch left is used.
 pub fn Heap.start_collection(edit self) uses Collector, tasks {
-  if @is_collecting { return }
+  if @is_collecting() { return }
 
   var copier = @fetch_copier()
   copier.begin(@originals.value)
-  @is_collecting = true
+  @pacer = Pacer { room_at_start: @room() }
   @release_copier(take copier)
 }
 
@@ -104,14 +123,14 @@ pub fn Heap.safepoint(edit self, room: Size) fails OutOfMemory uses Collector, t
   claim succeeds == (@room() >= room)
   claim if room <= old @room() { Heap.force_switch never called }
 
-  if @is_collecting and handover.status().is_worth_a_pause {
+  if @is_collecting() and handover.status().is_worth_a_pause {
     steps = @pause(@options.pause_budget)
     @stats.longest_pause = max(@stats.longest_pause, steps)
   }
 
   // A collection that's under way keeps whatever died after it was copied. So it may take a second,
   // with no writes in it, to free everything.
-  if @room() < room and @is_collecting { @force_switch() }
+  if @room() < room and @is_collecting() { @force_switch() }
   if @room() < room { @force_switch() }
   if @room() < room { fail OutOfMemory { wanted: room, room: @room() } }
 }
@@ -131,7 +150,7 @@ fn Heap.pause(edit self, budget: Size) -> Size {
   pause = copier.try_switch(edit originals, budget)
   @originals = Frozen.of(take originals)
   if pause.has_switched {
-    @is_collecting = false
+    @pacer = none
     @room_after_switch = @room()
     @stats.switches += 1
   }
@@ -143,7 +162,7 @@ fn Heap.pause(edit self, budget: Size) -> Size {
 fn Heap.fetch_copier(edit self) -> Copier { @copier.take() else handover.recall() }
 
 fn Heap.release_copier(edit self, take copier: Copier) {
-  if @is_collecting {
+  if @is_collecting() {
     handover.lend(Job { copier: take copier, originals: @originals, options: @options }, @wakeup)
   } else {
     @copier = copier

@@ -27,9 +27,9 @@ fn Heap.write_costs(edit self, from: Int, to: Int, cost: Int) {
 test "a collection starts once half of the room is used, and objects only move at a safepoint" {
   var heap = Heap.new(Options { capacity: 102 })
   for _ in 0..5 { heap.replace_table(10) }
-  expect not heap.is_collecting and heap.stats.logged_writes == 0
+  expect not heap.is_collecting() and heap.stats.logged_writes == 0
   heap.replace_table(10)
-  expect heap.is_collecting
+  expect heap.is_collecting()
 
   costs = try heap.root(0)
   catch_up()
@@ -38,7 +38,7 @@ test "a collection starts once half of the room is used, and objects only move a
 
   heap.safepoint(room: 0)
   expect heap.root(0) != costs and heap.number(try heap.root(0), 0) == 5
-  expect heap.room() == 90 and not heap.is_collecting
+  expect heap.room() == 90 and not heap.is_collecting()
   expect heap.stats == Stats { switches: 1, longest_pause: 1, logged_writes: 1 }
 }
 
@@ -59,7 +59,7 @@ test "a log that's longer than the budget puts off the switch" {
   writes = each(9, 10, 11, 99)
   heap.write_costs(0, writes, 5)
   heap.safepoint(room: heap.room())
-  expect heap.is_collecting == (writes > 10)
+  expect heap.is_collecting() == (writes > 10)
   expect heap.stats.longest_pause == if writes > 10 { 0 } else { writes }
 }
 
@@ -115,6 +115,47 @@ test "the writes of a change that fails still reach the replica" {
   expect heap.stats.switches == 1 and heap.number(try heap.root(0), 0) == 5
 }
 
+test "writers that outrun the copier are slowed, until the switch fits the budget" {
+  var heap = Heap.new(Options { capacity: 5000, batch_size: 5, pause_budget: 10, patience: 3 })
+  batches = each(0, 1, 4)
+  heap.replace_table(1001)
+  heap.start_collection()
+  var round = 0
+  while heap.is_collecting() and round < 100 {
+    start = round * 20 % 1000
+    heap.write_costs(start, start + 20, round)
+    expect (heap.stats.writer_steps > 0) == (round >= 3)
+    heap.safepoint(room: 0)
+    for _ in 0..batches { _ = handover.run_batch() }
+    round += 1
+  }
+
+  expect heap.stats.switches == 1 and heap.stats.forced_switches == 0
+  expect heap.stats.longest_pause <= 10
+
+  // The next collection starts with a clean slate.
+  writer_steps = heap.stats.writer_steps
+  heap.start_collection()
+  heap.write_costs(0, 20, 0)
+  expect heap.stats.writer_steps == writer_steps
+}
+
+test "steady allocation forces no switch, even if the copier never runs" {
+  var heap = Heap.new(Options { capacity: 5000, root_count: 2, pause_budget: 10 })
+  live_words = each(100, 2000, 4500)
+  heap.change(editor => {
+    ballast = editor.new_mutable(0, live_words)
+    editor.set_root(1, ballast)
+  })
+
+  for _ in 0..2000 {
+    heap.safepoint(room: 10)
+    heap.replace_table(10)
+  }
+
+  expect heap.stats.switches >= 4 and heap.stats.forced_switches == 0
+}
+
 test "a small heap matches the model, and keeps to its budget while it has room" (seed: u32) {
   var rng = random.new(seed)
   options = Options {
@@ -122,6 +163,7 @@ test "a small heap matches the model, and keeps to its budget while it has room"
     root_count: 8,
     batch_size: 1 + rng.below(8),
     pause_budget: rng.below(8),
+    patience: rng.below(4),
   }
 
   var heap = Heap.new(options), model = Model.new(8)

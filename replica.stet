@@ -13,6 +13,7 @@ import ./copier { Copier }
 import ./editor
 import ./handover { Job, Station }
 import ./options
+import ./pacer { Change, Pacer }
 import ./space { Space }
 import ./write_log { WriteLog }
 

@@ -7,7 +7,7 @@ with Collector = new_collector()
 fn Heap.wait_for_switch(edit self) {
   for _ in 0..100 {
     @safepoint(room: 0)
-    if not @is_collecting { return }
+    if not @is_collecting() { return }
     _ = tasks.sleep(1s)
   }
 

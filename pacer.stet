@@ -1,0 +1,50 @@
+// Decides when to slow the writers, which they pay for by taking some of the copier's steps.
+import ./options { Options }
+
+// What one change did, and how it left the collection. Sizes are in words or in log entries.
+internal data Change {
+  logged: u32,
+  allocated: u32,
+  log_size: u32,
+  room: u32,
+  // The words that are left to copy, if every object turns out to be reachable.
+  uncopied: u32,
+}
+
+// A pacer lasts for one collection.
+internal data Pacer { room_at_start: Int, times_log_grew: Int = 0, last_log_size: Int = 0 }
+
+// Returns the steps that a writer has to take for its change.
+internal fn Pacer.charge(edit self, change: Change, options: Options) -> Size {
+  // A change that adds no work is never slowed.
+  claim if change.logged == 0 and change.allocated == 0 { result == 0 }
+
+  // Once patience has run out it stays out, and a writer owes more than it logged.
+  claim @times_log_grew >= old @times_log_grew
+  claim if @times_log_grew > options.patience { result >= 2 * change.logged }
+
+  // Until then, nobody is slowed while half of the room is left.
+  claim if @times_log_grew <= options.patience and 2 * change.room >= @room_at_start { result == 0 }
+
+  // Growing back to the same size counts, since that too would put off the switch forever.
+  is_over_budget = change.log_size > options.pause_budget
+  if change.logged > 0 and is_over_budget and change.log_size >= @last_log_size {
+    @times_log_grew += 1
+  }
+
+  @last_log_size = change.log_size
+
+  for_writes = if @times_log_grew > options.patience { 2 * Int(change.logged) } else { 0 }
+  for_allocation = if 2 * Int(change.room) < @room_at_start { allocation_share(change) } else { 0 }
+  for_writes + for_allocation
+}
+
+// New objects fill the heap without growing the log. A change that uses a tenth of the room that's
+// left takes a fifth of the steps that may be left. A tenth would only finish with the last word of
+// room, which is too late for the safepoint that asks for it.
+fn allocation_share(change: Change) -> Int {
+  if change.allocated == 0 { return 0 }
+
+  most_steps = Int(change.uncopied) + change.log_size
+  2 * Int(change.allocated) * most_steps.ceil_div(Int(change.room) + change.allocated)
+}
