@@ -6,25 +6,18 @@
 import tasks { Notify }
 import ./copier { Copier }
 import ./options { Options }
-import ./replica { Collector }
 import ./space { Space }
 
-// The Collector is two stations, each with its own lock. A lock isn't fair, so with just one the
-// copier would take it for batch after batch while a writer waited. Instead it looks at the notice
-// between batches, and a writer posts that without waiting.
-const job_station = 0
-const notice_station = 1
-
-internal port type Station { job: Job? = none, notice: Notice = Notice {} }
-
-internal fn new_stations() -> List<Station> { [Station {}, Station {}] }
+// A lock isn't fair, so with only the workbench's, the copier would take it for batch after batch
+// while a writer waited. Instead it looks at the noticeboard between batches, and a writer can post
+// there at once.
+internal locked port Workbench = JobSlot { put, advance, remove }
+internal locked port Noticeboard = Board { read, wakeup_key, open, post, report }
 
 internal data Job { copier: Copier, originals: Frozen<Space>, options: Options }
 
-// The serial counts the program's notices, so that a late report can't overwrite a newer one.
-data Notice { serial: Int = 0, status: Status = :recalled }
-
 internal table Status | has_work: Bool | is_worth_a_pause: Bool {
+  unopened            | false          | false
   recalled            | false          | false
   copying             | true           | false
   nearly_done         | true           | true
@@ -32,76 +25,90 @@ internal table Status | has_work: Bool | is_worth_a_pause: Bool {
   closed              | false          | false
 }
 
-internal fn lend(take job: Job, wakeup: Notify) {
+internal fn open() {
+  if not Noticeboard.open() { panic("each heap needs a new Collector") }
+}
+
+internal fn lend(take job: Job) {
   first_status = job.status()
-  Collector.put_job(job_station, job)
-  Collector.post(notice_station, first_status)
-  if first_status.has_work { wakeup.wake_all() }
+  Workbench.put(job)
+  Noticeboard.post(first_status)
 }
 
 // Afterward the caller has the only reference to the originals, and so can change them in place.
 internal fn recall() -> Copier {
-  Collector.post(notice_station, :recalled)
-  Collector.end_job(job_station) else panic("the copier was lent")
+  Noticeboard.post(:recalled)
+  Workbench.remove() else panic("the copier was lent")
 }
-
-internal fn status() -> Status { Collector.read_notice(notice_station).status }
 
 // Tells the copier's thread to end.
-internal fn close(wakeup: Notify) {
-  Collector.post(notice_station, :closed)
-  _ = Collector.end_job(job_station)
-  wakeup.wake_all()
+internal fn close() {
+  Noticeboard.post(:closed)
+  _ = Workbench.remove()
 }
 
-// Undoes `close`, so that one Collector can serve one heap after another.
-internal fn open() { Collector.post(notice_station, :recalled) }
+internal fn status() -> Status { Noticeboard.read().status }
 
 // The whole life of the copier's thread, which sleeps while it has nothing to do.
-internal fn run_batches(wakeup: Notify) {
-  while wakeup.wait_until(is_needed) and status() != :closed {
+internal fn run_batches() {
+  wakeup = Noticeboard.wakeup_key()
+  while wakeup.wait_until(() => status().wakes_copier()) and status() != :closed {
     while run_batch() {}
   }
 }
 
-fn is_needed() -> Bool {
-  current = status()
-  current.has_work or current == :closed
-}
-
 // Runs one batch, or returns false if the copier has nothing to do for now.
 internal fn run_batch() -> Bool {
-  notice = Collector.read_notice(notice_station)
+  notice = Noticeboard.read()
   if not notice.status.has_work { return false }
 
-  Collector.report(notice_station, notice.serial, Collector.advance_job(job_station))
+  Noticeboard.report(notice.serial, Workbench.advance())
   true
 }
+
+fn Status.wakes_copier(self) -> Bool { @has_work or self == :closed }
 
 fn Job.status(self) -> Status {
   if @copier.has_caught_up() { return :caught_up }
   if @copier.is_worth_a_pause(@options.pause_budget) { :nearly_done } else { :copying }
 }
 
-internal fn Station.put_job(edit self, _station: Int, take job: Job) { @job = job }
+internal data JobSlot { job: Job? = none }
 
-internal fn Station.advance_job(edit self, _station: Int) -> Status {
+fn JobSlot.put(edit self, take job: Job) { @job = job }
+
+fn JobSlot.advance(edit self) -> Status {
   edit job = @job else return :recalled
   job.copier.advance(job.originals.value, job.options.batch_size)
   job.status()
 }
 
-internal fn Station.end_job(edit self, _station: Int) -> Copier? {
+fn JobSlot.remove(edit self) -> Copier? {
   job = try @job.take()
   take job.copier
 }
 
-internal fn Station.read_notice(self, _station: Int) -> Notice { @notice }
+// The serial counts the program's notices, so that a late report can't overwrite a newer one.
+internal data Notice { serial: Int = 0, status: Status = :unopened }
 
-internal fn Station.post(edit self, _station: Int, new_status: Status) {
-  @notice = Notice { serial: @notice.serial + 1, status: new_status }
+internal data Board { wakeup: Notify, notice: Notice = Notice {} }
+
+fn Board.read(self) -> Notice { @notice }
+
+fn Board.wakeup_key(self) -> Notify { @wakeup }
+
+// Returns false if another heap got here first.
+fn Board.open(edit self) -> Bool {
+  if @notice.status != :unopened { return false }
+  @post(:recalled)
+  true
 }
 
-internal fn Station.report(edit self, _station: Int, serial: Int, new_status: Status) {
+fn Board.post(edit self, new_status: Status) {
+  @notice = Notice { serial: @notice.serial + 1, status: new_status }
+  if new_status.wakes_copier() { @wakeup.wake_all() }
+}
+
+fn Board.report(edit self, serial: Int, new_status: Status) {
   if serial == @notice.serial { @notice.status = new_status }
 }

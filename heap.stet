@@ -9,12 +9,11 @@ pub unique type Heap {
   originals: Frozen<Space>,
   // This is none while it's lent.
   copier: Copier?,
-  wakeup: Notify,
   // This is none between collections.
   pacer: Pacer? = none,
   room_after_switch: Int,
   pub readonly stats: Stats = Stats {},
-} cleanup handover.close(wakeup)
+} cleanup handover.close()
 
 pub data Stats {
   switches: Int = 0,
@@ -41,7 +40,8 @@ pub Heap is Objects {
   fn space(self) -> read Space uses nothing { @originals.value }
 }
 
-fn Heap.new(options: Options) -> Heap {
+// Returns a heap whose roots lead nowhere. It panics if the Collector has already had a heap.
+pub fn Heap.new(options: Options) -> Heap uses Noticeboard, Workbench {
   handover.open()
   originals = Space.new(options.capacity, options.root_count)
   Heap {
@@ -49,7 +49,6 @@ fn Heap.new(options: Options) -> Heap {
     room_after_switch: originals.room(),
     originals: Frozen.of(originals),
     copier: Copier.new(options.capacity),
-    wakeup: Notify.new(),
   }
 }
 
@@ -61,7 +60,7 @@ pub fn Heap.is_collecting(self) -> Bool { @pacer is not none }
 // Lets `body` make and write objects, while the copier stands aside. No object moves. If `body`
 // fails, what it has already done stays done.
 pub fn Heap.change<R: Owned, E>(edit self, body: nonblocking fn(edit Editor) -> R fails E) -> R
-    fails E uses Collector, tasks {
+    fails E uses Noticeboard, Workbench {
   var copier = @fetch_copier()
   originals = @thaw()
   var editor = Editor {
@@ -105,7 +104,7 @@ fn Heap.end_change(edit self, take copier: Copier, take editor: Editor, before: 
 
 // Starts a collection, unless one is under way. One also starts by itself, once half of the room
 // that the last switch left is used.
-pub fn Heap.start_collection(edit self) uses Collector, tasks {
+pub fn Heap.start_collection(edit self) uses Noticeboard, Workbench {
   if @is_collecting() { return }
 
   var copier = @fetch_copier()
@@ -119,7 +118,7 @@ pub fn Heap.start_collection(edit self) uses Collector, tasks {
 // takes to find them.
 //
 // This is the only call that moves objects. Keep no Ref across it, even if it fails.
-pub fn Heap.safepoint(edit self, room: Size) fails OutOfMemory uses Collector, tasks {
+pub fn Heap.safepoint(edit self, room: Size) fails OutOfMemory uses Noticeboard, Workbench {
   claim succeeds == (@room() >= room)
   claim if room <= old @room() { Heap.force_switch never called }
 
@@ -163,7 +162,7 @@ fn Heap.fetch_copier(edit self) -> Copier { @copier.take() else handover.recall(
 
 fn Heap.release_copier(edit self, take copier: Copier) {
   if @is_collecting() {
-    handover.lend(Job { copier: take copier, originals: @originals, options: @options }, @wakeup)
+    handover.lend(Job { copier: take copier, originals: @originals, options: @options })
   } else {
     @copier = copier
   }

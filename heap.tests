@@ -3,7 +3,7 @@ import random
 import ./editor { NoRoom }
 import ./model { Model, largest_object }
 
-with Collector = handover.new_stations()
+with Collector = new_collector()
 
 fn catch_up() {
   while handover.run_batch() {}

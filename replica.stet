@@ -2,16 +2,15 @@
 // keeps using the originals. Logged writes are replayed, and then one brief pause switches over.
 //
 //     with replica.Collector = replica.new_collector() {
-//       replica.run(replica.Options { capacity: 1 << 20 }, heap => serve(edit heap))
+//       cores.each(2, core => if core == 0 { use_a_heap() } else { replica.run_copier() })
 //     }
 
 pub module
 
-import cores
 import tasks { Notify }
 import ./copier { Copier }
 import ./editor
-import ./handover { Job, Station }
+import ./handover { Board, Job, JobSlot, Noticeboard, Workbench }
 import ./options
 import ./pacer { Change, Pacer }
 import ./space { Space }
@@ -28,39 +27,23 @@ pub type NoRoom = editor.NoRoom
 // A Heap and an Editor both read objects through this, so import it by name.
 pub trait Objects = space.Objects
 
-// What the program's thread and the copier's share. Provide it around `run`.
-internal locked port Collector = Station
+// What one heap and its copier share. Provide it around both of their threads.
+pub port Collector {}
 
-pub fn new_collector() -> List<Station> { handover.new_stations() }
+pub type CollectorParts { wakeup: Notify }
+
+pub CollectorParts is Collector {
+  with Workbench = JobSlot {}
+  with Noticeboard = Board { wakeup: @wakeup }
+}
+
+pub fn new_collector() -> CollectorParts uses tasks { CollectorParts { wakeup: Notify.new() } }
+
+// Copies for the Collector's heap, until that's dropped or this task is canceled. Call it on a
+// thread of its own, which a package isn't allowed to start.
+pub fn run_copier() uses Noticeboard, Workbench, tasks { handover.run_batches() }
 
 // Returns how many words an object takes, for asking a safepoint for room.
 pub fn size_of(link_count: Size, number_count: Size) -> Int {
   space.size_of(link_count, number_count)
-}
-
-pub data NoThread {}
-
-NoThread is Shown {
-  fn text(self) -> Text { "the system refused a thread for the copier" }
-}
-
-locked port CopierThread = cores.Crew<Notify>
-
-// Runs `body` with a new heap, and the heap's copier on a thread of its own. Both end when `body`
-// does. Call it from main's own task, since no other can start a thread.
-pub fn run<R: Copy + Owned, E: Copy>(
-  options: Options,
-  body: concurrent fn(edit Heap) -> R fails E,
-) -> R fails NoThread | E uses Collector, tasks {
-  with CopierThread = cores.Crew<Notify>.new(max_threads: 1) {
-    cores.with_threads(
-      CopierThread,
-      () => {
-        var new_heap = Heap.new(options)
-        if not CopierThread.start(new_heap.wakeup) { fail NoThread {} }
-        body(edit new_heap)
-      },
-      wakeup => handover.run_batches(wakeup),
-    )
-  }
 }

@@ -1,8 +1,19 @@
 // These tests run the copier's thread beside the program's.
+import cores
 import random
+import sim
 import ./model { Model, largest_object }
 
 with Collector = new_collector()
+
+fn run<E: Copy>(options: Options, body: concurrent fn(edit Heap) fails E) {
+  cores.each(2, core => if core == 0 {
+    var heap = Heap.new(options)
+    body(edit heap)
+  } else {
+    run_copier()
+  })
+}
 
 fn Heap.wait_for_switch(edit self) {
   for _ in 0..100 {
@@ -47,20 +58,19 @@ test "no write and no wakeup is lost, in whatever order the two threads run" (se
   }))
 }
 
-test "a run that ends during a collection stops its copier, and another run can follow" {
-  simulate(only: [], () => {
-    expect run(Options { capacity: 10 }, heap => {
-      heap.start_collection()
-      heap.change(editor => editor.new_mutable(0, 10))
-    }) fails NoRoom { .. }
+test "dropping a heap during a collection ends its copier's thread" {
+  simulate(only: [], () => run(Options { capacity: 10, batch_size: 1 }, Heap.start_collection))
+  expect handover.status() == :closed
+}
 
-    switches = run(Options { capacity: 10, pause_budget: 0 }, heap => {
-      heap.start_collection()
-      heap.wait_for_switch()
-      heap.start_collection()
-      heap.stats.switches
-    })
+test "a Collector refuses a second heap" {
+  var heap = Heap.new(Options { capacity: 10 })
+  heap.start_collection()
+  sim.allow_panics(1)
+  expect tasks.isolated(() => Heap.new(Options { capacity: 10 }).room()) fails tasks.StopReport {
+    ..,
+  }
 
-    expect switches == 1
-  })
+  heap.safepoint(room: 0)
+  expect heap.stats.switches == 1
 }
