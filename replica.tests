@@ -74,3 +74,38 @@ test "a Collector refuses a second heap" {
   heap.safepoint(room: 0)
   expect heap.stats.switches == 1
 }
+
+// Counts beacons in an immutable object, which each one replaces.
+type Tally { heap: Heap }
+
+shared port Beacons = Tally { add, count }
+
+fn Tally.count(self) -> Int { @heap.number(@heap.root(0) else return 0, 0) }
+
+fn Tally.add(edit self) fails NoRoom | OutOfMemory {
+  @heap.safepoint(room: 2)
+  count = @count()
+  @heap.change(editor => {
+    next = editor.new_immutable([], [count + 1])
+    editor.set_root(0, next)
+  })
+}
+
+fn count_in_three_tasks() {
+  with Beacons = Tally { heap: Heap.new(Options { capacity: 12, batch_size: 1 }) } {
+    tasks.each_index(3, _ => {
+      for _ in 0..10 {
+        Beacons.add()
+        _ = tasks.sleep(0s)
+      }
+    })
+
+    expect Beacons.count() == 30
+  }
+}
+
+test "tasks can share a heap through a port, beside the copier" {
+  simulate(only: [], () => {
+    cores.each(2, core => if core == 0 { count_in_three_tasks() } else { run_copier() })
+  })
+}
