@@ -4,7 +4,7 @@
 // threads then read those freely. To write, the program *recalls* them, which waits for the batch
 // that's under way.
 import tasks { Notify }
-import ./copier { Copier }
+import ./copier { Copier, steps_between }
 import ./options { Options }
 import ./space { Space }
 
@@ -78,6 +78,10 @@ internal data JobSlot { job: Job? = none }
 fn JobSlot.put(edit self, take job: Job) { @job = job }
 
 fn JobSlot.advance(edit self) -> Status {
+  claim if old @job is some(before) {
+    @job is some(after) and steps_between(before.copier, after.copier) <= before.options.batch_size
+  }
+
   edit job = @job else return :recalled
   job.copier.advance(job.originals.value, job.options.batch_size)
   job.status()

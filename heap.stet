@@ -41,6 +41,9 @@ pub Heap is Objects {
 }
 
 // Returns a heap whose roots lead nowhere. It panics if the Collector has already had a heap.
+//
+// Careful: don't make one inside a request, a worker or an isolated call, where the runtime would
+// copy the whole space at each change. Those can use a heap through a shared port.
 pub fn Heap.new(options: Options) -> Heap uses Noticeboard, Workbench {
   handover.open()
   originals = Space.new(options.capacity, options.root_count)
@@ -120,7 +123,13 @@ pub fn Heap.start_collection(edit self) uses Noticeboard, Workbench {
 // This is the only call that moves objects. Keep no Ref across it, even if it fails.
 pub fn Heap.safepoint(edit self, room: Size) fails OutOfMemory uses Noticeboard, Workbench {
   claim succeeds == (@room() >= room)
-  claim if room <= old @room() { Heap.force_switch never called }
+
+  // Unless the room isn't there, this does one piece of work at most, and that's within the budget.
+  claim before Heap.force_switch(heap) { heap.room() < room }
+  claim if Heap.force_switch never called { Copier.advance.calls.size <= 1 }
+  claim before Copier.advance(_, originals, budget) {
+    budget <= old @options.pause_budget or originals.room() < room
+  }
 
   if @is_collecting() and handover.status().is_worth_a_pause {
     steps = @pause(@options.pause_budget)

@@ -9,7 +9,9 @@ import ./space { WordCount }
 internal data Entry { object: u32, field: u32 }
 
 internal type WriteLog { internal readonly entries: List<Entry>, fields: BitSet }
-  claim every entry in @entries { @fields.has(entry.field) }
+  claim every field: Int {
+    @fields.has(field) == any entry in @entries { entry.field == field }
+  }
   // No field waits in the log twice.
   claim every i in 0..@entries.size, j in 0..i { @entries[i].field != @entries[j].field }
 
@@ -24,6 +26,7 @@ internal fn WriteLog.size(self) -> Size { @entries.size }
 
 internal fn WriteLog.record(edit self, entry: Entry) {
   claim @entries == old @entries or @entries == old @entries + [entry]
+  claim any waiting in @entries { waiting.field == entry.field }
 
   if @fields.add(entry.field) { @entries.push(entry) }
 }
