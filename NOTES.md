@@ -1,13 +1,23 @@
 # Notes
 
 ## Open questions
-- **What is the pause budget measured in?** The spec doesn't say. Here it's steps of work, and not time. A step copies one word or replays one logged write.
-- **How are writers slowed?** Here they do some of the copier's work, and don't sleep, so a collection ends even if the copier's thread gets no time.
+- **What is the pause budget measured in?** The spec doesn't say. Here it's steps of work, and not time. A step copies one word or replays one logged write. A pause may also wait for the batch that's under way, and for longer if the system suspends the copier's thread in it.
+- **How are writers slowed?** Here they do some of the copier's work, and don't sleep, so it helps even if the copier's thread gets no time.
+- **Who starts the background thread?** Here the program does, and calls `run_copier` on it. A package that started a thread itself would have to be trusted with all of its user's rights.
 
 ## Rules that must always hold
 1. After a switch, everything that I can reach is as it was, field for field. No write is lost.
 2. Reading never looks up where an object is going, and never waits for the copier.
 3. An immutable object is never logged, and a field that I write many times waits in the log once.
 4. A switch never pauses me for more than my budget, unless memory has run out.
-5. If I keep writing faster than the copier replays, I'm slowed down, and the collection still ends.
+5. If my writes keep growing the log, I'm slowed down, and the collection still ends.
 6. I'm only told that memory has run out if what I can reach leaves too little room.
+
+## Other rules
+- A change counts as growing the log if it adds an entry, and leaves the log longer than the budget and no shorter than the last change did. Once more than `patience` have, each change takes two steps for each entry that it adds, until the switch.
+- Allocation is slowed too, once half of the room that a collection began with is gone. A change then takes twice as large a share of the possible remaining steps as it took of the remaining room, so a very large allocation can finish the copy.
+- A safepoint may find that the work is deeper than it looked. It then stops at the budget without switching, and no other tries until the copier has caught up.
+- Writes aren't logged between collections, or to an object that was made in the same change.
+- An object that dies after the copier has found it stays until the next collection.
+- The roots take `size_of(root_count, 0)` words of the capacity.
+- Addresses are never reused, so a heap panics after 2^63 / `capacity` switches, which is at least four billion.
