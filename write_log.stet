@@ -19,7 +19,12 @@ internal type WriteLog { internal readonly entries: List<Entry>, fields: BitSet 
 internal fn WriteLog.new(capacity: WordCount) -> WriteLog {
   var entries = List<Entry>()
   entries.reserve(capacity)
-  WriteLog { entries, fields: BitSet.of_words(List.filled(capacity.ceil_div(64), u64(0))) }
+
+  // Starting with ones has the system map these pages now. Otherwise the first change to be logged
+  // would wait for one at each scattered write.
+  var bits = List.filled(capacity.ceil_div(64), u64(1))
+  bits.fill(0)
+  WriteLog { entries, fields: BitSet.of_words(bits) }
 }
 
 internal fn WriteLog.size(self) -> Size { @entries.size }
