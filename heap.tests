@@ -1,5 +1,6 @@
 // There's no copier's thread in these tests. They run its batches themselves.
 import random
+import sim
 import ./editor { NoRoom }
 import ./model { Model, largest_object }
 
@@ -40,6 +41,31 @@ test "a collection starts once half of the room is used, and objects only move a
   expect heap.root(0) != costs and heap.number(try heap.root(0), 0) == 5
   expect heap.room() == 90 and not heap.is_collecting()
   expect heap.stats == Stats { switches: 1, longest_pause: 1, logged_writes: 1 }
+}
+
+test "the next collection waits for half of the room that a switch left" {
+  var heap = Heap.new(Options { capacity: 102 })
+  heap.replace_table(80)
+  heap.safepoint(room: 0)
+  expect heap.stats.switches == 1 and heap.room() == 20
+
+  words = each(10, 11)
+  heap.replace_table(words)
+  expect heap.is_collecting() == (words > 10)
+}
+
+test "a Ref from before a switch is refused, even if it was made during the collection" {
+  var heap = Heap.new(Options { capacity: 100 })
+  heap.start_collection()
+  heap.replace_table(10)
+  stale = try heap.root(0)
+  for _ in 0..each(1, 2) {
+    heap.start_collection()
+    heap.safepoint(room: 0)
+  }
+
+  sim.allow_panics(1)
+  expect tasks.isolated(() => heap.link_count(stale)) fails tasks.StopReport { .. }
 }
 
 test "a batch takes no more than its size" {
