@@ -50,7 +50,7 @@ fn Copier.known_work(self) -> Int { @log.size() + @replica.used - @scanned }
 
 // Works until the replica is up to date or the budget is spent, and returns the steps that it took.
 internal fn Copier.advance(edit self, originals: Space, budget: Size) -> ignorable Size {
-  claim result == steps_between(old self, self) and result <= budget
+  tested claim result == steps_between(old self, self) and result <= budget
 
   // The log goes first, so that it only grows if the copier can't keep up with the writers.
   var replayed = 0
@@ -131,9 +131,9 @@ internal fn Copier.is_worth_a_pause(self, budget: Size) -> Bool {
 // Finishes the replica and switches to it, if that fits the budget. Otherwise the originals stay,
 // and the steps that were taken still count toward a later switch.
 internal fn Copier.try_switch(edit self, edit originals: Space, budget: Size) -> Pause {
-  claim result.steps == steps_between(old self, self) and result.steps <= budget
-  claim result.has_switched or identical(originals, old originals)
-  claim if result.has_switched { @log.size() == 0 and @scanned == originals.used }
+  tested claim result.steps == steps_between(old self, self) and result.steps <= budget
+  tested claim result.has_switched or identical(originals, old originals)
+  tested claim if result.has_switched { @log.size() == 0 and @scanned == originals.used }
 
   steps = @advance(originals, budget)
   has_switched = @has_caught_up()

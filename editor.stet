@@ -26,8 +26,8 @@ NoRoom is Shown {
 
 // Makes an object whose links lead nowhere and whose numbers are 0.
 pub fn Editor.new_mutable(edit self, link_count: Size, number_count: Size) -> Ref fails NoRoom {
-  claim fails == (size_of(link_count, number_count) > old @originals.room())
-  claim @log.entries == old @log.entries
+  tested claim fails == (size_of(link_count, number_count) > old @originals.room())
+  tested claim @log.entries == old @log.entries
 
   offset = @allocate(link_count, number_count, is_mutable: true)
   @originals.words[offset + 1..@originals.used].fill(0)
@@ -36,8 +36,8 @@ pub fn Editor.new_mutable(edit self, link_count: Size, number_count: Size) -> Re
 
 // Makes an object that can never be written to.
 pub fn Editor.new_immutable(edit self, links: [Ref?], numbers: [Int]) -> Ref fails NoRoom {
-  claim fails == (size_of(links.size, numbers.size) > old @originals.room())
-  claim @log.entries == old @log.entries
+  tested claim fails == (size_of(links.size, numbers.size) > old @originals.room())
+  tested claim @log.entries == old @log.entries
 
   offset = @allocate(links.size, numbers.size, is_mutable: false)
   for index, link in links { @originals.words[offset + 1 + index] = @link_word(link) }
@@ -62,7 +62,7 @@ pub fn Editor.set_root(edit self, index: Int, target: Ref?) {
 
 // Panics if the object is immutable, or has no such link.
 pub fn Editor.set_link(edit self, object: Ref, index: Int, target: Ref?) {
-  claim logs_only_mutable(old self, self, object)
+  tested claim logs_only_mutable(old self, self, object)
 
   offset = @originals.offset_of(object)
   @write(offset, @originals.link_offset(offset, index), @link_word(target))
@@ -70,7 +70,7 @@ pub fn Editor.set_link(edit self, object: Ref, index: Int, target: Ref?) {
 
 // Panics if the object is immutable, or has no such number.
 pub fn Editor.set_number(edit self, object: Ref, index: Int, value: Int) {
-  claim logs_only_mutable(old self, self, object)
+  tested claim logs_only_mutable(old self, self, object)
 
   offset = @originals.offset_of(object)
   @write(offset, @originals.number_offset(offset, index), value)

@@ -78,7 +78,7 @@ internal data JobSlot { job: Job? = none }
 fn JobSlot.put(edit self, take job: Job) { @job = job }
 
 fn JobSlot.advance(edit self) -> Status {
-  claim if old @job is some(before) {
+  tested claim if old @job is some(before) {
     @job is some(after) and steps_between(before.copier, after.copier) <= before.options.batch_size
   }
 

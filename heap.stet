@@ -6,7 +6,10 @@ const no_budget: Size = 1 << 40
 
 pub unique type Heap {
   options: Options,
-  originals: Frozen<Space>,
+  // Between collections this holds the originals, so that a change costs no more than its body.
+  editor: Editor,
+  // The originals are here instead while the copier is lent, since both threads read them.
+  shared: Frozen<Space>? = none,
   // This is none while it's lent.
   copier: Copier?,
   // This is none between collections.
@@ -37,7 +40,9 @@ OutOfMemory is Shown {
 }
 
 pub Heap is Objects {
-  fn space(self) -> read Space uses nothing { @originals.value }
+  fn space(self) -> read Space uses nothing {
+    if @shared is some(originals) { originals.value } else { @editor.originals }
+  }
 }
 
 // Returns a heap whose roots lead nowhere. It panics if the Collector has already had a heap.
@@ -50,13 +55,13 @@ pub fn Heap.new(options: Options) -> Heap uses Noticeboard, Workbench {
   Heap {
     options,
     room_after_switch: originals.room(),
-    originals: Frozen.of(originals),
+    editor: Editor { originals, log: WriteLog.new(0), unseen_from: 0 },
     copier: Copier.new(options.capacity),
   }
 }
 
 // Returns how many words can be allocated before the next switch.
-pub fn Heap.room(self) -> Int { @originals.value.room() }
+pub fn Heap.room(self) -> Int { @space().room() }
 
 pub fn Heap.is_collecting(self) -> Bool { @pacer is not none }
 
@@ -64,30 +69,40 @@ pub fn Heap.is_collecting(self) -> Bool { @pacer is not none }
 // fails, what it has already done stays done.
 pub fn Heap.change<R: Owned, E>(edit self, body: nonblocking fn(edit Editor) -> R fails E) -> R
     fails E uses Noticeboard, Workbench {
-  var copier = @fetch_copier()
-  originals = @thaw()
-  var editor = Editor {
-    unseen_from: if @is_collecting() { originals.used } else { 0 },
-    originals: take originals,
-    log: replace(edit copier.log, WriteLog.new(0)),
-  }
-
-  before = Usage { words: editor.originals.used, log_size: editor.log.size() }
-  result = body(edit editor) catch failure {
-    @end_change(take copier, editor, before)
+  before = if @is_collecting() { @begin_logging() } else { Usage {} }
+  result = body(edit @editor) catch failure {
+    @end_change(before)
     fail failure
   }
 
-  @end_change(take copier, editor, before)
+  @end_change(before)
   result
 }
 
-data Usage { words: Size, log_size: Size }
+data Usage { words: Size = 0, log_size: Size = 0 }
 
-fn Heap.end_change(edit self, take copier: Copier, take editor: Editor, before: Usage) {
-  Editor { originals, log, .. } = take editor
-  copier.log = take log
+inline fn Heap.end_change(edit self, before: Usage) {
+  if @is_collecting() {
+    @end_logging(before)
+  } else if 2 * @editor.originals.room() < @room_after_switch {
+    @start_collection()
+  }
+}
+
+fn Heap.begin_logging(edit self) -> Usage {
+  var copier = @fetch_copier()
+  swap(edit @editor.log, edit copier.log)
+  @copier = copier
+  @editor.unseen_from = @editor.originals.used
+  Usage { words: @editor.originals.used, log_size: @editor.log.size() }
+}
+
+fn Heap.end_logging(edit self, before: Usage) {
+  var copier = @fetch_copier()
+  swap(edit @editor.log, edit copier.log)
+  @editor.unseen_from = 0
   if edit @pacer is some(pacer) {
+    originals = @editor.originals
     change = Change {
       logged: u32(copier.log.size() - before.log_size),
       allocated: u32(originals.used - before.words),
@@ -100,9 +115,7 @@ fn Heap.end_change(edit self, take copier: Copier, take editor: Editor, before: 
     @stats.writer_steps += copier.advance(originals, pacer.charge(change, @options))
   }
 
-  @originals = Frozen.of(take originals)
   @release_copier(take copier)
-  if 2 * @room() < @room_after_switch { @start_collection() }
 }
 
 // Starts a collection, unless one is under way. One also starts by itself, once half of the room
@@ -111,7 +124,7 @@ pub fn Heap.start_collection(edit self) uses Noticeboard, Workbench {
   if @is_collecting() { return }
 
   var copier = @fetch_copier()
-  copier.begin(@originals.value)
+  copier.begin(@editor.originals)
   @pacer = Pacer { room_at_start: @room() }
   @release_copier(take copier)
 }
@@ -122,12 +135,12 @@ pub fn Heap.start_collection(edit self) uses Noticeboard, Workbench {
 //
 // This is the only call that moves objects. Keep no Ref across it, even if it fails.
 pub fn Heap.safepoint(edit self, room: Size) fails OutOfMemory uses Noticeboard, Workbench {
-  claim succeeds == (@room() >= room)
+  tested claim succeeds == (@room() >= room)
 
   // Unless the room isn't there, this does one piece of work at most, and that's within the budget.
-  claim before Heap.force_switch(heap) { heap.room() < room }
-  claim if Heap.force_switch never called { Copier.advance.calls.size <= 1 }
-  claim before Copier.advance(_, originals, budget) {
+  tested claim before Heap.force_switch(heap) { heap.room() < room }
+  tested claim if Heap.force_switch never called { Copier.advance.calls.size <= 1 }
+  tested claim before Copier.advance(_, originals, budget) {
     budget <= old @options.pause_budget or originals.room() < room
   }
 
@@ -151,12 +164,10 @@ fn Heap.force_switch(edit self) {
 
 // Tries to finish the collection on this thread, and returns the steps that it took.
 fn Heap.pause(edit self, budget: Size) -> Size {
-  claim result <= budget
+  tested claim result <= budget
 
   var copier = @fetch_copier()
-  var originals = @thaw()
-  pause = copier.try_switch(edit originals, budget)
-  @originals = Frozen.of(take originals)
+  pause = copier.try_switch(edit @editor.originals, budget)
   if pause.has_switched {
     @pacer = none
     @room_after_switch = @room()
@@ -167,15 +178,21 @@ fn Heap.pause(edit self, budget: Size) -> Size {
   pause.steps
 }
 
-fn Heap.fetch_copier(edit self) -> Copier { @copier.take() else handover.recall() }
+// Returns the copier, and leaves the originals in the editor.
+fn Heap.fetch_copier(edit self) -> Copier {
+  copier = @copier.take() else handover.recall()
+
+  // This has to follow the recall, or it would copy the whole space.
+  if @shared.take() is some(originals) { @editor.originals = originals.into_owned() }
+  copier
+}
 
 fn Heap.release_copier(edit self, take copier: Copier) {
   if @is_collecting() {
-    handover.lend(Job { copier: take copier, originals: @originals, options: @options })
+    originals = Frozen.of(replace(edit @editor.originals, Space {}))
+    @shared = originals
+    handover.lend(Job { copier: take copier, originals, options: @options })
   } else {
     @copier = copier
   }
 }
-
-// Takes the originals out, to be changed. Fetch the copier first, or this copies the whole space.
-fn Heap.thaw(edit self) -> Space { replace(edit @originals, Frozen.of(Space {})).into_owned() }

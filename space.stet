@@ -62,7 +62,7 @@ internal fn Space.room(self) -> Int { @words.size - @used }
 internal fn Space.roots(self) -> Ref { Ref { address: @base } }
 
 internal fn Space.offset_of(self, object: Ref) -> Size {
-  claim result < @words.size
+  tested claim result < @words.size
 
   offset = object.address - @base
   if not 0 <= offset < @words.size { panic("this Ref is from before a switch, or another heap") }
