@@ -1,6 +1,6 @@
 import random
 import ./editor { Editor }
-import ./model { Model }
+import ./model { Model, narrow, wide }
 import ./space { Objects }
 
 // A copier and its originals on one thread, so that a test can choose how their steps interleave.
@@ -72,12 +72,13 @@ test "a large object is copied across many batches, and repeated writes cost one
 }
 
 test "the replica matches the model, however writes and batches interleave" (seed: u32) {
-  var rig = Rig.new(3000, 8), model = Model.new(8), rng = random.new(seed)
+  (capacity, field_counts) = each((3000, narrow), (40_000, wide))
+  var rig = Rig.new(capacity, 8), model = Model.new(8, field_counts), rng = random.new(seed)
   model.scramble(edit rig.editor, edit rng, 60)
   for _ in 0..4 {
     rig.begin()
     for _ in 0..rng.below(25) {
-      rig.advance(rng.below(12))
+      rig.advance(rng.below(capacity / 250))
       model.scramble(edit rig.editor, edit rng, 4)
     }
 

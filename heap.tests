@@ -2,7 +2,7 @@
 import random
 import sim
 import ./editor { NoRoom }
-import ./model { Model, largest_object }
+import ./model { Field, Model, Object, largest_object }
 
 with Collector = new_collector()
 
@@ -213,4 +213,59 @@ test "a small heap matches the model, and keeps to its budget while it has room"
   }
 
   expect heap.stats.switches > 0
+}
+
+// This is bench/link_table.stet's load. In the model the table is object 0, and the nodes follow
+// it.
+const node_count = 100
+
+fn Model.add_nodes(edit self, edit editor: Editor, edit refs: Map<Int, Ref>) {
+  nodes = Object { links: List.filled(node_count, none), numbers: [], is_mutable: true }
+  table_id = @add(edit editor, edit refs, nodes)
+  @set_root(edit editor, refs, 0, table_id)
+  for index in 0..node_count {
+    id = @add(edit editor, edit refs, Object {
+      links: [none],
+      numbers: [0, 0, 0],
+      is_mutable: true,
+    })
+
+    @set_link(edit editor, refs, Field { id: table_id, index }, id)
+  }
+}
+
+fn Model.advertise(edit self, edit editor: Editor, edit refs: Map<Int, Ref>, id: Int, serial: Int) {
+  var rng = random.new(serial)
+  links = List<Int?>.filled_by(8, _ => 1 + rng.below(node_count))
+  numbers = List.filled_by(8, _ => Int.wrap(rng.next()))
+  advertisement = @add(edit editor, edit refs, Object { links, numbers, is_mutable: false })
+  @set_link(edit editor, refs, Field { id, index: 0 }, advertisement)
+  @set_number(edit editor, refs, Field { id, index: 1 }, serial)
+  @set_number(edit editor, refs, Field { id: 1 + rng.below(16), index: 2 }, serial)
+}
+
+test "a link table matches the model at every switch" {
+  live_words = 3 + 23 * node_count
+  batches_per_event = each(0, 1, 3)
+  var heap = Heap.new(Options { capacity: 2 * live_words, pause_budget: each(30, 1024) })
+  var model = Model.new(1), refs = Map<Int, Ref>(), rng = random.new(1)
+  heap.change(editor => {
+    model.add_nodes(edit editor, edit refs)
+    for id in 1..=node_count { model.advertise(edit editor, edit refs, id, -id) }
+  })
+
+  for serial in 0..600 {
+    switches = heap.stats.switches
+    heap.safepoint(room: 17)
+    if heap.stats.switches > switches { refs = model.expect_match(heap) }
+
+    id = 1 + rng.below(node_count)
+    heap.change(editor => model.advertise(edit editor, edit refs, id, serial))
+    for _ in 0..batches_per_event { _ = handover.run_batch() }
+  }
+
+  expect heap.stats.switches >= 5 and heap.stats.forced_switches == 0
+  expect heap.safepoint(room: live_words + 1) fails OutOfMemory { .. }
+  expect heap.room() == live_words
+  _ = model.expect_match(heap)
 }

@@ -4,11 +4,17 @@ import ./editor { Editor }
 import ./space { Objects, Ref }
 
 // Links are positions in the model's list of objects.
-data Object { links: List<Int?>, numbers: List<Int>, is_mutable: Bool }
+pub data Object { links: List<Int?>, numbers: List<Int>, is_mutable: Bool }
 
-pub type Model { roots: List<Int?>, objects: List<Object> = [] }
+// A random object's counts of links and of numbers are each picked from `field_counts`.
+pub type Model { roots: List<Int?>, field_counts: List<Size>, objects: List<Object> = [] }
 
-pub fn Model.new(root_count: Size) -> Model { Model { roots: List.filled(root_count, none) } }
+pub const narrow: List<Size> = [0, 1, 2, 3]
+pub const wide: List<Size> = [0, 0, 1, 2, 7, 8, 13, 15, 16, 17, 40]
+
+pub fn Model.new(root_count: Size, field_counts: [Size] = narrow) -> Model {
+  Model { roots: List.filled(root_count, none), field_counts }
+}
 
 // Expects the heap to have the model's graph: the same fields, with the same sharing and cycles.
 // Returns the Ref of each object that can be reached.
@@ -40,7 +46,7 @@ pub fn Model.words_of(self, ids: [Int]) -> Int {
   ids.sum(id => max(2, 1 + @objects[id].links.size + @objects[id].numbers.size))
 }
 
-// The most words that one of `scramble`'s edits allocates.
+// The most words that one of `scramble`'s edits allocates, with `narrow` objects.
 pub const largest_object = 7
 
 // Makes the same random edits to the heap and the model.
@@ -75,31 +81,52 @@ fn Model.add_object(
   edit rng: random.Rng,
   edit refs: Map<Int, Ref>,
 ) -> Int {
-  id = @objects.size
   is_mutable = rng.below(3) > 0
-  link_count = rng.below(4)
-  number_count = rng.below(4)
+  link_count = @field_counts[rng.below(@field_counts.size)]
+  number_count = @field_counts[rng.below(@field_counts.size)]
   links =
     List<Int?>.filled_by(link_count, _ => if is_mutable { none } else { pick(edit rng, refs) })
   numbers = List<Int>.filled_by(number_count, _ => if is_mutable { 0 } else { rng.below(1000) })
-  refs[id] = if is_mutable {
-    editor.new_mutable(link_count, number_count)
+  @add(edit editor, edit refs, Object { links, numbers, is_mutable })
+}
+
+// Makes the object in both. A mutable one's fields have to be blank.
+pub fn Model.add(edit self, edit editor: Editor, edit refs: Map<Int, Ref>, object: Object) -> Int {
+  id = @objects.size
+  refs[id] = if object.is_mutable {
+    editor.new_mutable(object.links.size, object.numbers.size)
   } else {
-    editor.new_immutable(links.map(link => ref_of(refs, link)), numbers)
+    editor.new_immutable(object.links.map(link => ref_of(refs, link)), object.numbers)
   }
 
-  @objects.push(Object { links, numbers, is_mutable })
+  @objects.push(object)
   id
+}
+
+pub data Field { id: Int, index: Int }
+
+pub fn Model.set_number(edit self, edit editor: Editor, refs: Map<Int, Ref>, at: Field, to: Int) {
+  @objects[at.id].numbers[at.index] = to
+  editor.set_number(refs[at.id], at.index, to)
+}
+
+pub fn Model.set_link(edit self, edit editor: Editor, refs: Map<Int, Ref>, at: Field, to: Int?) {
+  @objects[at.id].links[at.index] = to
+  editor.set_link(refs[at.id], at.index, ref_of(refs, to))
+}
+
+pub fn Model.set_root(edit self, edit editor: Editor, refs: Map<Int, Ref>, index: Int, to: Int?) {
+  @roots[index] = to
+  editor.set_root(index, ref_of(refs, to))
 }
 
 fn Model.write_number(edit self, edit editor: Editor, edit rng: random.Rng, refs: Map<Int, Ref>) {
   id = pick(edit rng, refs) else return
-  edit object = @objects[id]
+  object = @objects[id]
   if not object.is_mutable or object.numbers.is_empty() { return }
 
   index = rng.below(object.numbers.size)
-  object.numbers[index] = rng.below(1000) - 100
-  editor.set_number(refs[id], index, object.numbers[index])
+  @set_number(edit editor, refs, Field { id, index }, rng.below(1000) - 100)
 }
 
 // Stores the target in some object's link, or in a root if that object has none to write.
@@ -112,11 +139,8 @@ fn Model.write_link(
 ) {
   if pick(edit rng, refs) is some(id) and @objects[id].is_mutable and @objects[id].links.size > 0 {
     index = rng.below(@objects[id].links.size)
-    @objects[id].links[index] = target
-    editor.set_link(refs[id], index, ref_of(refs, target))
+    @set_link(edit editor, refs, Field { id, index }, target)
   } else {
-    index = rng.below(@roots.size)
-    @roots[index] = target
-    editor.set_root(index, ref_of(refs, target))
+    @set_root(edit editor, refs, rng.below(@roots.size), target)
   }
 }
