@@ -1,46 +1,63 @@
 // Builds a compact replica of the reachable originals, a few steps at a time. It only reads the
 // originals, so they stay usable until the switch.
 //
-// This is Cheney's scan, except that finding an object only reserves its place. Its fields are
-// copied when the scan gets there, so the work can stop at any word of the largest object. A *step*
+// Finding an object only reserves its place, and adds it to a queue. Its fields are copied when the
+// scan of that queue gets there, and the work can stop at any word of the largest object. A *step*
 // copies one word, or replays one logged write.
-import ./space { Space, WordCount, no_link, resident_zeros }
+import hint
+import ./space { Layout, Space, WordCount, no_link }
 import ./write_log { Entry, WriteLog }
 
-// The object that the scan is in, by offsets in the replica. Adding `to_original` to one of those
-// gives the same word's offset in the originals.
-data Cursor { to_original: Int = 0, links_end: Size = 0, end: Size = 0 }
+// An object's offsets in the two spaces.
+data Found { original: u32, replica: u32 }
+
+// How many objects ahead of the scan their fields are fetched from memory.
+const lookahead = 16
 
 internal data Pause { steps: Size, has_switched: Bool }
 
 internal unique type Copier {
   internal log: WriteLog,
   replica: Space,
-  // Each original's address in the replica, at half its offset. Addresses only grow, so anything
-  // below the replica's base is left from an earlier collection, and this never needs clearing.
-  forwarding: List<Int>,
-  // The replica's words before this offset match the originals, apart from fields in the log.
+  // Each original's address in the replica, by its ordinal. Addresses only grow, so anything below
+  // the replica's base is left from an earlier collection, and this never needs clearing.
+  forwarding: List<u64>,
+  found: List<Found>,
+  // The objects before this one in `found` match the originals, apart from fields in the log. So do
+  // its own first `words_done` words.
+  next: Size = 0,
+  words_done: Size = 0,
+  // The words that have been copied in all.
   internal readonly scanned: Size = 0,
-  cursor: Cursor = Cursor {},
   // A pause found more work than was known, and the copier hasn't caught up since.
   has_hidden_work: Bool = false,
 }
 
 internal fn Copier.new(capacity: WordCount) -> Copier {
+  replica = Space.without_roots(capacity)
+  var found = List<Found>()
+  found.reserve(capacity / 2)
   Copier {
-    log: WriteLog.new(capacity),
-    replica: Space { words: resident_zeros(capacity) },
-    forwarding: resident_zeros(capacity / 2),
+    log: WriteLog.new(capacity, replica.cells.size + replica.numbers.size),
+    forwarding: List.filled(replica.ordinal_limit(), 0),
+    found,
+    replica,
   }
 }
 
 // Starts a new replica, from the roots.
 internal fn Copier.begin(edit self, originals: Space) {
-  @replica.base = originals.base + originals.words.size
-  @replica.used = 0
+  @replica.base = originals.base + u64(originals.cells.size)
+  roots = @replica.restart(originals.root_count())
+  @forwarding[roots.ordinal] = @replica.base + roots.offset
+
+  // A link to nowhere has ordinal 0, so this saves testing for one.
+  @forwarding[0] = @replica.base + no_link
+  @found.clear()
+  @found.push(Found { original: originals.roots_offset, replica: roots.offset })
+  @next = 0
+  @words_done = 0
   @scanned = 0
-  @cursor = Cursor {}
-  _ = @forward(originals, originals.roots().address)
 }
 
 internal fn Copier.has_caught_up(self) -> Bool { @log.size() == 0 and @scanned == @replica.used }
@@ -60,66 +77,115 @@ internal fn Copier.advance(edit self, originals: Space, budget: Size) -> ignorab
   }
 
   start = @scanned
-  @scan_to(originals, start + budget - replayed)
+  @scan(originals, budget - replayed)
   if @has_caught_up() { @has_hidden_work = false }
   replayed + @scanned - start
 }
 
 fn Copier.replay(edit self, originals: Space, entry: Entry) {
-  object = @forwarding[entry.object / 2] - @replica.base
-  position = Int(entry.field - entry.object)
+  from = originals.layout_at(entry.object)
+  address = @forwarding[from.ordinal]
 
-  // If the scan gets to this field at all, it will read the new value then.
-  if object < 0 or object + position >= @scanned { return }
+  // If this object is found at all, the scan will read the new value then.
+  if address < @replica.base { return }
 
-  word = originals.words[entry.field]
-  is_link = position <= originals.header_at(entry.object).link_count()
-  @replica.words[object + position] = if is_link { @forward(originals, word) } else { word }
+  to = @replica.layout_at(u32(address - @replica.base))
+  number = entry.field - originals.cells.size
+  if number < 0 {
+    link = @forward(originals, originals.cells[entry.field])
+    @replica.cells[entry.field - from.offset + to.offset] = link
+  } else {
+    @replica.numbers[number - from.numbers_start + to.numbers_start] = originals.numbers[number]
+  }
 }
 
-fn Copier.scan_to(edit self, originals: Space, limit: Int) {
-  while @scanned < min(limit, @replica.used) {
-    if @scanned == @cursor.end { @enter_next_object() }
+fn Copier.scan(edit self, originals: Space, budget: Size) {
+  var left: Size = budget
+  while left > 0 and @found.get(@next) is some(object) {
+    from = originals.layout_at(object.original)
+    to = @replica.layout_at(object.replica)
+    if @found.get(@next + lookahead) is some(later) { originals.prefetch(later.original) }
 
-    Cursor { to_original, links_end, end } = @cursor
-    stop = min(limit, end)
-    for at in @scanned..stop {
-      word = originals.words[at + to_original]
-      @replica.words[at] = if at < links_end { @forward(originals, word) } else { word }
+    size = from.shape.size()
+    if @words_done == 0 and size <= left {
+      @copy_links(originals, from, to, 0, from.shape.link_count)
+      @copy_numbers(originals, from, to, 0, from.shape.number_count)
+      @next += 1
+      left -= size
+    } else {
+      left -= @copy_part(originals, from, to, left)
     }
+  }
 
-    @scanned = stop
+  @scanned += budget - left
+}
+
+// Copies as much of the next object as fits the budget, and returns the steps that it took.
+inline fn Copier.copy_part(
+  edit self,
+  originals: Space,
+  from: Layout,
+  to: Layout,
+  budget: Size,
+) -> Size {
+  (link_count, number_count) = (Int(from.shape.link_count), Int(from.shape.number_count))
+  steps = min(from.shape.size() - @words_done, budget)
+
+  // These count fields, which come after the object's own word.
+  (start, end) = (@words_done - 1, @words_done + steps - 1)
+  @copy_links(originals, from, to, start.clamp(0, link_count), min(end, link_count))
+  @copy_numbers(
+    originals,
+    from,
+    to,
+    (start - link_count).clamp(0, number_count),
+    (end - link_count).clamp(0, number_count),
+  )
+
+  @words_done += steps
+  if @words_done == from.shape.size() { (@next, @words_done) = (@next + 1, 0) }
+  steps
+}
+
+inline fn Copier.copy_links(
+  edit self,
+  originals: Space,
+  from: Layout,
+  to: Layout,
+  start: Size,
+  end: Size,
+) {
+  for index, link in originals.cells[from.offset + start..from.offset + end] {
+    @replica.cells[to.offset + start + index] = @forward(originals, link)
   }
 }
 
-fn Copier.enter_next_object(edit self) {
-  header = @replica.header_at(@scanned)
-  @cursor = Cursor {
-    to_original: @replica.words[@scanned + 1] - @scanned,
-    links_end: @scanned + 1 + header.link_count(),
-    end: @scanned + header.object_size(),
-  }
-
-  @scanned += 1
+inline fn Copier.copy_numbers(
+  edit self,
+  originals: Space,
+  from: Layout,
+  to: Layout,
+  start: Size,
+  end: Size,
+) {
+  numbers = originals.numbers[from.numbers_start + start..from.numbers_start + end]
+  @replica.numbers[to.numbers_start + start..to.numbers_start + end].copy_from(numbers)
 }
 
 // Returns the replica's version of a link, reserving a place for an object that's new to it.
-fn Copier.forward(edit self, originals: Space, address: Int) -> Int {
-  if address == no_link { return no_link }
+inline fn Copier.forward(edit self, originals: Space, link: u32) -> u32 {
+  offset = @forwarding[originals.layout_at(link).ordinal] -% @replica.base
+  u32.of(offset) else @reserve(originals, link)
+}
 
-  original = address - originals.base
-  edit forwarded = @forwarding[original >> 1]
-  if forwarded < @replica.base {
-    // Until the scan gets here, the word after the header says where the original is. There's
-    // always room, since the spaces are the same size and nothing is reserved twice.
-    header = originals.header_at(original)
-    @replica.words[@replica.used] = header.word
-    @replica.words[@replica.used + 1] = original
-    forwarded = @replica.base + @replica.used
-    @replica.used += header.object_size()
-  }
-
-  forwarded
+// There's always room, since the spaces are the same size and nothing is reserved twice.
+fn Copier.reserve(edit self, originals: Space, original: u32) -> u32 {
+  hint.no_inline()
+  Layout { shape, ordinal, .. } = originals.layout_at(original)
+  offset = @replica.place(shape).offset
+  @forwarding[ordinal] = @replica.base + offset
+  @found.push(Found { original, replica: offset })
+  offset
 }
 
 // A long chain looks like one object's work at every link. So after one pause has been wasted, the

@@ -9,7 +9,10 @@ type Rig { editor: Editor, copier: Copier }
 fn Rig.new(capacity: WordCount, root_count: WordCount) -> Rig {
   originals = Space.new(capacity, root_count)
   Rig {
-    editor: Editor { originals, log: WriteLog.new(capacity), unseen_from: 0 },
+    editor: Editor.new(
+      originals,
+      WriteLog.new(capacity, originals.cells.size + originals.numbers.size),
+    ),
     copier: Copier.new(capacity),
   }
 }
@@ -17,7 +20,7 @@ fn Rig.new(capacity: WordCount, root_count: WordCount) -> Rig {
 fn Rig.begin(edit self) { @copier.begin(@editor.originals) }
 
 fn Rig.advance(edit self, budget: Size) -> ignorable Size {
-  @editor.unseen_from = @editor.originals.used
+  @editor.start_logging()
   swap(edit @editor.log, edit @copier.log)
   steps = @copier.advance(@editor.originals, budget)
   expect steps == budget or (steps < budget and @copier.has_caught_up())
@@ -28,7 +31,7 @@ fn Rig.advance(edit self, budget: Size) -> ignorable Size {
 fn Rig.finish(edit self) {
   @advance(1_000_000)
   expect @copier.try_switch(edit @editor.originals, 0).has_switched
-  @editor.unseen_from = 0
+  @editor.stop_logging()
 }
 
 test "a write is kept wherever the scan has got to" {

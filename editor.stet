@@ -1,15 +1,32 @@
 // Allocation and writes, and the barrier that logs them.
-import ./space { Header, Objects, Ref, Space, WordCount, no_link, size_of }
+import ./space { Layout, Objects, Ref, Shape, Space, WordCount, class_count, no_link, size_of }
 import ./write_log { Entry, WriteLog }
 
 // Reads, writes and makes objects during one change. No object moves while it exists.
 pub unique type Editor {
   internal originals: Space,
   internal log: WriteLog,
-  // The copier has never seen the objects from this offset on, so writes to them needn't be logged.
-  // It's 0 between collections.
-  internal unseen_from: Size,
+  is_logging: Bool = false,
+  // This counts the changes that have been logged.
+  serial: Int = 0,
+  // The copier has never seen an object that this change made, so writes to it needn't be logged.
+  // There's one of these for each class.
+  first_made: List<Made>,
 }
+
+data Made { serial: Int = 0, ordinal: Int = 0 }
+
+internal fn Editor.new(take originals: Space, take log: WriteLog) -> Editor {
+  Editor { originals, log, first_made: List.filled(class_count, Made {}) }
+}
+
+// From now on, writes to the objects that already exist are logged.
+internal fn Editor.start_logging(edit self) {
+  @is_logging = true
+  @serial += 1
+}
+
+internal fn Editor.stop_logging(edit self) { @is_logging = false }
 
 pub Editor is Objects {
   fn space(self) -> read Space uses nothing { @originals }
@@ -25,35 +42,46 @@ NoRoom is Shown {
 }
 
 // Makes an object whose links lead nowhere and whose numbers are 0.
-pub fn Editor.new_mutable(edit self, link_count: Size, number_count: Size) -> Ref fails NoRoom {
+pub inline fn Editor.new_mutable(edit self, link_count: Size, number_count: Size) -> Ref
+    fails NoRoom {
   tested claim fails == (size_of(link_count, number_count) > old @originals.room())
   tested claim @log.entries == old @log.entries
 
-  offset = @allocate(link_count, number_count, is_mutable: true)
-  @originals.words[offset + 1..@originals.used].fill(0)
-  Ref { address: @originals.base + offset }
+  Layout { shape, offset, numbers_start, ordinal } =
+    @allocate(link_count, number_count, is_mutable: true)
+  edit first = @first_made[shape.class()]
+  if first.serial != @serial { first = Made { serial: @serial, ordinal } }
+
+  @originals.cells[offset..offset + link_count].fill(no_link)
+  @originals.numbers[numbers_start..numbers_start + number_count].fill(0)
+  @originals.ref_at(offset)
 }
 
 // Makes an object that can never be written to.
-pub fn Editor.new_immutable(edit self, links: [Ref?], numbers: [Int]) -> Ref fails NoRoom {
+pub inline fn Editor.new_immutable(edit self, links: [Ref?], numbers: [Int]) -> Ref fails NoRoom {
   tested claim fails == (size_of(links.size, numbers.size) > old @originals.room())
   tested claim @log.entries == old @log.entries
 
-  offset = @allocate(links.size, numbers.size, is_mutable: false)
-  for index, link in links { @originals.words[offset + 1 + index] = @link_word(link) }
-  numbers_start = offset + 1 + links.size
-  @originals.words[numbers_start..numbers_start + numbers.size].copy_from(numbers)
-  Ref { address: @originals.base + offset }
+  Layout { offset, numbers_start, .. } = @allocate(links.size, numbers.size, is_mutable: false)
+  for index, link in links { @originals.cells[offset + index] = @link_to(link) }
+  @originals.numbers[numbers_start..numbers_start + numbers.size].copy_from(numbers)
+  @originals.ref_at(offset)
 }
 
-fn Editor.allocate(edit self, link_count: Size, number_count: Size, is_mutable: Bool) -> Size {
+inline fn Editor.allocate(
+  edit self,
+  link_count: Size,
+  number_count: Size,
+  is_mutable: Bool,
+) -> Layout {
   size = size_of(link_count, number_count)
   if size > @originals.room() { fail NoRoom { wanted: size, room: @originals.room() } }
 
-  offset = @originals.used
-  @originals.words[offset] = Header.new(link_count, number_count, is_mutable).word
-  @originals.used += size
-  offset
+  @originals.place(Shape {
+    link_count: u32(link_count),
+    number_count: u32(number_count),
+    is_mutable,
+  })
 }
 
 pub fn Editor.set_root(edit self, index: Int, target: Ref?) {
@@ -61,34 +89,40 @@ pub fn Editor.set_root(edit self, index: Int, target: Ref?) {
 }
 
 // Panics if the object is immutable, or has no such link.
-pub fn Editor.set_link(edit self, object: Ref, index: Int, target: Ref?) {
+pub inline fn Editor.set_link(edit self, object: Ref, index: Int, target: Ref?) {
   tested claim logs_only_mutable(old self, self, object)
 
-  offset = @originals.offset_of(object)
-  @write(offset, @originals.link_offset(offset, index), @link_word(target))
+  layout = @originals.layout_of(object)
+  cell = layout.link_offset(index)
+  link = @link_to(target)
+  @note_write(layout, cell)
+  @originals.cells[cell] = link
 }
 
 // Panics if the object is immutable, or has no such number.
-pub fn Editor.set_number(edit self, object: Ref, index: Int, value: Int) {
+pub inline fn Editor.set_number(edit self, object: Ref, index: Int, value: Int) {
   tested claim logs_only_mutable(old self, self, object)
 
-  offset = @originals.offset_of(object)
-  @write(offset, @originals.number_offset(offset, index), value)
+  layout = @originals.layout_of(object)
+  at = layout.number_offset(index)
+  @note_write(layout, @originals.cells.size + at)
+  @originals.numbers[at] = value
 }
 
-// The write barrier. Every write to an existing object comes through here.
-fn Editor.write(edit self, object: Size, field: Size, word: Int) {
-  if not @originals.header_at(object).is_mutable() { panic("this object is immutable") }
+// The write barrier. Every write to an existing object comes through here first.
+inline fn Editor.note_write(edit self, object: Layout, field: Int) {
+  if not object.shape.is_mutable { panic("this object is immutable") }
+  if @is_logging and not @is_new(object) { @log.record(Entry { object: object.offset, field }) }
+}
 
-  @originals.words[field] = word
-  if object < @unseen_from {
-    @log.record(Entry { object: u32(object), field: u32(field) })
-  }
+fn Editor.is_new(self, object: Layout) -> Bool {
+  first = @first_made[object.shape.class()]
+  first.serial == @serial and object.ordinal >= first.ordinal
 }
 
 // Going by the offset keeps a stale Ref out of the heap.
-fn Editor.link_word(self, target: Ref?) -> Int {
-  if target is some(object) { @originals.base + @originals.offset_of(object) } else { no_link }
+inline fn Editor.link_to(self, target: Ref?) -> u32 {
+  if target is some(object) { @originals.offset_of(object) } else { no_link }
 }
 
 // The object was mutable, and nothing was logged about any other.

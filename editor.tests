@@ -2,7 +2,8 @@ import sim
 import tasks
 
 fn new_editor(capacity: WordCount) -> Editor {
-  Editor { originals: Space.new(capacity, 1), log: WriteLog.new(capacity), unseen_from: 0 }
+  originals = Space.new(capacity, 1)
+  Editor.new(originals, WriteLog.new(capacity, originals.cells.size + originals.numbers.size))
 }
 
 test "what's written is read back" {
@@ -32,7 +33,7 @@ test "only writes to objects that the copier may have seen are logged" {
   editor.set_number(seen, 0, 1)
   expect editor.log.size() == 0
 
-  editor.unseen_from = editor.originals.used
+  editor.start_logging()
   unseen = editor.new_mutable(1, 0)
   constant = editor.new_immutable([seen], [1, 2])
   editor.set_link(unseen, 0, constant)

@@ -55,7 +55,7 @@ pub fn Heap.new(options: Options) -> Heap uses Noticeboard, Workbench {
   Heap {
     options,
     room_after_switch: originals.room(),
-    editor: Editor { originals, log: WriteLog.new(0), unseen_from: 0 },
+    editor: Editor.new(originals, WriteLog.new(0)),
     copier: Copier.new(options.capacity),
   }
 }
@@ -93,14 +93,14 @@ fn Heap.begin_logging(edit self) -> Usage {
   var copier = @fetch_copier()
   swap(edit @editor.log, edit copier.log)
   @copier = copier
-  @editor.unseen_from = @editor.originals.used
+  @editor.start_logging()
   Usage { words: @editor.originals.used, log_size: @editor.log.size() }
 }
 
 fn Heap.end_logging(edit self, before: Usage) {
   var copier = @fetch_copier()
   swap(edit @editor.log, edit copier.log)
-  @editor.unseen_from = 0
+  @editor.stop_logging()
   if edit @pacer is some(pacer) {
     originals = @editor.originals
     change = Change {

@@ -1,88 +1,273 @@
 // How objects are laid out in a space, and how they're read.
 //
-// An object is a header word, then its links, and then its numbers. The first object in a space
-// holds the roots. A space has no forwarding information, which is the copier's alone.
+// Following links is mostly waiting for memory, so they're packed as tightly as they can be. They
+// take 32 bits each, in a list of *cells* that's apart from the numbers, and an object is known by
+// the offset of its first link there.
+//
+//     | page | page | page |   free   | header, links | header, roots |
+//
+// A small object has no header. It's in a *page* of objects that all have its shape, and where its
+// numbers are follows from its place in that. A large one has a header before its links.
+//
+// A space has no forwarding information, which is the copier's alone.
 
-// A header has 31 bits for each of its counts, which limits a space to 16 GiB.
+import hint
+
+// Sizes count a word for each field and one for the object, however it's stored.
 pub type WordCount = Int where 0 <= it < 1 << 31
 
-const count_mask = (1 << 31) - 1
-
-// What a link holds when it leads nowhere. No object has this address.
-internal const no_link = 0
+// What a link holds when it leads nowhere. The first page is left empty, so no object is there.
+internal const no_link: u32 = 0
 
 // Refers to an object until the next switch. Use it only with the heap that it came from.
-pub type Ref { internal address: Int }
+pub type Ref { internal address: u64 }
 
 Ref is Equal
 
-// Returns how many words an object takes. It's at least two, since the copier keeps a note in the
-// word after a header.
+// Returns how many words an object takes, which is at least two.
 pub fn size_of(link_count: Size, number_count: Size) -> Int {
   1 + max(link_count + number_count, 1)
 }
 
-internal data Header { word: Int }
+internal data Shape { link_count: u32, number_count: u32, is_mutable: Bool }
 
-internal fn Header.new(link_count: WordCount, number_count: WordCount, is_mutable: Bool) -> Header {
-  Header { word: (number_count << 32) | (link_count << 1) | Int(is_mutable) }
+// A small object has fewer links than this, and fewer numbers.
+const small_limit = 16
+const small_shape_count = 2 * small_limit * small_limit
+
+internal fn Shape.size(self) -> Int { size_of(@link_count, @number_count) }
+
+fn Shape.is_small(self) -> Bool { @link_count < small_limit and @number_count < small_limit }
+
+// Each small shape is a class of its own, and the large ones share the last.
+internal const class_count = small_shape_count + 1
+
+internal fn Shape.class(self) -> Size {
+  if not @is_small() { return small_shape_count }
+  2 * (small_limit * Int(@link_count) + @number_count) + Int(@is_mutable)
 }
 
-internal fn Header.is_mutable(self) -> Bool { (@word & 1) == 1 }
+// An object with no links still takes a cell, so that it has an offset of its own.
+fn Shape.stride(self) -> Int { max(@link_count, 1) }
 
-internal fn Header.link_count(self) -> WordCount { (@word >> 1) & count_mask }
+// Where an object's fields are. Ordinals number a space's objects from 1, with few gaps, and a
+// later object of a class has a higher one.
+internal data Layout { shape: Shape, offset: u32, numbers_start: Offset, ordinal: Offset }
 
-internal fn Header.number_count(self) -> WordCount { (@word >> 32) & count_mask }
+type Offset = Int where 0 <= it < 1 << 60
 
-internal fn Header.object_size(self) -> Int { size_of(@link_count(), @number_count()) }
+data Page {
+  numbers_start: u32 = 0,
+  first_ordinal: u32 = 0,
+  // Multiplying by this divides by the stride, with `reciprocal_bits` after the point.
+  reciprocal: u32 = 0,
+  link_count: u8 = 0,
+  number_count: u8 = 0,
+  is_mutable: Bool = false,
+}
 
-// An object's address is `base` plus its offset in `words`. Each new space begins where the last
-// one's addresses ended, so the ordinary bounds check catches a Ref from before a switch.
-internal data Space { words: List<Int> = [], base: Int = no_link + 1, used: Size = 0 }
+const reciprocal_bits = 16
+
+// The cells that are left in a shape's newest page.
+data FreeCells { start: u32 = 0, end: u32 = 0 }
+
+// A header holds the link count with the mutability, the number count, where the numbers start,
+// and the ordinal.
+const header_size = 4
+
+type PageBits = Int where 6 <= it <= 12
+
+// Leaves room to add any offset.
+type Base = u64 where it <= 0xffff_ffff_0000_0000
+
+// An object's address is `base` plus its offset. Each new space begins where the last one's
+// addresses ended, so the ordinary bounds check catches a Ref from before a switch.
+internal data Space {
+  cells: List<u32> = [],
+  numbers: List<Int> = [],
+  pages: List<Page> = [],
+  page_bits: PageBits = 6,
+  base: Base = 0,
+  roots_offset: u32 = 0,
+  // These two are in words.
+  capacity: WordCount = 0,
+  used: WordCount = 0,
+  // There's one of these for each small shape.
+  free_cells: List<FreeCells> = [],
+  lowest_header: u32 = 0,
+  numbers_used: u32 = 0,
+  ordinals_used: u32 = 0,
+}
 
 // Returns a space that holds only its roots, which lead nowhere.
 internal fn Space.new(capacity: WordCount, root_count: WordCount) -> Space {
   require size_of(root_count, 0) <= capacity
 
-  var words = resident_zeros(capacity)
-  words[0] = Header.new(root_count, 0, is_mutable: true).word
-  Space { words, used: size_of(root_count, 0) }
+  var space = Space.without_roots(capacity)
+  _ = space.restart(root_count)
+  space
 }
 
-// The system only maps a new list of zeros as it's touched, which would stall some later batch or
-// switch. Starting with ones has that done now.
-internal fn resident_zeros(size: Size) -> List<Int> {
-  var words = List.filled(size, 1)
-  words.fill(0)
-  words
+// The lists have room for any objects that fit the capacity, but the system only maps what's used.
+internal fn Space.without_roots(capacity: WordCount) -> Space {
+  page_bits = (capacity.bit_width() - 8).clamp(6, 12)
+
+  // Neither a header nor the unused end of a page takes an object past 5 cells for 4 words. Besides
+  // that there's the empty page, and each shape's newest one may be nearly empty.
+  spare_cells = (2 + min(small_shape_count, capacity / 2)) << page_bits
+  cell_count = capacity * 5 / 4 + spare_cells
+
+  var pages = List<Page>()
+  pages.reserve(cell_count >> page_bits)
+  Space {
+    cells: List.filled(cell_count, no_link),
+    numbers: List.filled(capacity + min(small_limit * spare_cells, spare_numbers << page_bits), 0),
+    pages,
+    page_bits,
+    capacity,
+    free_cells: List.filled(small_shape_count, FreeCells {}),
+  }
 }
 
-internal fn Space.room(self) -> Int { @words.size - @used }
+// The numbers that go with one cell of every small shape, rounded up.
+const spare_numbers = List
+  .filled_by(small_limit, link_count => {
+    (small_limit * (small_limit - 1)).ceil_div(max(link_count, 1))
+  })
+  .sum()
 
-internal fn Space.roots(self) -> Ref { Ref { address: @base } }
-
-internal fn Space.offset_of(self, object: Ref) -> Size {
-  tested claim result < @words.size
-
-  offset = object.address - @base
-  if not 0 <= offset < @words.size { panic("this Ref is from before a switch, or another heap") }
-  offset
+// Returns a limit on the ordinals, whatever objects the space holds.
+internal fn Space.ordinal_limit(self) -> Size {
+  @capacity / 2 + (min(small_shape_count, @capacity / 2) << @page_bits)
 }
 
-internal fn Space.header_at(self, offset: Int) -> Header { Header { word: @words[offset] } }
+// Forgets every object, and makes a place for the roots.
+internal fn Space.restart(edit self, root_count: WordCount) -> Layout {
+  @pages.clear()
+  @pages.push(Page {})
+  @free_cells.fill(FreeCells {})
+  @lowest_header = u32(@cells.size)
+  @numbers_used = 0
+  @ordinals_used = 1
+  @used = size_of(root_count, 0)
 
-internal fn Space.link_offset(self, object: Size, index: Int) -> Size {
-  if not 0 <= index < @header_at(object).link_count() { panic("there's no such link") }
-  object + 1 + index
+  roots = @place_large(Shape { link_count: u32(root_count), number_count: 0, is_mutable: true })
+  @roots_offset = roots.offset
+  roots
 }
 
-internal fn Space.number_offset(self, object: Size, index: Int) -> Size {
-  header = @header_at(object)
-  if not 0 <= index < header.number_count() { panic("there's no such number") }
-  object + 1 + header.link_count() + index
+internal fn Space.room(self) -> Int { @capacity - @used }
+
+internal fn Space.roots(self) -> Ref { @ref_at(@roots_offset) }
+
+internal fn Space.root_count(self) -> Int { @cells.size - @roots_offset }
+
+// Makes a place for an object that fits. Its fields are left holding whatever was there.
+internal inline fn Space.place(edit self, shape: Shape) -> Layout {
+  @used += shape.size()
+  if not shape.is_small() { return @place_large(shape) }
+
+  var free = @free_cells[shape.class()]
+  if free.start + shape.stride() > free.end { free = @add_page(shape) }
+  @free_cells[shape.class()] = FreeCells { ..free, start: u32(free.start + shape.stride()) }
+  Layout { ..@layout_in(@pages[free.start >> @page_bits], free.start), shape }
 }
 
-fn Space.header_of(self, object: Ref) -> Header { @header_at(@offset_of(object)) }
+fn Space.add_page(edit self, shape: Shape) -> FreeCells {
+  hint.no_inline()
+  start = @pages.size << @page_bits
+  @pages.push(Page {
+    numbers_start: @numbers_used,
+    first_ordinal: @ordinals_used,
+    reciprocal: u32((1 << reciprocal_bits).ceil_div(shape.stride())),
+    link_count: u8(shape.link_count),
+    number_count: u8(shape.number_count),
+    is_mutable: shape.is_mutable,
+  })
+
+  object_count = u32((1 << @page_bits) / shape.stride())
+  @numbers_used += object_count * shape.number_count
+  @ordinals_used += object_count
+  FreeCells { start: u32(start), end: u32(start + (1 << @page_bits)) }
+}
+
+fn Space.place_large(edit self, shape: Shape) -> Layout {
+  offset = @lowest_header - shape.link_count
+  @lowest_header = offset - header_size
+  first = (shape.link_count << 1) | u32(Int(shape.is_mutable))
+  @cells[@lowest_header..offset].copy_from([
+    first,
+    shape.number_count,
+    @numbers_used,
+    @ordinals_used,
+  ])
+
+  layout = Layout { shape, offset, numbers_start: @numbers_used, ordinal: @ordinals_used }
+  @numbers_used += shape.number_count
+  @ordinals_used += 1
+  layout
+}
+
+internal fn Space.ref_at(self, offset: u32) -> Ref { Ref { address: @base + offset } }
+
+// An address from before a switch is below the base, and wraps to one far past the end.
+internal inline fn Space.offset_of(self, object: Ref) -> u32 {
+  tested claim result <= @roots_offset
+
+  offset = object.address -% @base
+  if offset > @roots_offset { panic("this Ref is from before a switch, or another heap") }
+  u32(offset)
+}
+
+internal inline fn Space.layout_of(self, object: Ref) -> Layout { @layout_at(@offset_of(object)) }
+
+internal inline fn Space.layout_at(self, offset: u32) -> Layout {
+  if @pages.get(offset >> @page_bits) is some(page) { return @layout_in(page, offset) }
+
+  header = @cells[Int(offset) - header_size..offset]
+  Layout {
+    shape: Shape {
+      link_count: header[0] >> 1,
+      number_count: header[1],
+      is_mutable: (header[0] & 1) == 1,
+    },
+    offset,
+    numbers_start: header[2],
+    ordinal: header[3],
+  }
+}
+
+inline fn Space.layout_in(self, page: Page, offset: u32) -> Layout {
+  Page { link_count, number_count, is_mutable, .. } = page
+  position = ((offset & ((1 << @page_bits) - 1)) * Int(page.reciprocal)) >> reciprocal_bits
+  Layout {
+    shape: Shape { link_count, number_count, is_mutable },
+    offset,
+    numbers_start: page.numbers_start + position * number_count,
+    ordinal: page.first_ordinal + position,
+  }
+}
+
+// Starts to fetch an object's first fields from memory.
+internal inline fn Space.prefetch(self, offset: u32) {
+  @cells.prefetch(offset)
+  @numbers.prefetch(@layout_at(offset).numbers_start)
+}
+
+internal inline fn Layout.link_offset(self, index: Int) -> Size {
+  if not 0 <= index < @shape.link_count { panic("there's no such link") }
+  @offset + index
+}
+
+internal inline fn Layout.number_offset(self, index: Int) -> Size {
+  if not 0 <= index < @shape.number_count { panic("there's no such number") }
+  @numbers_start + index
+}
+
+inline fn Space.link_at(self, cell: Int) -> Ref? {
+  target = @cells[cell]
+  if target == no_link { none } else { @ref_at(target) }
+}
 
 // Whatever objects can be read from. A read panics if the object has no such field.
 pub trait Objects { internal space(self) -> read Space uses nothing }
@@ -91,34 +276,38 @@ Space is Objects {
   fn space(self) -> read Space { self }
 }
 
-pub fn Objects.root(self, index: Int) -> Ref? uses nothing { @link(@space().roots(), index) }
-
-pub fn Objects.link(self, object: Ref, index: Int) -> Ref? uses nothing {
+pub inline fn Objects.root(self, index: Int) -> Ref? uses nothing {
   space = @space()
-  address = space.words[space.link_offset(space.offset_of(object), index)]
-  if address == no_link { none } else { Ref { address } }
+  if not 0 <= index < space.root_count() { panic("there's no such link") }
+  space.link_at(space.roots_offset + index)
 }
 
-pub fn Objects.number(self, object: Ref, index: Int) -> Int uses nothing {
+pub inline fn Objects.link(self, object: Ref, index: Int) -> Ref? uses nothing {
   space = @space()
-  space.words[space.number_offset(space.offset_of(object), index)]
+  space.link_at(space.layout_of(object).link_offset(index))
+}
+
+pub inline fn Objects.number(self, object: Ref, index: Int) -> Int uses nothing {
+  space = @space()
+  space.numbers[space.layout_of(object).number_offset(index)]
 }
 
 // Lends all of an object's numbers, without copying them.
-pub fn Objects.numbers(self, object: Ref) -> [Int] uses nothing {
+pub inline fn Objects.numbers(self, object: Ref) -> [Int] uses nothing {
   from self
 
   space = @space()
-  offset = space.offset_of(object)
-  header = space.header_at(offset)
-  start = offset + 1 + header.link_count()
-  space.words[start..start + header.number_count()]
+  Layout { shape, offset, numbers_start, .. } = space.layout_of(object)
+
+  // A caller that picks a link by these numbers would otherwise wait for memory twice.
+  space.cells.prefetch(offset)
+  space.numbers[numbers_start..numbers_start + shape.number_count]
 }
 
 pub fn Objects.link_count(self, object: Ref) -> Size uses nothing {
-  @space().header_of(object).link_count()
+  @space().layout_of(object).shape.link_count
 }
 
 pub fn Objects.is_mutable(self, object: Ref) -> Bool uses nothing {
-  @space().header_of(object).is_mutable()
+  @space().layout_of(object).shape.is_mutable
 }

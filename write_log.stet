@@ -5,8 +5,9 @@
 import bitset { BitSet }
 import ./space { WordCount }
 
-// The offsets of an object's header and of one of its fields, in the originals.
-internal data Entry { object: u32, field: u32 }
+// An object's offset in the originals, and one of its fields. Fields are numbered through the
+// space's cells, and then on through its numbers.
+internal data Entry { object: u32, field: Size }
 
 internal type WriteLog { internal readonly entries: List<Entry>, fields: BitSet }
   claim every field: Int {
@@ -16,13 +17,13 @@ internal type WriteLog { internal readonly entries: List<Entry>, fields: BitSet 
   claim every i in 0..@entries.size, j in 0..i { @entries[i].field != @entries[j].field }
 
 // Returns a log with room for every field of a space, so that no write waits for it to grow.
-internal fn WriteLog.new(capacity: WordCount) -> WriteLog {
+internal fn WriteLog.new(capacity: WordCount, field_count: Size = 0) -> WriteLog {
   var entries = List<Entry>()
   entries.reserve(capacity)
 
   // Starting with ones has the system map these pages now. Otherwise the first change to be logged
   // would wait for one at each scattered write.
-  var bits = List.filled(capacity.ceil_div(64), u64(1))
+  var bits = List.filled(field_count.ceil_div(64), u64(1))
   bits.fill(0)
   WriteLog { entries, fields: BitSet.of_words(bits) }
 }

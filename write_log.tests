@@ -1,5 +1,5 @@
 test "repeats are merged until the field is replayed" {
-  var log = WriteLog.new(100)
+  var log = WriteLog.new(100, 100)
   cost = Entry { object: 62, field: 63 }
   age = Entry { object: 62, field: 64 }
   for entry in [cost, age, cost, age, age] { log.record(entry) }
@@ -14,7 +14,7 @@ test "repeats are merged until the field is replayed" {
 type Step = record(u8) | pop
 
 test "the log holds the set of fields that are written and not yet replayed" (steps: List<Step>) {
-  var log = WriteLog.new(256), waiting = Set<u32>()
+  var log = WriteLog.new(256, 256), waiting = Set<Int>()
   for step in steps {
     match step {
       :record(field) => {
