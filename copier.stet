@@ -5,11 +5,10 @@
 // scan of that queue gets there, and the work can stop at any word of the largest object. A *step*
 // copies one word, or replays one logged write.
 import hint
-import ./space { Layout, Space, WordCount, no_link }
+import ./layout { Layout, Shape }
+import ./scan_queue { ScanQueue }
+import ./space { Space, WordCount, no_link }
 import ./write_log { Entry, WriteLog }
-
-// An object's offsets in the two spaces.
-data Found { original: u32, replica: u32 }
 
 // How many objects ahead of the scan their fields are fetched from memory.
 const lookahead = 16
@@ -22,10 +21,9 @@ internal unique type Copier {
   // Each original's address in the replica, by its ordinal. Addresses only grow, so anything below
   // the replica's base is left from an earlier collection, and this never needs clearing.
   forwarding: List<u64>,
-  found: List<Found>,
-  // The objects before this one in `found` match the originals, apart from fields in the log. So do
-  // its own first `words_done` words.
-  next: Size = 0,
+  // The objects that have left the queue match the originals, apart from fields in the log. So do
+  // the first `words_done` words of the next.
+  queue: ScanQueue,
   words_done: Size = 0,
   // The words that have been copied in all.
   internal readonly scanned: Size = 0,
@@ -35,12 +33,10 @@ internal unique type Copier {
 
 internal fn Copier.new(capacity: WordCount) -> Copier {
   replica = Space.without_roots(capacity)
-  var found = List<Found>()
-  found.reserve(capacity / 2)
   Copier {
     log: WriteLog.new(capacity, replica.cells.size + replica.numbers.size),
     forwarding: List.filled(replica.ordinal_limit(), 0),
-    found,
+    queue: ScanQueue.new(capacity),
     replica,
   }
 }
@@ -53,10 +49,7 @@ internal fn Copier.begin(edit self, originals: Space) {
 
   // A link to nowhere has ordinal 0, so this saves testing for one.
   @forwarding[0] = @replica.base + no_link
-  @found.clear()
-  @found.push(Found { original: originals.roots_offset, replica: roots.offset })
-  @next = 0
-  @words_done = 0
+  @queue.push(originals.roots_offset, roots, @replica.pages)
   @scanned = 0
 }
 
@@ -92,100 +85,114 @@ fn Copier.replay(edit self, originals: Space, entry: Entry) {
   to = @replica.layout_at(u32(address - @replica.base))
   number = entry.field - originals.cells.size
   if number < 0 {
-    link = @forward(originals, originals.cells[entry.field])
-    @replica.cells[entry.field - from.offset + to.offset] = link
+    cell = entry.field - from.offset + to.offset
+    @replica.cells[cell] = originals.cells[entry.field]
+    @forward_cells(originals, cell, cell + 1)
   } else {
     @replica.numbers[number - from.numbers_start + to.numbers_start] = originals.numbers[number]
   }
 }
 
-fn Copier.scan(edit self, originals: Space, budget: Size) {
+simd fn Copier.scan(edit self, originals: Space, budget: Size) {
   var left: Size = budget
-  while left > 0 and @found.get(@next) is some(object) {
-    from = originals.layout_at(object.original)
-    to = @replica.layout_at(object.replica)
-    if @found.get(@next + lookahead) is some(later) { originals.prefetch(later.original) }
-
-    size = from.shape.size()
-    if @words_done == 0 and size <= left {
-      @copy_links(originals, from, to, 0, from.shape.link_count)
-      @copy_numbers(originals, from, to, 0, from.shape.number_count)
-      @next += 1
-      left -= size
+  while left > 0 and @queue.first_run() is some(run) {
+    to = @replica.layout_at(run.offset)
+    count = min(run.count, left / to.shape.size())
+    if @words_done == 0 and count > 0 {
+      @copy_whole(originals, to, u32(count))
+      left -= count * to.shape.size()
     } else {
-      left -= @copy_part(originals, from, to, left)
+      left -= @copy_part(originals, to, left)
     }
   }
 
   @scanned += budget - left
 }
 
-// Copies as much of the next object as fits the budget, and returns the steps that it took.
-inline fn Copier.copy_part(
-  edit self,
-  originals: Space,
-  from: Layout,
-  to: Layout,
-  budget: Size,
-) -> Size {
-  (link_count, number_count) = (Int(from.shape.link_count), Int(from.shape.number_count))
-  steps = min(from.shape.size() - @words_done, budget)
+// Copies the first objects of the next run, which starts at `to`.
+inline fn Copier.copy_whole(edit self, originals: Space, to: Layout, count: u32) {
+  Shape { link_count, number_count, .. } = to.shape
+  edit links = @replica.cells[to.offset..]
+  edit numbers = @replica.numbers[to.numbers_start..]
+  waiting = @queue.waiting()
+  for index, offset in waiting[..count] {
+    if waiting.get(index + lookahead) is some(later) { originals.prefetch(later) }
 
-  // These count fields, which come after the object's own word.
-  (start, end) = (@words_done - 1, @words_done + steps - 1)
-  @copy_links(originals, from, to, start.clamp(0, link_count), min(end, link_count))
-  @copy_numbers(
-    originals,
-    from,
-    to,
-    (start - link_count).clamp(0, number_count),
-    (end - link_count).clamp(0, number_count),
-  )
+    start = originals.layout_at(offset).numbers_start
+    copy_few(edit links.chunk(index, link_count), originals.cells[offset..][..link_count])
+    copy_few(edit numbers.chunk(index, number_count), originals.numbers[start..][..number_count])
+  }
 
-  @words_done += steps
-  if @words_done == from.shape.size() { (@next, @words_done) = (@next + 1, 0) }
-  steps
+  @queue.remove(count, to.shape)
+  @forward_cells(originals, to.offset, to.offset + Int(count) * link_count)
 }
 
-inline fn Copier.copy_links(
-  edit self,
-  originals: Space,
-  from: Layout,
-  to: Layout,
-  start: Size,
-  end: Size,
-) {
-  for index, link in originals.cells[from.offset + start..from.offset + end] {
-    @replica.cells[to.offset + start + index] = @forward(originals, link)
+// Two moves of a fixed size are quicker than a call. The compiler already does that for fewer.
+inline fn copy_few<T: Plain>(edit to: [T], from: [T]) {
+  require to.size == from.size
+
+  if 4 <= from.size <= 8 {
+    to[..4].copy_from(from[..4])
+    to[from.size - 4..][..4].copy_from(from[from.size - 4..][..4])
+  } else {
+    to.copy_from(from)
   }
 }
 
-inline fn Copier.copy_numbers(
-  edit self,
-  originals: Space,
-  from: Layout,
-  to: Layout,
-  start: Size,
-  end: Size,
-) {
-  numbers = originals.numbers[from.numbers_start + start..from.numbers_start + end]
-  @replica.numbers[to.numbers_start + start..to.numbers_start + end].copy_from(numbers)
+// Copies as much of the next object as fits the budget, and returns the steps that it took.
+inline fn Copier.copy_part(edit self, originals: Space, to: Layout, budget: Size) -> Size {
+  from = originals.layout_at(@queue.waiting()[0])
+  (link_count, number_count) = (Int(to.shape.link_count), Int(to.shape.number_count))
+  steps = min(to.shape.size() - @words_done, budget)
+
+  // These count fields, which come after the object's own word.
+  (start, end) = (@words_done - 1, @words_done + steps - 1)
+  (first_link, links_end) = (start.clamp(0, link_count), min(end, link_count))
+  links = originals.cells[from.offset..][first_link..links_end]
+  @replica.cells[to.offset..][first_link..links_end].copy_from(links)
+  @forward_cells(originals, to.offset + first_link, to.offset + links_end)
+
+  first_number = max(start - link_count, 0)
+  numbers_end = (end - link_count).clamp(0, number_count)
+  numbers = originals.numbers[from.numbers_start..][first_number..numbers_end]
+  @replica.numbers[to.numbers_start..][first_number..numbers_end].copy_from(numbers)
+
+  @words_done += steps
+  if @words_done == to.shape.size() {
+    @queue.remove(1, to.shape)
+    @words_done = 0
+  }
+
+  steps
 }
 
-// Returns the replica's version of a link, reserving a place for an object that's new to it.
-inline fn Copier.forward(edit self, originals: Space, link: u32) -> u32 {
-  offset = @forwarding[originals.layout_at(link).ordinal] -% @replica.base
-  u32.of(offset) else @reserve(originals, link)
+// Makes these links of the replica, which lead to originals, lead to their replicas.
+simd fn Copier.forward_cells(edit self, originals: Space, start: Size, end: Size) {
+  hint.no_inline()
+  var at = start
+  while at < end {
+    at += forward_known(edit @replica.cells[at..end], originals, @forwarding, @replica.base)
+    if at == end { break }
+    @replica.cells[at] = @reserve(originals, @replica.cells[at])
+    at += 1
+  }
+}
+
+inline fn forward_known(edit links: [u32], originals: Space, forwarding: [u64], base: u64) -> Size {
+  for index, edit link in links {
+    link = u32.of(forwarding[originals.layout_at(link).ordinal] -% base) else return index
+  }
+
+  links.size
 }
 
 // There's always room, since the spaces are the same size and nothing is reserved twice.
-fn Copier.reserve(edit self, originals: Space, original: u32) -> u32 {
-  hint.no_inline()
+inline fn Copier.reserve(edit self, originals: Space, original: u32) -> u32 {
   Layout { shape, ordinal, .. } = originals.layout_at(original)
-  offset = @replica.place(shape).offset
-  @forwarding[ordinal] = @replica.base + offset
-  @found.push(Found { original, replica: offset })
-  offset
+  place = @replica.place(shape)
+  @forwarding[ordinal] = @replica.base + place.offset
+  @queue.push(original, place, @replica.pages)
+  place.offset
 }
 
 // A long chain looks like one object's work at every link. So after one pause has been wasted, the

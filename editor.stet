@@ -1,5 +1,6 @@
 // Allocation and writes, and the barrier that logs them.
-import ./space { Layout, Objects, Ref, Shape, Space, WordCount, class_count, no_link, size_of }
+import ./layout { Layout, Shape, class_count, size_of }
+import ./space { Objects, Ref, Space, WordCount, no_link }
 import ./write_log { Entry, WriteLog }
 
 // Reads, writes and makes objects during one change. No object moves while it exists.

@@ -1,5 +1,6 @@
 // A heap's size, and how its collector works. A step copies one word, or replays one logged write.
-import ./space { WordCount, size_of }
+import ./layout { size_of }
+import ./space { WordCount }
 
 pub data Options {
   // The words in each of the two spaces.

@@ -11,6 +11,7 @@ import tasks { Notify }
 import ./copier { Copier }
 import ./editor
 import ./handover { Board, Job, JobSlot, Noticeboard, Workbench }
+import ./layout
 import ./options
 import ./pacer { Change, Pacer }
 import ./space { Space }
@@ -45,5 +46,5 @@ pub fn run_copier() uses Noticeboard, Workbench, tasks { handover.run_batches() 
 
 // Returns how many words an object takes, for asking a safepoint for room.
 pub fn size_of(link_count: Size, number_count: Size) -> Int {
-  space.size_of(link_count, number_count)
+  layout.size_of(link_count, number_count)
 }

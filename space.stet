@@ -12,6 +12,7 @@
 // A space has no forwarding information, which is the copier's alone.
 
 import hint
+import ./layout { Layout, PageTable, Shape, size_of, small_limit, small_shape_count }
 
 // Sizes count a word for each field and one for the object, however it's stored.
 pub type WordCount = Int where 0 <= it < 1 << 31
@@ -24,58 +25,12 @@ pub type Ref { internal address: u64 }
 
 Ref is Equal
 
-// Returns how many words an object takes, which is at least two.
-pub fn size_of(link_count: Size, number_count: Size) -> Int {
-  1 + max(link_count + number_count, 1)
-}
-
-internal data Shape { link_count: u32, number_count: u32, is_mutable: Bool }
-
-// A small object has fewer links than this, and fewer numbers.
-const small_limit = 16
-const small_shape_count = 2 * small_limit * small_limit
-
-internal fn Shape.size(self) -> Int { size_of(@link_count, @number_count) }
-
-fn Shape.is_small(self) -> Bool { @link_count < small_limit and @number_count < small_limit }
-
-// Each small shape is a class of its own, and the large ones share the last.
-internal const class_count = small_shape_count + 1
-
-internal fn Shape.class(self) -> Size {
-  if not @is_small() { return small_shape_count }
-  2 * (small_limit * Int(@link_count) + @number_count) + Int(@is_mutable)
-}
-
-// An object with no links still takes a cell, so that it has an offset of its own.
-fn Shape.stride(self) -> Int { max(@link_count, 1) }
-
-// Where an object's fields are. Ordinals number a space's objects from 1, with few gaps, and a
-// later object of a class has a higher one.
-internal data Layout { shape: Shape, offset: u32, numbers_start: Offset, ordinal: Offset }
-
-type Offset = Int where 0 <= it < 1 << 60
-
-data Page {
-  numbers_start: u32 = 0,
-  first_ordinal: u32 = 0,
-  // Multiplying by this divides by the stride, with `reciprocal_bits` after the point.
-  reciprocal: u32 = 0,
-  link_count: u8 = 0,
-  number_count: u8 = 0,
-  is_mutable: Bool = false,
-}
-
-const reciprocal_bits = 16
-
 // The cells that are left in a shape's newest page.
 data FreeCells { start: u32 = 0, end: u32 = 0 }
 
 // A header holds the link count with the mutability, the number count, where the numbers start,
 // and the ordinal.
 const header_size = 4
-
-type PageBits = Int where 6 <= it <= 12
 
 // Leaves room to add any offset.
 type Base = u64 where it <= 0xffff_ffff_0000_0000
@@ -85,8 +40,7 @@ type Base = u64 where it <= 0xffff_ffff_0000_0000
 internal data Space {
   cells: List<u32> = [],
   numbers: List<Int> = [],
-  pages: List<Page> = [],
-  page_bits: PageBits = 6,
+  pages: PageTable = PageTable.empty(),
   base: Base = 0,
   roots_offset: u32 = 0,
   // These two are in words.
@@ -116,14 +70,10 @@ internal fn Space.without_roots(capacity: WordCount) -> Space {
   // that there's the empty page, and each shape's newest one may be nearly empty.
   spare_cells = (2 + min(small_shape_count, capacity / 2)) << page_bits
   cell_count = capacity * 5 / 4 + spare_cells
-
-  var pages = List<Page>()
-  pages.reserve(cell_count >> page_bits)
   Space {
     cells: List.filled(cell_count, no_link),
     numbers: List.filled(capacity + min(small_limit * spare_cells, spare_numbers << page_bits), 0),
-    pages,
-    page_bits,
+    pages: PageTable.new(page_bits, cell_count),
     capacity,
     free_cells: List.filled(small_shape_count, FreeCells {}),
   }
@@ -138,13 +88,12 @@ const spare_numbers = List
 
 // Returns a limit on the ordinals, whatever objects the space holds.
 internal fn Space.ordinal_limit(self) -> Size {
-  @capacity / 2 + (min(small_shape_count, @capacity / 2) << @page_bits)
+  @capacity / 2 + min(small_shape_count, @capacity / 2) * @pages.page_size()
 }
 
 // Forgets every object, and makes a place for the roots.
 internal fn Space.restart(edit self, root_count: WordCount) -> Layout {
-  @pages.clear()
-  @pages.push(Page {})
+  @pages.restart()
   @free_cells.fill(FreeCells {})
   @lowest_header = u32(@cells.size)
   @numbers_used = 0
@@ -170,25 +119,18 @@ internal inline fn Space.place(edit self, shape: Shape) -> Layout {
   var free = @free_cells[shape.class()]
   if free.start + shape.stride() > free.end { free = @add_page(shape) }
   @free_cells[shape.class()] = FreeCells { ..free, start: u32(free.start + shape.stride()) }
-  Layout { ..@layout_in(@pages[free.start >> @page_bits], free.start), shape }
+  Layout { ..@pages.layout_at(free.start), shape }
 }
 
 fn Space.add_page(edit self, shape: Shape) -> FreeCells {
   hint.no_inline()
-  start = @pages.size << @page_bits
-  @pages.push(Page {
-    numbers_start: @numbers_used,
-    first_ordinal: @ordinals_used,
-    reciprocal: u32((1 << reciprocal_bits).ceil_div(shape.stride())),
-    link_count: u8(shape.link_count),
-    number_count: u8(shape.number_count),
-    is_mutable: shape.is_mutable,
-  })
+  start = @pages.end()
+  @pages.add(shape, @numbers_used, @ordinals_used)
 
-  object_count = u32((1 << @page_bits) / shape.stride())
+  object_count = u32(@pages.page_size() / shape.stride())
   @numbers_used += object_count * shape.number_count
   @ordinals_used += object_count
-  FreeCells { start: u32(start), end: u32(start + (1 << @page_bits)) }
+  FreeCells { start, end: @pages.end() }
 }
 
 fn Space.place_large(edit self, shape: Shape) -> Layout {
@@ -222,7 +164,7 @@ internal inline fn Space.offset_of(self, object: Ref) -> u32 {
 internal inline fn Space.layout_of(self, object: Ref) -> Layout { @layout_at(@offset_of(object)) }
 
 internal inline fn Space.layout_at(self, offset: u32) -> Layout {
-  if @pages.get(offset >> @page_bits) is some(page) { return @layout_in(page, offset) }
+  if @pages.covers(offset) { return @pages.layout_at(offset) }
 
   header = @cells[Int(offset) - header_size..offset]
   Layout {
@@ -237,31 +179,10 @@ internal inline fn Space.layout_at(self, offset: u32) -> Layout {
   }
 }
 
-inline fn Space.layout_in(self, page: Page, offset: u32) -> Layout {
-  Page { link_count, number_count, is_mutable, .. } = page
-  position = ((offset & ((1 << @page_bits) - 1)) * Int(page.reciprocal)) >> reciprocal_bits
-  Layout {
-    shape: Shape { link_count, number_count, is_mutable },
-    offset,
-    numbers_start: page.numbers_start + position * number_count,
-    ordinal: page.first_ordinal + position,
-  }
-}
-
 // Starts to fetch an object's first fields from memory.
 internal inline fn Space.prefetch(self, offset: u32) {
   @cells.prefetch(offset)
   @numbers.prefetch(@layout_at(offset).numbers_start)
-}
-
-internal inline fn Layout.link_offset(self, index: Int) -> Size {
-  if not 0 <= index < @shape.link_count { panic("there's no such link") }
-  @offset + index
-}
-
-internal inline fn Layout.number_offset(self, index: Int) -> Size {
-  if not 0 <= index < @shape.number_count { panic("there's no such number") }
-  @numbers_start + index
 }
 
 inline fn Space.link_at(self, cell: Int) -> Ref? {
