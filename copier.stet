@@ -4,8 +4,11 @@
 // Finding an object only reserves its place, and adds it to a queue. Its fields are copied when the
 // scan of that queue gets there, and the work can stop at any word of the largest object. A *step*
 // copies one word, or replays one logged write.
-import hint
-import ./layout { Layout, Shape }
+//
+// Most of the time goes into looking up where links lead in the replica, which doesn't need the
+// originals' fields. So a step only takes the field's value, and leaves the rest as a *loose end*
+// that can be tied up while the program writes.
+import ./layout { Layout, PageTable, Shape }
 import ./scan_queue { ScanQueue }
 import ./space { Space, WordCount, no_link }
 import ./write_log { Entry, WriteLog }
@@ -13,10 +16,38 @@ import ./write_log { Entry, WriteLog }
 // How many objects ahead of the scan their fields are fetched from memory.
 const lookahead = 16
 
+// Loose ends are tied up after this many steps at most, while they're still in the cache.
+const round_size = 256
+
+// Some of the replica's cells.
+data Span { start: Size, end: Size }
+
+// A logged field, and the link or number that it held when it was replayed.
+data Write { entry: Entry, value: Int }
+
 internal data Pause { steps: Size, has_switched: Bool }
 
+// How far a copier has got, apart from the log.
+internal data Progress {
+  // These count the words of the objects that have been found.
+  scanned: Size = 0,
+  unscanned: Int = 0,
+  has_loose_ends: Bool = false,
+  // A pause found more work than was known, and the copier hasn't caught up since.
+  has_hidden_work: Bool = false,
+}
+
+internal fn Progress.has_caught_up(self, log: WriteLog) -> Bool {
+  log.size() == 0 and @unscanned == 0 and not @has_loose_ends
+}
+
+// A long chain looks like one object's work at every link. So after one pause has been wasted, the
+// next waits until the copier has caught up.
+internal fn Progress.is_worth_a_pause(self, log: WriteLog, budget: Size) -> Bool {
+  not @has_hidden_work and log.size() + @unscanned <= budget
+}
+
 internal unique type Copier {
-  internal log: WriteLog,
   replica: Space,
   // Each original's address in the replica, by its ordinal. Addresses only grow, so anything below
   // the replica's base is left from an earlier collection, and this never needs clearing.
@@ -27,17 +58,24 @@ internal unique type Copier {
   words_done: Size = 0,
   // The words that have been copied in all.
   internal readonly scanned: Size = 0,
-  // A pause found more work than was known, and the copier hasn't caught up since.
   has_hidden_work: Bool = false,
+  // These are the loose ends. The spans' links still lead to originals.
+  unforwarded: List<Span> = [],
+  unapplied: List<Write> = [],
+  // A copy of the first of the originals' pages, to use while the program has those.
+  known_pages: PageTable,
+  // While there's anything to scan, the log waits until it's this long.
+  replay_at: Size,
 }
 
-internal fn Copier.new(capacity: WordCount) -> Copier {
+internal fn Copier.new(capacity: WordCount, replay_at: Size) -> Copier {
   replica = Space.without_roots(capacity)
   Copier {
-    log: WriteLog.new(capacity, replica.cells.size + replica.numbers.size),
     forwarding: List.filled(replica.ordinal_limit(), 0),
     queue: ScanQueue.new(capacity),
+    known_pages: PageTable.new(replica.pages.bits, replica.cells.size),
     replica,
+    replay_at,
   }
 }
 
@@ -50,47 +88,55 @@ internal fn Copier.begin(edit self, originals: Space) {
   // A link to nowhere has ordinal 0, so this saves testing for one.
   @forwarding[0] = @replica.base + no_link
   @queue.push(originals.roots_offset, roots, @replica.pages)
+  @known_pages.restart()
   @scanned = 0
 }
 
-internal fn Copier.has_caught_up(self) -> Bool { @log.size() == 0 and @scanned == @replica.used }
-
-// Returns the steps that are known to be left. Taking them may find more objects.
-fn Copier.known_work(self) -> Int { @log.size() + @replica.used - @scanned }
+internal fn Copier.progress(self) -> Progress {
+  Progress {
+    scanned: @scanned,
+    unscanned: @replica.used - @scanned,
+    has_loose_ends: not @unforwarded.is_empty() or not @unapplied.is_empty(),
+    has_hidden_work: @has_hidden_work,
+  }
+}
 
 // Works until the replica is up to date or the budget is spent, and returns the steps that it took.
-internal fn Copier.advance(edit self, originals: Space, budget: Size) -> ignorable Size {
-  tested claim result == steps_between(old self, self) and result <= budget
+// It only leaves loose ends if there are more steps to take.
+internal fn Copier.advance(
+  edit self,
+  originals: Space,
+  edit log: WriteLog,
+  budget: Size,
+) -> ignorable Size {
+  tested claim result == @scanned - old @scanned + old log.size() - log.size() and result <= budget
 
-  // The log goes first, so that it only grows if the copier can't keep up with the writers.
+  @known_pages.catch_up(originals.pages, budget)
+  @tie_up(originals)
+  var steps = 0
+  while steps < budget and not @progress().has_caught_up(log) {
+    steps += @take_steps(originals, edit log, min(budget - steps, round_size))
+    seems_done = log.size() == 0 and @scanned == @replica.used
+    if steps < budget or seems_done { @tie_up(originals) }
+  }
+
+  if @progress().has_caught_up(log) { @has_hidden_work = false }
+  steps
+}
+
+inline fn Copier.take_steps(edit self, originals: Space, edit log: WriteLog, budget: Size) -> Size {
+  // A long log goes first, so that it only grows if the copier can't keep up with the writers.
   var replayed = 0
-  while replayed < budget and @log.pop() is some(entry) {
-    @replay(originals, entry)
-    replayed += 1
+  if log.size() >= @replay_at or @scanned == @replica.used {
+    while replayed < budget and log.pop() is some(entry) {
+      @unapplied.push(Write { entry, value: originals.field(entry.field) })
+      replayed += 1
+    }
   }
 
   start = @scanned
   @scan(originals, budget - replayed)
-  if @has_caught_up() { @has_hidden_work = false }
   replayed + @scanned - start
-}
-
-fn Copier.replay(edit self, originals: Space, entry: Entry) {
-  from = originals.layout_at(entry.object)
-  address = @forwarding[from.ordinal]
-
-  // If this object is found at all, the scan will read the new value then.
-  if address < @replica.base { return }
-
-  to = @replica.layout_at(u32(address - @replica.base))
-  number = entry.field - originals.cells.size
-  if number < 0 {
-    cell = entry.field - from.offset + to.offset
-    @replica.cells[cell] = originals.cells[entry.field]
-    @forward_cells(originals, cell, cell + 1)
-  } else {
-    @replica.numbers[number - from.numbers_start + to.numbers_start] = originals.numbers[number]
-  }
 }
 
 simd fn Copier.scan(edit self, originals: Space, budget: Size) {
@@ -124,7 +170,7 @@ inline fn Copier.copy_whole(edit self, originals: Space, to: Layout, count: u32)
   }
 
   @queue.remove(count, to.shape)
-  @forward_cells(originals, to.offset, to.offset + Int(count) * link_count)
+  @forward_later(to.offset, to.offset + Int(count) * link_count)
 }
 
 // Two moves of a fixed size are quicker than a call. The compiler already does that for fewer.
@@ -150,7 +196,7 @@ inline fn Copier.copy_part(edit self, originals: Space, to: Layout, budget: Size
   (first_link, links_end) = (start.clamp(0, link_count), min(end, link_count))
   links = originals.cells[from.offset..][first_link..links_end]
   @replica.cells[to.offset..][first_link..links_end].copy_from(links)
-  @forward_cells(originals, to.offset + first_link, to.offset + links_end)
+  @forward_later(to.offset + first_link, to.offset + links_end)
 
   first_number = max(start - link_count, 0)
   numbers_end = (end - link_count).clamp(0, number_count)
@@ -166,57 +212,89 @@ inline fn Copier.copy_part(edit self, originals: Space, to: Layout, budget: Size
   steps
 }
 
-// Makes these links of the replica, which lead to originals, lead to their replicas.
-simd fn Copier.forward_cells(edit self, originals: Space, start: Size, end: Size) {
-  hint.no_inline()
-  var at = start
-  while at < end {
-    at += forward_known(edit @replica.cells[at..end], originals, @forwarding, @replica.base)
-    if at == end { break }
-    @replica.cells[at] = @reserve(originals, @replica.cells[at])
-    at += 1
+inline fn Copier.forward_later(edit self, start: Size, end: Size) {
+  if start < end { @unforwarded.push(Span { start, end }) }
+}
+
+simd fn Copier.tie_up(edit self, originals: Space) {
+  @tie_up_by(offset => originals.layout_at(offset))
+}
+
+// Ties up loose ends without the originals. It stops at one that needs them, which is one about a
+// large object or a very new page.
+internal simd fn Copier.tie_up_alone(edit self) {
+  pages = replace(edit @known_pages, PageTable.empty())
+  @tie_up_by(offset => if pages.covers(offset) { pages.layout_at(offset) } else { none })
+  @known_pages = pages
+}
+
+inline fn Copier.tie_up_by(edit self, layout_at: pure fn(u32) -> Layout?) {
+  // The spans go first, or a write into one would be forwarded twice.
+  while @unforwarded.pop() is some(span) {
+    for cell in span.start..span.end {
+      target = layout_at(@replica.cells[cell]) else {
+        @unforwarded.push(Span { ..span, start: cell })
+        return
+      }
+
+      @replica.cells[cell] = @forward(target)
+    }
+  }
+
+  while @unapplied.last() is some(Write { entry, value }) {
+    from = layout_at(entry.object) else return
+
+    // If this object is only found later, the scan will read the new value then.
+    if @replica_of(from) is some(offset) {
+      number = entry.field - @replica.cells.size
+      if number < 0 {
+        target = layout_at(u32(value)) else return
+        @replica.cells[entry.field - from.offset + offset] = @forward(target)
+      } else {
+        to = @replica.layout_at(offset)
+        @replica.numbers[number - from.numbers_start + to.numbers_start] = value
+      }
+    }
+
+    @unapplied.pop()
   }
 }
 
-inline fn forward_known(edit links: [u32], originals: Space, forwarding: [u64], base: u64) -> Size {
-  for index, edit link in links {
-    link = u32.of(forwarding[originals.layout_at(link).ordinal] -% base) else return index
-  }
-
-  links.size
+// An address that's left from an earlier collection is below the base, and wraps past any offset.
+inline fn Copier.replica_of(self, original: Layout) -> u32? {
+  u32.of(@forwarding[original.ordinal] -% @replica.base)
 }
 
-// There's always room, since the spaces are the same size and nothing is reserved twice.
-inline fn Copier.reserve(edit self, originals: Space, original: u32) -> u32 {
-  Layout { shape, ordinal, .. } = originals.layout_at(original)
-  place = @replica.place(shape)
-  @forwarding[ordinal] = @replica.base + place.offset
-  @queue.push(original, place, @replica.pages)
+// Returns an object's offset in the replica, reserving a place if it's new to that. There's always
+// room, since the spaces are the same size and nothing is reserved twice.
+inline fn Copier.forward(edit self, original: Layout) -> u32 {
+  if @replica_of(original) is some(offset) { return offset }
+
+  place = @replica.place(original.shape)
+  @forwarding[original.ordinal] = @replica.base + place.offset
+  @queue.push(original.offset, place, @replica.pages)
   place.offset
-}
-
-// A long chain looks like one object's work at every link. So after one pause has been wasted, the
-// next waits until the copier has caught up.
-internal fn Copier.is_worth_a_pause(self, budget: Size) -> Bool {
-  not @has_hidden_work and @known_work() <= budget
 }
 
 // Finishes the replica and switches to it, if that fits the budget. Otherwise the originals stay,
 // and the steps that were taken still count toward a later switch.
-internal fn Copier.try_switch(edit self, edit originals: Space, budget: Size) -> Pause {
-  tested claim result.steps == steps_between(old self, self) and result.steps <= budget
+internal fn Copier.try_switch(
+  edit self,
+  edit originals: Space,
+  edit log: WriteLog,
+  budget: Size,
+) -> Pause {
+  tested claim result.steps == @scanned - old @scanned + old log.size() - log.size()
+    and result.steps <= budget
   tested claim result.has_switched or identical(originals, old originals)
-  tested claim if result.has_switched { @log.size() == 0 and @scanned == originals.used }
+  tested claim if result.has_switched { log.size() == 0 and @scanned == originals.used }
+  tested claim if result.has_switched { @unforwarded.is_empty() and @unapplied.is_empty() }
 
-  steps = @advance(originals, budget)
-  has_switched = @has_caught_up()
+  steps = @advance(originals, edit log, budget)
+  has_switched = @progress().has_caught_up(log)
+  @has_hidden_work = not has_switched
 
-  // The roots are a space's first object, so swapping the spaces switches them all at once.
-  if has_switched { swap(edit originals, edit @replica) } else { @has_hidden_work = true }
+  // A space holds its own roots, so swapping the two switches them all at once.
+  if has_switched { swap(edit originals, edit @replica) }
   Pause { steps, has_switched }
-}
-
-// The words that were copied and the writes that were replayed.
-internal spec fn steps_between(before: Copier, after: Copier) -> Int {
-  after.scanned - before.scanned + before.log.size() - after.log.size()
 }

@@ -6,14 +6,10 @@ import ./space { Objects }
 // A copier and its originals on one thread, so that a test can choose how their steps interleave.
 type Rig { editor: Editor, copier: Copier }
 
-fn Rig.new(capacity: WordCount, root_count: WordCount) -> Rig {
-  originals = Space.new(capacity, root_count)
+fn Rig.new(capacity: WordCount, root_count: WordCount, replay_at: Size = 0) -> Rig {
   Rig {
-    editor: Editor.new(
-      originals,
-      WriteLog.new(capacity, originals.cells.size + originals.numbers.size),
-    ),
-    copier: Copier.new(capacity),
+    editor: Editor.new(Space.new(capacity, root_count)),
+    copier: Copier.new(capacity, replay_at),
   }
 }
 
@@ -21,16 +17,22 @@ fn Rig.begin(edit self) { @copier.begin(@editor.originals) }
 
 fn Rig.advance(edit self, budget: Size) -> ignorable Size {
   @editor.start_logging()
-  swap(edit @editor.log, edit @copier.log)
-  steps = @copier.advance(@editor.originals, budget)
-  expect steps == budget or (steps < budget and @copier.has_caught_up())
-  swap(edit @editor.log, edit @copier.log)
+  steps = @copier.advance(@editor.originals, edit @editor.log, budget)
+  expect steps == budget or (steps < budget and @copier.progress().has_caught_up(@editor.log))
   steps
+}
+
+fn Rig.try_switch(edit self, budget: Size) -> Pause {
+  @copier.try_switch(edit @editor.originals, edit @editor.log, budget)
+}
+
+fn Rig.is_worth_a_pause(self, budget: Size) -> Bool {
+  @copier.progress().is_worth_a_pause(@editor.log, budget)
 }
 
 fn Rig.finish(edit self) {
   @advance(1_000_000)
-  expect @copier.try_switch(edit @editor.originals, 0).has_switched
+  expect @try_switch(0).has_switched
   @editor.stop_logging()
 }
 
@@ -76,13 +78,15 @@ test "a large object is copied across many batches, and repeated writes cost one
 
 test "the replica matches the model, however writes and batches interleave" (seed: u32) {
   (capacity, field_counts) = each((3000, narrow), (40_000, wide))
-  var rig = Rig.new(capacity, 8), model = Model.new(8, field_counts), rng = random.new(seed)
+  var model = Model.new(8, field_counts), rng = random.new(seed)
+  var rig = Rig.new(capacity, 8, replay_at: rng.below(8))
   model.scramble(edit rig.editor, edit rng, 60)
   for _ in 0..4 {
     rig.begin()
     for _ in 0..rng.below(25) {
       rig.advance(rng.below(capacity / 250))
       model.scramble(edit rig.editor, edit rng, 4)
+      if rng.below(2) == 0 { rig.copier.tie_up_alone() }
     }
 
     rig.finish()
@@ -111,19 +115,19 @@ test "the switch goes ahead exactly when the remaining work fits the budget" {
   var rig = rig_with_chain()
   head = rig.editor.root(0)
   budget = each(0..30)
-  pause = rig.copier.try_switch(edit rig.editor.originals, budget)
+  pause = rig.try_switch(budget)
   expect pause == Pause { steps: min(budget, 22), has_switched: budget >= 22 }
   expect (rig.editor.root(0) == head) == (budget < 22)
 }
 
 test "after a wasted pause, there's no other until the copier has caught up" {
   var rig = rig_with_chain()
-  expect rig.copier.is_worth_a_pause(4) and not rig.copier.is_worth_a_pause(1)
-  expect not rig.copier.try_switch(edit rig.editor.originals, 4).has_switched
+  expect rig.is_worth_a_pause(4) and not rig.is_worth_a_pause(1)
+  expect not rig.try_switch(4).has_switched
   for _ in 4..22 {
-    expect not rig.copier.is_worth_a_pause(4)
+    expect not rig.is_worth_a_pause(4)
     rig.advance(1)
   }
 
-  expect rig.copier.is_worth_a_pause(4)
+  expect rig.is_worth_a_pause(4)
 }

@@ -17,7 +17,8 @@ pub unique type Editor {
 
 data Made { serial: Int = 0, ordinal: Int = 0 }
 
-internal fn Editor.new(take originals: Space, take log: WriteLog) -> Editor {
+internal fn Editor.new(take originals: Space) -> Editor {
+  log = WriteLog.new(originals.capacity, originals.field_count())
   Editor { originals, log, first_made: List.filled(class_count, Made {}) }
 }
 

@@ -1,10 +1,7 @@
 import sim
 import tasks
 
-fn new_editor(capacity: WordCount) -> Editor {
-  originals = Space.new(capacity, 1)
-  Editor.new(originals, WriteLog.new(capacity, originals.cells.size + originals.numbers.size))
-}
+fn new_editor(capacity: WordCount) -> Editor { Editor.new(Space.new(capacity, 1)) }
 
 test "what's written is read back" {
   var editor = new_editor(20)

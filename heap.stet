@@ -8,10 +8,10 @@ pub unique type Heap {
   options: Options,
   // Between collections this holds the originals, so that a change costs no more than its body.
   editor: Editor,
-  // The originals are here instead while the copier is lent, since both threads read them.
+  // The originals are here instead while they're lent, since both threads read them.
   shared: Frozen<Space>? = none,
   // This is none while it's lent.
-  copier: Copier?,
+  copier: Box<Copier>?,
   // This is none between collections.
   pacer: Pacer? = none,
   room_after_switch: Int,
@@ -49,14 +49,17 @@ pub Heap is Objects {
 //
 // Careful: don't make one inside a request, a worker or an isolated call, where the runtime would
 // copy the whole space at each change. Those can use a heap through a shared port.
-pub fn Heap.new(options: Options) -> Heap uses Noticeboard, Workbench {
+pub fn Heap.new(options: Options) -> Heap uses Noticeboard, SideTable, Workbench {
   handover.open()
   originals = Space.new(options.capacity, options.root_count)
+
+  // Letting a few entries gather merges more repeats, and passes the log between cores less often.
+  replay_at = min(options.pause_budget / 16, 64)
   Heap {
     options,
     room_after_switch: originals.room(),
-    editor: Editor.new(originals, WriteLog.new(0)),
-    copier: Copier.new(options.capacity),
+    editor: Editor.new(originals),
+    copier: Box.of(Copier.new(options.capacity, replay_at)),
   }
 }
 
@@ -68,7 +71,7 @@ pub fn Heap.is_collecting(self) -> Bool { @pacer is not none }
 // Lets `body` make and write objects, while the copier stands aside. No object moves. If `body`
 // fails, what it has already done stays done.
 pub fn Heap.change<R: Owned, E>(edit self, body: nonblocking fn(edit Editor) -> R fails E) -> R
-    fails E uses Noticeboard, Workbench {
+    fails E uses Noticeboard, SideTable, Workbench {
   before = if @is_collecting() { @begin_logging() } else { Usage {} }
   result = body(edit @editor) catch failure {
     @end_change(before)
@@ -79,7 +82,7 @@ pub fn Heap.change<R: Owned, E>(edit self, body: nonblocking fn(edit Editor) -> 
   result
 }
 
-data Usage { words: Size = 0, log_size: Size = 0 }
+data Usage { words: Size = 0, log_size: Size = 0, scanned: Size = 0 }
 
 inline fn Heap.end_change(edit self, before: Usage) {
   if @is_collecting() {
@@ -90,43 +93,43 @@ inline fn Heap.end_change(edit self, before: Usage) {
 }
 
 fn Heap.begin_logging(edit self) -> Usage {
-  var copier = @fetch_copier()
-  swap(edit @editor.log, edit copier.log)
-  @copier = copier
+  progress = @recall()
   @editor.start_logging()
-  Usage { words: @editor.originals.used, log_size: @editor.log.size() }
+  Usage { words: @editor.originals.used, log_size: @editor.log.size(), scanned: progress.scanned }
 }
 
 fn Heap.end_logging(edit self, before: Usage) {
-  var copier = @fetch_copier()
-  swap(edit @editor.log, edit copier.log)
   @editor.stop_logging()
-  if edit @pacer is some(pacer) {
-    originals = @editor.originals
-    change = Change {
-      logged: u32(copier.log.size() - before.log_size),
-      allocated: u32(originals.used - before.words),
-      log_size: u32(copier.log.size()),
-      room: u32(originals.room()),
-      uncopied: u32(originals.used - copier.scanned),
-    }
-
-    @stats.logged_writes += change.logged
-    @stats.writer_steps += copier.advance(originals, pacer.charge(change, @options))
+  (used, log_size) = (@editor.originals.used, @editor.log.size())
+  change = Change {
+    logged: u32(log_size - before.log_size),
+    allocated: u32(used - before.words),
+    log_size: u32(log_size),
+    room: u32(@room()),
+    uncopied: u32(used - before.scanned),
   }
 
-  @release_copier(take copier)
+  @stats.logged_writes += change.logged
+  steps = if edit @pacer is some(pacer) { pacer.charge(change, @options) } else { 0 }
+  if steps > 0 {
+    var copier = @fetch_copier()
+    @stats.writer_steps += copier.advance(@editor.originals, edit @editor.log, steps)
+    @copier = copier
+  }
+
+  @lend()
 }
 
 // Starts a collection, unless one is under way. One also starts by itself, once half of the room
 // that the last switch left is used.
-pub fn Heap.start_collection(edit self) uses Noticeboard, Workbench {
+pub fn Heap.start_collection(edit self) uses Noticeboard, SideTable, Workbench {
   if @is_collecting() { return }
 
   var copier = @fetch_copier()
   copier.begin(@editor.originals)
+  @copier = copier
   @pacer = Pacer { room_at_start: @room() }
-  @release_copier(take copier)
+  @lend()
 }
 
 // Switches to the replica if the remaining work fits the pause budget, and makes sure that `room`
@@ -134,13 +137,14 @@ pub fn Heap.start_collection(edit self) uses Noticeboard, Workbench {
 // takes to find them.
 //
 // This is the only call that moves objects. Keep no Ref across it, even if it fails.
-pub fn Heap.safepoint(edit self, room: Size) fails OutOfMemory uses Noticeboard, Workbench {
+pub fn Heap.safepoint(edit self, room: Size) fails OutOfMemory
+    uses Noticeboard, SideTable, Workbench {
   tested claim succeeds == (@room() >= room)
 
   // Unless the room isn't there, this does one piece of work at most, and that's within the budget.
   tested claim before Heap.force_switch(heap) { heap.room() < room }
   tested claim if Heap.force_switch never called { Copier.advance.calls.size <= 1 }
-  tested claim before Copier.advance(_, originals, budget) {
+  tested claim before Copier.advance(_, originals, _, budget) {
     budget <= old @options.pause_budget or originals.room() < room
   }
 
@@ -166,33 +170,37 @@ fn Heap.force_switch(edit self) {
 fn Heap.pause(edit self, budget: Size) -> Size {
   tested claim result <= budget
 
+  _ = @recall()
   var copier = @fetch_copier()
-  pause = copier.try_switch(edit @editor.originals, budget)
+  pause = copier.try_switch(edit @editor.originals, edit @editor.log, budget)
+  @copier = copier
   if pause.has_switched {
     @pacer = none
     @room_after_switch = @room()
     @stats.switches += 1
+  } else {
+    @lend()
   }
 
-  @release_copier(take copier)
   pause.steps
 }
 
-// Returns the copier, and leaves the originals in the editor.
-fn Heap.fetch_copier(edit self) -> Copier {
-  copier = @copier.take() else handover.recall()
+fn Heap.fetch_copier(edit self) -> Box<Copier> { @copier.take() else handover.recall_copier() }
+
+// Puts the originals and the log back in the editor.
+fn Heap.recall(edit self) -> Progress {
+  (log, progress) = handover.recall()
+  @editor.log = log
 
   // This has to follow the recall, or it would copy the whole space.
-  if @shared.take() is some(originals) { @editor.originals = originals.into_owned() }
-  copier
+  originals = @shared.take() else panic("the originals were lent")
+  @editor.originals = originals.into_owned()
+  progress
 }
 
-fn Heap.release_copier(edit self, take copier: Copier) {
-  if @is_collecting() {
-    originals = Frozen.of(replace(edit @editor.originals, Space {}))
-    @shared = originals
-    handover.lend(Job { copier: take copier, originals, options: @options })
-  } else {
-    @copier = copier
-  }
+fn Heap.lend(edit self) {
+  originals = Frozen.of(replace(edit @editor.originals, Space {}))
+  @shared = originals
+  log = replace(edit @editor.log, WriteLog.empty())
+  handover.lend(Job { originals, log, options: @options }, @copier.take())
 }

@@ -59,7 +59,7 @@ const reciprocal_bits = 16
 internal type PageBits = Int where 6 <= it <= 12
 
 // Each page has `1 << bits` cells, for objects of one shape. The first is left empty.
-internal type PageTable { pages: List<Page>, bits: PageBits, mask: u32 }
+internal type PageTable { pages: List<Page>, internal readonly bits: PageBits, mask: u32 }
 
 // Returns a table that won't have to grow to cover this many cells.
 internal fn PageTable.new(bits: PageBits, cell_count: Size) -> PageTable {
@@ -73,6 +73,13 @@ internal fn PageTable.empty() -> PageTable { PageTable { pages: [], bits: 6, mas
 internal fn PageTable.restart(edit self) {
   @pages.clear()
   @pages.push(Page {})
+}
+
+// Adds up to `most` of the pages that this table lacks, when it's a copy of the start of `source`.
+internal fn PageTable.catch_up(edit self, source: PageTable, most: Size) {
+  if @pages.size < source.pages.size {
+    @pages.extend(source.pages[@pages.size..].first_items(most))
+  }
 }
 
 internal fn PageTable.page_size(self) -> Int { 1 << @bits }

@@ -8,9 +8,9 @@
 pub module
 
 import tasks { Notify }
-import ./copier { Copier }
+import ./copier { Copier, Progress }
 import ./editor
-import ./handover { Board, Job, JobSlot, Noticeboard, Workbench }
+import ./handover { Aside, Board, Job, JobSlot, Noticeboard, SideTable, Workbench }
 import ./layout
 import ./options
 import ./pacer { Change, Pacer }
@@ -35,6 +35,7 @@ pub type CollectorParts { wakeup: Notify }
 
 pub CollectorParts is Collector {
   with Workbench = JobSlot {}
+  with SideTable = Aside {}
   with Noticeboard = Board { wakeup: @wakeup }
 }
 
@@ -42,7 +43,7 @@ pub fn new_collector() -> CollectorParts uses tasks { CollectorParts { wakeup: N
 
 // Copies for the Collector's heap, until that's dropped or this task is canceled. Call it on a
 // thread of its own, which a package isn't allowed to start.
-pub fn run_copier() uses Noticeboard, Workbench, tasks { handover.run_batches() }
+pub fn run_copier() uses Noticeboard, SideTable, Workbench, tasks { handover.run_batches() }
 
 // Returns how many words an object takes, for asking a safepoint for room.
 pub fn size_of(link_count: Size, number_count: Size) -> Int {

@@ -179,6 +179,13 @@ internal inline fn Space.layout_at(self, offset: u32) -> Layout {
   }
 }
 
+// The log numbers fields through the cells, and then on through the numbers.
+internal fn Space.field_count(self) -> Size { @cells.size + @numbers.size }
+
+internal inline fn Space.field(self, index: Size) -> Int {
+  if index < @cells.size { @cells[index] } else { @numbers[index - @cells.size] }
+}
+
 // Starts to fetch an object's first fields from memory.
 internal inline fn Space.prefetch(self, offset: u32) {
   @cells.prefetch(offset)

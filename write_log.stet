@@ -17,7 +17,7 @@ internal type WriteLog { internal readonly entries: List<Entry>, fields: BitSet 
   claim every i in 0..@entries.size, j in 0..i { @entries[i].field != @entries[j].field }
 
 // Returns a log with room for every field of a space, so that no write waits for it to grow.
-internal fn WriteLog.new(capacity: WordCount, field_count: Size = 0) -> WriteLog {
+internal fn WriteLog.new(capacity: WordCount, field_count: Size) -> WriteLog {
   var entries = List<Entry>()
   entries.reserve(capacity)
 
@@ -27,6 +27,8 @@ internal fn WriteLog.new(capacity: WordCount, field_count: Size = 0) -> WriteLog
   bits.fill(0)
   WriteLog { entries, fields: BitSet.of_words(bits) }
 }
+
+internal fn WriteLog.empty() -> WriteLog { WriteLog { entries: [], fields: BitSet.new() } }
 
 internal fn WriteLog.size(self) -> Size { @entries.size }
 
