@@ -13,35 +13,46 @@ import ./write_log { WriteLog }
 // A lock isn't fair, so with only the workbench's, the copier would take it for batch after batch
 // while a writer waited. Instead it looks at the noticeboard between batches, and a writer can post
 // there at once.
-internal locked port Workbench = JobSlot { put, advance, put_copier, remove, remove_copier }
-internal locked port Noticeboard = Board { read, wakeup_key, open, post, report }
+internal locked port Workbench = JobSlot {
+  put,
+  advance,
+  put_copier,
+  remove,
+  remove_copier,
+  close,
+  is_closed,
+  wakeup_key,
+  wakes_copier,
+}
+
+internal locked port Noticeboard = Board { read, open, recall, report }
 
 // This holds nothing. Its lock lets the program sleep until the loose ends are tied up.
 internal locked port SideTable = Aside { tie_up, wait }
 
-internal data Job { originals: Frozen<Space>, log: WriteLog, options: Options }
+// How often the copier's thread looks for a recalled job before it sleeps. A short change ends
+// sooner than a thread can be woken.
+const tries_before_sleep = 32
 
-internal table Status | has_work: Bool | is_worth_a_pause: Bool {
-  unopened            | false          | false
-  recalled            | false          | false
-  copying             | true           | false
-  nearly_done         | true           | true
-  caught_up           | false          | true
-  closed              | false          | false
-}
+// The serial counts the recalls, so it tells one loan from the next.
+internal data Job { serial: Int, originals: Frozen<Space>, log: WriteLog, options: Options }
+
+// What the program gets back from a recall. Its next job takes this serial.
+internal data Returned { serial: Int, log: WriteLog, scanned: Size }
 
 internal fn open() {
   if not Noticeboard.open() { panic("each heap needs a new Collector") }
 }
 
-// The copier is none if the program didn't recall it.
-internal fn lend(take job: Job, take copier: Box<Copier>?) {
-  Noticeboard.post(Workbench.put(job, copier))
-}
+// Returns whether the job is worth a pause as it stands. The copier is none if it wasn't recalled.
+internal fn lend(take job: Job, take copier: Box<Copier>?) -> Bool { Workbench.put(job, copier) }
+
+// Returns whether the job is worth a pause, if a batch has changed that since it was lent.
+internal fn news() -> Bool? { Noticeboard.read().is_worth_a_pause }
 
 // Afterward the caller has the only reference to the originals, and so can change them in place.
-internal fn recall() -> (WriteLog, Progress) {
-  Noticeboard.post(:recalled)
+internal fn recall() -> Returned {
+  Noticeboard.recall()
   Workbench.remove() else panic("the originals were lent")
 }
 
@@ -55,86 +66,131 @@ internal fn recall_copier() -> Box<Copier> {
 
 // Tells the copier's thread to end.
 internal fn close() {
-  Noticeboard.post(:closed)
-  _ = Workbench.remove()
-  _ = Workbench.remove_copier()
+  Noticeboard.recall()
+  Workbench.close()
 }
-
-internal fn status() -> Status { Noticeboard.read().status }
 
 // The whole life of the copier's thread, which sleeps while it has nothing to do.
 internal fn run_batches() {
-  wakeup = Noticeboard.wakeup_key()
-  while wakeup.wait_until(() => status().wakes_copier()) and status() != :closed {
+  wakeup = Workbench.wakeup_key()
+  while wakeup.wait_until(() => Workbench.wakes_copier()) and not Workbench.is_closed() {
     while run_batch() {}
   }
 }
 
 // Runs one batch, or returns false if the copier has nothing to do for now.
 internal fn run_batch() -> Bool {
-  notice = Noticeboard.read()
-  if not notice.status.has_work { return false }
+  serial = Noticeboard.read().serial
+  for _ in 0..tries_before_sleep {
+    notice = match Workbench.advance(serial) {
+      // Trying again at once would keep the program from getting the lock to lend the job.
+      :recalled => if tasks.sleep(0s) is :woke { continue } else { return false }
+      :caught_up => return false
+      :done(notice) => notice
+      :loose_ends(copier) => Workbench.put_copier(SideTable.tie_up(copier))
+    }
 
-  new_status = match Workbench.advance() {
-    :done(status_now) => status_now
-    :loose_ends(copier) => Workbench.put_copier(SideTable.tie_up(copier))
+    if notice is some(changed) { Noticeboard.report(changed) }
+    return true
   }
 
-  if new_status != notice.status { Noticeboard.report(notice.serial, new_status) }
-  true
+  false
 }
 
-fn Status.wakes_copier(self) -> Bool { @has_work or self == :closed }
+internal type Batch = recalled | caught_up | done(Notice?) | loose_ends(Box<Copier>)
 
-// The progress is the copier's when it was last here.
 internal data JobSlot {
   job: Job? = none,
   copier: Box<Copier>? = none,
+  // This is the copier's when it was last here.
   progress: Progress = Progress {},
+  // This is what the program was last told.
+  is_worth_a_pause: Bool = false,
+  is_copier_asleep: Bool = false,
+  has_closed: Bool = false,
+  wakeup: Notify,
 }
 
-internal type BatchEnd = done(Status) | loose_ends(Box<Copier>)
-
-fn JobSlot.status(self) -> Status {
-  job = @job else return :recalled
-  if @progress.has_caught_up(job.log) { return :caught_up }
-  if @progress.is_worth_a_pause(job.log, job.options.pause_budget) {
-    :nearly_done
-  } else {
-    :copying
+fn JobSlot.put(edit self, take job: Job, take copier: Box<Copier>?) -> Bool {
+  if take copier is some(recalled) {
+    @progress = recalled.progress()
+    @copier = recalled
   }
-}
 
-fn JobSlot.put(edit self, take job: Job, take copier: Box<Copier>?) -> Status {
+  @is_worth_a_pause = @progress.is_worth_a_pause(job.log, job.options.pause_budget)
   @job = job
-  if take copier is some(returned) { @put_copier(returned) } else { @status() }
+  if @is_copier_asleep and @wakes_copier() { @wakeup.wake_all() }
+  @is_worth_a_pause
 }
 
-fn JobSlot.advance(edit self) -> BatchEnd {
+// Leaves a job from before this serial alone, since the program is waiting for it.
+fn JobSlot.advance(edit self, serial: Int) -> Batch {
   tested claim Copier.advance.calls.size <= 1
   tested claim before Copier.advance(_, _, _, budget) {
     old @job is some(job) and budget == job.options.batch_size
   }
 
-  edit job = @job else return :done(:recalled)
-  var copier = @copier.take() else return :done(@status())
+  edit job = @job else return :recalled
+  if job.serial < serial { return :recalled }
+  if @progress.has_caught_up(job.log) { return :caught_up }
+
+  var copier = @copier.take() else return :recalled
   copier.advance(job.originals.value, edit job.log, job.options.batch_size)
   @progress = copier.progress()
   if @progress.has_loose_ends { :loose_ends(copier) } else { :done(@put_copier(copier)) }
 }
 
-fn JobSlot.put_copier(edit self, take copier: Box<Copier>) -> Status {
+// Returns a notice for the program, if there's any news.
+fn JobSlot.put_copier(edit self, take copier: Box<Copier>) -> Notice? {
   @progress = copier.progress()
-  @copier = copier
-  @status()
+  if not @has_closed { @copier = copier }
+
+  job = try @job
+  is_worth_a_pause = @progress.is_worth_a_pause(job.log, job.options.pause_budget)
+  if is_worth_a_pause == replace(edit @is_worth_a_pause, is_worth_a_pause) { return none }
+  Notice { serial: job.serial, is_worth_a_pause }
 }
 
-fn JobSlot.remove(edit self) -> (WriteLog, Progress)? {
+fn JobSlot.remove(edit self) -> Returned? {
   job = try @job.take()
-  (take job.log, @progress)
+  Returned { serial: job.serial + 1, log: take job.log, scanned: @progress.scanned }
 }
 
 fn JobSlot.remove_copier(edit self) -> Box<Copier>? { @copier.take() }
+
+fn JobSlot.close(edit self) {
+  @job = none
+  @copier = none
+  @has_closed = true
+  @wakeup.wake_all()
+}
+
+fn JobSlot.is_closed(self) -> Bool { @has_closed }
+
+fn JobSlot.wakeup_key(self) -> Notify { @wakeup }
+
+// Returns whether the copier's thread has anything to do. If not, it's taken to be asleep.
+fn JobSlot.wakes_copier(edit self) -> Bool {
+  has_work = @job is some(job) and not @progress.has_caught_up(job.log)
+  @is_copier_asleep = not has_work and not @has_closed
+  not @is_copier_asleep
+}
+
+internal data Notice { serial: Int = 0, is_worth_a_pause: Bool? = none }
+
+internal data Board { is_open: Bool = false, notice: Notice = Notice {} }
+
+fn Board.read(self) -> Notice { @notice }
+
+// Returns false if another heap got here first.
+fn Board.open(edit self) -> Bool { not replace(edit @is_open, true) }
+
+fn Board.recall(edit self) { @notice = Notice { serial: @notice.serial + 1 } }
+
+// A late report is about a job that's been recalled.
+fn Board.report(edit self, notice: Notice) {
+  if notice.serial == @notice.serial { @notice = notice }
+}
 
 internal data Aside {}
 
@@ -144,28 +200,3 @@ fn Aside.tie_up(edit self, take copier: Box<Copier>) -> Box<Copier> {
 }
 
 fn Aside.wait(edit self) {}
-
-// The serial counts the program's notices, so that a late report can't overwrite a newer one.
-internal data Notice { serial: Int = 0, status: Status = :unopened }
-
-internal data Board { wakeup: Notify, notice: Notice = Notice {} }
-
-fn Board.read(self) -> Notice { @notice }
-
-fn Board.wakeup_key(self) -> Notify { @wakeup }
-
-// Returns false if another heap got here first.
-fn Board.open(edit self) -> Bool {
-  if @notice.status != :unopened { return false }
-  @post(:recalled)
-  true
-}
-
-fn Board.post(edit self, new_status: Status) {
-  @notice = Notice { serial: @notice.serial + 1, status: new_status }
-  if new_status.wakes_copier() { @wakeup.wake_all() }
-}
-
-fn Board.report(edit self, serial: Int, new_status: Status) {
-  if serial == @notice.serial { @notice.status = new_status }
-}

@@ -15,6 +15,9 @@ pub unique type Heap {
   // This is none between collections.
   pacer: Pacer? = none,
   room_after_switch: Int,
+  serial: Int = 0,
+  // This is how things stood when the originals were last lent.
+  is_worth_a_pause: Bool = false,
   pub readonly stats: Stats = Stats {},
 } cleanup handover.close()
 
@@ -93,9 +96,9 @@ inline fn Heap.end_change(edit self, before: Usage) {
 }
 
 fn Heap.begin_logging(edit self) -> Usage {
-  progress = @recall()
+  scanned = @recall()
   @editor.start_logging()
-  Usage { words: @editor.originals.used, log_size: @editor.log.size(), scanned: progress.scanned }
+  Usage { words: @editor.originals.used, log_size: @editor.log.size(), scanned }
 }
 
 fn Heap.end_logging(edit self, before: Usage) {
@@ -148,7 +151,7 @@ pub fn Heap.safepoint(edit self, room: Size) fails OutOfMemory
     budget <= old @options.pause_budget or originals.room() < room
   }
 
-  if @is_collecting() and handover.status().is_worth_a_pause {
+  if @is_collecting() and (handover.news() else @is_worth_a_pause) {
     steps = @pause(@options.pause_budget)
     @stats.longest_pause = max(@stats.longest_pause, steps)
   }
@@ -187,20 +190,22 @@ fn Heap.pause(edit self, budget: Size) -> Size {
 
 fn Heap.fetch_copier(edit self) -> Box<Copier> { @copier.take() else handover.recall_copier() }
 
-// Puts the originals and the log back in the editor.
-fn Heap.recall(edit self) -> Progress {
-  (log, progress) = handover.recall()
+// Puts the originals and the log back in the editor, and returns the words that have been copied.
+fn Heap.recall(edit self) -> Size {
+  handover.Returned { serial, log, scanned } = handover.recall()
+  @serial = serial
   @editor.log = log
 
   // This has to follow the recall, or it would copy the whole space.
   originals = @shared.take() else panic("the originals were lent")
   @editor.originals = originals.into_owned()
-  progress
+  scanned
 }
 
 fn Heap.lend(edit self) {
   originals = Frozen.of(replace(edit @editor.originals, Space {}))
   @shared = originals
   log = replace(edit @editor.log, WriteLog.empty())
-  handover.lend(Job { originals, log, options: @options }, @copier.take())
+  job = Job { serial: @serial, originals, log, options: @options }
+  @is_worth_a_pause = handover.lend(job, @copier.take())
 }

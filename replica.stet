@@ -8,7 +8,7 @@
 pub module
 
 import tasks { Notify }
-import ./copier { Copier, Progress }
+import ./copier { Copier }
 import ./editor
 import ./handover { Aside, Board, Job, JobSlot, Noticeboard, SideTable, Workbench }
 import ./layout
@@ -34,9 +34,9 @@ pub port Collector {}
 pub type CollectorParts { wakeup: Notify }
 
 pub CollectorParts is Collector {
-  with Workbench = JobSlot {}
+  with Workbench = JobSlot { wakeup: @wakeup }
   with SideTable = Aside {}
-  with Noticeboard = Board { wakeup: @wakeup }
+  with Noticeboard = Board {}
 }
 
 pub fn new_collector() -> CollectorParts uses tasks { CollectorParts { wakeup: Notify.new() } }

@@ -60,7 +60,7 @@ test "no write and no wakeup is lost, in whatever order the two threads run" (se
 
 test "dropping a heap during a collection ends its copier's thread" {
   simulate(only: [], () => run(Options { capacity: 10, batch_size: 1 }, Heap.start_collection))
-  expect handover.status() == :closed
+  expect Workbench.is_closed()
 }
 
 test "a Collector refuses a second heap" {
