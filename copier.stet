@@ -9,11 +9,11 @@
 // originals' fields. So a step only takes the field's value, and leaves the rest as a *loose end*
 // that can be tied up while the program writes.
 import ./layout { Layout, PageTable, Shape }
-import ./scan_queue { ScanQueue }
+import ./scan_queue { Run, ScanQueue }
 import ./space { Space, WordCount, no_link }
 import ./write_log { Entry, WriteLog }
 
-// How many objects ahead of the scan their fields are fetched from memory.
+// How many runs ahead of the scan their fields are fetched from memory.
 const lookahead = 16
 
 // Loose ends are tied up after this many steps at most, while they're still in the cache.
@@ -87,7 +87,7 @@ internal fn Copier.begin(edit self, originals: Space) {
 
   // A link to nowhere has ordinal 0, so this saves testing for one.
   @forwarding[0] = @replica.base + no_link
-  @queue.push(originals.roots_offset, roots, @replica.pages)
+  @queue.push(originals.layout_at(originals.roots_offset), roots.offset, @replica.pages)
   @known_pages.restart()
   @scanned = 0
 }
@@ -141,36 +141,46 @@ inline fn Copier.take_steps(edit self, originals: Space, edit log: WriteLog, bud
 
 simd fn Copier.scan(edit self, originals: Space, budget: Size) {
   var left: Size = budget
-  while left > 0 and @queue.first_run() is some(run) {
-    to = @replica.layout_at(run.offset)
-    count = min(run.count, left / to.shape.size())
-    if @words_done == 0 and count > 0 {
-      @copy_whole(originals, to, u32(count))
-      left -= count * to.shape.size()
+  while left > 0 and @queue.waiting().first() is some(run) {
+    if @queue.waiting().get(lookahead) is some(later) {
+      originals.cells.prefetch(later.original)
+      originals.numbers.prefetch(later.original_numbers)
+    }
+
+    to = @replica.layout_at(run.replica)
+    size = to.shape.size()
+    if @words_done > 0 or size > left {
+      left -= @copy_part(originals, run, to, left)
     } else {
-      left -= @copy_part(originals, to, left)
+      count = if run.count * size <= left { run.count } else { u32(left / size) }
+      @copy_links(originals, run.original, to.offset, Int(count) * to.shape.link_count)
+      @copy_numbers(
+        originals,
+        run.original_numbers,
+        to.numbers_start,
+        Int(count) * to.shape.number_count,
+      )
+      @queue.remove(count, to.shape)
+      left -= count * size
     }
   }
 
   @scanned += budget - left
 }
 
-// Copies the first objects of the next run, which starts at `to`.
-inline fn Copier.copy_whole(edit self, originals: Space, to: Layout, count: u32) {
-  Shape { link_count, number_count, .. } = to.shape
-  edit links = @replica.cells[to.offset..]
-  edit numbers = @replica.numbers[to.numbers_start..]
-  waiting = @queue.waiting()
-  for index, offset in waiting[..count] {
-    if waiting.get(index + lookahead) is some(later) { originals.prefetch(later) }
+inline fn Copier.copy_links(edit self, originals: Space, from: Int, to: Int, count: Int) {
+  if count == 0 { return }
 
-    start = originals.layout_at(offset).numbers_start
-    copy_few(edit links.chunk(index, link_count), originals.cells[offset..][..link_count])
-    copy_few(edit numbers.chunk(index, number_count), originals.numbers[start..][..number_count])
+  copy_few(edit @replica.cells[to..to + count], originals.cells[from..from + count])
+  if edit @unforwarded.last() is some(span) and span.end == to {
+    span.end += count
+  } else {
+    @unforwarded.push(Span { start: to, end: to + count })
   }
+}
 
-  @queue.remove(count, to.shape)
-  @forward_later(to.offset, to.offset + Int(count) * link_count)
+inline fn Copier.copy_numbers(edit self, originals: Space, from: Int, to: Int, count: Int) {
+  copy_few(edit @replica.numbers[to..to + count], originals.numbers[from..from + count])
 }
 
 // Two moves of a fixed size are quicker than a call. The compiler already does that for fewer.
@@ -186,22 +196,24 @@ inline fn copy_few<T: Plain>(edit to: [T], from: [T]) {
 }
 
 // Copies as much of the next object as fits the budget, and returns the steps that it took.
-inline fn Copier.copy_part(edit self, originals: Space, to: Layout, budget: Size) -> Size {
-  from = originals.layout_at(@queue.waiting()[0])
+inline fn Copier.copy_part(
+  edit self,
+  originals: Space,
+  run: Run,
+  to: Layout,
+  budget: Size,
+) -> Size {
   (link_count, number_count) = (Int(to.shape.link_count), Int(to.shape.number_count))
   steps = min(to.shape.size() - @words_done, budget)
 
   // These count fields, which come after the object's own word.
   (start, end) = (@words_done - 1, @words_done + steps - 1)
-  (first_link, links_end) = (start.clamp(0, link_count), min(end, link_count))
-  links = originals.cells[from.offset..][first_link..links_end]
-  @replica.cells[to.offset..][first_link..links_end].copy_from(links)
-  @forward_later(to.offset + first_link, to.offset + links_end)
+  link = start.clamp(0, link_count)
+  @copy_links(originals, run.original + link, to.offset + link, min(end, link_count) - link)
 
-  first_number = max(start - link_count, 0)
-  numbers_end = (end - link_count).clamp(0, number_count)
-  numbers = originals.numbers[from.numbers_start..][first_number..numbers_end]
-  @replica.numbers[to.numbers_start..][first_number..numbers_end].copy_from(numbers)
+  number = max(start - link_count, 0)
+  count = (end - link_count).clamp(0, number_count) - number
+  @copy_numbers(originals, run.original_numbers + number, to.numbers_start + number, count)
 
   @words_done += steps
   if @words_done == to.shape.size() {
@@ -210,10 +222,6 @@ inline fn Copier.copy_part(edit self, originals: Space, to: Layout, budget: Size
   }
 
   steps
-}
-
-inline fn Copier.forward_later(edit self, start: Size, end: Size) {
-  if start < end { @unforwarded.push(Span { start, end }) }
 }
 
 simd fn Copier.tie_up(edit self, originals: Space) {
@@ -270,10 +278,10 @@ inline fn Copier.replica_of(self, original: Layout) -> u32? {
 inline fn Copier.forward(edit self, original: Layout) -> u32 {
   if @replica_of(original) is some(offset) { return offset }
 
-  place = @replica.place(original.shape)
-  @forwarding[original.ordinal] = @replica.base + place.offset
-  @queue.push(original.offset, place, @replica.pages)
-  place.offset
+  offset = @replica.place(original.shape).offset
+  @forwarding[original.ordinal] = @replica.base + offset
+  @queue.push(original, offset, @replica.pages)
+  offset
 }
 
 // Finishes the replica and switches to it, if that fits the budget. Otherwise the originals stay,

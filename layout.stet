@@ -84,7 +84,8 @@ internal fn PageTable.catch_up(edit self, source: PageTable, most: Size) {
 
 internal fn PageTable.page_size(self) -> Int { 1 << @bits }
 
-internal fn PageTable.is_page_start(self, offset: u32) -> Bool { (offset & @mask) == 0 }
+// Whether one page would hold both offsets.
+internal fn PageTable.has_together(self, a: u32, b: u32) -> Bool { (a ^ b) <= @mask }
 
 // Returns the offset at which the next page will start.
 internal fn PageTable.end(self) -> u32 { u32(@pages.size << @bits) }

@@ -186,12 +186,6 @@ internal inline fn Space.field(self, index: Size) -> Int {
   if index < @cells.size { @cells[index] } else { @numbers[index - @cells.size] }
 }
 
-// Starts to fetch an object's first fields from memory.
-internal inline fn Space.prefetch(self, offset: u32) {
-  @cells.prefetch(offset)
-  @numbers.prefetch(@layout_at(offset).numbers_start)
-}
-
 inline fn Space.link_at(self, cell: Int) -> Ref? {
   target = @cells[cell]
   if target == no_link { none } else { @ref_at(target) }
