@@ -8,9 +8,10 @@
 // Most of the time goes into looking up where links lead in the replica, which doesn't need the
 // originals' fields. So a step only takes the field's value, and leaves the rest as a *loose end*
 // that can be tied up while the program writes.
+import ./forwarding { Forwarding }
 import ./layout { Layout, PageTable, Shape }
 import ./scan_queue { Run, ScanQueue }
-import ./space { Space, WordCount, no_link }
+import ./space { Space, WordCount }
 import ./write_log { Entry, WriteLog }
 
 // How many runs ahead of the scan their fields are fetched from memory.
@@ -49,9 +50,7 @@ internal fn Progress.is_worth_a_pause(self, log: WriteLog, budget: Size) -> Bool
 
 internal unique type Copier {
   replica: Space,
-  // Each original's address in the replica, by its ordinal. Addresses only grow, so anything below
-  // the replica's base is left from an earlier collection, and this never needs clearing.
-  forwarding: List<u64>,
+  forwarding: Forwarding,
   // The objects that have left the queue match the originals, apart from fields in the log. So do
   // the first `words_done` words of the next.
   queue: ScanQueue,
@@ -71,7 +70,7 @@ internal unique type Copier {
 internal fn Copier.new(capacity: WordCount, replay_at: Size) -> Copier {
   replica = Space.without_roots(capacity)
   Copier {
-    forwarding: List.filled(replica.ordinal_limit(), 0),
+    forwarding: Forwarding.new(replica.ordinal_limit()),
     queue: ScanQueue.new(capacity),
     known_pages: PageTable.new(replica.pages.bits, replica.cells.size),
     replica,
@@ -83,10 +82,8 @@ internal fn Copier.new(capacity: WordCount, replay_at: Size) -> Copier {
 internal fn Copier.begin(edit self, originals: Space) {
   @replica.base = originals.base + u64(originals.cells.size)
   roots = @replica.restart(originals.root_count())
-  @forwarding[roots.ordinal] = @replica.base + roots.offset
-
-  // A link to nowhere has ordinal 0, so this saves testing for one.
-  @forwarding[0] = @replica.base + no_link
+  @forwarding.restart()
+  @forwarding.set(roots.ordinal, roots.offset)
   @queue.push(originals.layout_at(originals.roots_offset), roots.offset, @replica.pages)
   @known_pages.restart()
   @scanned = 0
@@ -253,7 +250,7 @@ inline fn Copier.tie_up_by(edit self, layout_at: pure fn(u32) -> Layout?) {
     from = layout_at(entry.object) else return
 
     // If this object is only found later, the scan will read the new value then.
-    if @replica_of(from) is some(offset) {
+    if @forwarding.get(from.ordinal) is some(offset) {
       number = entry.field - @replica.cells.size
       if number < 0 {
         target = layout_at(u32(value)) else return
@@ -268,18 +265,13 @@ inline fn Copier.tie_up_by(edit self, layout_at: pure fn(u32) -> Layout?) {
   }
 }
 
-// An address that's left from an earlier collection is below the base, and wraps past any offset.
-inline fn Copier.replica_of(self, original: Layout) -> u32? {
-  u32.of(@forwarding[original.ordinal] -% @replica.base)
-}
-
 // Returns an object's offset in the replica, reserving a place if it's new to that. There's always
 // room, since the spaces are the same size and nothing is reserved twice.
 inline fn Copier.forward(edit self, original: Layout) -> u32 {
-  if @replica_of(original) is some(offset) { return offset }
+  if @forwarding.get(original.ordinal) is some(offset) { return offset }
 
   offset = @replica.place(original.shape).offset
-  @forwarding[original.ordinal] = @replica.base + offset
+  @forwarding.set(original.ordinal, offset)
   @queue.push(original, offset, @replica.pages)
   offset
 }

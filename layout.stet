@@ -48,7 +48,7 @@ data Page {
   numbers_start: u32 = 0,
   first_ordinal: u32 = 0,
   // Multiplying by this divides by the stride, with `reciprocal_bits` after the point.
-  reciprocal: u32 = 0,
+  reciprocal: u32 where it <= 1 << reciprocal_bits = 0,
   link_count: u8 = 0,
   number_count: u8 = 0,
   is_mutable: Bool = false,
