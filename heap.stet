@@ -18,6 +18,7 @@ pub unique type Heap {
   serial: Int = 0,
   // This is how things stood when the originals were last lent.
   is_worth_a_pause: Bool = false,
+  warm_up: WarmUp = WarmUp {},
   pub readonly stats: Stats = Stats {},
 } cleanup handover.close()
 
@@ -88,11 +89,10 @@ pub fn Heap.change<R: Owned, E>(edit self, body: nonblocking fn(edit Editor) -> 
 data Usage { words: Size = 0, log_size: Size = 0, scanned: Size = 0 }
 
 inline fn Heap.end_change(edit self, before: Usage) {
-  if @is_collecting() {
-    @end_logging(before)
-  } else if 2 * @editor.originals.room() < @room_after_switch {
-    @start_collection()
-  }
+  if @is_collecting() { return @end_logging(before) }
+
+  @warm_up.advance(@editor.originals)
+  if 2 * @editor.originals.room() < @room_after_switch { @start_collection() }
 }
 
 fn Heap.begin_logging(edit self) -> Usage {
@@ -181,6 +181,7 @@ fn Heap.pause(edit self, budget: Size) -> Size {
     @pacer = none
     @room_after_switch = @room()
     @stats.switches += 1
+    @warm_up = WarmUp.of(@editor.originals)
   } else {
     @lend()
   }

@@ -15,6 +15,7 @@ import ./layout
 import ./options
 import ./pacer { Change, Pacer }
 import ./space { Space }
+import ./warm_up { WarmUp }
 import ./write_log { WriteLog }
 
 part heap
