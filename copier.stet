@@ -49,7 +49,7 @@ internal fn Progress.is_worth_a_pause(self, log: WriteLog, budget: Size) -> Bool
 }
 
 internal unique type Copier {
-  replica: Space,
+  internal replica: Space,
   forwarding: Forwarding,
   // The objects that have left the queue match the originals, apart from fields in the log. So do
   // the first `words_done` words of the next.

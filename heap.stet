@@ -18,6 +18,7 @@ pub unique type Heap {
   serial: Int = 0,
   // This is how things stood when the originals were last lent.
   is_worth_a_pause: Bool = false,
+  mapped: Mapped = Mapped {},
   warm_up: WarmUp = WarmUp {},
   pub readonly stats: Stats = Stats {},
 } cleanup handover.close()
@@ -92,6 +93,10 @@ inline fn Heap.end_change(edit self, before: Usage) {
   if @is_collecting() { return @end_logging(before) }
 
   @warm_up.advance(@editor.originals)
+  if @editor.originals.used >= @mapped.again_at and edit @copier is some(copier) {
+    @mapped.extend(edit @editor.originals, edit copier.replica, edit @editor.log)
+  }
+
   if 2 * @editor.originals.room() < @room_after_switch { @start_collection() }
 }
 
@@ -131,6 +136,7 @@ pub fn Heap.start_collection(edit self) uses Noticeboard, SideTable, Workbench {
   var copier = @fetch_copier()
   copier.begin(@editor.originals)
   @copier = copier
+  @mapped.finish()
   @pacer = Pacer { room_at_start: @room() }
   @lend()
 }

@@ -12,6 +12,7 @@ import ./copier { Copier }
 import ./editor
 import ./handover { Aside, Board, Job, JobSlot, Noticeboard, SideTable, Workbench }
 import ./layout
+import ./mapping { Mapped }
 import ./options
 import ./pacer { Change, Pacer }
 import ./space { Space }

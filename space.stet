@@ -75,6 +75,7 @@ internal fn Space.without_roots(capacity: WordCount) -> Space {
     numbers: List.filled(capacity + min(small_limit * spare_cells, spare_numbers << page_bits), 0),
     pages: PageTable.new(page_bits, cell_count),
     capacity,
+    lowest_header: u32(cell_count),
     free_cells: List.filled(small_shape_count, FreeCells {}),
   }
 }
@@ -184,6 +185,12 @@ internal fn Space.field_count(self) -> Size { @cells.size + @numbers.size }
 
 internal inline fn Space.field(self, index: Size) -> Int {
   if index < @cells.size { @cells[index] } else { @numbers[index - @cells.size] }
+}
+
+// Has the system map a field, unless it's been given to an object or a page.
+internal fn Space.touch(edit self, field: Size) {
+  if @pages.end() <= field < @lowest_header { @cells[field] = no_link }
+  if field >= @cells.size + @numbers_used { @numbers[field - @cells.size] = 0 }
 }
 
 inline fn Space.link_at(self, cell: Int) -> Ref? {

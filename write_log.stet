@@ -20,11 +20,7 @@ internal type WriteLog { internal readonly entries: List<Entry>, fields: BitSet 
 internal fn WriteLog.new(capacity: WordCount, field_count: Size) -> WriteLog {
   var entries = List<Entry>()
   entries.reserve(capacity)
-
-  // Starting with ones has the system map these pages now. Otherwise the first change to be logged
-  // would wait for one at each scattered write.
-  var bits = List.filled(field_count.ceil_div(64), u64(1))
-  bits.fill(0)
+  bits = List.filled(field_count.ceil_div(64), u64(0))
   WriteLog { entries, fields: BitSet.of_words(bits) }
 }
 
@@ -37,6 +33,11 @@ internal fn WriteLog.record(edit self, entry: Entry) {
   claim any waiting in @entries { waiting.field == entry.field }
 
   if @fields.add(entry.field) { @entries.push(entry) }
+}
+
+// Has the system map a field's bit.
+internal fn WriteLog.touch(edit self, field: Size) {
+  if @fields.add(field) { @fields.remove(field) }
 }
 
 // Takes an entry to replay. The next write to its field will be logged again.

@@ -1,0 +1,24 @@
+import random
+import ./editor { Editor }
+import ./model { Model, wide }
+
+test "mapping ahead changes no object and no entry of the log" (seed: u32) {
+  var editor = Editor.new(Space.new(6000, 8)), replica = Space.without_roots(6000)
+  var model = Model.new(8, wide), rng = random.new(seed)
+  for _ in 0..2 {
+    editor.start_logging()
+    model.scramble(edit editor, edit rng, 30)
+  }
+
+  log_before = copy editor.log
+  var mapped = Mapped {}
+  mapped.extend(edit editor.originals, edit replica, edit editor.log)
+  for entry in log_before.entries {
+    editor.originals.touch(entry.field)
+    editor.log.touch(entry.field)
+  }
+
+  _ = model.expect_match(editor)
+  expect editor.log == log_before
+  expect mapped.numbers >= editor.originals.numbers_used
+}
