@@ -70,19 +70,22 @@ internal fn close() {
   Workbench.close()
 }
 
+// Where a batch's loose ends are tied up. On the workbench, that's left to the next batch.
+internal type Place = side_table | workbench
+
 // The whole life of the copier's thread, which sleeps while it has nothing to do.
-internal fn run_batches() {
+internal fn run_batches(place: Place) {
   wakeup = Workbench.wakeup_key()
   while wakeup.wait_until(() => Workbench.wakes_copier()) and not Workbench.is_closed() {
-    while run_batch() {}
+    while run_batch(place) {}
   }
 }
 
 // Runs one batch, or returns false if the copier has nothing to do for now.
-internal fn run_batch() -> Bool {
+internal fn run_batch(place: Place = :side_table) -> Bool {
   serial = Noticeboard.read().serial
   for _ in 0..tries_before_sleep {
-    notice = match Workbench.advance(serial) {
+    notice = match Workbench.advance(serial, place) {
       // Trying again at once would keep the program from getting the lock to lend the job.
       :recalled => if tasks.sleep(0s) is :woke { continue } else { return false }
       :caught_up => return false
@@ -124,7 +127,7 @@ fn JobSlot.put(edit self, take job: Job, take copier: Box<Copier>?) -> Bool {
 }
 
 // Leaves a job from before this serial alone, since the program is waiting for it.
-fn JobSlot.advance(edit self, serial: Int) -> Batch {
+fn JobSlot.advance(edit self, serial: Int, place: Place) -> Batch {
   tested claim Copier.advance.calls.size <= 1
   tested claim before Copier.advance(_, _, _, budget) {
     old @job is some(job) and budget == job.options.batch_size
@@ -137,7 +140,8 @@ fn JobSlot.advance(edit self, serial: Int) -> Batch {
   var copier = @copier.take() else return :recalled
   copier.advance(job.originals.value, edit job.log, job.options.batch_size)
   @progress = copier.progress()
-  if @progress.has_loose_ends { :loose_ends(copier) } else { :done(@put_copier(copier)) }
+  if @progress.has_loose_ends and place == :side_table { return :loose_ends(copier) }
+  :done(@put_copier(copier))
 }
 
 // Returns a notice for the program, if there's any news.

@@ -209,7 +209,8 @@ test "a small heap matches the model, and keeps to its budget while it has room"
     if had_room { expect heap.stats.forced_switches == forced_switches }
 
     heap.change(editor => model.scramble(edit editor, edit rng, edits))
-    for _ in 0..rng.below(5) { _ = handover.run_batch() }
+    place = handover.Place.all[rng.below(2)]
+    for _ in 0..rng.below(5) { _ = handover.run_batch(place) }
   }
 
   expect heap.stats.switches > 0

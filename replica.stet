@@ -45,7 +45,17 @@ pub fn new_collector() -> CollectorParts uses tasks { CollectorParts { wakeup: N
 
 // Copies for the Collector's heap, until that's dropped or this task is canceled. Call it on a
 // thread of its own, which a package isn't allowed to start.
-pub fn run_copier() uses Noticeboard, SideTable, Workbench, tasks { handover.run_batches() }
+//
+// Careful: inside a request, a worker or an isolated call, use `run_isolated_copier`. There the
+// runtime would copy the whole replica at each of this one's batches.
+pub fn run_copier() uses Noticeboard, SideTable, Workbench, tasks {
+  handover.run_batches(:side_table)
+}
+
+// Does the same wherever it's called, but writers wait longer for each batch.
+pub fn run_isolated_copier() uses Noticeboard, SideTable, Workbench, tasks {
+  handover.run_batches(:workbench)
+}
 
 // Returns how many words an object takes, for asking a safepoint for room.
 pub fn size_of(link_count: Size, number_count: Size) -> Int {

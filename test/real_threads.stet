@@ -2,6 +2,7 @@
 import cores
 import random
 import replica { Heap, Objects, Options, Ref }
+import tasks
 
 const node_count = 2000
 
@@ -68,6 +69,18 @@ fn change_a_large_heap() {
   }
 }
 
+// If the copier were copied on its way between locks, each batch would copy all of the replica.
+fn wait_for_an_isolated_copier() {
+  var heap = Heap.new(Options { capacity: 16_000_000, root_count: 4_000_000 })
+  start = Clock.monotonic()
+  heap.start_collection()
+  while heap.is_collecting() {
+    if Clock.monotonic() - start > 30s { panic("a batch takes time in proportion to the heap") }
+    _ = tasks.sleep(1ms)
+    heap.safepoint(room: 0)
+  }
+}
+
 fn main() {
   with replica.Collector = replica.new_collector() {
     cores.each(2, core => if core == 0 { race_the_copier() } else { replica.run_copier() })
@@ -75,5 +88,13 @@ fn main() {
 
   with replica.Collector = replica.new_collector() {
     cores.each(2, core => if core == 0 { change_a_large_heap() } else { replica.run_copier() })
+  }
+
+  with replica.Collector = replica.new_collector() {
+    cores.each(2, core => if core == 0 {
+      wait_for_an_isolated_copier()
+    } else {
+      tasks.isolated(() => replica.run_isolated_copier())
+    })
   }
 }
