@@ -68,6 +68,18 @@ pub fn Heap.new(options: Options) -> Heap uses Noticeboard, SideTable, Workbench
   }
 }
 
+// Like `new`, but has the system map both spaces now, so that no change waits for that as the heap
+// fills. It can take over twice the memory.
+pub fn Heap.new_resident(options: Options) -> Heap uses Noticeboard, SideTable, Workbench {
+  var heap = Heap.new(options), copier = heap.fetch_copier()
+  edit editor = heap.editor
+  end = editor.originals.field_count()
+  mapping.map_fields(edit editor.originals, edit copier.replica, edit editor.log, 0, end)
+  heap.copier = copier
+  heap.mapped.finish()
+  heap
+}
+
 // Returns how many words can be allocated before the next switch.
 pub fn Heap.room(self) -> Int { @space().room() }
 

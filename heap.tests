@@ -192,7 +192,8 @@ test "a small heap matches the model, and keeps to its budget while it has room"
     patience: rng.below(4),
   }
 
-  var heap = Heap.new(options), model = Model.new(8)
+  var heap = if rng.below(2) == 0 { Heap.new(options) } else { Heap.new_resident(options) }
+  var model = Model.new(8)
   for _ in 0..100 {
     edits = rng.below(6)
     wanted = edits * largest_object

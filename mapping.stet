@@ -1,5 +1,5 @@
 // The system maps memory when it's first written to, which takes up to a millisecond for a huge
-// page. Mapping everything up front would take three times the memory, since a space has room to be
+// page. Mapping everything up front would take over twice the memory, since a space has room to be
 // all links or all numbers. So until its first collection, a heap maps both spaces and the log as
 // it fills, in proportion to what it holds.
 import ./space { Space }
@@ -40,14 +40,24 @@ internal fn Mapped.extend(
   ]
 
   for (start, end) in new_fields {
-    for field in start.round_up(fields_per_page)..end by fields_per_page {
-      originals.touch(field)
-      replica.touch(field)
-      log.touch(field)
-    }
+    map_fields(edit originals, edit replica, edit log, start, end)
   }
 
   self = wanted
+}
+
+internal fn map_fields(
+  edit originals: Space,
+  edit replica: Space,
+  edit log: WriteLog,
+  start: Int,
+  end: Int,
+) {
+  for field in start.round_up(fields_per_page)..end by fields_per_page {
+    originals.touch(field)
+    replica.touch(field)
+    log.touch(field)
+  }
 }
 
 // The first collection starts when a heap is half full. If all of that lives, the next starts at
