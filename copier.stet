@@ -106,7 +106,7 @@ internal fn Copier.advance(
   edit log: WriteLog,
   budget: Size,
 ) -> ignorable Size {
-  tested claim result == @scanned - old @scanned + old log.size() - log.size() and result <= budget
+  claim result == @scanned - old @scanned + old log.size() - log.size() and result <= budget
 
   @known_pages.catch_up(originals.pages, budget)
   @tie_up(originals)
@@ -284,11 +284,11 @@ internal fn Copier.try_switch(
   edit log: WriteLog,
   budget: Size,
 ) -> Pause {
-  tested claim result.steps == @scanned - old @scanned + old log.size() - log.size()
+  claim result.steps == @scanned - old @scanned + old log.size() - log.size()
     and result.steps <= budget
-  tested claim result.has_switched or identical(originals, old originals)
-  tested claim if result.has_switched { log.size() == 0 and @scanned == originals.used }
-  tested claim if result.has_switched { @unforwarded.is_empty() and @unapplied.is_empty() }
+  claim result.has_switched or identical(originals, old originals)
+  claim if result.has_switched { log.size() == 0 and @scanned == originals.used }
+  claim if result.has_switched { @unforwarded.is_empty() and @unapplied.is_empty() }
 
   steps = @advance(originals, edit log, budget)
   has_switched = @progress().has_caught_up(log)

@@ -46,8 +46,8 @@ NoRoom is Shown {
 // Makes an object whose links lead nowhere and whose numbers are 0.
 pub inline fn Editor.new_mutable(edit self, link_count: Size, number_count: Size) -> Ref
     fails NoRoom {
-  tested claim fails == (size_of(link_count, number_count) > old @originals.room())
-  tested claim @log.entries == old @log.entries
+  claim fails == (size_of(link_count, number_count) > old @originals.room())
+  claim @log.entries == old @log.entries
 
   Layout { shape, offset, numbers_start, ordinal } =
     @allocate(link_count, number_count, is_mutable: true)
@@ -61,8 +61,8 @@ pub inline fn Editor.new_mutable(edit self, link_count: Size, number_count: Size
 
 // Makes an object that can never be written to.
 pub inline fn Editor.new_immutable(edit self, links: [Ref?], numbers: [Int]) -> Ref fails NoRoom {
-  tested claim fails == (size_of(links.size, numbers.size) > old @originals.room())
-  tested claim @log.entries == old @log.entries
+  claim fails == (size_of(links.size, numbers.size) > old @originals.room())
+  claim @log.entries == old @log.entries
 
   Layout { offset, numbers_start, .. } = @allocate(links.size, numbers.size, is_mutable: false)
   for index, link in links { @originals.cells[offset + index] = @link_to(link) }
@@ -92,7 +92,7 @@ pub fn Editor.set_root(edit self, index: Int, target: Ref?) {
 
 // Panics if the object is immutable, or has no such link.
 pub inline fn Editor.set_link(edit self, object: Ref, index: Int, target: Ref?) {
-  tested claim logs_only_mutable(old self, self, object)
+  claim logs_only_mutable(old self, self, object)
 
   layout = @originals.layout_of(object)
   cell = layout.link_offset(index)
@@ -103,7 +103,7 @@ pub inline fn Editor.set_link(edit self, object: Ref, index: Int, target: Ref?) 
 
 // Panics if the object is immutable, or has no such number.
 pub inline fn Editor.set_number(edit self, object: Ref, index: Int, value: Int) {
-  tested claim logs_only_mutable(old self, self, object)
+  claim logs_only_mutable(old self, self, object)
 
   layout = @originals.layout_of(object)
   at = layout.number_offset(index)

@@ -128,8 +128,8 @@ fn JobSlot.put(edit self, take job: Job, take copier: Box<Copier>?) -> Bool {
 
 // Leaves a job from before this serial alone, since the program is waiting for it.
 fn JobSlot.advance(edit self, serial: Int, place: Place) -> Batch {
-  tested claim Copier.advance.calls.size <= 1
-  tested claim before Copier.advance(_, _, _, budget) {
+  claim Copier.advance.calls.size <= 1
+  claim before Copier.advance(_, _, _, budget) {
     old @job is some(job) and budget == job.options.batch_size
   }
 

@@ -15,6 +15,7 @@ pub unique type Heap {
   // This is none between collections.
   pacer: Pacer? = none,
   room_after_switch: Int,
+  // This is for the next job that's lent.
   serial: Int = 0,
   // This is how things stood when the originals were last lent.
   is_worth_a_pause: Bool = false,
@@ -22,6 +23,8 @@ pub unique type Heap {
   warm_up: WarmUp = WarmUp {},
   pub readonly stats: Stats = Stats {},
 } cleanup handover.close()
+  // The originals are only lent during a collection.
+  claim @shared is none or @pacer is not none
 
 pub data Stats {
   switches: Int = 0,
@@ -160,12 +163,12 @@ pub fn Heap.start_collection(edit self) uses Noticeboard, SideTable, Workbench {
 // This is the only call that moves objects. Keep no Ref across it, even if it fails.
 pub fn Heap.safepoint(edit self, room: Size) fails OutOfMemory
     uses Noticeboard, SideTable, Workbench {
-  tested claim succeeds == (@room() >= room)
+  claim succeeds == (@room() >= room)
 
   // Unless the room isn't there, this does one piece of work at most, and that's within the budget.
-  tested claim before Heap.force_switch(heap) { heap.room() < room }
-  tested claim if Heap.force_switch never called { Copier.advance.calls.size <= 1 }
-  tested claim before Copier.advance(_, originals, _, budget) {
+  claim before Heap.force_switch(heap) { heap.room() < room }
+  claim if Heap.force_switch never called { Copier.advance.calls.size <= 1 }
+  claim before Copier.advance(_, originals, _, budget) {
     budget <= old @options.pause_budget or originals.room() < room
   }
 
@@ -189,7 +192,7 @@ fn Heap.force_switch(edit self) {
 
 // Tries to finish the collection on this thread, and returns the steps that it took.
 fn Heap.pause(edit self, budget: Size) -> Size {
-  tested claim result <= budget
+  claim result <= budget
 
   _ = @recall()
   var copier = @fetch_copier()
@@ -222,6 +225,8 @@ fn Heap.recall(edit self) -> Size {
 }
 
 fn Heap.lend(edit self) {
+  require @is_collecting()
+
   originals = Frozen.of(replace(edit @editor.originals, Space {}))
   @shared = originals
   log = replace(edit @editor.log, WriteLog.empty())

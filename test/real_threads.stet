@@ -76,7 +76,7 @@ fn wait_for_an_isolated_copier() {
   heap.start_collection()
   while heap.is_collecting() {
     if Clock.monotonic() - start > 30s { panic("a batch takes time in proportion to the heap") }
-    _ = tasks.sleep(1ms)
+    if tasks.sleep(1ms) is not :woke { panic("the script was canceled") }
     heap.safepoint(room: 0)
   }
 }
