@@ -42,6 +42,23 @@ test "only writes to objects that the copier may have seen are logged" {
   expect editor.log.size() == 3
 }
 
+test "an object is only unlogged in the change that made it, even beside others of its shape" {
+  var editor = new_editor(100)
+  number_count = each(1, 20)
+  older = editor.new_mutable(0, number_count)
+  editor.start_logging()
+  newer = [editor.new_mutable(0, number_count), editor.new_mutable(0, number_count)]
+  for object in newer { editor.set_number(object, 0, 1) }
+  expect editor.log.size() == 0
+
+  editor.set_number(older, 0, 1)
+  expect editor.log.size() == 1
+
+  editor.start_logging()
+  for object in newer { editor.set_number(object, 0, 2) }
+  expect editor.log.size() == 3
+}
+
 type Misuse =
   | immutable_number
   | immutable_link

@@ -77,6 +77,26 @@ test "a batch takes no more than its size" {
   expect batches == 10
 }
 
+test "a change goes ahead while the copier is aside, and its write wins over the loose end" {
+  var heap = Heap.new(Options { capacity: 100, root_count: 2, batch_size: 2 })
+  heap.replace_table(10)
+  heap.start_collection()
+  :loose_ends(copier) = Workbench.advance(0, :side_table) else panic("one root has been copied")
+
+  heap.replace_table(20)
+  _ = Workbench.put_copier(SideTable.tie_up(copier))
+  heap.safepoint(room: 0)
+  expect heap.stats.switches == 1 and heap.numbers(try heap.root(0)).size == 19
+}
+
+test "no batch starts once a writer is waiting" {
+  var heap = Heap.new(Options { capacity: 100, batch_size: 1 })
+  heap.start_collection()
+  expect handover.run_batch()
+  Noticeboard.recall()
+  expect not handover.run_batch()
+}
+
 test "a log that's longer than the budget puts off the switch" {
   var heap = Heap.new(Options { capacity: 1000, pause_budget: 10 })
   heap.replace_table(100)
