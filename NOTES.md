@@ -1,8 +1,9 @@
 # Notes
 
 ## Open questions
-- **What is the pause budget measured in?** The spec doesn't say. Here it's steps of work, and not time. A step copies one word or replays one logged write. A pause may also wait for the batch that's under way, and for longer if the system suspends the copier's thread in it.
+- **What is the pause budget measured in?** The spec doesn't say. Here it's steps of work, and not time. A step copies one word or replays one logged write. A pause may also wait for the batch that's under way, or finish forwarding its links, and it waits for longer if the system suspends the copier's thread in it.
 - **How are writers slowed?** Here they do some of the copier's work, and don't sleep, so it helps even if the copier's thread gets no time.
+- **What does a batch's lock cover?** Here it covers reading the originals and the log. The copier's thread forwards the links that it copied after it has let go, while the program writes.
 - **Who starts the background thread?** Here the program does, and calls `run_copier` on it. A package that started a thread itself would have to be trusted with all of its user's rights.
 
 ## Rules that must always hold
@@ -20,4 +21,6 @@
 - Writes aren't logged between collections, or to an object that was made in the same change.
 - An object that dies after the copier has found it stays until the next collection.
 - The roots take `size_of(root_count, 0)` words of the capacity.
-- Addresses are never reused, so a heap panics after 2^63 / `capacity` switches, which is at least four billion.
+- While there's anything to scan, the log isn't replayed until it has 64 entries, or a sixteenth of the budget if that's fewer.
+- Until its first collection, a heap maps five thirds of what it holds, in both spaces. Anything more is mapped when it's first used.
+- Addresses are never reused, so a heap panics when 2^64 of them are gone. That takes over six billion switches at the largest capacity, and more at a smaller one.
