@@ -236,13 +236,19 @@ internal simd fn Copier.tie_up_alone(edit self) {
 inline fn Copier.tie_up_by(edit self, layout_at: pure fn(u32) -> Layout?) {
   // The spans go first, or a write into one would be forwarded twice.
   while @unforwarded.pop() is some(span) {
-    for cell in span.start..span.end {
+    var cell = span.start
+    while cell < span.end {
       target = layout_at(@replica.cells[cell]) else {
         @unforwarded.push(Span { ..span, start: cell })
         return
       }
 
-      @replica.cells[cell] = @forward(target)
+      if @forwarding.get(target.ordinal) is none {
+        @replica.cells[cell] = @reserve(target)
+        cell += 1
+      } else {
+        cell += forward_found(edit @replica.cells[cell..span.end], @forwarding, layout_at)
+      }
     }
   }
 
@@ -254,7 +260,8 @@ inline fn Copier.tie_up_by(edit self, layout_at: pure fn(u32) -> Layout?) {
       number = entry.field - @replica.cells.size
       if number < 0 {
         target = layout_at(u32(value)) else return
-        @replica.cells[entry.field - from.offset + offset] = @forward(target)
+        link = @forwarding.get(target.ordinal) else @reserve(target)
+        @replica.cells[entry.field - from.offset + offset] = link
       } else {
         to = @replica.layout_at(offset)
         @replica.numbers[number - from.numbers_start + to.numbers_start] = value
@@ -265,11 +272,24 @@ inline fn Copier.tie_up_by(edit self, layout_at: pure fn(u32) -> Layout?) {
   }
 }
 
-// Returns an object's offset in the replica, reserving a place if it's new to that. There's always
-// room, since the spaces are the same size and nothing is reserved twice.
-inline fn Copier.forward(edit self, original: Layout) -> u32 {
-  if @forwarding.get(original.ordinal) is some(offset) { return offset }
+// Forwards the first links, for as long as they lead to objects that have been found, and returns
+// how many it did. Most links do, and without the other case this loop fits in registers.
+inline fn forward_found(
+  edit links: [u32],
+  forwarding: Forwarding,
+  layout_at: pure fn(u32) -> Layout?,
+) -> Size {
+  for index, edit link in links {
+    target = layout_at(link) else return index
+    link = forwarding.get(target.ordinal) else return index
+  }
 
+  links.size
+}
+
+// Gives an object that's just been found a place in the replica, and returns its offset. There's
+// always room, since the spaces are the same size and nothing is reserved twice.
+inline fn Copier.reserve(edit self, original: Layout) -> u32 {
   offset = @replica.place(original.shape).offset
   @forwarding.set(original.ordinal, offset)
   @queue.push(original, offset, @replica.pages)

@@ -11,7 +11,6 @@
 //
 // A space has no forwarding information, which is the copier's alone.
 
-import hint
 import ./layout { Layout, PageTable, Shape, size_of, small_limit, small_shape_count }
 
 // Sizes count a word for each field and one for the object, however it's stored.
@@ -124,7 +123,6 @@ internal inline fn Space.place(edit self, shape: Shape) -> Layout {
 }
 
 fn Space.add_page(edit self, shape: Shape) -> FreeCells {
-  hint.no_inline()
   start = @pages.end()
   @pages.add(shape, @numbers_used, @ordinals_used)
 
