@@ -130,7 +130,7 @@ fn JobSlot.put(edit self, take job: Job, take copier: Box<Copier>?) -> Bool {
 fn JobSlot.advance(edit self, serial: Int, place: Place) -> Batch {
   claim Copier.advance.calls.size <= 1
   claim before Copier.advance(_, _, _, budget) {
-    old @job is some(job) and budget == job.options.batch_size
+    old @job is some(job) and budget == job.options.batch_size and job.serial >= serial
   }
 
   edit job = @job else return :recalled
@@ -189,10 +189,19 @@ fn Board.read(self) -> Notice { @notice }
 // Returns false if another heap got here first.
 fn Board.open(edit self) -> Bool { not replace(edit @is_open, true) }
 
-fn Board.recall(edit self) { @notice = Notice { serial: @notice.serial + 1 } }
+fn Board.recall(edit self) {
+  claim @notice.serial > old @notice.serial and @notice.is_worth_a_pause is none
+
+  @notice = Notice { serial: @notice.serial + 1 }
+}
 
 // A late report is about a job that's been recalled.
 fn Board.report(edit self, notice: Notice) {
+  claim @notice == if notice.serial == old @notice.serial { notice } else { old @notice }
+
+  // No report undoes a recall, which would let batches go ahead of a waiting writer.
+  claim @notice.serial == old @notice.serial
+
   if notice.serial == @notice.serial { @notice = notice }
 }
 

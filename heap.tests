@@ -97,6 +97,22 @@ test "no batch starts once a writer is waiting" {
   expect not handover.run_batch()
 }
 
+test "a late report neither lets a batch past a waiting writer, nor puts off the switch" {
+  var heap = Heap.new(Options { capacity: 100, batch_size: 1 })
+  heap.start_collection()
+  late = handover.Notice { serial: Noticeboard.read().serial, is_worth_a_pause: false }
+  heap.replace_table(10)
+  Noticeboard.report(late)
+  heap.safepoint(room: 0)
+  expect heap.stats.switches == 1
+
+  heap.start_collection()
+  current = Noticeboard.read()
+  Noticeboard.recall()
+  Noticeboard.report(current)
+  expect not handover.run_batch()
+}
+
 test "a log that's longer than the budget puts off the switch" {
   var heap = Heap.new(Options { capacity: 1000, pause_budget: 10 })
   heap.replace_table(100)
