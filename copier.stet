@@ -98,6 +98,11 @@ internal fn Copier.progress(self) -> Progress {
   }
 }
 
+// Each link that's left to forward counts as one, and so does each write that's left to store.
+internal spec fn Copier.loose_end_count(self) -> Int {
+  @unforwarded.sum(span => max(span.end - span.start, 0)) + @unapplied.size
+}
+
 // Works until the replica is up to date or the budget is spent, and returns the steps that it took.
 // It only leaves loose ends if there are more steps to take.
 internal fn Copier.advance(
@@ -107,11 +112,21 @@ internal fn Copier.advance(
   budget: Size,
 ) -> ignorable Size {
   claim result == @scanned - old @scanned + old log.size() - log.size() and result <= budget
+  claim result == budget or @progress().has_caught_up(log)
+
+  // This is the work that isn't counted in steps. README.md gives the limit on loose ends.
+  claim @loose_end_count() <= min(result, 256)
+  claim @known_pages.page_count() - (old @known_pages).page_count() <= budget
+  claim before Copier.tie_up(copier, _) {
+    copier.loose_end_count() <= max((old self).loose_end_count(), 256)
+  }
 
   @known_pages.catch_up(originals.pages, budget)
   @tie_up(originals)
   var steps = 0
   while steps < budget and not @progress().has_caught_up(log) {
+    invariant @loose_end_count() <= if steps < budget { 0 } else { min(steps, 256) }
+
     steps += @take_steps(originals, edit log, min(budget - steps, round_size))
     seems_done = log.size() == 0 and @scanned == @replica.used
     if steps < budget or seems_done { @tie_up(originals) }
@@ -122,6 +137,8 @@ internal fn Copier.advance(
 }
 
 inline fn Copier.take_steps(edit self, originals: Space, edit log: WriteLog, budget: Size) -> Size {
+  claim result <= budget and @loose_end_count() <= (old self).loose_end_count() + result
+
   // A long log goes first, so that it only grows if the copier can't keep up with the writers.
   var replayed = 0
   if log.size() >= @replay_at or @scanned == @replica.used {
@@ -137,8 +154,13 @@ inline fn Copier.take_steps(edit self, originals: Space, edit log: WriteLog, bud
 }
 
 simd fn Copier.scan(edit self, originals: Space, budget: Size) {
+  claim 0 <= @scanned - old @scanned <= budget
+  claim @loose_end_count() - (old self).loose_end_count() <= @scanned - old @scanned
+
   var left: Size = budget
   while left > 0 and @queue.waiting().first() is some(run) {
+    invariant @loose_end_count() <= (old self).loose_end_count() + budget - left
+
     if @queue.waiting().get(lookahead) is some(later) {
       originals.cells.prefetch(later.original)
       originals.numbers.prefetch(later.original_numbers)
@@ -166,6 +188,8 @@ simd fn Copier.scan(edit self, originals: Space, budget: Size) {
 }
 
 inline fn Copier.copy_links(edit self, originals: Space, from: Int, to: Int, count: Int) {
+  claim @loose_end_count() <= (old self).loose_end_count() + count
+
   if count == 0 { return }
 
   copy_few(edit @replica.cells[to..to + count], originals.cells[from..from + count])
@@ -222,12 +246,16 @@ inline fn Copier.copy_part(
 }
 
 simd fn Copier.tie_up(edit self, originals: Space) {
+  claim @unforwarded.is_empty() and @unapplied.is_empty()
+
   @tie_up_by(offset => originals.layout_at(offset))
 }
 
 // Ties up loose ends without the originals. It stops at one that needs them, which is one about a
 // large object or a very new page.
 internal simd fn Copier.tie_up_alone(edit self) {
+  claim @loose_end_count() <= (old self).loose_end_count()
+
   pages = replace(edit @known_pages, PageTable.empty())
   @tie_up_by(offset => if pages.covers(offset) { pages.layout_at(offset) } else { none })
   @known_pages = pages

@@ -82,6 +82,8 @@ internal fn PageTable.catch_up(edit self, source: PageTable, most: Size) {
   }
 }
 
+internal spec fn PageTable.page_count(self) -> Int { @pages.size }
+
 internal fn PageTable.page_size(self) -> Int { 1 << @bits }
 
 // Whether one page would hold both offsets.
