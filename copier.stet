@@ -113,6 +113,7 @@ internal fn Copier.advance(
 ) -> ignorable Size {
   claim result == @scanned - old @scanned + old log.size() - log.size() and result <= budget
   claim result == budget or @progress().has_caught_up(log)
+  claim if @progress().has_caught_up(log) { @progress().is_worth_a_pause(log, 0) }
 
   // This is the work that isn't counted in steps. README.md gives the limit on loose ends.
   claim @loose_end_count() <= min(result, 256)
@@ -337,10 +338,15 @@ internal fn Copier.try_switch(
   claim result.has_switched or identical(originals, old originals)
   claim if result.has_switched { log.size() == 0 and @scanned == originals.used }
   claim if result.has_switched { @unforwarded.is_empty() and @unapplied.is_empty() }
+  claim result.has_switched or result.steps == budget
+  claim if (old self).progress().has_caught_up(old log) { result.has_switched }
+  claim originals.room() >= (old originals).room()
 
   steps = @advance(originals, edit log, budget)
   has_switched = @progress().has_caught_up(log)
   @has_hidden_work = not has_switched
+
+  if @replica.room() < originals.room() { panic("the replica has outgrown the originals") }
 
   // A space holds its own roots, so swapping the two switches them all at once.
   if has_switched { swap(edit originals, edit @replica) }

@@ -122,13 +122,41 @@ fn Heap.begin_logging(edit self) -> Usage {
 }
 
 fn Heap.end_logging(edit self, before: Usage) {
+  spec logged = old @editor.log.size() - before.log_size
+  spec allocated = old @editor.originals.used - before.words
+  spec uncopied = old @editor.originals.used - before.scanned
+  spec room = old @editor.originals.room()
+
+  // The pacer is told what really happened, and the writer takes just the steps that it's charged.
+  claim before Pacer.charge(_, change, options) {
+    options == old @options
+      and (change.logged, change.allocated, change.uncopied) == (logged, allocated, uncopied)
+      and (change.log_size, change.room) == (old @editor.log.size(), room)
+  }
+
+  claim if old @pacer is not none { Pacer.charge.calls.size == 1 }
+  claim before Copier.advance(_, _, _, budget) {
+    last Pacer.charge returned steps and budget == steps
+  }
+
+  claim after Pacer.charge returned steps { steps == 0 or Copier.advance called }
+  claim Copier.advance.calls.size <= 1
+
+  // A slowed writer does away with more work than it logged, or leaves none for the next pause.
+  claim before Heap.lend(heap) {
+    is_slowed = heap.pacer is some(pacer) and pacer.times_log_grew > heap.options.patience
+    if is_slowed and heap.stats.writer_steps - old @stats.writer_steps < 2 * logged {
+      heap.copier is some(copier) and copier.progress().has_caught_up(heap.editor.log)
+    }
+  }
+
   @editor.stop_logging()
   (used, log_size) = (@editor.originals.used, @editor.log.size())
   change = Change {
     logged: u32(log_size - before.log_size),
     allocated: u32(used - before.words),
     log_size: u32(log_size),
-    room: u32(@room()),
+    room: u32(@editor.originals.room()),
     uncopied: u32(used - before.scanned),
   }
 
@@ -165,7 +193,8 @@ pub fn Heap.safepoint(edit self, room: Size) fails OutOfMemory
     uses Noticeboard, SideTable, Workbench {
   claim succeeds == (@room() >= room)
 
-  // Unless the room isn't there, this does one piece of work at most, and that's within the budget.
+  // If the room is there on entry, this does one piece of work at most, within the budget.
+  claim if (old self).room() >= room { succeeds and Heap.force_switch never called }
   claim before Heap.force_switch(heap) { heap.room() < room }
   claim if Heap.force_switch never called { Copier.advance.calls.size <= 1 }
   claim before Copier.advance(_, originals, _, budget) {
@@ -193,6 +222,8 @@ fn Heap.force_switch(edit self) {
 // Tries to finish the collection on this thread, and returns the steps that it took.
 fn Heap.pause(edit self, budget: Size) -> Size {
   claim result <= budget
+  claim @room() >= (old self).room()
+  claim Copier.advance.calls.size == 1
 
   _ = @recall()
   var copier = @fetch_copier()

@@ -202,6 +202,22 @@ test "writers that outrun the copier are slowed, until the switch fits the budge
   expect heap.stats.writer_steps == writer_steps
 }
 
+test "a change is slowed in proportion to the room that it takes" {
+  var heap = Heap.new(Options { capacity: 10_000, root_count: 2, pause_budget: 0 })
+  heap.change(editor => {
+    ballast = editor.new_mutable(0, 5996)
+    editor.set_root(1, ballast)
+  })
+
+  heap.change(editor => _ = editor.new_mutable(0, 1999))
+  expect heap.is_collecting() and heap.room() == 2000 and heap.stats.writer_steps == 0
+
+  // There are 6000 live words, and a little over 8000 that might be.
+  (words, steps) = each((2, 20), (100, 1000), (1000, 6000))
+  heap.change(editor => _ = editor.new_mutable(0, words - 1))
+  expect heap.stats.writer_steps == steps
+}
+
 test "steady allocation forces no switch, even if the copier never runs" {
   var heap = Heap.new(Options { capacity: 5000, root_count: 2, pause_budget: 10 })
   live_words = each(100, 2000, 4500)

@@ -19,12 +19,31 @@ internal fn Pacer.charge(edit self, change: Change, options: Options) -> Size {
   // A change that adds no work is never slowed.
   claim if change.logged == 0 and change.allocated == 0 { result == 0 }
 
+  // Patience runs out, unless the log keeps shrinking or is within the budget.
+  claim change.logged == 0
+    or change.log_size <= options.pause_budget
+    or change.log_size < old @last_log_size
+    or @times_log_grew == old @times_log_grew + 1
+  claim @last_log_size == change.log_size and @room_at_start == old @room_at_start
+
   // Once patience has run out it stays out, and a writer owes more than it logged.
   claim @times_log_grew >= old @times_log_grew
   claim if @times_log_grew > options.patience { result >= 2 * change.logged }
 
   // Until then, nobody is slowed while half of the room is left.
   claim if @times_log_grew <= options.patience and 2 * change.room >= @room_at_start { result == 0 }
+
+  // After that, a change takes at least twice its share of the steps that may be left.
+  spec most_steps = change.uncopied + change.log_size
+  spec room_before = change.room + change.allocated
+  claim if 2 * change.room < @room_at_start {
+    result * room_before >= 2 * change.allocated * most_steps
+  }
+
+  // No change takes more than that share, and two steps for each entry and word that it added.
+  claim result
+    <= 2 * (change.logged + change.allocated)
+      + 2 * change.allocated * most_steps / max(room_before, 1)
 
   // Growing back to the same size counts, since that too would put off the switch forever.
   is_over_budget = change.log_size > options.pause_budget
