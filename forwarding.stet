@@ -43,3 +43,7 @@ internal inline fn Forwarding.set(edit self, ordinal: Int, offset: u32) {
 
   @offsets[ordinal] = offset
 }
+
+internal spec fn Forwarding.has_room(self, ordinal_limit: Int) -> Bool {
+  ordinal_limit <= @offsets.size and @offsets.size == @stamps.size << block_bits
+}

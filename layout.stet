@@ -1,5 +1,7 @@
 // Objects' shapes, and the pages that stand in for the headers of small ones.
 
+part proofs/layout
+
 // Returns how many words an object takes, which is at least two.
 pub fn size_of(link_count: Size, number_count: Size) -> Int {
   1 + max(link_count + number_count, 1)
@@ -60,6 +62,7 @@ internal type PageBits = Int where 6 <= it <= 12
 
 // Each page has `1 << bits` cells, for objects of one shape. The first is left empty.
 internal type PageTable { pages: List<Page>, internal readonly bits: PageBits, mask: u32 }
+  claim @mask == (1 << @bits) - 1
 
 // Returns a table that won't have to grow to cover this many cells.
 internal fn PageTable.new(bits: PageBits, cell_count: Size) -> PageTable {

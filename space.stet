@@ -13,6 +13,8 @@
 
 import ./layout { Layout, PageTable, Shape, size_of, small_limit, small_shape_count }
 
+part proofs/fit, proofs/placing, proofs/space
+
 // Sizes count a word for each field and one for the object, however it's stored.
 pub type WordCount = Int where 0 <= it < 1 << 31
 
@@ -25,7 +27,7 @@ pub type Ref { internal address: u64 }
 Ref is Equal
 
 // The cells that are left in a shape's newest page.
-data FreeCells { start: u32 = 0, end: u32 = 0 }
+data FreeCells { start: u32 = 0, end: u32 = 0, page: ProofOnly<OpenPage> = proof_only(OpenPage {}) }
 
 // A header holds the link count with the mutability, the number count, where the numbers start,
 // and the ordinal.
@@ -50,6 +52,8 @@ internal data Space {
   lowest_header: u32 = 0,
   numbers_used: u32 = 0,
   ordinals_used: u32 = 0,
+  // Each object, by its offset.
+  objects: ProofOnly<SpecMap<u32, Placed>> = proof_only(SpecMap<u32, Placed>()),
 }
 
 // Returns a space that holds only its roots, which lead nowhere.
@@ -63,6 +67,9 @@ internal fn Space.new(capacity: WordCount, root_count: WordCount) -> Space {
 
 // The lists have room for any objects that fit the capacity, but the system only maps what's used.
 internal fn Space.without_roots(capacity: WordCount) -> Space {
+  claim result.plan().is_sized() and result.capacity == capacity
+  claim result.cells.all(cell => cell == no_link)
+
   page_bits = (capacity.bit_width() - 8).clamp(6, 12)
 
   // Neither a header nor the unused end of a page takes an object past 5 cells for 4 words. Besides
@@ -88,11 +95,22 @@ const spare_numbers = List
 
 // Returns a limit on the ordinals, whatever objects the space holds.
 internal fn Space.ordinal_limit(self) -> Size {
+  claim result == @plan().ordinal_limit()
+
   @capacity / 2 + min(small_shape_count, @capacity / 2) * @pages.page_size()
 }
 
 // Forgets every object, and makes a place for the roots.
 internal fn Space.restart(edit self, root_count: WordCount) -> Layout {
+  claim if (old self).plan().is_sized() and size_of(root_count, 0) <= @capacity {
+    @is_valid() and identical(@objects, SpecMap<u32, Placed>()
+      .with_entry(@roots_offset, Placed { layout: result, first_word: 0 }))
+  }
+
+  claim @cells.size == old @cells.size and @roots_offset == @cells.size - root_count
+  claim every cell in @roots_offset..@cells.size { @cells[cell] == (old @cells)[cell] }
+  claim result.offset == @roots_offset and @used == size_of(root_count, 0)
+
   @pages.restart()
   @free_cells.fill(FreeCells {})
   @lowest_header = u32(@cells.size)
@@ -102,6 +120,13 @@ internal fn Space.restart(edit self, root_count: WordCount) -> Layout {
 
   roots = @place_large(Shape { link_count: u32(root_count), number_count: 0, is_mutable: true })
   @roots_offset = roots.offset
+  @objects = proof_only(
+    SpecMap<u32, Placed>().with_entry(roots.offset, Placed { layout: roots, first_word: 0 }),
+  )
+  proof if (old self).plan().is_sized() and @used <= @capacity {
+    roots_alone_are_valid(@plan(), roots)
+  }
+
   roots
 }
 
@@ -113,13 +138,56 @@ internal fn Space.root_count(self) -> Int { @cells.size - @roots_offset }
 
 // Makes a place for an object that fits. Its fields are left holding whatever was there.
 internal inline fn Space.place(edit self, shape: Shape) -> Layout {
+  spec plan = (old self).plan()
+  spec is_in_order = (old self).is_valid() and shape.size() <= (old self).room()
+  claim if is_in_order {
+    @is_valid() and plan.gains(result, @plan()) and plan.is_older_than(result)
+  }
+
+  claim result.shape == shape and @cells.size == old @cells.size
+  claim if is_in_order {
+    every cell in 0..@cells.size {
+      @cells[cell] == (old @cells)[cell] or @lowest_header <= cell < result.offset
+    }
+  }
+
   @used += shape.size()
-  if not shape.is_small() { return @place_large(shape) }
+  if not shape.is_small() {
+    large = @place_large(shape)
+    @objects =
+      proof_only(@objects.with_entry(large.offset, Placed { layout: large, first_word: old @used }))
+    proof if is_in_order {
+      large_keeps_valid(plan, large, @plan())
+      prove has_header(@cells, large)
+      headers_stay(old @cells, @cells, plan.objects)
+      header_is_added(@cells, plan.objects, Placed { layout: large, first_word: old @used })
+    }
+
+    return large
+  }
 
   var free = @free_cells[shape.class()]
   if free.start + shape.stride() > free.end { free = @add_page(shape) }
-  @free_cells[shape.class()] = FreeCells { ..free, start: u32(free.start + shape.stride()) }
-  Layout { ..@pages.layout_at(free.start), shape }
+  spec page = plan.page_for(shape)
+  @free_cells[shape.class()] = FreeCells {
+    start: u32(free.start + shape.stride()),
+    end: free.end,
+    page: proof_only(page.after_one()),
+  }
+
+  small = Layout { ..@pages.layout_at(free.start), shape }
+  spec object = page.next_object(small, old @used)
+  @objects = proof_only(@objects.with_entry(small.offset, object))
+  proof if is_in_order {
+    prove plan.has_page_for(shape, @pages)
+    page_has_room(plan, shape, @pages)
+    unfold plan.page_for(shape)
+    next_slot_is_read_back(plan, shape, @pages, free.start)
+    small_keeps_valid(plan, object, @plan())
+    header_is_added(@cells, plan.objects, object)
+  }
+
+  small
 }
 
 fn Space.add_page(edit self, shape: Shape) -> FreeCells {
