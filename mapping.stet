@@ -25,6 +25,9 @@ internal fn Mapped.extend(
   edit replica: Space,
   edit log: WriteLog,
 ) {
+  claim changes_nothing(old originals, originals, old log, log)
+  claim identical(replica.plan(), (old replica).plan())
+
   top = originals.cells.size
   wanted = Mapped {
     small_cells: min(at_peak(originals.pages.end()), top),
@@ -40,7 +43,12 @@ internal fn Mapped.extend(
   ]
 
   for (start, end) in new_fields {
+    invariant changes_nothing(old originals, originals, old log, log)
+    invariant identical(replica.plan(), (old replica).plan())
+
+    spec before = originals
     map_fields(edit originals, edit replica, edit log, start, end)
+    proof if (old originals).is_valid() { space.stays_as_good(old originals, before, originals) }
   }
 
   self = wanted
@@ -53,11 +61,24 @@ internal fn map_fields(
   start: Int,
   end: Int,
 ) {
+  claim changes_nothing(old originals, originals, old log, log)
+  claim identical(replica.plan(), (old replica).plan())
+
   for field in start.round_up(fields_per_page)..end by fields_per_page {
+    invariant changes_nothing(old originals, originals, old log, log)
+    invariant identical(replica.plan(), (old replica).plan())
+
+    spec before = originals
     originals.touch(field)
+    proof if (old originals).is_valid() { space.stays_as_good(old originals, before, originals) }
     replica.touch(field)
     log.touch(field)
   }
+}
+
+// No object's field has changed, and no entry of the log.
+spec fn changes_nothing(before: Space, after: Space, log_before: WriteLog, log: WriteLog) -> Bool {
+  log.entries == log_before.entries and (not before.is_valid() or before.is_as_good_as(after))
 }
 
 // The first collection starts when a heap is half full. If all of that lives, the next starts at

@@ -1,6 +1,20 @@
 import random
 import ./editor { Editor }
 import ./model { Model, wide }
+import ./space { Objects }
+
+test "touching every field changes no object, even the last one made" {
+  var editor = Editor.new(Space.new(100, 1))
+  (link_count, number_count) = each((2, 2), (20, 20))
+  numbers = List.filled(number_count, 7)
+  object = editor.new_immutable(List.filled(link_count, editor.originals.roots()), numbers)
+  for field in 0..editor.originals.field_count() { editor.originals.touch(field) }
+
+  expect editor.numbers(object) == numbers
+  for index in 0..link_count {
+    expect editor.link(object, index) == editor.originals.roots()
+  }
+}
 
 test "mapping ahead changes no object and no entry of the log" (seed: u32) {
   var editor = Editor.new(Space.new(6000, 8)), replica = Space.without_roots(6000)

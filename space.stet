@@ -13,7 +13,7 @@
 
 import ./layout { Layout, PageTable, Shape, size_of, small_limit, small_shape_count }
 
-part proofs/fit, proofs/placing, proofs/space
+part proofs/fields, proofs/fit, proofs/placing, proofs/space
 
 // Sizes count a word for each field and one for the object, however it's stored.
 pub type WordCount = Int where 0 <= it < 1 << 31
@@ -59,6 +59,7 @@ internal data Space {
 // Returns a space that holds only its roots, which lead nowhere.
 internal fn Space.new(capacity: WordCount, root_count: WordCount) -> Space {
   require size_of(root_count, 0) <= capacity
+  claim result.is_whole() and result.capacity == capacity
 
   var space = Space.without_roots(capacity)
   _ = space.restart(root_count)
@@ -145,11 +146,7 @@ internal inline fn Space.place(edit self, shape: Shape) -> Layout {
   }
 
   claim result.shape == shape and @cells.size == old @cells.size
-  claim if is_in_order {
-    every cell in 0..@cells.size {
-      @cells[cell] == (old @cells)[cell] or @lowest_header <= cell < result.offset
-    }
-  }
+  claim if is_in_order { (old self).is_kept_in(self) }
 
   @used += shape.size()
   if not shape.is_small() {
@@ -161,6 +158,12 @@ internal inline fn Space.place(edit self, shape: Shape) -> Layout {
       prove has_header(@cells, large)
       headers_stay(old @cells, @cells, plan.objects)
       header_is_added(@cells, plan.objects, Placed { layout: large, first_word: old @used })
+      large_fits(plan, shape)
+      prove every offset: u32, field: Int {
+        if (old self).owns(offset, field) { @value(field) == (old self).value(field) }
+      } by {
+        field_is_in_place(old self, offset, field)
+      }
     }
 
     return large
@@ -255,8 +258,20 @@ internal inline fn Space.field(self, index: Size) -> Int {
 
 // Has the system map a field, unless it's been given to an object or a page.
 internal fn Space.touch(edit self, field: Size) {
+  claim if (old self).is_valid() { (old self).is_as_good_as(self) }
+  claim identical(@plan(), (old self).plan())
+
   if @pages.end() <= field < @lowest_header { @cells[field] = no_link }
   if field >= @cells.size + @numbers_used { @numbers[field - @cells.size] = 0 }
+
+  proof if (old self).is_valid() {
+    stores_keep_valid(old self, self)
+    prove every offset: u32, used: Int {
+      if (old self).owns(offset, used) { @value(used) == (old self).value(used) }
+    } by {
+      field_is_in_place(old self, offset, used)
+    }
+  }
 }
 
 inline fn Space.link_at(self, cell: Int) -> Ref? {

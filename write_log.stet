@@ -37,6 +37,8 @@ internal fn WriteLog.record(edit self, entry: Entry) {
 
 // Has the system map a field's bit.
 internal fn WriteLog.touch(edit self, field: Size) {
+  claim @entries == old @entries
+
   if @fields.add(field) { @fields.remove(field) }
 }
 

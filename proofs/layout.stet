@@ -74,3 +74,9 @@ internal proof fn covers_its_cells(pages: PageTable, offset: u32) {
 internal spec fn Layout.is_older_than(self, other: Layout) -> Bool {
   @shape.class() != other.shape.class() or @ordinal < other.ordinal
 }
+
+// Fields are numbered through a space's cells, and then on through its numbers.
+internal spec fn Layout.has_field(self, cell_count: Int, field: Int) -> Bool {
+  0 <= field - @offset < @shape.link_count
+    or 0 <= field - cell_count - @numbers_start < @shape.number_count
+}
