@@ -1,31 +1,50 @@
 // Allocation and writes, and the barrier that logs them.
 import ./layout { Layout, Shape, class_count, size_of }
-import ./space { Objects, Ref, Space, WordCount, no_link }
-import ./write_log { Entry, WriteLog }
+import ./space {
+  Objects, Placed, Ref, Space, WordCount, field_has_one_owner, field_is_in_place, field_is_kept,
+  is_target, link_is_target, no_link, object_is_in_place, stores_keep_valid,
+}
+import ./write_log { Entry, Snapshot, WriteLog, is_logged, leads_on, leads_to_itself }
+
+part proofs/editor
 
 // Reads, writes and makes objects during one change. No object moves while it exists.
 pub unique type Editor {
   internal originals: Space,
   internal log: WriteLog,
-  is_logging: Bool = false,
+  internal readonly is_logging: Bool = false,
   // This counts the changes that have been logged.
   serial: Int = 0,
   // The copier has never seen an object that this change made, so writes to it needn't be logged.
   // There's one of these for each class.
   first_made: List<Made>,
+  // How things stood when logging last started.
+  internal readonly at_start: ProofOnly<Snapshot>,
 }
 
 data Made { serial: Int = 0, ordinal: Int = 0 }
 
 internal fn Editor.new(take originals: Space) -> Editor {
+  claim if originals.is_whole() { result.is_in_order() }
+
   log = WriteLog.new(originals.capacity, originals.field_count())
-  Editor { originals, log, first_made: List.filled(class_count, Made {}) }
+  spec now = Snapshot { originals, entries: log.entries }
+  Editor {
+    originals,
+    log,
+    first_made: List.filled(class_count, Made {}),
+    at_start: proof_only(now),
+  }
 }
 
 // From now on, writes to the objects that already exist are logged.
 internal fn Editor.start_logging(edit self) {
+  claim if (old self).is_in_order() { @is_in_order() }
+
   @is_logging = true
   @serial += 1
+  @at_start = proof_only(@now())
+  proof leads_to_itself(@now())
 }
 
 internal fn Editor.stop_logging(edit self) { @is_logging = false }
@@ -48,14 +67,21 @@ pub inline fn Editor.new_mutable(edit self, link_count: Size, number_count: Size
     fails NoRoom {
   claim fails == (size_of(link_count, number_count) > old @originals.room())
   claim @log.entries == old @log.entries
+  claim if (old self).is_in_order() { makes_only(old self, self) and (fails or @knows(result)) }
 
-  Layout { shape, offset, numbers_start, ordinal } =
-    @allocate(link_count, number_count, is_mutable: true)
+  layout = @allocate(link_count, number_count, is_mutable: true)
+  spec placed = @originals
+  Layout { shape, offset, numbers_start, ordinal } = layout
   edit first = @first_made[shape.class()]
   if first.serial != @serial { first = Made { serial: @serial, ordinal } }
 
   @originals.cells[offset..offset + link_count].fill(no_link)
   @originals.numbers[numbers_start..numbers_start + number_count].fill(0)
+  proof if (old self).is_in_order() {
+    object_is_in_place(placed, offset)
+    new_object_keeps_order(old self, placed, self, layout)
+  }
+
   @originals.ref_at(offset)
 }
 
@@ -63,10 +89,33 @@ pub inline fn Editor.new_mutable(edit self, link_count: Size, number_count: Size
 pub inline fn Editor.new_immutable(edit self, links: [Ref?], numbers: [Int]) -> Ref fails NoRoom {
   claim fails == (size_of(links.size, numbers.size) > old @originals.room())
   claim @log.entries == old @log.entries
+  spec is_proper = (old self).is_in_order() and every link in links { (old self).knows(link) }
+  claim if is_proper { makes_only(old self, self) and (fails or @knows(result)) }
 
-  Layout { offset, numbers_start, .. } = @allocate(links.size, numbers.size, is_mutable: false)
-  for index, link in links { @originals.cells[offset + index] = @link_to(link) }
+  layout = @allocate(links.size, numbers.size, is_mutable: false)
+  spec placed = @originals
+  Layout { offset, numbers_start, .. } = layout
+  for index, link in links {
+    invariant @originals.cells.size == placed.cells.size
+    invariant if is_proper {
+      every cell in 0..placed.cells.size {
+        if offset <= cell < offset + index {
+          is_target(placed.objects, @originals.cells[cell])
+        } else {
+          @originals.cells[cell] == placed.cells[cell]
+        }
+      }
+    }
+
+    @originals.cells[offset + index] = @link_to(link)
+  }
+
   @originals.numbers[numbers_start..numbers_start + numbers.size].copy_from(numbers)
+  proof if is_proper {
+    object_is_in_place(placed, offset)
+    new_object_keeps_order(old self, placed, self, layout)
+  }
+
   @originals.ref_at(offset)
 }
 
@@ -87,28 +136,51 @@ inline fn Editor.allocate(
 }
 
 pub fn Editor.set_root(edit self, index: Int, target: Ref?) {
+  claim if (old self).is_in_order() and (old self).knows(target) { (old self).goes_on_as(self) }
+
+  proof if @is_in_order() { unfold @originals.plan().is_valid() }
   @set_link(@originals.roots(), index, target)
 }
 
 // Panics if the object is immutable, or has no such link.
 pub inline fn Editor.set_link(edit self, object: Ref, index: Int, target: Ref?) {
   claim logs_only_mutable(old self, self, object)
+  spec is_proper =
+    (old self).is_in_order() and (old self).knows(object) and (old self).knows(target)
+  claim if is_proper {
+    (old self).goes_on_as(self) and @link(object, index) == target
+  }
 
   layout = @originals.layout_of(object)
   cell = layout.link_offset(index)
   link = @link_to(target)
   @note_write(layout, cell)
   @originals.cells[cell] = link
+  proof if is_proper {
+    object_is_in_place(old @originals, layout.offset)
+    write_keeps_order(old self, self, layout, cell, link)
+    object_is_in_place(@originals, layout.offset)
+    if target is not none { object_is_in_place(@originals, link) }
+  }
 }
 
 // Panics if the object is immutable, or has no such number.
 pub inline fn Editor.set_number(edit self, object: Ref, index: Int, value: Int) {
   claim logs_only_mutable(old self, self, object)
+  spec is_proper = (old self).is_in_order() and (old self).knows(object)
+  claim if is_proper {
+    (old self).goes_on_as(self) and @number(object, index) == value
+  }
 
   layout = @originals.layout_of(object)
   at = layout.number_offset(index)
   @note_write(layout, @originals.cells.size + at)
   @originals.numbers[at] = value
+  proof if is_proper {
+    object_is_in_place(old @originals, layout.offset)
+    write_keeps_order(old self, self, layout, @originals.cells.size + at, value)
+    object_is_in_place(@originals, layout.offset)
+  }
 }
 
 // The write barrier. Every write to an existing object comes through here first.
@@ -132,4 +204,9 @@ spec fn logs_only_mutable(before: Editor, after: Editor, object: Ref) -> Bool {
   before.is_mutable(object) and every entry in after.log.entries {
     before.log.entries.has(entry) or before.originals.base + entry.object == object.address
   }
+}
+
+// The objects that were there are as they were.
+spec fn makes_only(before: Editor, after: Editor) -> Bool {
+  before.goes_on_as(after) and before.originals.is_kept_in(after.originals)
 }

@@ -3,7 +3,9 @@
 // An entry holds no value, since replaying it reads the original. So one entry covers any number of
 // writes to its field, and the log can't outgrow the space.
 import bitset { BitSet }
-import ./space { WordCount }
+import ./space { Space, WordCount }
+
+part proofs/write_log
 
 // An object's offset in the originals, and one of its fields. Fields are numbered through the
 // space's cells, and then on through its numbers.

@@ -1,0 +1,173 @@
+// Why each of an editor's calls keeps the originals whole, and logs what the copier needs.
+part of editor
+
+internal spec fn Editor.now(self) -> Snapshot {
+  Snapshot { originals: @originals, entries: @log.entries }
+}
+
+// Whether this is a Ref to one of this heap's objects, as all are that it gave since the last
+// switch.
+internal spec fn Editor.knows(self, object: Ref?) -> Bool {
+  ref = object else return true
+  offset = ref.address - @originals.base
+  0 <= offset < 1 << 32 and @originals.objects.has(u32(offset))
+}
+
+// What counts as new was made in this change.
+spec fn are_newer(first_made: [Made], serial: Int, objects: SpecMap<u32, Placed>) -> Bool {
+  opaque
+
+  every _, object in objects {
+    first_made.get(object.layout.shape.class()) is some(first)
+      and (first.serial < serial or object.layout.ordinal < first.ordinal)
+  }
+}
+
+internal spec fn Editor.is_in_order(self) -> Bool {
+  @now().is_in_order()
+    and @first_made.size == class_count
+    and (every first in @first_made { first.serial <= @serial })
+    and if @is_logging {
+      @at_start.leads_to(@now()) and are_newer(@first_made, @serial, @at_start.originals.objects)
+    }
+}
+
+// Whether the later editor is in order, and is still in the same change.
+internal spec fn Editor.goes_on_as(self, later: Editor) -> Bool {
+  later.is_in_order()
+    and @originals.grows_into(later.originals)
+    and later.is_logging == @is_logging
+    and identical(later.at_start, @at_start)
+    and (@is_logging or later.log.entries == @log.entries)
+}
+
+// Whether the later space has this in one field, and is otherwise the same.
+spec fn has_one_store(space: Space, later: Space, field: Int, value: Int) -> Bool {
+  identical(later.plan(), space.plan())
+    and later.base == space.base
+    and later.value(field) == value
+    and every other: Int { other == field or later.value(other) == space.value(other) }
+}
+
+proof fn store_keeps_whole(space: Space, later: Space, offset: u32, field: Int, value: Int) {
+  require space.is_whole(), space.owns(offset, field), has_one_store(space, later, field, value)
+  require field >= space.cells.size or is_target(space.objects, value)
+  claim later.is_whole()
+
+  field_is_in_place(space, offset, field)
+  prove every cell in 0..space.cells.size {
+    cell == field or later.value(cell) == space.value(cell)
+  }
+
+  stores_keep_valid(space, later)
+  unfold space.has_no_dangling_link()
+}
+
+// What the barrier and the store after it do.
+spec fn Editor.writes(self, object: Layout, field: Size, later: Editor) -> Bool {
+  entry = Entry { object: object.offset, field }
+  first = @first_made.get(object.shape.class()) else return false
+  is_new = first.serial == @serial and object.ordinal >= first.ordinal
+  object.shape.is_mutable
+    and later.first_made == @first_made
+    and (later.is_logging, later.serial) == (@is_logging, @serial)
+    and identical(later.at_start, @at_start)
+    and (later.log.entries == @log.entries
+      or (@is_logging and later.log.entries == @log.entries + [entry]))
+    and (not @is_logging or is_logged(later.log.entries, field) or is_new)
+}
+
+proof fn write_keeps_order(editor: Editor, later: Editor, object: Layout, field: Size, value: Int) {
+  require editor.is_in_order(), editor.originals.owns(object.offset, field)
+  require editor.originals.objects[object.offset].layout == object
+  require editor.writes(object, field, later),
+    has_one_store(editor.originals, later.originals, field, value)
+  require field >= editor.originals.cells.size or is_target(editor.originals.objects, value)
+  claim editor.goes_on_as(later)
+
+  store_keeps_whole(editor.originals, later.originals, object.offset, field, value)
+  if editor.is_logging {
+    start = editor.at_start
+    unfold start.leads_to(editor.now())
+    unfold are_newer(editor.first_made, editor.serial, start.originals.objects)
+    prove every offset: u32 {
+      if start.originals.owns(offset, field) { is_logged(later.log.entries, field) }
+    } by {
+      field_has_one_owner(editor.originals, offset, object.offset, field)
+    }
+
+    prove start.leads_to(later.now())
+  }
+}
+
+// Whether the later space has had one object's fields filled in, and is otherwise the same.
+spec fn fills_in(space: Space, later: Space, object: Layout) -> Bool {
+  identical(later.plan(), space.plan())
+    and later.base == space.base
+    and (every field: Int {
+      object.has_field(space.cells.size, field) or later.value(field) == space.value(field)
+    })
+    and every cell in object.offset..object.offset + object.shape.link_count {
+      is_target(space.objects, later.value(cell))
+    }
+}
+
+proof fn new_object_keeps_whole(space: Space, placed: Space, later: Space, object: Layout) {
+  require space.is_whole(), placed.is_valid(), space.plan().gains(object, placed.plan())
+  require space.is_kept_in(placed), fills_in(placed, later, object), placed.base == space.base
+  claim later.is_whole() and space.is_kept_in(later) and space.grows_into(later)
+
+  prove every cell in 0..placed.cells.size {
+    later.value(cell) == placed.value(cell) or placed.is_in_use(cell)
+  } by {
+    if placed.owns(object.offset, cell) { field_is_in_place(placed, object.offset, cell) }
+  }
+
+  stores_keep_valid(placed, later)
+  prove every offset: u32, field: Int {
+    if space.owns(offset, field) { later.value(field) == space.value(field) }
+  } by {
+    field_is_kept(space, placed, offset, field)
+    if placed.owns(object.offset, field) {
+      field_has_one_owner(placed, offset, object.offset, field)
+    }
+  }
+
+  prove every offset: u32, cell: Int {
+    if later.owns(offset, cell) and cell < later.cells.size {
+      is_target(later.objects, later.value(cell))
+    }
+  } by {
+    field_is_in_place(later, offset, cell)
+    if offset != object.offset { link_is_target(space, offset, cell) }
+  }
+}
+
+proof fn new_object_keeps_order(editor: Editor, placed: Space, later: Editor, object: Layout) {
+  spec space = editor.originals
+  spec class = object.shape.class()
+
+  require editor.is_in_order(), placed.is_valid(), space.plan().gains(object, placed.plan())
+  require space.plan().is_older_than(object), space.is_kept_in(placed), placed.base == space.base
+  require fills_in(placed, later.originals, object), identical(later.log, editor.log)
+  require (later.is_logging, later.serial) == (editor.is_logging, editor.serial)
+  require identical(later.at_start, editor.at_start)
+  require later.first_made == editor.first_made
+    or later.first_made == editor.first_made.with_item_at(class, Made {
+      serial: editor.serial,
+      ordinal: object.ordinal,
+    })
+
+  claim editor.goes_on_as(later) and space.is_kept_in(later.originals)
+
+  new_object_keeps_whole(space, placed, later.originals, object)
+  if editor.is_logging {
+    start = editor.at_start
+    unfold space.is_kept_in(later.originals)
+    prove editor.now().leads_to(later.now())
+    leads_on(start, editor.now(), later.now())
+    unfold start.leads_to(editor.now())
+    unfold are_newer(editor.first_made, editor.serial, start.originals.objects)
+    prove are_newer(later.first_made, later.serial, start.originals.objects)
+  }
+}
