@@ -10,6 +10,14 @@ const block_bits = 8
 const unset: u32 = 0xffff_ffff
 
 internal type Forwarding { offsets: List<u32>, stamps: List<Int>, collection: Int = 0 }
+  claim @offsets.size == @stamps.size << block_bits
+  claim every stamp in @stamps { stamp <= @collection }
+
+// What the table holds, as a plain map would give it.
+internal spec fn Forwarding.lookup(self, ordinal: Int) -> u32? {
+  offset = try @offsets.get(ordinal)
+  if @stamps.get(ordinal / 256) == @collection and offset != unset { offset } else { none }
+}
 
 internal fn Forwarding.new(ordinal_limit: Size) -> Forwarding {
   block_count = (ordinal_limit >> block_bits) + 1
@@ -21,6 +29,10 @@ internal fn Forwarding.new(ordinal_limit: Size) -> Forwarding {
 
 // Forgets every object.
 internal fn Forwarding.restart(edit self) {
+  claim every ordinal: Int {
+    @lookup(ordinal) == if ordinal == 0 { no_link } else { none }
+  }
+
   @collection += 1
 
   // A link to nowhere has ordinal 0, so this saves testing for one.
@@ -28,6 +40,8 @@ internal fn Forwarding.restart(edit self) {
 }
 
 internal inline fn Forwarding.get(self, ordinal: Int) -> u32? {
+  claim result == @lookup(ordinal)
+
   if @stamps[ordinal >> block_bits] != @collection { return none }
 
   offset = @offsets[ordinal]
@@ -35,6 +49,11 @@ internal inline fn Forwarding.get(self, ordinal: Int) -> u32? {
 }
 
 internal inline fn Forwarding.set(edit self, ordinal: Int, offset: u32) {
+  claim offset == unset or @lookup(ordinal) == offset
+  claim every other: Int {
+    other == ordinal or @lookup(other) == (old self).lookup(other)
+  }
+
   block = ordinal >> block_bits
   if @stamps[block] != @collection {
     @stamps[block] = @collection
@@ -45,5 +64,5 @@ internal inline fn Forwarding.set(edit self, ordinal: Int, offset: u32) {
 }
 
 internal spec fn Forwarding.has_room(self, ordinal_limit: Int) -> Bool {
-  ordinal_limit <= @offsets.size and @offsets.size == @stamps.size << block_bits
+  ordinal_limit <= @offsets.size
 }

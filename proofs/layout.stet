@@ -80,3 +80,41 @@ internal spec fn Layout.has_field(self, cell_count: Int, field: Int) -> Bool {
   0 <= field - @offset < @shape.link_count
     or 0 <= field - cell_count - @numbers_start < @shape.number_count
 }
+
+proof fn together_in_one_page(pages: PageTable, a: u32, b: u32) {
+  require pages.has_together(a, b)
+  claim a >> pages.bits == b >> pages.bits by { cases pages.bits }
+}
+
+// Objects in one page have one shape, and their numbers are in the order of their links.
+internal proof fn neighbors_match(
+  pages: PageTable,
+  first: Layout,
+  page: Int,
+  position: Int,
+  next: Layout,
+  next_page: Int,
+  next_position: Int,
+  count: Int,
+) {
+  require pages.has_slot(first, page, position), pages.has_slot(next, next_page, next_position)
+  require pages.has_together(first.offset, next.offset)
+  require next.offset == first.offset + count * next.shape.stride()
+  claim next.shape == first.shape
+  claim next.numbers_start == first.numbers_start + count * first.shape.number_count
+
+  unfold pages.has_slot(first, page, position)
+  unfold pages.has_slot(next, next_page, next_position)
+  offset_splits(pages, first.offset, page, position * first.shape.stride())
+  offset_splits(pages, next.offset, next_page, next_position * next.shape.stride())
+  together_in_one_page(pages, first.offset, next.offset)
+  prove next_page == page and next.shape == first.shape
+  prove next_position == position + count
+}
+
+internal proof fn together_are_covered(pages: PageTable, a: u32, b: u32) {
+  require pages.has_together(a, b)
+  claim pages.covers(a) == pages.covers(b)
+
+  together_in_one_page(pages, a, b)
+}
