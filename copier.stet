@@ -10,9 +10,14 @@
 // that can be tied up while the program writes.
 import ./forwarding { Forwarding }
 import ./layout { Layout, PageTable, Shape }
-import ./scan_queue { Run, ScanQueue }
-import ./space { Space, WordCount }
+import ./scan_queue { Run, ScanQueue, is_pushed, is_removed }
+import ./space {
+  Placed, Space, WordCount, adds_words, is_part_of, is_target, no_link, object_is_in_place,
+  objects_are_apart, part_has_fewer_words, words_in,
+}
 import ./write_log { Entry, WriteLog }
+
+part proofs/pairs, proofs/runs
 
 // How many runs ahead of the scan their fields are fetched from memory.
 const lookahead = 16

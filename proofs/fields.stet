@@ -156,3 +156,22 @@ internal proof fn stays_whole(space: Space, later: Space) {
   unfold space.is_kept_in(later)
   unfold space.has_no_dangling_link()
 }
+
+proof fn part_has_fewer_words_below(
+  some_objects: SpecMap<u32, Placed>,
+  all: SpecMap<u32, Placed>,
+  end: Int,
+) {
+  require is_part_of(some_objects, all)
+  claim words_below(some_objects, end) <= words_below(all, end)
+
+  if end > 0 { part_has_fewer_words_below(some_objects, all, end - 1) }
+}
+
+internal proof fn part_has_fewer_words(space: Space, objects: SpecMap<u32, Placed>) {
+  require space.is_valid(), is_part_of(objects, space.objects)
+  claim words_in(objects) <= space.used <= space.capacity
+
+  unfold space.plan().is_valid()
+  part_has_fewer_words_below(objects, space.objects, 1 << 32)
+}
