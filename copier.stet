@@ -12,12 +12,13 @@ import ./forwarding { Forwarding }
 import ./layout { Layout, PageTable, Shape }
 import ./scan_queue { Run, ScanQueue, is_pushed, is_removed }
 import ./space {
-  Placed, Space, WordCount, adds_words, is_part_of, is_target, no_link, object_is_in_place,
+  Placed, Space, WordCount, adds_words, field_has_one_owner, field_is_in_place, field_is_kept,
+  link_is_target, stores_keep_valid, is_part_of, is_target, no_link, object_is_in_place,
   objects_are_apart, part_has_fewer_words, words_in,
 }
-import ./write_log { Entry, WriteLog }
+import ./write_log { Entry, Snapshot, WriteLog, is_logged, is_writable }
 
-part proofs/pairs, proofs/runs
+part proofs/pairs, proofs/runs, proofs/work
 
 // How many runs ahead of the scan their fields are fetched from memory.
 const lookahead = 16
@@ -70,6 +71,10 @@ internal unique type Copier {
   known_pages: PageTable,
   // While there's anything to scan, the log waits until it's this long.
   replay_at: Size,
+  // The originals and the log as the copier last saw them, and where each object found is going.
+  internal readonly seen: ProofOnly<Snapshot> =
+    proof_only(Snapshot { originals: Space {}, entries: [] }),
+  internal readonly pairs: ProofOnly<Pairs> = proof_only(Pairs {}),
 }
 
 internal fn Copier.new(capacity: WordCount, replay_at: Size) -> Copier {
@@ -324,10 +329,29 @@ inline fn forward_found(
 // Gives an object that's just been found a place in the replica, and returns its offset. There's
 // always room, since the spaces are the same size and nothing is reserved twice.
 inline fn Copier.reserve(edit self, original: Layout) -> u32 {
-  offset = @replica.place(original.shape).offset
-  @forwarding.set(original.ordinal, offset)
-  @queue.push(original, offset, @replica.pages)
-  offset
+  spec work = (old self).work()
+  claim if work.is_unfound(original) {
+    @work().is_sound()
+      and @work().position() == work.position()
+      and @pairs.forward(original.offset) == result
+      and every cell: Int {
+        if times_in(work.spans, cell) > 0 { @replica.value(cell) == (old @replica).value(cell) }
+      }
+  }
+
+  place = @replica.place(original.shape)
+  @forwarding.set(original.ordinal, place.offset)
+  @queue.push(original, place.offset, @replica.pages)
+  @pairs = proof_only(@pairs.with_pair(@seen.originals, original.offset, place.offset))
+  proof if work.is_unfound(original) {
+    unfold work.is_sound()
+    replica_has_room(work.twins, original.offset)
+    object_is_in_place(@replica, place.offset)
+    unfold @replica.plan().is_valid()
+    reserving_keeps_sound(work, original.offset, place, @work())
+  }
+
+  place.offset
 }
 
 // Finishes the replica and switches to it, if that fits the budget. Otherwise the originals stay,

@@ -118,3 +118,20 @@ internal proof fn together_are_covered(pages: PageTable, a: u32, b: u32) {
 
   together_in_one_page(pages, a, b)
 }
+
+// Counts an object's fields from 0, with the links first.
+internal spec fn Layout.index_of(self, cell_count: Int, field: Int) -> Int {
+  if field < cell_count {
+    field - @offset
+  } else {
+    @shape.link_count + field - cell_count - @numbers_start
+  }
+}
+
+internal spec fn Layout.same_field_in(self, other: Layout, cell_count: Int, field: Int) -> Int {
+  if field < cell_count {
+    field - @offset + other.offset
+  } else {
+    field - @numbers_start + other.numbers_start
+  }
+}
