@@ -18,7 +18,7 @@ import ./space {
 }
 import ./write_log { Entry, Snapshot, WriteLog, is_logged, is_writable }
 
-part proofs/pairs, proofs/runs, proofs/work
+part proofs/copying, proofs/pairs, proofs/runs, proofs/work
 
 // How many runs ahead of the scan their fields are fetched from memory.
 const lookahead = 16
@@ -27,7 +27,8 @@ const lookahead = 16
 const round_size = 256
 
 // Some of the replica's cells.
-data Span { start: Size, end: Size }
+type Span { start: Size, end: Size }
+  claim @start <= @end
 
 // A logged field, and the link or number that it held when it was replayed.
 data Write { entry: Entry, value: Int }
@@ -167,11 +168,18 @@ inline fn Copier.take_steps(edit self, originals: Space, edit log: WriteLog, bud
 simd fn Copier.scan(edit self, originals: Space, budget: Size) {
   claim 0 <= @scanned - old @scanned <= budget
   claim @loose_end_count() - (old self).loose_end_count() <= @scanned - old @scanned
+  spec is_on_track = (old self).is_on_track(originals)
+  claim if is_on_track { @is_on_track(originals) }
 
   var left: Size = budget
   while left > 0 and @queue.waiting().first() is some(run) {
     invariant @loose_end_count() <= (old self).loose_end_count() + budget - left
+    invariant if is_on_track {
+      @work().is_sound() and @work().position() == @scanned + budget - left
+    }
 
+    spec work = @work()
+    proof if is_on_track { first_run_is_right(work) }
     if @queue.waiting().get(lookahead) is some(later) {
       originals.cells.prefetch(later.original)
       originals.numbers.prefetch(later.original_numbers)
@@ -192,6 +200,7 @@ simd fn Copier.scan(edit self, originals: Space, budget: Size) {
       )
       @queue.remove(count, to.shape)
       left -= count * size
+      proof if is_on_track { copying_objects_keeps_sound(work, run, to, count, @work()) }
     }
   }
 
@@ -200,6 +209,10 @@ simd fn Copier.scan(edit self, originals: Space, budget: Size) {
 
 inline fn Copier.copy_links(edit self, originals: Space, from: Int, to: Int, count: Int) {
   claim @loose_end_count() <= (old self).loose_end_count() + count
+  spec links = Stretch { from, to, count }
+  claim is_copied_into(links, originals, old @replica, @replica)
+  claim is_added_to(links, old @unforwarded, @unforwarded)
+  claim count == 0 or to + count <= @replica.cells.size
 
   if count == 0 { return }
 
@@ -212,12 +225,21 @@ inline fn Copier.copy_links(edit self, originals: Space, from: Int, to: Int, cou
 }
 
 inline fn Copier.copy_numbers(edit self, originals: Space, from: Int, to: Int, count: Int) {
+  spec numbers = Stretch {
+    from: originals.cells.size + from,
+    to: old @replica.cells.size + to,
+    count,
+  }
+
+  claim is_copied_into(numbers, originals, old @replica, @replica) and to >= 0
+
   copy_few(edit @replica.numbers[to..to + count], originals.numbers[from..from + count])
 }
 
 // Two moves of a fixed size are quicker than a call. The compiler already does that for fewer.
 inline fn copy_few<T: Plain>(edit to: [T], from: [T]) {
   require to.size == from.size
+  claim identical(to, from)
 
   if 4 <= from.size <= 8 {
     to[..4].copy_from(from[..4])
@@ -235,6 +257,13 @@ inline fn Copier.copy_part(
   to: Layout,
   budget: Size,
 ) -> Size {
+  spec work = (old self).work()
+  spec is_on_track =
+    work.is_at(run, to) and identical(originals, work.twins.originals) and budget > 0
+  claim if is_on_track {
+    @work().is_sound() and @work().position() == work.position() + result
+  }
+
   (link_count, number_count) = (Int(to.shape.link_count), Int(to.shape.number_count))
   steps = min(to.shape.size() - @words_done, budget)
 
@@ -251,6 +280,11 @@ inline fn Copier.copy_part(
   if @words_done == to.shape.size() {
     @queue.remove(1, to.shape)
     @words_done = 0
+  }
+
+  proof if is_on_track {
+    first_run_is_right(work)
+    copying_part_keeps_sound(work, run, to, steps, @work())
   }
 
   steps

@@ -342,3 +342,8 @@ spec fn Work.is_unfound(self, original: Layout) -> Bool {
     and object.layout == original
     and not @twins.pairs.moved.has(original.offset)
 }
+
+// The copier is sound for these originals, and has counted just the words that the scan has passed.
+internal spec fn Copier.is_on_track(self, originals: Space) -> Bool {
+  @work().is_sound() and @work().position() == @scanned and identical(@seen.originals, originals)
+}
