@@ -18,7 +18,7 @@ import ./space {
 }
 import ./write_log { Entry, Snapshot, WriteLog, is_logged, is_writable }
 
-part proofs/copying, proofs/pairs, proofs/runs, proofs/work
+part proofs/copying, proofs/pairs, proofs/runs, proofs/tying, proofs/work
 
 // How many runs ahead of the scan their fields are fetched from memory.
 const lookahead = 16
@@ -292,14 +292,42 @@ inline fn Copier.copy_part(
 
 simd fn Copier.tie_up(edit self, originals: Space) {
   claim @unforwarded.is_empty() and @unapplied.is_empty()
+  claim if (old self).is_on_track(originals) { @is_on_track(originals) }
 
-  @tie_up_by(offset => originals.layout_at(offset))
+  proof if @is_on_track(originals) {
+    unfold @work().is_sound()
+    prove every link: u32 {
+      if is_target(originals.objects, link) and layout_in(originals, link) is some(layout) {
+        is_layout_of(originals, link, layout)
+      }
+    } by {
+      space_reads_layouts(originals, link)
+    }
+  }
+
+  @tie_up_by(offset => layout_in(originals, offset))
 }
+
+// This is never none. But a proof can only speak of a call that may panic if its result is
+// optional.
+inline fn layout_in(originals: Space, offset: u32) -> Layout? { originals.layout_at(offset) }
 
 // Ties up loose ends without the originals. It stops at one that needs them, which is one about a
 // large object or a very new page.
 internal simd fn Copier.tie_up_alone(edit self) {
   claim @loose_end_count() <= (old self).loose_end_count()
+  claim if (old self).is_in_order() { @is_in_order() }
+
+  proof if @is_in_order() {
+    unfold @work().is_sound()
+    prove every link: u32 {
+      if is_target(@seen.originals.objects, link) and @known_pages.covers(link) {
+        is_layout_of(@seen.originals, link, @known_pages.layout_at(link))
+      }
+    } by {
+      pages_read_layouts(@seen.originals, @known_pages, link)
+    }
+  }
 
   pages = replace(edit @known_pages, PageTable.empty())
   @tie_up_by(offset => if pages.covers(offset) { pages.layout_at(offset) } else { none })
@@ -307,33 +335,80 @@ internal simd fn Copier.tie_up_alone(edit self) {
 }
 
 inline fn Copier.tie_up_by(edit self, layout_at: pure fn(u32) -> Layout?) {
+  spec originals = old @seen.originals
+  spec is_on_track = (old self).is_on_track(originals) and reads_layouts(originals, layout_at)
+  claim if is_on_track { @is_on_track(originals) }
+
   // The spans go first, or a write into one would be forwarded twice.
   while @unforwarded.pop() is some(span) {
+    invariant if is_on_track { @is_on_track(originals) }
+
     var cell = span.start
     while cell < span.end {
+      invariant cell <= span.end
+      invariant if is_on_track {
+        @work().holding(cell, span.end).is_sound() and @work().position() == @scanned
+      }
+
+      spec work = @work().holding(cell, span.end)
+      proof if is_on_track { span_is_in_use(work, cell) }
       target = layout_at(@replica.cells[cell]) else {
         @unforwarded.push(Span { ..span, start: cell })
         return
       }
 
+      proof if is_on_track { link_is_looked_up(work, @replica.cells[cell], target) }
       if @forwarding.get(target.ordinal) is none {
-        @replica.cells[cell] = @reserve(target)
+        link = @reserve(target)
+        spec reserved = @work().holding(cell, span.end)
+        proof if is_on_track { reserved_keeps_sound(work, target.offset, link, reserved) }
+        @replica.cells[cell] = link
         cell += 1
+        proof if is_on_track {
+          forwarding_keeps_sound(reserved, cell - 1, cell, @work().holding(cell, span.end))
+        }
       } else {
+        spec start = cell
         cell += forward_found(edit @replica.cells[cell..span.end], @forwarding, layout_at)
+        proof if is_on_track {
+          found_links_keep_sound(
+            work,
+            start,
+            cell,
+            span.end,
+            @work().holding(cell, span.end),
+            layout_at,
+          )
+        }
       }
+    }
+
+    proof if is_on_track {
+      forwarding_keeps_sound(@work().holding(cell, span.end), 0, 0, @work())
     }
   }
 
   while @unapplied.last() is some(Write { entry, value }) {
+    invariant if is_on_track { @is_on_track(originals) }
+
+    spec var work = @work()
+    proof if is_on_track { last_write_is_current(work) }
     from = layout_at(entry.object) else return
+    proof if is_on_track { link_is_looked_up(work, entry.object, from) }
 
     // If this object is only found later, the scan will read the new value then.
     if @forwarding.get(from.ordinal) is some(offset) {
+      proof if is_on_track { twin_is_in_place(work, entry.object) }
       number = entry.field - @replica.cells.size
       if number < 0 {
         target = layout_at(u32(value)) else return
+        proof if is_on_track { link_is_looked_up(work, u32(value), target) }
         link = @forwarding.get(target.ordinal) else @reserve(target)
+        proof if is_on_track and work.forwarding.lookup(target.ordinal) is none {
+          reserved_keeps_sound(work, target.offset, link, @work())
+        }
+
+        spec work = @work()
         @replica.cells[entry.field - from.offset + offset] = link
       } else {
         to = @replica.layout_at(offset)
@@ -342,6 +417,7 @@ inline fn Copier.tie_up_by(edit self, layout_at: pure fn(u32) -> Layout?) {
     }
 
     @unapplied.pop()
+    proof if is_on_track { storing_keeps_sound(work, Write { entry, value }, @work()) }
   }
 }
 
@@ -352,7 +428,11 @@ inline fn forward_found(
   forwarding: Forwarding,
   layout_at: pure fn(u32) -> Layout?,
 ) -> Size {
+  claim are_forwarded(old links, links, result, forwarding, layout_at)
+
   for index, edit link in links {
+    invariant are_forwarded(old links, links, index, forwarding, layout_at)
+
     target = layout_at(link) else return index
     link = forwarding.get(target.ordinal) else return index
   }
@@ -364,25 +444,16 @@ inline fn forward_found(
 // always room, since the spaces are the same size and nothing is reserved twice.
 inline fn Copier.reserve(edit self, original: Layout) -> u32 {
   spec work = (old self).work()
-  claim if work.is_unfound(original) {
-    @work().is_sound()
-      and @work().position() == work.position()
-      and @pairs.forward(original.offset) == result
-      and every cell: Int {
-        if times_in(work.spans, cell) > 0 { @replica.value(cell) == (old @replica).value(cell) }
-      }
-  }
+  claim if work.twins.lack(original) { work.reserves_at(original.offset, result, @work()) }
 
   place = @replica.place(original.shape)
   @forwarding.set(original.ordinal, place.offset)
   @queue.push(original, place.offset, @replica.pages)
   @pairs = proof_only(@pairs.with_pair(@seen.originals, original.offset, place.offset))
-  proof if work.is_unfound(original) {
-    unfold work.is_sound()
+  proof if work.twins.lack(original) {
     replica_has_room(work.twins, original.offset)
     object_is_in_place(@replica, place.offset)
     unfold @replica.plan().is_valid()
-    reserving_keeps_sound(work, original.offset, place, @work())
   }
 
   place.offset

@@ -335,15 +335,26 @@ proof fn reserving_keeps_sound(work: Work, from: u32, place: Layout, later: Work
   unfold later.is_sound()
 }
 
-// Whether the table has no place for this object yet.
-spec fn Work.is_unfound(self, original: Layout) -> Bool {
-  @is_sound()
-    and @twins.originals.objects.get(original.offset) is some(object)
+spec fn Work.reserves_at(self, from: u32, to: u32, later: Work) -> Bool {
+  later.twins.replica.objects.get(to) is some(twin)
+    and twin.layout.offset == to
+    and @reserves(from, twin.layout, later)
+}
+
+// Whether this is an original that has no place in the replica yet.
+spec fn Twins.lack(self, original: Layout) -> Bool {
+  @are_paired()
+    and @originals.objects.get(original.offset) is some(object)
     and object.layout == original
-    and not @twins.pairs.moved.has(original.offset)
+    and not @pairs.moved.has(original.offset)
 }
 
 // The copier is sound for these originals, and has counted just the words that the scan has passed.
 internal spec fn Copier.is_on_track(self, originals: Space) -> Bool {
   @work().is_sound() and @work().position() == @scanned and identical(@seen.originals, originals)
+}
+
+// What's true of a copier between its calls, during a collection.
+internal spec fn Copier.is_in_order(self) -> Bool {
+  @is_on_track(@seen.originals) and @known_pages.is_start_of(@seen.originals.pages)
 }
