@@ -138,7 +138,7 @@ inline fn Editor.allocate(
 pub fn Editor.set_root(edit self, index: Int, target: Ref?) {
   claim if (old self).is_in_order() and (old self).knows(target) { (old self).goes_on_as(self) }
 
-  proof if @is_in_order() { unfold @originals.plan().is_valid() }
+  proof if @is_in_order() { space.roots_are_in_place(@originals) }
   @set_link(@originals.roots(), index, target)
 }
 

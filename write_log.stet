@@ -46,6 +46,10 @@ internal fn WriteLog.touch(edit self, field: Size) {
 
 // Takes an entry to replay. The next write to its field will be logged again.
 internal fn WriteLog.pop(edit self) -> Entry? {
+  claim if result is some(entry) {
+    old @entries == @entries + [entry] and not is_logged(@entries, entry.field)
+  }
+
   entry = try @entries.pop()
   @fields.remove(entry.field)
   entry

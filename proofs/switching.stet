@@ -1,0 +1,121 @@
+// How a collection starts, and why the replica matches the originals when it ends.
+part of copier
+
+// Between collections, a copier has nothing left to do, and a space of the originals' size.
+internal spec fn Copier.is_ready_for(self, originals: Space) -> Bool {
+  @queue.waiting().is_empty()
+    and @words_done == 0
+    and @unforwarded.is_empty()
+    and @unapplied.is_empty()
+    and @replica.plan().is_sized()
+    and @replica.cells.size == originals.cells.size
+    and @replica.capacity == originals.capacity
+    and @replica.pages.bits == originals.pages.bits
+    and @known_pages.bits == originals.pages.bits
+}
+
+// Whether the writers have only done what they may since the copier last saw the originals.
+internal spec fn Copier.can_go_on(self, now: Snapshot) -> Bool {
+  @is_in_order() and now.is_in_order() and @seen.leads_to(now)
+}
+
+// Whether the replica is the part of the originals that `pairs` has, which includes the roots.
+internal spec fn is_replica_of(originals: Space, replica: Space, pairs: Pairs) -> Bool {
+  opaque
+
+  twins = Twins { originals, replica, pairs }
+  twins.are_paired() and every to: u32, field: Int {
+    if replica.owns(to, field) { twins.match_at(to, field) }
+  }
+}
+
+// A number is the same, and a link leads to the twin of where it led.
+spec fn Twins.match_at(self, to: u32, field: Int) -> Bool {
+  original = @originals.value(@source_of(to, field))
+  if field >= @replica.cells.size { return @replica.value(field) == original }
+
+  @pairs.forward(original) is some(link) and @replica.value(field) == link
+}
+
+proof fn roots_alone_are_sound(work: Work, roots: Layout) {
+  spec originals = work.twins.originals
+  spec replica = work.twins.replica
+  spec from = originals.roots_offset
+
+  require originals.is_whole(),
+    replica.is_valid(),
+    replica.roots_offset == from,
+    roots.offset == from
+  require replica.cells.size == originals.cells.size, replica.capacity == originals.capacity
+  require replica.pages.bits == originals.pages.bits, replica.used == roots.shape.size()
+  require identical(replica.objects, SpecMap<u32, Placed>()
+    .with_entry(from, Placed { layout: roots, first_word: 0 }))
+  require identical(work.twins.pairs, Pairs {}.with_pair(originals, from, from))
+  require every ordinal: Int {
+    work.forwarding.lookup(ordinal)
+      == if ordinal == 0 { no_link } else if ordinal == 1 { from } else { none }
+  }
+
+  require work.runs.size == 1,
+    work.runs[0].is_just(originals.layout_at(from), from),
+    work.words_done == 0
+  require work.entries.is_empty(), work.spans.is_empty(), work.writes.is_empty()
+
+  claim work.is_sound() and work.position() == 0
+
+  roots_are_in_place(originals)
+  roots_are_in_place(replica)
+  no_words()
+  adds_words(SpecMap<u32, Placed>(), from, originals.objects[from])
+  prove work.twins.pairs.match_up(replica.objects)
+  prove work.twins.pairs.are_in(work.forwarding)
+  prove is_member(replica.objects, work.twins.pairs, work.runs[0], 0)
+  prove is_run(replica.objects, work.twins.pairs, work.runs[0], 0, replica.used)
+  prove work.has_right_queue()
+  prove every to: u32, field: Int {
+    if replica.owns(to, field) { work.is_right(to, field) }
+  }
+
+  prove work.has_right_fields() and work.has_right_spans()
+  unfold work.is_sound()
+}
+
+// So the check at each pause never fails.
+proof fn replica_is_no_larger(work: Work) {
+  require work.is_sound()
+  claim work.twins.replica.room() >= work.twins.originals.room()
+
+  unfold work.is_sound()
+  part_has_fewer_words(work.twins.originals, work.twins.pairs.found)
+}
+
+proof fn finished_replica_matches(work: Work) {
+  spec twins = work.twins
+
+  require work.is_sound(), work.position() == twins.replica.used
+  require work.entries.is_empty(), work.spans.is_empty(), work.writes.is_empty()
+
+  claim is_replica_of(twins.originals, twins.replica, twins.pairs) and twins.replica.is_whole()
+  claim work.runs.is_empty() and work.words_done == 0 and twins.originals.plan().is_sized()
+  claim twins.are_paired()
+
+  scan_is_within_replica(work)
+  unfold work.is_sound()
+  roots_are_in_place(twins.originals)
+  prove every to: u32, field: Int {
+    if twins.replica.owns(to, field) { twins.match_at(to, field) }
+  } by {
+    field_is_right(work, to, field)
+    unfold work.is_right(to, field)
+  }
+
+  prove every to: u32, cell: Int {
+    if twins.replica.owns(to, cell) and cell < twins.replica.cells.size {
+      is_target(twins.replica.objects, twins.replica.value(cell))
+    }
+  } by {
+    prove twins.match_at(to, cell)
+    link = twins.originals.value(twins.source_of(to, cell))
+    if link != no_link { has_twin(twins, u32(link)) }
+  }
+}
