@@ -12,7 +12,7 @@ import ./forwarding { Forwarding }
 import ./layout { Layout, PageTable, Shape }
 import ./scan_queue { Run, ScanQueue, is_pushed, is_removed }
 import ./space {
-  Placed, Space, WordCount, adds_words, no_words, roots_are_in_place, field_has_one_owner,
+  Placed, Ref, Space, WordCount, adds_words, no_words, roots_are_in_place, field_has_one_owner,
   field_is_in_place, field_is_kept, link_is_target, stores_keep_valid, is_part_of, is_target,
   no_link, object_is_in_place, objects_are_apart, part_has_fewer_words, words_in,
 }

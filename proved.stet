@@ -1,7 +1,11 @@
 // Rules about several calls, each stated on a function that makes them.
+import ./copier { Copier, Pairs, Pause, is_replica_of }
+import ./editor { Editor }
 import ./forwarding { Forwarding }
 import ./layout { Layout, Shape, size_of }
-import ./space { Space, WordCount, has_a_place, object_is_in_place }
+import ./mapping { Mapped }
+import ./space { Objects, Ref, Space, WordCount, has_a_place, object_is_in_place }
+import ./write_log { leads_on, leads_to_itself }
 
 // Any objects that fit the capacity fit a space, and their ordinals fit its forwarding table.
 pub fn objects_fit(capacity: WordCount, root_count: WordCount, shapes: [Shape]) -> Bool {
@@ -27,4 +31,217 @@ pub fn objects_fit(capacity: WordCount, root_count: WordCount, shapes: [Shape]) 
   }
 
   true
+}
+
+// A heap's editor and copier, without the locks that they take turns by. The methods are the calls
+// that a Heap and its copier's thread make, so the claim holds after any number, in any order.
+pub unique type Turns { editor: Editor, copier: Copier, is_collecting: Bool = false }
+  claim @editor.is_in_order()
+  claim if @is_collecting {
+    @copier.is_in_order()
+      and @copier.seen.leads_to(if @editor.is_logging { @editor.at_start } else { @editor.now() })
+  } else {
+    @copier.is_ready_for(@editor.originals) and @editor.log.size() == 0 and not @editor.is_logging
+  }
+
+pub fn Turns.new(capacity: WordCount, root_count: WordCount, replay_at: Size) -> Turns {
+  require size_of(root_count, 0) <= capacity
+
+  Turns {
+    editor: Editor.new(Space.new(capacity, root_count)),
+    copier: Copier.new(capacity, replay_at),
+  }
+}
+
+pub fn Turns.start_collection(edit self) {
+  if @is_collecting { return }
+
+  @copier.begin(@editor.originals)
+  @is_collecting = true
+  proof leads_to_itself(@editor.now())
+}
+
+pub fn Turns.begin_change(edit self) {
+  require not @editor.is_logging
+
+  if @is_collecting { @editor.start_logging() }
+}
+
+pub fn Turns.end_change(edit self) {
+  proof if @editor.is_logging { leads_on(@copier.seen, @editor.at_start, @editor.now()) }
+  @editor.stop_logging()
+}
+
+pub fn Turns.new_mutable(edit self, link_count: Size, number_count: Size) -> Ref {
+  require @editor.is_logging == @is_collecting
+
+  @editor.new_mutable(link_count, number_count)
+}
+
+pub fn Turns.new_immutable(edit self, links: [Ref?], numbers: [Int]) -> Ref {
+  require @editor.is_logging == @is_collecting
+  proved require every link in links { @editor.knows(link) }
+
+  @editor.new_immutable(links, numbers)
+}
+
+pub fn Turns.set_root(edit self, index: Int, target: Ref?) {
+  require @editor.is_logging == @is_collecting
+  proved require @editor.knows(target)
+
+  @editor.set_root(index, target)
+}
+
+pub fn Turns.set_link(edit self, object: Ref, index: Int, target: Ref?) {
+  require @editor.is_logging == @is_collecting
+  proved require @editor.knows(object) and @editor.knows(target)
+
+  @editor.set_link(object, index, target)
+}
+
+pub fn Turns.set_number(edit self, object: Ref, index: Int, value: Int) {
+  require @editor.is_logging == @is_collecting
+  proved require @editor.knows(object)
+
+  @editor.set_number(object, index, value)
+}
+
+pub fn Turns.map_ahead(edit self, edit mapped: Mapped) {
+  require not @is_collecting
+
+  mapped.extend(edit @editor.originals, edit @copier.replica, edit @editor.log)
+  proof space.stays_whole(old @editor.originals, @editor.originals)
+}
+
+// This is a batch, or the steps that a slowed writer takes.
+pub fn Turns.advance(edit self, budget: Size) {
+  require @is_collecting and not @editor.is_logging
+
+  @copier.advance(@editor.originals, edit @editor.log, budget)
+  proof {
+    copier.has_seen_order(@copier)
+    leads_to_itself(@editor.now())
+  }
+}
+
+// This may come in the middle of a change.
+pub fn Turns.tie_up_alone(edit self) {
+  require @is_collecting
+
+  @copier.tie_up_alone()
+}
+
+// At the switch, the replica matches the reachable originals field for field. The lemmas below say
+// what that means for a program's reads.
+pub fn Turns.pause(edit self, budget: Size) {
+  require @is_collecting and not @editor.is_logging
+  claim if @is_collecting {
+    identical(@editor.originals, old @editor.originals)
+  } else {
+    is_replica_of(old @editor.originals, @editor.originals, @copier.pairs)
+  }
+
+  pause = @copier.try_switch(edit @editor.originals, edit @editor.log, budget)
+  @is_collecting = not pause.has_switched
+  proof if @is_collecting {
+    copier.has_seen_order(@copier)
+    leads_to_itself(@editor.now())
+  }
+}
+
+// Each root leads to the twin of the object that it led to.
+pub proof fn roots_are_kept(before: Editor, after: Editor, pairs: Pairs, index: Int) {
+  spec (old_space, new_space) = (before.originals, after.originals)
+
+  require is_replica_of(old_space, new_space, pairs), 0 <= index < old_space.root_count()
+
+  claim after.root(index) returns _
+  claim pairs.are_twins(old_space, new_space, before.root(index), after.root(index))
+
+  copier.roots_are_twins(old_space, new_space, pairs)
+  copier.link_matches(old_space, new_space, pairs, old_space.roots_offset, index)
+}
+
+// So does each link of a twin, and so everything that can be reached has one.
+pub proof fn links_are_kept(
+  before: Editor,
+  after: Editor,
+  pairs: Pairs,
+  from: Ref,
+  to: Ref,
+  index: Int,
+) {
+  spec (old_space, new_space) = (before.originals, after.originals)
+
+  require is_replica_of(old_space, new_space, pairs),
+    pairs.are_twins(old_space, new_space, from, to)
+
+  claim after.link_count(to) returns _ and after.link_count(to) == before.link_count(from)
+  claim if 0 <= index < before.link_count(from) {
+    after.link(to, index) returns _
+      and pairs.are_twins(old_space, new_space, before.link(from, index), after.link(to, index))
+  }
+
+  copier.twins_are_in_place(old_space, new_space, pairs, from, to)
+  if 0 <= index < before.link_count(from) {
+    copier.link_matches(old_space, new_space, pairs, u32(from.address - old_space.base), index)
+  }
+}
+
+pub proof fn numbers_are_kept(before: Editor, after: Editor, pairs: Pairs, from: Ref, to: Ref) {
+  spec (old_space, new_space) = (before.originals, after.originals)
+
+  require is_replica_of(old_space, new_space, pairs),
+    pairs.are_twins(old_space, new_space, from, to)
+
+  claim after.numbers(to) returns _ and after.is_mutable(to) returns _
+  claim after.numbers(to) == before.numbers(from)
+    and after.is_mutable(to) == before.is_mutable(from)
+
+  copier.twins_are_in_place(old_space, new_space, pairs, from, to)
+  prove every index in 0..before.numbers(from).size {
+    after.numbers(to)[index] == before.numbers(from)[index]
+  } by {
+    copier.number_matches(old_space, new_space, pairs, from, to, index)
+  }
+}
+
+// No object is split in two, and no two are merged, so sharing and cycles are as they were.
+pub proof fn sharing_is_kept(
+  before: Editor,
+  after: Editor,
+  pairs: Pairs,
+  a: (Ref, Ref),
+  b: (Ref, Ref),
+) {
+  spec (old_space, new_space) = (before.originals, after.originals)
+
+  require is_replica_of(old_space, new_space, pairs)
+  require pairs.are_twins(old_space, new_space, a.0, a.1),
+    pairs.are_twins(old_space, new_space, b.0, b.1)
+
+  claim (a.0 == b.0) == (a.1 == b.1)
+
+  copier.twins_are_in_place(old_space, new_space, pairs, a.0, a.1)
+  copier.twins_are_in_place(old_space, new_space, pairs, b.0, b.1)
+}
+
+// A program that only uses Refs that it has made or read meets the `proved require`s above.
+pub proof fn reads_give_known_refs(editor: Editor, object: Ref, index: Int) {
+  require editor.is_in_order(), editor.knows(object)
+
+  spec originals = editor.originals
+  spec offset = u32(object.address - originals.base)
+  claim if 0 <= index < originals.root_count() { editor.knows(editor.root(index)) }
+  claim if 0 <= index < editor.link_count(object) { editor.knows(editor.link(object, index)) }
+
+  space.roots_are_in_place(originals)
+  object_is_in_place(originals, offset)
+  if 0 <= index < originals.root_count() {
+    space.link_is_target(originals, originals.roots_offset, originals.roots_offset + index)
+  }
+
+  if 0 <= index < editor.link_count(object) {
+    space.link_is_target(originals, offset, offset + index)
+  }
 }

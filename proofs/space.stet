@@ -305,6 +305,7 @@ internal proof fn object_is_in_place(space: Space, offset: u32) {
   require space.is_valid(), space.objects.has(offset)
 
   spec object = space.objects[offset]
+  claim space.layout_at(offset) returns _
   claim space.layout_at(offset) == object.layout and object.layout.offset == offset
   claim no_link < offset <= space.roots_offset <= space.cells.size
   claim 0 <= object.extent().cells and object.extent().cells_end <= space.cells.size

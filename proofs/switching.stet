@@ -119,3 +119,113 @@ proof fn finished_replica_matches(work: Work) {
     if link != no_link { has_twin(twins, u32(link)) }
   }
 }
+
+internal proof fn has_seen_order(copier: Copier) {
+  require copier.is_in_order()
+  claim copier.seen.is_in_order()
+
+  unfold copier.work().is_sound()
+}
+
+// Whether these Refs, from before and after a switch, are both none or are to the same object.
+internal spec fn Pairs.are_twins(self, before: Space, after: Space, from: Ref?, to: Ref?) -> Bool {
+  original = from else return to is none
+  twin = to else return false
+  offset = original.address - before.base
+  0 < offset < 1 << 32
+    and @moved.get(u32(offset)) is some(place)
+    and twin.address == after.base + place
+}
+
+internal proof fn twins_are_in_place(
+  before: Space,
+  after: Space,
+  pairs: Pairs,
+  from: Ref,
+  to: Ref,
+) {
+  require is_replica_of(before, after, pairs), pairs.are_twins(before, after, from, to)
+
+  spec offset = u32(from.address - before.base)
+  spec place = u32(to.address - after.base)
+  claim before.layout_of(from) returns _ and after.layout_of(to) returns _
+  claim before.objects.get(offset) is some(original) and before.layout_of(from) == original.layout
+  claim after.objects.get(place) is some(twin) and after.layout_of(to) == twin.layout
+  claim before.objects[offset].layout.shape == after.objects[place].layout.shape
+  claim before.objects[offset].layout.offset == offset
+    and after.objects[place].layout.offset == place
+  claim before.objects[offset].extent().cells_end <= before.cells.size
+    and after.objects[place].extent().cells_end <= after.cells.size
+  claim before.objects[offset].extent().numbers_end <= before.numbers.size
+    and after.objects[place].extent().numbers_end <= after.numbers.size
+  claim pairs.sources.get(place) == offset
+
+  unfold is_replica_of(before, after, pairs)
+  has_twin(Twins { originals: before, replica: after, pairs }, offset)
+  object_is_in_place(before, offset)
+  object_is_in_place(after, place)
+}
+
+proof fn twins_match_at(before: Space, after: Space, pairs: Pairs, from: u32, field: Int) {
+  spec twins = Twins { originals: before, replica: after, pairs }
+
+  require is_replica_of(before, after, pairs),
+    pairs.moved.has(from),
+    after.owns(pairs.moved[from], field)
+
+  claim twins.match_at(pairs.moved[from], field) and after.cells.size == before.cells.size
+  claim pairs.sources.get(pairs.moved[from]) == from
+    and pairs.found.get(from) == before.objects.get(from)
+
+  unfold is_replica_of(before, after, pairs)
+  has_twin(twins, from)
+  field_is_in_place(after, pairs.moved[from], field)
+}
+
+internal proof fn link_matches(before: Space, after: Space, pairs: Pairs, from: u32, index: Int) {
+  require is_replica_of(before, after, pairs), pairs.moved.has(from), before.objects.has(from)
+  require 0 <= index < before.objects[from].layout.shape.link_count
+
+  spec to = pairs.moved[from]
+  claim from + index < before.cells.size and to + index < after.cells.size
+  claim pairs.forward(before.cells[from + index]) == after.cells[to + index]
+  claim (before.cells[from + index] == no_link) == (after.cells[to + index] == no_link)
+
+  twins = Twins { originals: before, replica: after, pairs }
+  unfold is_replica_of(before, after, pairs)
+  has_twin(twins, from)
+  object_is_in_place(before, from)
+  object_is_in_place(after, to)
+  twins_match_at(before, after, pairs, from, to + index)
+  has_twin(twins, before.cells[from + index])
+  if after.objects.has(no_link) { object_is_in_place(after, no_link) }
+}
+
+internal proof fn number_matches(
+  before: Space,
+  after: Space,
+  pairs: Pairs,
+  from: Ref,
+  to: Ref,
+  index: Int,
+) {
+  require is_replica_of(before, after, pairs), pairs.are_twins(before, after, from, to)
+  require 0 <= index < before.layout_of(from).shape.number_count
+  claim before.numbers[before.layout_of(from).numbers_start + index]
+    == after.numbers[after.layout_of(to).numbers_start + index]
+
+  twins_are_in_place(before, after, pairs, from, to)
+  field = after.cells.size + after.layout_of(to).numbers_start + index
+  twins_match_at(before, after, pairs, u32(from.address - before.base), field)
+}
+
+internal proof fn roots_are_twins(before: Space, after: Space, pairs: Pairs) {
+  require is_replica_of(before, after, pairs)
+  claim pairs.moved.get(before.roots_offset) == after.roots_offset
+    and after.root_count() == before.root_count()
+  claim before.objects.get(before.roots_offset) is some(roots)
+    and roots.layout.shape.link_count == before.root_count()
+
+  unfold is_replica_of(before, after, pairs)
+  roots_are_in_place(before)
+}
