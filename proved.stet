@@ -1,5 +1,5 @@
 // Rules about several calls, each stated on a function that makes them.
-import ./copier { Copier, Pairs, Pause, is_replica_of }
+import ./copier { Copier, Pairs, is_compact, is_replica_of }
 import ./editor { Editor }
 import ./forwarding { Forwarding }
 import ./layout { Layout, Shape, size_of }
@@ -35,7 +35,16 @@ pub fn objects_fit(capacity: WordCount, root_count: WordCount, shapes: [Shape]) 
 
 // A heap's editor and copier, without the locks that they take turns by. The methods are the calls
 // that a Heap and its copier's thread make, so the claim holds after any number, in any order.
-pub unique type Turns { editor: Editor, copier: Copier, is_collecting: Bool = false }
+pub unique type Turns {
+  editor: Editor,
+  copier: Copier,
+  is_collecting: Bool = false,
+  // Whether a change has begun since the collection did.
+  has_changed: Bool = false,
+}
+  claim if @is_collecting and not @has_changed {
+    not @copier.is_disturbed and not @editor.is_logging and identical(@copier.seen, @editor.now())
+  }
   claim @editor.is_in_order()
   claim if @is_collecting {
     @copier.is_in_order()
@@ -58,6 +67,7 @@ pub fn Turns.start_collection(edit self) {
 
   @copier.begin(@editor.originals)
   @is_collecting = true
+  @has_changed = false
   proof leads_to_itself(@editor.now())
 }
 
@@ -65,6 +75,7 @@ pub fn Turns.begin_change(edit self) {
   require not @editor.is_logging
 
   if @is_collecting { @editor.start_logging() }
+  @has_changed = true
 }
 
 pub fn Turns.end_change(edit self) {
@@ -140,6 +151,12 @@ pub fn Turns.pause(edit self, budget: Size) {
   } else {
     is_replica_of(old @editor.originals, @editor.originals, @copier.pairs)
   }
+
+  // A forced pause always switches, and one with no change before it frees all of the garbage.
+  claim if budget > old @editor.log.size() + old @editor.originals.used { not @is_collecting }
+  claim @is_collecting
+    or @has_changed
+    or is_compact(old @editor.originals, @editor.originals, @copier.pairs)
 
   pause = @copier.try_switch(edit @editor.originals, edit @editor.log, budget)
   @is_collecting = not pause.has_switched

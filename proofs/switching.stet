@@ -84,6 +84,7 @@ proof fn roots_alone_are_sound(work: Work, roots: Layout) {
 proof fn replica_is_no_larger(work: Work) {
   require work.is_sound()
   claim work.twins.replica.room() >= work.twins.originals.room()
+  claim work.twins.replica.used <= work.twins.originals.used
 
   unfold work.is_sound()
   part_has_fewer_words(work.twins.originals, work.twins.pairs.found)

@@ -351,7 +351,10 @@ spec fn Twins.lack(self, original: Layout) -> Bool {
 
 // The copier is sound for these originals, and has counted just the words that the scan has passed.
 internal spec fn Copier.is_on_track(self, originals: Space) -> Bool {
-  @work().is_sound() and @work().position() == @scanned and identical(@seen.originals, originals)
+  @work().is_sound()
+    and @work().position() == @scanned
+    and identical(@seen.originals, originals)
+    and @has_no_garbage()
 }
 
 // What's true of a copier between its calls, during a collection.
