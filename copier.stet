@@ -8,16 +8,20 @@
 // Most of the time goes into looking up where links lead in the replica, which doesn't need the
 // originals' fields. So a step only takes the field's value, and leaves the rest as a *loose end*
 // that can be tied up while the program writes.
+//
+// A proof can't follow the copier from one thread to the other, so the claims here say what a call
+// does if the copier is in order. proved.stet shows that it always is.
 import ./forwarding { Forwarding }
-import ./layout { Layout, PageTable, Shape }
+import ./layout { Layout, PageTable }
 import ./scan_queue { Run, ScanQueue, is_pushed, is_removed }
 import ./space {
-  Placed, Ref, Space, WordCount, adds_words, no_words, roots_are_in_place, field_has_one_owner,
-  field_is_in_place, field_is_kept, link_is_target, stores_keep_valid, is_part_of, is_target,
-  no_link, object_is_in_place, objects_are_apart, part_has_fewer_words, words_in,
+  Placed, Ref, Space, WordCount, adds_words, field_has_one_owner, field_is_in_place, is_part_of,
+  is_target, link_is_target, no_link, no_words, object_is_in_place, objects_are_apart,
+  part_has_fewer_words, roots_are_in_place, stores_keep_valid, words_in,
 }
 import ./write_log { Entry, Snapshot, WriteLog, is_logged, is_writable }
 
+// work.stet has the invariant that the claims below keep, so read that first.
 part proofs/copying
 part proofs/garbage
 part proofs/pairs
@@ -146,6 +150,7 @@ internal fn Copier.advance(
 ) -> ignorable Size {
   claim result == @scanned - old @scanned + old log.size() - log.size() and result <= budget
   claim result == budget or @progress().has_caught_up(log)
+  claim if (old self).progress().has_caught_up(old log) { @progress().has_caught_up(log) }
   claim if @progress().has_caught_up(log) { @progress().is_worth_a_pause(log, 0) }
 
   // This is the work that isn't counted in steps. README.md gives the limit on loose ends.
@@ -172,6 +177,7 @@ internal fn Copier.advance(
   while steps < budget and not @progress().has_caught_up(log) {
     invariant @loose_end_count() <= if steps < budget { 0 } else { min(steps, 256) }
     invariant steps >= budget or @unapplied.is_empty()
+    invariant if (old self).progress().has_caught_up(old log) { @progress().has_caught_up(log) }
     invariant if can_go_on { @is_on_track(originals) and @seen.entries == log.entries }
 
     steps += @take_steps(originals, edit log, min(budget - steps, round_size))
@@ -330,16 +336,14 @@ inline fn Copier.copy_part(
     @words_done = 0
   }
 
-  proof if is_on_track {
-    first_run_is_right(work)
-    copying_part_keeps_sound(work, run, to, steps, @work())
-  }
+  proof if is_on_track { copying_part_keeps_sound(work, run, to, steps, @work()) }
 
   steps
 }
 
 simd fn Copier.tie_up(edit self, originals: Space) {
   claim @unforwarded.is_empty() and @unapplied.is_empty()
+  claim (old self).progress().has_loose_ends or @replica.used == old @replica.used
   claim if (old self).is_on_track(originals) { @is_on_track(originals) }
 
   proof if @is_on_track(originals) {
@@ -367,7 +371,6 @@ internal simd fn Copier.tie_up_alone(edit self) {
   claim if (old self).is_in_order() { @is_in_order() }
 
   proof if @is_in_order() {
-    unfold @work().is_sound()
     prove every link: u32 {
       if is_target(@seen.originals.objects, link) and @known_pages.covers(link) {
         is_layout_of(@seen.originals, link, @known_pages.layout_at(link))
@@ -485,8 +488,6 @@ inline fn forward_found(
   claim are_forwarded(old links, links, result, forwarding, layout_at)
 
   for index, edit link in links {
-    invariant are_forwarded(old links, links, index, forwarding, layout_at)
-
     target = layout_at(link) else return index
     link = forwarding.get(target.ordinal) else return index
   }

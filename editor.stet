@@ -1,10 +1,10 @@
 // Allocation and writes, and the barrier that logs them.
 import ./layout { Layout, Shape, class_count, size_of }
 import ./space {
-  Objects, Placed, Ref, Space, WordCount, field_has_one_owner, field_is_in_place, field_is_kept,
-  is_target, link_is_target, no_link, object_is_in_place, stores_keep_valid,
+  Objects, Placed, Ref, Space, WordCount, field_has_one_owner, is_target, link_is_target, no_link,
+  object_is_in_place, stores_keep_valid,
 }
-import ./write_log { Entry, Snapshot, WriteLog, is_logged, leads_on, leads_to_itself }
+import ./write_log { Entry, Snapshot, WriteLog, is_logged, leads_on }
 
 part proofs/editor
 
@@ -44,7 +44,6 @@ internal fn Editor.start_logging(edit self) {
   @is_logging = true
   @serial += 1
   @at_start = proof_only(@now())
-  proof leads_to_itself(@now())
 }
 
 internal fn Editor.stop_logging(edit self) { @is_logging = false }
@@ -77,10 +76,7 @@ pub inline fn Editor.new_mutable(edit self, link_count: Size, number_count: Size
 
   @originals.cells[offset..offset + link_count].fill(no_link)
   @originals.numbers[numbers_start..numbers_start + number_count].fill(0)
-  proof if (old self).is_in_order() {
-    object_is_in_place(placed, offset)
-    new_object_keeps_order(old self, placed, self, layout)
-  }
+  proof if (old self).is_in_order() { new_object_keeps_order(old self, placed, self, layout) }
 
   @originals.ref_at(offset)
 }
@@ -96,7 +92,6 @@ pub inline fn Editor.new_immutable(edit self, links: [Ref?], numbers: [Int]) -> 
   spec placed = @originals
   Layout { offset, numbers_start, .. } = layout
   for index, link in links {
-    invariant @originals.cells.size == placed.cells.size
     invariant if is_proper {
       every cell in 0..placed.cells.size {
         if offset <= cell < offset + index {
@@ -138,7 +133,6 @@ inline fn Editor.allocate(
 pub fn Editor.set_root(edit self, index: Int, target: Ref?) {
   claim if (old self).is_in_order() and (old self).knows(target) { (old self).goes_on_as(self) }
 
-  proof if @is_in_order() { space.roots_are_in_place(@originals) }
   @set_link(@originals.roots(), index, target)
 }
 
@@ -159,7 +153,6 @@ pub inline fn Editor.set_link(edit self, object: Ref, index: Int, target: Ref?) 
   proof if is_proper {
     object_is_in_place(old @originals, layout.offset)
     write_keeps_order(old self, self, layout, cell, link)
-    object_is_in_place(@originals, layout.offset)
     if target is not none { object_is_in_place(@originals, link) }
   }
 }
@@ -179,7 +172,6 @@ pub inline fn Editor.set_number(edit self, object: Ref, index: Int, value: Int) 
   proof if is_proper {
     object_is_in_place(old @originals, layout.offset)
     write_keeps_order(old self, self, layout, @originals.cells.size + at, value)
-    object_is_in_place(@originals, layout.offset)
   }
 }
 

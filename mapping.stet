@@ -44,11 +44,8 @@ internal fn Mapped.extend(
 
   for (start, end) in new_fields {
     invariant changes_nothing(old originals, originals, old log, log)
-    invariant identical(replica.plan(), (old replica).plan())
 
-    spec before = originals
     map_fields(edit originals, edit replica, edit log, start, end)
-    proof if (old originals).is_valid() { space.stays_as_good(old originals, before, originals) }
   }
 
   self = wanted
@@ -65,9 +62,6 @@ internal fn map_fields(
   claim identical(replica.plan(), (old replica).plan())
 
   for field in start.round_up(fields_per_page)..end by fields_per_page {
-    invariant changes_nothing(old originals, originals, old log, log)
-    invariant identical(replica.plan(), (old replica).plan())
-
     spec before = originals
     originals.touch(field)
     proof if (old originals).is_valid() { space.stays_as_good(old originals, before, originals) }

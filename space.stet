@@ -155,8 +155,6 @@ internal inline fn Space.place(edit self, shape: Shape) -> Layout {
       proof_only(@objects.with_entry(large.offset, Placed { layout: large, first_word: old @used }))
     proof if is_in_order {
       large_keeps_valid(plan, large, @plan())
-      prove has_header(@cells, large)
-      headers_stay(old @cells, @cells, plan.objects)
       header_is_added(@cells, plan.objects, Placed { layout: large, first_word: old @used })
       large_fits(plan, shape)
       prove every offset: u32, field: Int {

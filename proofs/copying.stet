@@ -123,12 +123,9 @@ proof fn objects_are_in_use(twins: Twins, run: Run, count: Int, field: Int) {
   if count > 0 {
     objects_are_in_use(twins, run, count - 1, field)
     prove is_member(twins.replica.objects, twins.pairs, run, count - 1)
-    unfold is_member(twins.replica.objects, twins.pairs, run, count - 1)
     last = u32(run.replica + (count - 1) * head.shape.stride())
-    prove head.shape.link_count == 0 or head.shape.stride() == head.shape.link_count
     object_is_in_place(twins.replica, run.replica)
     object_is_in_place(twins.replica, last)
-    if twins.replica.owns(last, field) { field_is_in_place(twins.replica, last, field) }
   }
 }
 
@@ -166,9 +163,7 @@ proof fn part_is_words(twins: Twins, run: Run, start: Int, end: Int) {
   claim piece.is_words(twins, head.first_word + start, head.first_word + end)
 
   prove is_member(twins.replica.objects, twins.pairs, run, 0)
-  unfold is_member(twins.replica.objects, twins.pairs, run, 0)
   object_is_in_place(twins.replica, run.replica)
-  has_source(twins, run.replica)
   object_is_in_place(twins.originals, run.original)
   prove every to: u32, field: Int {
     if twins.replica.owns(to, field) {
@@ -177,12 +172,6 @@ proof fn part_is_words(twins: Twins, run: Run, start: Int, end: Int) {
   } by {
     object_is_in_place(twins.replica, to)
     objects_are_apart(twins.replica.plan(), to, run.replica)
-  }
-
-  prove every field: Int {
-    if piece.has(field) { twins.replica.is_in_use(field) }
-  } by {
-    field_is_in_place(twins.replica, run.replica, field)
   }
 }
 
@@ -232,10 +221,7 @@ proof fn span_is_copied(work: Work, to: u32, field: Int) {
   claim word_of(work.twins.replica, to, field) < work.position()
     and times_in(work.spans, field) == 1
 
-  unfold work.is_sound()
   unfold work.has_right_spans()
-  field_is_in_place(work.twins.replica, to, field)
-  unfold is_copied(work.twins.replica, work.position(), field)
   prove every other: u32 { other == to or not work.twins.replica.owns(other, field) } by {
     field_has_one_owner(work.twins.replica, to, other, field)
   }
@@ -257,29 +243,14 @@ proof fn copying_keeps_field(work: Work, piece: Piece, later: Work, to: u32, fie
 
   twins = work.twins
   field_is_right(work, to, field)
-  unfold piece.is_words(twins, work.position(), later.position())
   prove piece.is_right_about(twins, work.position(), later.position(), to, field)
-  unfold work.is_right(to, field)
-  unfold later.is_right(to, field)
-  unfold work.is_sound()
-  prove later.twins.replica.owns(to, field)
-    and word_of(later.twins.replica, to, field) == word_of(twins.replica, to, field)
-  if times_in(work.spans, field) > 0 {
-    span_is_copied(work, to, field)
-    unfold work.has_right_spans()
-  }
-
-  if piece.links.has(field) {
-    link_is_target(twins.originals, twins.pairs.sources[to], twins.source_of(to, field))
-  }
+  if times_in(work.spans, field) > 0 { span_is_copied(work, to, field) }
 }
 
 proof fn span_is_in_use(work: Work, cell: Int) {
   require work.is_sound(), times_in(work.spans, cell) > 0
   claim work.twins.replica.is_in_use(cell) and work.is_spanned_rightly(cell)
 
-  unfold work.is_sound()
-  unfold work.has_right_spans()
   unfold is_copied(work.twins.replica, work.position(), cell)
 }
 
@@ -290,16 +261,6 @@ proof fn copying_keeps_sound(work: Work, piece: Piece, later: Work) {
   claim later.is_sound()
 
   replica = work.twins.replica
-  unfold work.is_sound()
-  prove every field: Int {
-    if piece.has(field) { replica.is_in_use(field) }
-  } by {
-    unfold piece.is_words(work.twins, work.position(), later.position())
-  }
-
-  prove every cell in 0..replica.cells.size {
-    later.twins.replica.value(cell) == replica.value(cell) or replica.is_in_use(cell)
-  }
 
   stores_keep_valid(replica, later.twins.replica)
   prove every to: u32, field: Int {
@@ -316,11 +277,9 @@ proof fn copying_keeps_sound(work: Work, piece: Piece, later: Work) {
     times_in(later.spans, cell) == 0 or later.is_spanned_rightly(cell)
   } by {
     if times_in(work.spans, cell) > 0 { span_is_in_use(work, cell) }
-    unfold replica.is_in_use(cell)
   }
 
   prove later.has_right_spans()
-  unfold later.is_sound()
 }
 
 // Whether the scan is at this run, whose first object has this place in the replica.
@@ -339,15 +298,7 @@ proof fn first_run_is_right(work: Work) {
   claim work.is_at(run, work.twins.replica.layout_at(run.replica))
 
   Twins { replica, pairs, .. } = work.twins
-  unfold work.is_sound()
   unfold is_queue(replica.objects, pairs, work.runs, replica.used)
-  unfold is_run(
-    replica.objects,
-    pairs,
-    run,
-    first_word_of(replica.objects, work.runs, replica.used),
-    first_word_of(replica.objects, work.runs[1..], replica.used),
-  )
   object_is_in_place(replica, run.replica)
 }
 
@@ -362,18 +313,7 @@ proof fn removing_keeps_queue(work: Work, run: Run, place: Layout, count: Int, l
   claim later.position() == work.position() - work.words_done + count * place.shape.size()
 
   Twins { replica, pairs, .. } = work.twins
-  first_run_is_right(work)
   remove_keeps_queue(replica.objects, pairs, work.runs, replica.used, count, later.runs)
-  unfold is_queue(replica.objects, pairs, later.runs, replica.used)
-  if later.runs.size > 0 {
-    unfold is_run(
-      replica.objects,
-      pairs,
-      later.runs[0],
-      later.position(),
-      first_word_of(replica.objects, later.runs[1..], replica.used),
-    )
-  }
 }
 
 proof fn copying_objects_keeps_sound(work: Work, run: Run, place: Layout, count: Int, later: Work) {

@@ -54,13 +54,7 @@ proof fn store_keeps_whole(space: Space, later: Space, offset: u32, field: Int, 
   require field >= space.cells.size or is_target(space.objects, value)
   claim later.is_whole()
 
-  field_is_in_place(space, offset, field)
-  prove every cell in 0..space.cells.size {
-    cell == field or later.value(cell) == space.value(cell)
-  }
-
   stores_keep_valid(space, later)
-  unfold space.has_no_dangling_link()
 }
 
 // What the barrier and the store after it do.
@@ -117,17 +111,10 @@ proof fn new_object_keeps_whole(space: Space, placed: Space, later: Space, objec
   require space.is_kept_in(placed), fills_in(placed, later, object), placed.base == space.base
   claim later.is_whole() and space.is_kept_in(later) and space.grows_into(later)
 
-  prove every cell in 0..placed.cells.size {
-    later.value(cell) == placed.value(cell) or placed.is_in_use(cell)
-  } by {
-    if placed.owns(object.offset, cell) { field_is_in_place(placed, object.offset, cell) }
-  }
-
   stores_keep_valid(placed, later)
   prove every offset: u32, field: Int {
     if space.owns(offset, field) { later.value(field) == space.value(field) }
   } by {
-    field_is_kept(space, placed, offset, field)
     if placed.owns(object.offset, field) {
       field_has_one_owner(placed, offset, object.offset, field)
     }
@@ -138,7 +125,6 @@ proof fn new_object_keeps_whole(space: Space, placed: Space, later: Space, objec
       is_target(later.objects, later.value(cell))
     }
   } by {
-    field_is_in_place(later, offset, cell)
     if offset != object.offset { link_is_target(space, offset, cell) }
   }
 }
@@ -163,11 +149,7 @@ proof fn new_object_keeps_order(editor: Editor, placed: Space, later: Editor, ob
   new_object_keeps_whole(space, placed, later.originals, object)
   if editor.is_logging {
     start = editor.at_start
-    unfold space.is_kept_in(later.originals)
-    prove editor.now().leads_to(later.now())
     leads_on(start, editor.now(), later.now())
-    unfold start.leads_to(editor.now())
-    unfold are_newer(editor.first_made, editor.serial, start.originals.objects)
     prove are_newer(later.first_made, later.serial, start.originals.objects)
   }
 }

@@ -74,9 +74,6 @@ internal proof fn field_is_in_place(space: Space, offset: u32, field: Int) {
   claim field < space.pages.cell_count() or space.lowest_header <= field
   claim field < space.cells.size + space.numbers_used
 
-  object_is_in_place(space, offset)
-  unfold space.plan().is_valid()
-  unfold space.plan().has_objects_in_place()
   prove space.plan().is_in_place(offset, space.objects[offset])
 }
 
@@ -95,11 +92,7 @@ proof fn header_is_no_field(space: Space, offset: u32, cell: Int) {
   claim not space.is_in_use(cell) and space.lowest_header <= cell < space.cells.size
 
   object_is_in_place(space, offset)
-  unfold space.plan().is_valid()
-  unfold space.plan().has_objects_in_place()
-  unfold space.is_in_use(cell)
   prove every other: u32 { not space.owns(other, cell) } by {
-    object_is_in_place(space, other)
     objects_are_apart(space.plan(), offset, other)
   }
 }
@@ -116,8 +109,6 @@ internal proof fn stores_keep_valid(space: Space, later: Space) {
   prove every offset, object in space.objects {
     object.page > 0 or has_header(later.cells, object.layout)
   } by {
-    object_is_in_place(space, offset)
-    unfold has_headers(space.cells, space.objects)
     header_is_no_field(space, offset, offset - 4)
     header_is_no_field(space, offset, offset - 3)
     header_is_no_field(space, offset, offset - 2)
@@ -128,52 +119,26 @@ internal proof fn stores_keep_valid(space: Space, later: Space) {
 internal proof fn link_is_target(space: Space, offset: u32, cell: Int) {
   require space.is_whole(), space.owns(offset, cell), cell < space.cells.size
   claim is_target(space.objects, space.value(cell))
-
-  field_is_in_place(space, offset, cell)
-  unfold space.has_no_dangling_link()
 }
 
 internal proof fn field_is_kept(space: Space, later: Space, offset: u32, field: Int) {
   require space.is_valid(), space.is_kept_in(later), space.owns(offset, field)
   claim later.value(field) == space.value(field)
-
-  field_is_in_place(space, offset, field)
-  unfold space.is_kept_in(later)
 }
 
 internal proof fn stays_as_good(first: Space, second: Space, third: Space) {
   require first.is_as_good_as(second), second.is_as_good_as(third)
   claim first.is_as_good_as(third)
-
-  unfold first.is_kept_in(second)
-  unfold second.is_kept_in(third)
 }
 
 internal proof fn stays_whole(space: Space, later: Space) {
   require space.is_whole(), space.is_as_good_as(later)
   claim later.is_whole()
-
-  unfold space.is_kept_in(later)
-  unfold space.has_no_dangling_link()
-}
-
-proof fn part_has_fewer_words_below(
-  some_objects: SpecMap<u32, Placed>,
-  all: SpecMap<u32, Placed>,
-  end: Int,
-) {
-  require is_part_of(some_objects, all)
-  claim words_below(some_objects, end) <= words_below(all, end)
-
-  if end > 0 { part_has_fewer_words_below(some_objects, all, end - 1) }
 }
 
 internal proof fn part_has_fewer_words(space: Space, objects: SpecMap<u32, Placed>) {
   require space.is_valid(), is_part_of(objects, space.objects)
   claim words_in(objects) <= space.used <= space.capacity
-
-  unfold space.plan().is_valid()
-  part_has_fewer_words_below(objects, space.objects, 1 << 32)
 }
 
 internal proof fn roots_are_in_place(space: Space) {
@@ -188,6 +153,5 @@ internal proof fn roots_are_in_place(space: Space) {
     and roots.layout.shape.size() <= space.capacity
   claim space.plan().is_sized() and space.pages.has_empty_page() and space.roots_offset != no_link
 
-  unfold space.plan().is_valid()
   object_is_in_place(space, space.roots_offset)
 }

@@ -89,11 +89,7 @@ proof fn debts_add_up(free: [FreeCells], page_size: Int, totals: [Int]) {
   claim free.sum(number_debt) <= 15 * page_size * open_page_count(free)
   claim 4096 * free.sum(number_debt) <= page_size * totals[free.size]
 
-  if free.size > 0 {
-    debts_add_up(free[..free.size - 1], page_size, totals)
-    prove has_small_debts(free[free.size - 1], free.size - 1, page_size)
-    prove totals[free.size] == totals[free.size - 1] + numbers_of_class(free.size - 1)
-  }
+  if free.size > 0 { debts_add_up(free[..free.size - 1], page_size, totals) }
 }
 
 proof fn debts_are_small(pages: PageTable, free: FreeCells, class: Int) {
@@ -101,16 +97,12 @@ proof fn debts_are_small(pages: PageTable, free: FreeCells, class: Int) {
   claim has_small_debts(free, class, pages.page_size())
 
   if free.end > 0 {
-    unfold is_open_page(pages, free, class)
-    prove class / 2 / small_limit == free.page.shape.link_count
-    prove class / 2 % small_limit == free.page.shape.number_count
     stride = free.page.shape.stride()
     prove free.page.ordinal_count * stride <= pages.page_size()
     prove free.page.number_count <= 15 * pages.page_size() and free.page.words >= 2
     prove 4096 * free.page.shape.number_count <= numbers_of_class(class) * stride
     prove 4096 * free.page.number_count
       <= numbers_of_class(class) * stride * free.page.ordinal_count
-    prove 4096 * free.page.number_count <= pages.page_size() * numbers_of_class(class)
   }
 }
 

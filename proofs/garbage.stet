@@ -34,8 +34,6 @@ spec fn Copier.has_no_garbage(self) -> Bool {
 
 proof fn roots_are_reachable(originals: Space, to: u32) {
   claim Pairs {}.with_pair(originals, originals.roots_offset, to).are_reachable(originals)
-
-  prove is_reachable(originals, originals.roots_offset)
 }
 
 proof fn link_is_reachable(originals: Space, from: u32, cell: Int) {
@@ -43,8 +41,6 @@ proof fn link_is_reachable(originals: Space, from: u32, cell: Int) {
     originals.owns(from, cell),
     0 <= cell < originals.cells.size
   claim is_reachable(originals, originals.cells[cell])
-
-  unfold is_reachable(originals, from)
 }
 
 proof fn found_object_is_reachable(work: Work, cell: Int, from: u32, to: u32) {

@@ -42,12 +42,12 @@ internal spec fn PageTable.cell_count(self) -> Int { @pages.size * @page_size() 
 
 proof fn reciprocal_divides(position: Int, stride: Int) {
   require 0 <= position, 0 < stride < 16, position * stride < 4096
-  claim (position * stride * ((65_535 + stride) / stride)) >> 16 == position by { cases stride }
+  claim (position * stride * ((65_535 + stride) / stride)) >> 16 == position
 }
 
 internal proof fn offset_splits(pages: PageTable, offset: u32, page: Int, cell: Int) {
   require 0 <= cell < pages.page_size(), offset == page * pages.page_size() + cell
-  claim offset >> pages.bits == page and (offset & pages.mask) == cell by { cases pages.bits }
+  claim offset >> pages.bits == page and (offset & pages.mask) == cell
 }
 
 // Multiplying by the reciprocal gives every position exactly.
@@ -56,8 +56,6 @@ internal proof fn slot_is_read_back(pages: PageTable, slot: Layout, page: Int, p
   claim pages.covers(slot.offset) and pages.layout_at(slot.offset) == slot
   claim pages.page_size() <= slot.offset and slot.shape.is_small()
 
-  unfold pages.has_slot(slot, page, position)
-  offset_splits(pages, slot.offset, page, position * slot.shape.stride())
   reciprocal_divides(position, slot.shape.stride())
 }
 
@@ -67,7 +65,7 @@ internal proof fn slot_stays(a: PageTable, b: PageTable, slot: Layout, page: Int
 }
 
 internal proof fn covers_its_cells(pages: PageTable, offset: u32) {
-  claim pages.covers(offset) == (offset < pages.cell_count()) by { cases pages.bits }
+  claim pages.covers(offset) == (offset < pages.cell_count())
 }
 
 // Ordinals only say this of two objects of one class.
@@ -83,7 +81,7 @@ internal spec fn Layout.has_field(self, cell_count: Int, field: Int) -> Bool {
 
 proof fn together_in_one_page(pages: PageTable, a: u32, b: u32) {
   require pages.has_together(a, b)
-  claim a >> pages.bits == b >> pages.bits by { cases pages.bits }
+  claim a >> pages.bits == b >> pages.bits
 }
 
 // Objects in one page have one shape, and their numbers are in the order of their links.
@@ -103,20 +101,15 @@ internal proof fn neighbors_match(
   claim next.shape == first.shape
   claim next.numbers_start == first.numbers_start + count * first.shape.number_count
 
-  unfold pages.has_slot(first, page, position)
-  unfold pages.has_slot(next, next_page, next_position)
   offset_splits(pages, first.offset, page, position * first.shape.stride())
   offset_splits(pages, next.offset, next_page, next_position * next.shape.stride())
   together_in_one_page(pages, first.offset, next.offset)
-  prove next_page == page and next.shape == first.shape
   prove next_position == position + count
 }
 
 internal proof fn together_are_covered(pages: PageTable, a: u32, b: u32) {
   require pages.has_together(a, b)
   claim pages.covers(a) == pages.covers(b)
-
-  together_in_one_page(pages, a, b)
 }
 
 // Counts an object's fields from 0, with the links first.

@@ -80,8 +80,6 @@ proof fn has_source(twins: Twins, to: u32) {
   claim twins.pairs.sources.get(to) is some(from)
     and twins.pairs.has_pair(twins.replica.objects, from, to)
     and twins.originals.objects.get(from) == twins.pairs.found.get(from)
-
-  unfold twins.pairs.match_up(twins.replica.objects)
 }
 
 proof fn has_twin(twins: Twins, from: u32) {
@@ -91,8 +89,6 @@ proof fn has_twin(twins: Twins, from: u32) {
     twins.pairs.has_pair(twins.replica.objects, from, to)
       and twins.originals.objects.get(from) == twins.pairs.found.get(from)
   }
-
-  unfold twins.pairs.match_up(twins.replica.objects)
 }
 
 // Whether a link that holds this leads to an object with this layout, or leads nowhere.
@@ -127,7 +123,6 @@ proof fn replica_has_room(twins: Twins, from: u32) {
   spec object = twins.originals.objects[from]
   claim object.layout.shape.size() <= twins.replica.room()
 
-  has_twin(twins, from)
   adds_words(twins.pairs.found, from, object)
   part_has_fewer_words(twins.originals, twins.pairs.found.with_entry(from, object))
 }

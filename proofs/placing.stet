@@ -1,20 +1,10 @@
 // Why placing an object keeps a space in order.
 part of space
 
-proof fn adds_words_below(objects: SpecMap<u32, Placed>, offset: u32, object: Placed, end: Int) {
-  require not objects.has(offset), 0 <= end <= 1 << 32
-  claim words_below(objects.with_entry(offset, object), end)
-    == words_below(objects, end) + if offset < end { object.layout.shape.size() } else { 0 }
-
-  if end > 0 { adds_words_below(objects, offset, object, end - 1) }
-}
-
 internal proof fn adds_words(objects: SpecMap<u32, Placed>, offset: u32, object: Placed) {
   require not objects.has(offset)
   claim words_in(objects.with_entry(offset, object))
     == words_in(objects) + object.layout.shape.size()
-
-  adds_words_below(objects, offset, object, 1 << 32)
 }
 
 proof fn no_words_below(end: Int) { claim words_below(SpecMap<u32, Placed>(), end) == 0 }
@@ -102,8 +92,6 @@ proof fn page_has_room(plan: Plan, shape: Shape, pages: PageTable) {
   }
 
   unfold plan.is_valid()
-  unfold plan.page_for(shape)
-  unfold is_open_page(plan.pages, plan.free[shape.class()], shape.class())
 }
 
 proof fn next_slot_is_read_back(plan: Plan, shape: Shape, pages: PageTable, offset: u32) {
@@ -117,9 +105,7 @@ proof fn next_slot_is_read_back(plan: Plan, shape: Shape, pages: PageTable, offs
   claim pages.layout_at(offset).numbers_start == page.spare.numbers
   claim pages.layout_at(offset).ordinal == page.spare.ordinals
 
-  page_has_room(plan, shape, pages)
   slot = Layout { shape, offset, numbers_start: page.spare.numbers, ordinal: page.spare.ordinals }
-  unfold pages.has_slot(slot, page.index, page.placed)
   layout.slot_is_read_back(pages, slot, page.index, page.placed)
 }
 
@@ -131,10 +117,7 @@ proof fn full_page_has_no_debt(pages: PageTable, free: FreeCells, shape: Shape) 
     and ordinal_debt(free) <= 0
     and number_debt(free) <= 0
 
-  unfold is_open_page(pages, free, shape.class())
-  prove free.page.shape == shape
   prove free.page.placed == free.page.ordinal_count
-  prove cell_debt(free, pages.page_size()) <= 0 by { cases shape.link_count }
 }
 
 proof fn small_is_accounted_for(plan: Plan, object: Placed, later: Plan) {
@@ -164,10 +147,7 @@ proof fn small_keeps_pages_open(plan: Plan, object: Placed, later: Plan) {
 
   shape = object.layout.shape
   page_has_room(plan, shape, later.pages)
-  unfold plan.is_valid()
-  unfold plan.page_for(shape)
   prove is_open_page(later.pages, later.free[shape.class()], shape.class())
-  prove later.pages.has_slot(object.layout, object.page, object.position)
   prove every class, free in plan.free {
     free.end == 0 or is_open_page(later.pages, free, class)
   } by {
@@ -181,10 +161,7 @@ proof fn page_is_spare(plan: Plan, shape: Shape) {
     or plan.pages.cell_count() + plan.pages.page_size() <= plan.lowest_header
   claim is_spare(plan.page_for(shape).spare, shape.class(), plan.free, plan.objects)
 
-  unfold plan.is_valid()
-  unfold plan.page_for(shape)
   unfold plan.has_objects_in_place()
-  unfold are_spare(plan.free, plan.objects)
 }
 
 proof fn small_keeps_others_in_place(
@@ -200,8 +177,6 @@ proof fn small_keeps_others_in_place(
   claim other.layout.is_older_than(object.layout)
 
   page_has_room(plan, object.layout.shape, later.pages)
-  unfold plan.is_valid()
-  unfold plan.page_for(object.layout.shape)
   if other.page > 0 {
     layout.slot_stays(plan.pages, later.pages, other.layout, other.page, other.position)
   }
@@ -232,10 +207,6 @@ proof fn carving_keeps_apart(
   }
 
   claim are_apart(objects.with_entry(offset, object))
-
-  unfold are_apart(objects)
-  unfold are_apart(objects.with_entry(offset, object))
-  prove every _, other in objects { other.is_apart_from(object) and object.is_apart_from(other) }
 }
 
 proof fn carving_keeps_spare(
@@ -253,18 +224,6 @@ proof fn carving_keeps_spare(
   spec later_free = free.with_item_at(class, rest)
   spec later = objects.with_entry(object.layout.offset, object)
   claim are_spare(later_free, later)
-
-  unfold are_spare(free, objects)
-  unfold are_spare(later_free, later)
-  prove is_spare(rest.page.spare, class, later_free, later)
-  prove every other, cells in free {
-    other == class or cells.end == 0 or is_spare(cells.page.spare, other, later_free, later)
-  } by {
-    prove is_spare(cells.page.spare, other, free, objects)
-    prove cells.page.spare.is_apart_from(spare)
-    prove object.extent().is_apart_from(cells.page.spare)
-      and rest.page.spare.is_apart_from(cells.page.spare)
-  }
 }
 
 proof fn small_keeps_valid(plan: Plan, object: Placed, later: Plan) {
@@ -277,11 +236,9 @@ proof fn small_keeps_valid(plan: Plan, object: Placed, later: Plan) {
   page_has_room(plan, shape, later.pages)
   small_is_accounted_for(plan, object, later)
   small_keeps_pages_open(plan, object, later)
-  unfold plan.is_valid()
   what_is_accounted_for_fits(later)
   page_is_spare(plan, shape)
   unfold plan.has_objects_in_place()
-  prove not plan.objects.has(offset)
   adds_words(plan.objects, offset, object)
   prove every at, other in plan.objects {
     later.is_in_place(at, other) and other.layout.is_older_than(object.layout)
@@ -289,7 +246,6 @@ proof fn small_keeps_valid(plan: Plan, object: Placed, later: Plan) {
     small_keeps_others_in_place(plan, object, later, at, other)
   }
 
-  prove later.has_objects_in_place()
   page = plan.page_for(shape)
   prove object.extent() == page.spare.before(page.after_one().spare)
   carving_keeps_apart(plan.objects, offset, object, page.spare)
@@ -319,9 +275,6 @@ proof fn large_fits(plan: Plan, shape: Shape) {
   require plan.is_valid(), not shape.is_small(), plan.used + shape.size() <= plan.capacity
   claim plan.with_large(shape).is_accounted_for() and plan.with_large(shape).fits()
 
-  unfold plan.is_valid()
-  unfold plan.is_accounted_for()
-  unfold plan.with_large(shape).is_accounted_for()
   what_is_accounted_for_fits(plan.with_large(shape))
 }
 
@@ -377,11 +330,7 @@ proof fn roots_alone_are_valid(plan: Plan, roots: Layout) {
   no_words()
   adds_words(SpecMap<u32, Placed>(), roots.offset, object)
   prove plan.is_accounted_for()
-  what_is_accounted_for_fits(plan)
   prove plan.has_objects_in_place()
-  prove are_apart(plan.objects)
-  prove are_spare(plan.free, plan.objects)
-  unfold plan.is_valid()
 }
 
 internal proof fn headers_stay(cells: [u32], later: [u32], objects: SpecMap<u32, Placed>) {
@@ -396,15 +345,11 @@ internal proof fn headers_stay(cells: [u32], later: [u32], objects: SpecMap<u32,
   }
 
   claim has_headers(later, objects)
-
-  unfold has_headers(cells, objects)
 }
 
 proof fn header_is_added(cells: [u32], objects: SpecMap<u32, Placed>, object: Placed) {
   require has_headers(cells, objects), object.page > 0 or has_header(cells, object.layout)
   claim has_headers(cells, objects.with_entry(object.layout.offset, object))
-
-  unfold has_headers(cells, objects)
 }
 
 // What `Space.place` needs in order not to panic.
@@ -417,11 +362,5 @@ internal proof fn has_a_place(plan: Plan, shape: Shape) {
     or plan.needs_page(shape)
     or plan.pages.covers(plan.free[shape.class()].start)
 
-  unfold plan.is_valid()
-  if not shape.is_small() {
-    large_fits(plan, shape)
-  } else if not plan.needs_page(shape) {
-    page_has_room(plan, shape, plan.pages)
-    layout.covers_its_cells(plan.pages, plan.free[shape.class()].start)
-  }
+  if not shape.is_small() { large_fits(plan, shape) }
 }

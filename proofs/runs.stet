@@ -58,24 +58,10 @@ spec fn is_queue(replica: SpecMap<u32, Placed>, pairs: Pairs, runs: [Run], end: 
   ) and is_queue(replica, pairs, runs[1..], end)
 }
 
-proof fn member_stays(twins: Twins, later: Twins, run: Run, position: Int) {
-  require twins.grow_into(later), is_member(twins.replica.objects, twins.pairs, run, position)
-  claim is_member(later.replica.objects, later.pairs, run, position)
-
-  unfold is_member(twins.replica.objects, twins.pairs, run, position)
-}
-
 proof fn run_stays(twins: Twins, later: Twins, run: Run, start: Int, end: Int) {
   require twins.grow_into(later), is_run(twins.replica.objects, twins.pairs, run, start, end)
   claim is_run(later.replica.objects, later.pairs, run, start, end)
   claim twins.replica.objects.has(run.replica)
-
-  unfold is_run(twins.replica.objects, twins.pairs, run, start, end)
-  prove every position in 0..run.count {
-    is_member(later.replica.objects, later.pairs, run, position)
-  } by {
-    member_stays(twins, later, run, position)
-  }
 }
 
 proof fn new_object_is_a_run(twins: Twins, from: u32, place: Layout, later: Twins, run: Run) {
@@ -85,7 +71,6 @@ proof fn new_object_is_a_run(twins: Twins, from: u32, place: Layout, later: Twin
   claim is_run(later.replica.objects, later.pairs, run, twins.replica.used, later.replica.used)
 
   object_is_in_place(twins.originals, from)
-  prove is_member(later.replica.objects, later.pairs, run, 0)
 }
 
 // An object that follows the head of a run in its page has its shape, and its numbers follow too.
@@ -138,18 +123,13 @@ proof fn new_object_joins_run(
   replica = later.replica.objects
   new_pair_is_paired(twins, from, place, later)
   run_stays(twins, later, run, start, twins.replica.used)
-  unfold is_run(replica, later.pairs, run, start, twins.replica.used)
   prove is_member(replica, later.pairs, run, 0)
-  unfold is_member(replica, later.pairs, run, 0)
-  has_twin(twins, twins.originals.roots_offset)
   has_source(later, run.replica)
   object_is_in_place(twins.originals, from)
   follows_in_page(later.replica, later.replica.pages, run.replica, place.offset, run.count)
   follows_in_page(twins.originals, later.replica.pages, run.original, from, run.count)
   prove is_member(replica, later.pairs, longer, run.count)
-  prove every position in 0..run.count { is_member(replica, later.pairs, longer, position) } by {
-    unfold is_member(replica, later.pairs, run, position)
-  }
+  prove every position in 0..run.count { is_member(replica, later.pairs, longer, position) }
 }
 
 proof fn push_keeps_queue(
@@ -176,8 +156,6 @@ proof fn push_keeps_queue(
   claim first_word_of(later.replica.objects, pushed, later.replica.used) == start
 
   new_pair_is_paired(twins, from, place, later)
-  unfold is_queue(twins.replica.objects, twins.pairs, runs, twins.replica.used)
-  unfold is_queue(later.replica.objects, later.pairs, pushed, later.replica.used)
   if runs.size == 0 {
     new_object_is_a_run(twins, from, place, later, pushed[0])
   } else {
@@ -214,12 +192,9 @@ proof fn rest_is_a_run(
   claim is_run(replica, pairs, rest, start + count * shape.size(), end)
   claim replica.get(rest.replica) is some(head) and head.first_word == start + count * shape.size()
 
-  unfold is_run(replica, pairs, run, start, end)
   prove is_member(replica, pairs, run, count)
-  unfold is_member(replica, pairs, run, count)
   prove every position in 0..rest.count { is_member(replica, pairs, rest, position) } by {
     prove is_member(replica, pairs, run, count + position)
-    unfold is_member(replica, pairs, run, count + position)
   }
 }
 
@@ -241,12 +216,8 @@ proof fn remove_keeps_queue(
   claim is_queue(replica, pairs, later, end)
   claim first_word_of(replica, later, end) == start + count * shape.size()
 
-  unfold is_queue(replica, pairs, runs, end)
   middle = first_word_of(replica, runs[1..], end)
   if count < runs[0].count {
     rest_is_a_run(replica, pairs, runs[0], start, middle, count, later[0])
-    unfold is_queue(replica, pairs, later, end)
-  } else {
-    unfold is_run(replica, pairs, runs[0], start, middle)
   }
 }

@@ -319,9 +319,6 @@ internal proof fn object_is_in_place(space: Space, offset: u32) {
     offset == space.roots_offset or not object.layout.shape.is_small()
   }
 
-  unfold space.plan().is_valid()
-  unfold space.plan().has_objects_in_place()
-  unfold has_headers(space.cells, space.objects)
   layout.covers_its_cells(space.pages, offset)
   prove space.plan().is_in_place(offset, object)
   if object.page > 0 {
@@ -332,7 +329,4 @@ internal proof fn object_is_in_place(space: Space, offset: u32) {
 internal proof fn objects_are_apart(plan: Plan, a: u32, b: u32) {
   require plan.is_valid(), plan.objects.has(a), plan.objects.has(b)
   claim a == b or plan.objects[a].is_apart_from(plan.objects[b])
-
-  unfold plan.is_valid()
-  unfold are_apart(plan.objects)
 }

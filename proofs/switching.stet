@@ -86,7 +86,6 @@ proof fn replica_is_no_larger(work: Work) {
   claim work.twins.replica.room() >= work.twins.originals.room()
   claim work.twins.replica.used <= work.twins.originals.used
 
-  unfold work.is_sound()
   part_has_fewer_words(work.twins.originals, work.twins.pairs.found)
 }
 
@@ -101,13 +100,10 @@ proof fn finished_replica_matches(work: Work) {
   claim twins.are_paired()
 
   scan_is_within_replica(work)
-  unfold work.is_sound()
-  roots_are_in_place(twins.originals)
   prove every to: u32, field: Int {
     if twins.replica.owns(to, field) { twins.match_at(to, field) }
   } by {
     field_is_right(work, to, field)
-    unfold work.is_right(to, field)
   }
 
   prove every to: u32, cell: Int {
@@ -115,7 +111,6 @@ proof fn finished_replica_matches(work: Work) {
       is_target(twins.replica.objects, twins.replica.value(cell))
     }
   } by {
-    prove twins.match_at(to, cell)
     link = twins.originals.value(twins.source_of(to, cell))
     if link != no_link { has_twin(twins, u32(link)) }
   }
@@ -124,8 +119,6 @@ proof fn finished_replica_matches(work: Work) {
 internal proof fn has_seen_order(copier: Copier) {
   require copier.is_in_order()
   claim copier.seen.is_in_order()
-
-  unfold copier.work().is_sound()
 }
 
 // Whether these Refs, from before and after a switch, are both none or are to the same object.
@@ -161,7 +154,6 @@ internal proof fn twins_are_in_place(
     and after.objects[place].extent().numbers_end <= after.numbers.size
   claim pairs.sources.get(place) == offset
 
-  unfold is_replica_of(before, after, pairs)
   has_twin(Twins { originals: before, replica: after, pairs }, offset)
   object_is_in_place(before, offset)
   object_is_in_place(after, place)
@@ -177,10 +169,6 @@ proof fn twins_match_at(before: Space, after: Space, pairs: Pairs, from: u32, fi
   claim twins.match_at(pairs.moved[from], field) and after.cells.size == before.cells.size
   claim pairs.sources.get(pairs.moved[from]) == from
     and pairs.found.get(from) == before.objects.get(from)
-
-  unfold is_replica_of(before, after, pairs)
-  has_twin(twins, from)
-  field_is_in_place(after, pairs.moved[from], field)
 }
 
 internal proof fn link_matches(before: Space, after: Space, pairs: Pairs, from: u32, index: Int) {
@@ -193,7 +181,6 @@ internal proof fn link_matches(before: Space, after: Space, pairs: Pairs, from: 
   claim (before.cells[from + index] == no_link) == (after.cells[to + index] == no_link)
 
   twins = Twins { originals: before, replica: after, pairs }
-  unfold is_replica_of(before, after, pairs)
   has_twin(twins, from)
   object_is_in_place(before, from)
   object_is_in_place(after, to)
@@ -226,7 +213,4 @@ internal proof fn roots_are_twins(before: Space, after: Space, pairs: Pairs) {
     and after.root_count() == before.root_count()
   claim before.objects.get(before.roots_offset) is some(roots)
     and roots.layout.shape.link_count == before.root_count()
-
-  unfold is_replica_of(before, after, pairs)
-  roots_are_in_place(before)
 }

@@ -56,19 +56,15 @@ proof fn forwarding_keeps_sound(work: Work, start: Int, end: Int, later: Work) {
     field_is_right(work, to, field)
     if times_in(work.spans, field) > 0 { span_is_in_use(work, field) }
     unfold work.is_right(to, field)
-    unfold later.is_right(to, field)
   }
 
-  prove later.has_right_fields()
   prove every cell: Int {
     times_in(later.spans, cell) == 0 or later.is_spanned_rightly(cell)
   } by {
     span_is_in_use(work, cell)
-    unfold is_copied(replica, work.position(), cell)
   }
 
   prove later.has_right_spans()
-  unfold later.is_sound()
 }
 
 // What the table says about a link is where it leads in the replica, if that's been found.
@@ -80,7 +76,6 @@ proof fn link_is_looked_up(work: Work, link: u32, layout: Layout) {
   claim link == no_link or layout.offset == link
   claim work.forwarding.lookup(layout.ordinal) is not none or work.twins.lack(layout)
 
-  unfold work.is_sound()
   table_forwards(work.twins, work.forwarding, link, layout)
 }
 
@@ -134,8 +129,6 @@ proof fn found_links_keep_sound(
     later_cells[cell]
       == if cell < end { work.twins.pairs.forward(cells[cell]) } else { cells[cell] }
   } by {
-    prove cells[start..span_end][cell - start] == cells[cell]
-    prove later_cells[start..span_end][cell - start] == later_cells[cell]
     if cell < end {
       span_is_in_use(work, cell)
       if layout_at(cells[cell]) is some(found) { link_is_looked_up(work, cells[cell], found) }
@@ -153,8 +146,6 @@ proof fn last_write_is_current(work: Work) {
   claim work.twins.replica.cells.size == work.twins.originals.cells.size
   claim not work.twins.originals.objects.has(no_link)
 
-  unfold work.is_sound()
-  unfold are_current(work.writes, work.twins.originals, work.entries)
   if work.twins.originals.objects.has(no_link) { object_is_in_place(work.twins.originals, no_link) }
 }
 
@@ -167,7 +158,6 @@ proof fn twin_is_in_place(work: Work, from: u32) {
     and twin.layout.offset == to
 
   unfold work.is_sound()
-  has_twin(work.twins, from)
   object_is_in_place(work.twins.replica, to)
 }
 
@@ -218,10 +208,7 @@ proof fn twin_has_field(twins: Twins, entry: Entry) {
 
   has_twin(twins, entry.object)
   object_is_in_place(twins.originals, entry.object)
-  if twins.pairs.moved.get(entry.object) is some(to) {
-    object_is_in_place(twins.replica, to)
-    field_is_in_place(twins.replica, to, field)
-  }
+  if twins.pairs.moved.get(entry.object) is some(to) { object_is_in_place(twins.replica, to) }
 }
 
 proof fn storing_keeps_field(work: Work, write: Write, later: Work, to: u32, field: Int) {
@@ -230,24 +217,15 @@ proof fn storing_keeps_field(work: Work, write: Write, later: Work, to: u32, fie
 
   twins = work.twins
   source = twins.source_of(to, field)
-  last_write_is_current(work)
   field_is_right(work, to, field)
-  unfold work.is_sound()
   twin_has_field(twins, write.entry)
-  has_source(twins, to)
   if source == write.entry.field {
     field_has_one_owner(twins.originals, write.entry.object, twins.pairs.sources[to], source)
-    prove field == twins.twin_of(write.entry)
   } else {
     if field == twins.twin_of(write.entry) {
       field_has_one_owner(twins.replica, to, twins.pairs.moved[write.entry.object], field)
     }
-
-    prove has_write(later.writes, source) == has_write(work.writes, source)
-    unfold work.is_right(to, field)
   }
-
-  unfold later.is_right(to, field)
 }
 
 proof fn storing_keeps_sound(work: Work, write: Write, later: Work) {
@@ -255,12 +233,7 @@ proof fn storing_keeps_sound(work: Work, write: Write, later: Work) {
   claim later.is_sound() and later.position() == work.position()
 
   replica = work.twins.replica
-  last_write_is_current(work)
-  unfold work.is_sound()
   twin_has_field(work.twins, write.entry)
-  prove every cell in 0..replica.cells.size {
-    later.twins.replica.value(cell) == replica.value(cell) or replica.is_in_use(cell)
-  }
 
   stores_keep_valid(replica, later.twins.replica)
   prove every to: u32, field: Int {
@@ -268,13 +241,6 @@ proof fn storing_keeps_sound(work: Work, write: Write, later: Work) {
   } by {
     storing_keeps_field(work, write, later, to, field)
   }
-
-  prove later.has_right_fields() and later.has_right_spans()
-  prove are_current(later.writes, work.twins.originals, work.entries) by {
-    unfold are_current(work.writes, work.twins.originals, work.entries)
-  }
-
-  unfold later.is_sound()
 }
 
 proof fn reserved_keeps_sound(work: Work, from: u32, to: u32, later: Work) {
@@ -298,8 +264,6 @@ proof fn reserved_keeps_sound(work: Work, from: u32, to: u32, later: Work) {
   place = later.twins.replica.objects[to].layout
   reserving_keeps_sound(work, from, place, later)
   unfold work.is_sound()
-  new_pair_is_paired(work.twins, from, place, later.twins)
-  unfold work.twins.pairs.match_up(work.twins.replica.objects)
 }
 
 proof fn pages_read_layouts(originals: Space, pages: PageTable, link: u32) {
@@ -307,7 +271,6 @@ proof fn pages_read_layouts(originals: Space, pages: PageTable, link: u32) {
   require pages.is_start_of(originals.pages), pages.covers(link)
   claim is_layout_of(originals, link, pages.layout_at(link))
 
-  unfold originals.plan().is_valid()
   if originals.objects.has(link) { object_is_in_place(originals, link) }
 }
 
@@ -315,6 +278,5 @@ proof fn space_reads_layouts(originals: Space, link: u32) {
   require originals.is_valid(), is_target(originals.objects, link)
   claim if layout_in(originals, link) is some(layout) { is_layout_of(originals, link, layout) }
 
-  unfold originals.plan().is_valid()
   if originals.objects.has(link) { object_is_in_place(originals, link) }
 }

@@ -156,12 +156,8 @@ proof fn field_is_right(work: Work, to: u32, field: Int) {
     < twins.replica.objects[to].end_word()
     <= twins.replica.used
 
-  unfold work.is_sound()
-  unfold work.has_right_fields()
   has_source(twins, to)
   object_is_in_place(twins.replica, to)
-  object_is_in_place(twins.originals, twins.pairs.sources[to])
-  field_is_in_place(twins.replica, to, field)
   field_is_in_place(twins.originals, twins.pairs.sources[to], source)
 }
 
@@ -170,8 +166,6 @@ proof fn scan_is_within_replica(work: Work) {
   claim 0 <= work.position() <= work.twins.replica.used
   claim (work.position() == work.twins.replica.used) == work.runs.is_empty()
 
-  unfold work.is_sound()
-  unfold work.twins.replica.plan().is_valid()
   if work.runs.size > 0 { object_is_in_place(work.twins.replica, work.runs[0].replica) }
 }
 
@@ -186,22 +180,17 @@ proof fn writers_keep_sound(work: Work, seen: Snapshot) {
   claim later.is_sound() and work.twins.originals.grows_into(seen.originals)
 
   unfold work.is_sound()
-  unfold work.seen().leads_to(seen)
   prove every to: u32, field: Int {
     if later.twins.replica.owns(to, field) { later.is_right(to, field) }
   } by {
     field_is_right(work, to, field)
-    unfold work.is_right(to, field)
-    unfold later.is_right(to, field)
   }
 
   prove later.has_right_fields()
-  prove later.has_right_spans() by { unfold work.has_right_spans() }
+  prove later.has_right_spans()
   prove are_current(later.writes, seen.originals, seen.entries) by {
     unfold are_current(work.writes, work.twins.originals, work.entries)
   }
-
-  unfold later.is_sound()
 }
 
 // The last write is stored first, so an older one to the same field would win.
@@ -214,29 +203,18 @@ proof fn replay_keeps_sound(work: Work, write: Write, entries: [Entry]) {
   claim later.is_sound()
 
   originals = work.twins.originals
-  unfold work.is_sound()
   prove every to: u32, field: Int {
     if later.twins.replica.owns(to, field) { later.is_right(to, field) }
   } by {
     field_is_right(work, to, field)
-    unfold work.is_right(to, field)
-    unfold later.is_right(to, field)
   }
 
   prove later.has_right_fields()
-  prove later.has_right_spans() by { unfold work.has_right_spans() }
+  prove later.has_right_spans()
   prove is_writable(originals, work.entries[entries.size])
   if write.entry.field < originals.cells.size {
     link_is_target(originals, write.entry.object, write.entry.field)
   }
-
-  unfold are_current(work.writes, originals, work.entries)
-  prove every older in work.writes { is_current(older, originals, entries) } by {
-    prove is_current(older, originals, work.entries)
-  }
-
-  prove are_current(later.writes, originals, entries)
-  unfold later.is_sound()
 }
 
 // What `Copier.reserve` does.
@@ -269,33 +247,15 @@ proof fn reserving_keeps_field(
   require work.twins.grow_into(later.twins), later.twins.replica.owns(to, field)
   claim later.is_right(to, field)
 
-  unfold work.is_sound()
-  unfold later.is_right(to, field)
   scan_is_within_replica(work)
   field_is_in_place(later.twins.replica, to, field)
-  if to != place.offset {
-    field_is_right(work, to, field)
-    field_is_kept(work.twins.replica, later.twins.replica, to, field)
-    has_source(work.twins, to)
-    prove later.twins.source_of(to, field) == work.twins.source_of(to, field)
-    unfold work.is_right(to, field)
-  }
+  if to != place.offset { field_is_right(work, to, field) }
 }
 
 proof fn copied_field_is_kept(replica: Space, later: Space, position: Int, field: Int) {
   require replica.is_valid(), is_copied(replica, position, field), replica.is_kept_in(later)
   require is_part_of(replica.objects, later.objects), later.cells.size == replica.cells.size
   claim is_copied(later, position, field) and later.value(field) == replica.value(field)
-
-  unfold is_copied(replica, position, field)
-  prove every to: u32 {
-    if replica.owns(to, field) and word_of(replica, to, field) < position {
-      is_copied(later, position, field) and later.value(field) == replica.value(field)
-    }
-  } by {
-    field_is_kept(replica, later, to, field)
-    prove later.owns(to, field) and word_of(later, to, field) < position
-  }
 }
 
 proof fn reserving_keeps_sound(work: Work, from: u32, place: Layout, later: Work) {
@@ -308,7 +268,6 @@ proof fn reserving_keeps_sound(work: Work, from: u32, place: Layout, later: Work
     }
   }
 
-  unfold work.is_sound()
   object_is_in_place(work.twins.originals, from)
   new_pair_is_paired(work.twins, from, place, later.twins)
   new_pair_is_in_table(work.twins, work.forwarding, from, place, later.twins, later.forwarding)
@@ -321,7 +280,6 @@ proof fn reserving_keeps_sound(work: Work, from: u32, place: Layout, later: Work
   }
 
   prove later.has_right_fields()
-  unfold work.has_right_spans()
   prove every cell: Int {
     if times_in(work.spans, cell) > 0 {
       is_copied(later.twins.replica, work.position(), cell)
@@ -330,9 +288,6 @@ proof fn reserving_keeps_sound(work: Work, from: u32, place: Layout, later: Work
   } by {
     copied_field_is_kept(work.twins.replica, later.twins.replica, work.position(), cell)
   }
-
-  prove later.has_right_spans()
-  unfold later.is_sound()
 }
 
 spec fn Work.reserves_at(self, from: u32, to: u32, later: Work) -> Bool {

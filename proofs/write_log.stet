@@ -36,10 +36,4 @@ internal proof fn leads_to_itself(snapshot: Snapshot) { claim snapshot.leads_to(
 internal proof fn leads_on(first: Snapshot, second: Snapshot, third: Snapshot) {
   require first.leads_to(second), second.leads_to(third)
   claim first.leads_to(third)
-
-  unfold first.leads_to(second)
-  unfold second.leads_to(third)
-  prove every offset: u32, field: Int {
-    if first.originals.owns(offset, field) { second.originals.owns(offset, field) }
-  }
 }
