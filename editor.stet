@@ -131,9 +131,15 @@ inline fn Editor.allocate(
 }
 
 pub fn Editor.set_root(edit self, index: Int, target: Ref?) {
-  claim if (old self).is_in_order() and (old self).knows(target) { (old self).goes_on_as(self) }
+  claim if (old self).is_in_order() and (old self).knows(target) {
+    (old self).goes_on_as(self) and @root(index) == target
+  }
 
+  proof if @is_in_order() { space.roots_are_in_place(@originals) }
   @set_link(@originals.roots(), index, target)
+  proof if (old self).is_in_order() and (old self).knows(target) {
+    space.roots_are_in_place(@originals)
+  }
 }
 
 // Panics if the object is immutable, or has no such link.
