@@ -198,7 +198,7 @@ pub fn Heap.safepoint(edit self, room: Size) fails OutOfMemory
   claim before Heap.force_switch(heap) { heap.room() < room }
   claim if Heap.force_switch never called { Copier.advance.calls.size <= 1 }
   claim before Copier.advance(_, originals, _, budget) {
-    budget <= old @options.pause_budget or originals.room() < room
+    budget <= old @options.pause_budget or (originals.room() < room and (old self).room() < room)
   }
 
   if @is_collecting() and (handover.news() else @is_worth_a_pause) {
