@@ -3,6 +3,7 @@
 ## Open questions
 - **What is the pause budget measured in?** The spec doesn't say. Here it's steps of work, and not time. A step copies one word or replays one logged write. A pause may also wait for the batch that's under way, or finish forwarding its links, and it waits for longer if the system suspends the copier's thread in it.
 - **How are writers slowed?** Here they do some of the copier's work, and don't sleep, so it helps even if the copier's thread gets no time.
+- **Should there be a fixed limit on how much one change is slowed?** The spec only limits the switch. Here the limit is in proportion to the change, so a very large one can take as long as the rest of the collection. A fixed one would let such changes fill the heap first, and the same work would then come in a forced switch.
 - **What does a batch's lock cover?** Here it covers reading the originals and the log. The copier's thread forwards the links that it copied after it has let go, while the program writes.
 - **Who starts the background thread?** Here the program does, and calls `run_copier` on it. A package that started a thread itself would have to be trusted with all of its user's rights.
 
@@ -11,7 +12,7 @@
 2. Reading never looks up where an object is going, and never waits for the copier.
 3. An immutable object is never logged, and a field that I write many times waits in the log once.
 4. A switch never pauses me for more than my budget, unless memory has run out.
-5. If my writes keep growing the log, I'm slowed down, and the collection still ends.
+5. If my writes keep growing the log, I'm slowed down, and the collection still ends. I'm only slowed in proportion to what I write and allocate.
 6. I'm only told that memory has run out if what I can reach leaves too little room.
 
 ## Other rules

@@ -90,6 +90,9 @@ pub fn Heap.is_collecting(self) -> Bool { @pacer is not none }
 
 // Lets `body` make and write objects, while the copier stands aside. No object moves. If `body`
 // fails, what it has already done stays done.
+//
+// Careful: if the copier is behind, this then takes some of its steps, in proportion to what `body`
+// wrote and allocated. The pause budget doesn't limit those.
 pub fn Heap.change<R: Owned, E>(edit self, body: nonblocking fn(edit Editor) -> R fails E) -> R
     fails E uses Noticeboard, SideTable, Workbench {
   before = if @is_collecting() { @begin_logging() } else { Usage {} }
