@@ -234,6 +234,34 @@ test "steady allocation forces no switch, even if the copier never runs" {
   expect heap.stats.switches >= 4 and heap.stats.forced_switches == 0
 }
 
+// Puts a chain of this many objects, of two words each, in root 1.
+fn Heap.add_chain(edit self, length: Size) {
+  @change(editor => {
+    for _ in 0..length {
+      head = editor.new_immutable([editor.root(1)], [])
+      editor.set_root(1, head)
+    }
+  })
+}
+
+test "a collection ends though each change puts back the entries that a batch replayed" {
+  var heap = Heap.new(Options { capacity: 20_000, root_count: 2 })
+  heap.replace_table(501)
+  heap.add_chain(2000)
+  heap.start_collection()
+
+  // This pause finds hidden work. After 13 batches, what's left of it would fit the budget.
+  heap.safepoint(room: 0)
+  for _ in 0..each(13, 0) { expect handover.run_batch() }
+  for round in 0..50 {
+    heap.write_costs(0, 500, round)
+    _ = handover.run_batch()
+    heap.safepoint(room: 0)
+  }
+
+  expect heap.stats.switches == 1 and heap.stats.forced_switches == 0
+}
+
 test "a small heap matches the model, and keeps to its budget while it has room" (seed: u32) {
   var rng = random.new(seed)
   options = Options {
