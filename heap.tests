@@ -262,6 +262,32 @@ test "a collection ends though each change puts back the entries that a batch re
   expect heap.stats.switches == 1 and heap.stats.forced_switches == 0
 }
 
+test "no run of writes keeps a collection from ending, while the copier gets turns" (seed: u32) {
+  var rng = random.new(seed)
+  options = Options {
+    capacity: 300,
+    root_count: 2,
+    batch_size: 1 + rng.below(8),
+    pause_budget: rng.below(40),
+    patience: rng.below(4),
+  }
+
+  var heap = Heap.new(options)
+  heap.replace_table(50)
+  heap.add_chain(rng.below(30))
+  heap.start_collection()
+  (fewest_writes, spread) = (rng.below(30), 1 + rng.below(10))
+  for round in 0..5000 {
+    start = rng.below(spread)
+    heap.write_costs(start, start + fewest_writes + rng.below(spread), round)
+    heap.safepoint(room: 0)
+    if not heap.is_collecting() { break }
+    _ = handover.run_batch()
+  }
+
+  expect heap.stats.switches == 1 and heap.stats.longest_pause <= options.pause_budget
+}
+
 test "a small heap matches the model, and keeps to its budget while it has room" (seed: u32) {
   var rng = random.new(seed)
   options = Options {
