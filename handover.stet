@@ -38,7 +38,7 @@ const tries_before_sleep = 32
 internal data Job { serial: Int, originals: Frozen<Space>, log: WriteLog, options: Options }
 
 // What the program gets back from a recall. Its next job takes this serial.
-internal data Returned { serial: Int, log: WriteLog, scanned: Size }
+internal data Returned { serial: Int, log: WriteLog, progress: Progress }
 
 internal fn open() {
   if not Noticeboard.open() { panic("each heap needs a new Collector") }
@@ -157,7 +157,7 @@ fn JobSlot.put_copier(edit self, take copier: Box<Copier>) -> Notice? {
 
 fn JobSlot.remove(edit self) -> Returned? {
   job = try @job.take()
-  Returned { serial: job.serial + 1, log: take job.log, scanned: @progress.scanned }
+  Returned { serial: job.serial + 1, log: take job.log, progress: @progress }
 }
 
 fn JobSlot.remove_copier(edit self) -> Box<Copier>? { @copier.take() }

@@ -105,7 +105,7 @@ pub fn Heap.change<R: Owned, E>(edit self, body: nonblocking fn(edit Editor) -> 
   result
 }
 
-data Usage { words: Size = 0, log_size: Size = 0, scanned: Size = 0 }
+data Usage { words: Size = 0, log_size: Size = 0, scanned: Size = 0, had_caught_up: Bool = false }
 
 inline fn Heap.end_change(edit self, before: Usage) {
   if @is_collecting() { return @end_logging(before) }
@@ -119,9 +119,14 @@ inline fn Heap.end_change(edit self, before: Usage) {
 }
 
 fn Heap.begin_logging(edit self) -> Usage {
-  scanned = @recall()
+  progress = @recall()
   @editor.start_logging()
-  Usage { words: @editor.originals.used, log_size: @editor.log.size(), scanned }
+  Usage {
+    words: @editor.originals.used,
+    log_size: @editor.log.size(),
+    scanned: progress.scanned,
+    had_caught_up: progress.has_caught_up(@editor.log),
+  }
 }
 
 fn Heap.end_logging(edit self, before: Usage) {
@@ -135,6 +140,7 @@ fn Heap.end_logging(edit self, before: Usage) {
     options == old @options
       and (change.logged, change.allocated, change.uncopied) == (logged, allocated, uncopied)
       and (change.log_size, change.room) == (old @editor.log.size(), room)
+      and (change.scanned, change.had_caught_up) == (before.scanned, before.had_caught_up)
   }
 
   claim if old @pacer is not none { Pacer.charge.calls.size == 1 }
@@ -161,6 +167,8 @@ fn Heap.end_logging(edit self, before: Usage) {
     log_size: u32(log_size),
     room: u32(@editor.originals.room()),
     uncopied: u32(used - before.scanned),
+    scanned: before.scanned,
+    had_caught_up: before.had_caught_up,
   }
 
   @stats.logged_writes += change.logged
@@ -246,16 +254,16 @@ fn Heap.pause(edit self, budget: Size) -> Size {
 
 fn Heap.fetch_copier(edit self) -> Box<Copier> { @copier.take() else handover.recall_copier() }
 
-// Puts the originals and the log back in the editor, and returns the words that have been copied.
-fn Heap.recall(edit self) -> Size {
-  handover.Returned { serial, log, scanned } = handover.recall()
+// Puts the originals and the log back in the editor, and returns how far the copier has got.
+fn Heap.recall(edit self) -> Progress {
+  handover.Returned { serial, log, progress } = handover.recall()
   @serial = serial
   @editor.log = log
 
   // This has to follow the recall, or it would copy the whole space.
   originals = @shared.take() else panic("the originals were lent")
   @editor.originals = originals.into_owned()
-  scanned
+  progress
 }
 
 fn Heap.lend(edit self) {

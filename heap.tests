@@ -262,6 +262,18 @@ test "a collection ends though each change puts back the entries that a batch re
   expect heap.stats.switches == 1 and heap.stats.forced_switches == 0
 }
 
+test "writers aren't slowed while the scan moves on, or once the copier has caught up" {
+  var heap = Heap.new(Options { capacity: 1000, batch_size: 8, pause_budget: 5, patience: 0 })
+  heap.replace_table(100)
+  heap.start_collection()
+  for round in 0..50 {
+    heap.write_costs(0, 4, round)
+    expect handover.run_batch()
+  }
+
+  expect not handover.run_batch() and heap.stats.writer_steps == 0
+}
+
 test "no run of writes keeps a collection from ending, while the copier gets turns" (seed: u32) {
   var rng = random.new(seed)
   options = Options {

@@ -10,7 +10,8 @@ pub data Options {
   batch_size: Size where it > 0 = 256,
   // The most steps that a safepoint takes, unless memory has run out.
   pause_budget: Size = 1024,
-  // How many changes in one collection may grow the log past the pause budget. After that, each
-  // change takes two of the copier's steps for each write that it logs, until the switch.
+  // How many changes in one collection may grow the log past the pause budget, counting what's been
+  // replayed while the scan stood still. After that, each change takes two of the copier's steps
+  // for each write that it logs, until the switch.
   patience: Size = 4,
 } where size_of(root_count, 0) <= capacity, "the capacity has to hold the roots"

@@ -9,10 +9,20 @@ internal data Change {
   room: u32,
   // The words that are left to copy, if every object turns out to be reachable.
   uncopied: u32,
+  // How far the copier had got when the change began.
+  scanned: Size,
+  had_caught_up: Bool,
 }
 
 // A pacer lasts for one collection.
-internal data Pacer { room_at_start: Int, times_log_grew: Int = 0, last_log_size: Int = 0 }
+internal data Pacer {
+  room_at_start: Int,
+  times_log_grew: Int = 0,
+  last_log_size: Int = 0,
+  last_scanned: Size = 0,
+  // The entries that have been logged since the copier last scanned a word or caught up.
+  logged_in_stall: Size = 0,
+}
 
 // Returns the steps that a writer has to take for its change.
 internal fn Pacer.charge(edit self, change: Change, options: Options) -> Size {
@@ -25,6 +35,12 @@ internal fn Pacer.charge(edit self, change: Change, options: Options) -> Size {
     or change.log_size < old @last_log_size
     or @times_log_grew == old @times_log_grew + 1
   claim @last_log_size == change.log_size and @room_at_start == old @room_at_start
+
+  // None is used while the log is within the budget, and the copier is getting somewhere.
+  spec is_gaining = change.had_caught_up or change.scanned > old @last_scanned
+  claim if change.log_size <= options.pause_budget and is_gaining {
+    @times_log_grew == old @times_log_grew
+  }
 
   // Once patience has run out it stays out, and a writer owes more than it logged.
   claim @times_log_grew >= old @times_log_grew
@@ -45,8 +61,13 @@ internal fn Pacer.charge(edit self, change: Change, options: Options) -> Size {
     <= 2 * (change.logged + change.allocated)
       + 2 * change.allocated * most_steps / max(room_before, 1)
 
+  // The log goes before the scan, so even a short one can take every step if it's always refilled.
+  is_stalled = change.scanned == @last_scanned and not change.had_caught_up
+  @logged_in_stall = if is_stalled { @logged_in_stall + change.logged } else { 0 }
+  @last_scanned = change.scanned
+
   // Growing back to the same size counts, since that too would put off the switch forever.
-  is_over_budget = change.log_size > options.pause_budget
+  is_over_budget = max(Int(change.log_size), @logged_in_stall) > options.pause_budget
   if change.logged > 0 and is_over_budget and change.log_size >= @last_log_size {
     @times_log_grew += 1
   }

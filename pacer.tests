@@ -1,11 +1,21 @@
 const patient = Options { capacity: 1000, pause_budget: 10, patience: 2 }
 
+const five_writes = Change {
+  logged: 5,
+  allocated: 0,
+  log_size: 5,
+  room: 500,
+  uncopied: 500,
+  scanned: 0,
+  had_caught_up: false,
+}
+
 // Returns what's charged for changes that each log five writes, and leave the log at these sizes.
+// The scan moves on between them.
 fn charges(log_sizes: [u32]) -> List<Size> {
   var pacer = Pacer { room_at_start: 500 }, charged = List<Size>()
-  for log_size in log_sizes {
-    change = Change { logged: 5, allocated: 0, log_size, room: 500, uncopied: 500 }
-    charged.push(pacer.charge(change, patient))
+  for scanned, log_size in log_sizes {
+    charged.push(pacer.charge(Change { ..five_writes, log_size, scanned }, patient))
   }
 
   charged
@@ -18,9 +28,16 @@ test charges {
   [11, 11, 11, 11, 11] => [0, 0, 10, 10, 10]
 }
 
+test "refilling a short log is charged while the scan stands still, unless the copier catches up" {
+  var pacer = Pacer { room_at_start: 500 }
+  had_caught_up = each(false, true)
+  charged = List.filled_by(6, _ => pacer.charge(Change { ..five_writes, had_caught_up }, patient))
+  expect charged == if had_caught_up { [0, 0, 0, 0, 0, 0] } else { [0, 0, 0, 0, 10, 10] }
+}
+
 test "allocation is charged once half of the room is gone" {
   var pacer = Pacer { room_at_start: 200 }
-  change = Change { logged: 0, allocated: 10, log_size: 0, room: 100, uncopied: 800 }
+  change = Change { ..five_writes, logged: 0, allocated: 10, log_size: 0, room: 100, uncopied: 800 }
   expect pacer.charge(change, patient) == 0
   expect pacer.charge(Change { ..change, room: 90 }, patient) == 160
   expect pacer.charge(Change { ..change, room: 0 }, patient) == 1600

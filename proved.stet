@@ -4,6 +4,8 @@ import ./editor { Editor }
 import ./forwarding { Forwarding }
 import ./layout { Shape, size_of }
 import ./mapping { Mapped }
+import ./options { Options }
+import ./pacer { Change, Pacer }
 import ./space { Objects, Ref, Space, WordCount, has_a_place, object_is_in_place }
 import ./write_log { leads_on, leads_to_itself }
 
@@ -31,6 +33,27 @@ pub fn objects_fit(capacity: WordCount, root_count: WordCount, shapes: [Shape]) 
   }
 
   true
+}
+
+// Writers can't hold the scan still for free. If each change leaves the log as the last one did,
+// however short that is, only so many go by before one takes more steps than it logs.
+pub fn changes_until_slowed(edit pacer: Pacer, change: Change, options: Options) -> Int {
+  require change.logged > 0, not change.had_caught_up, pacer.times_log_grew >= 0
+  require change.scanned == pacer.last_scanned, change.log_size == pacer.last_log_size
+  claim terminates
+  claim result <= options.pause_budget + options.patience
+
+  var count = 0
+  loop {
+    invariant change.scanned == pacer.last_scanned and change.log_size == pacer.last_log_size
+    invariant pacer.logged_in_stall >= count
+    invariant pacer.times_log_grew >= max(count - options.pause_budget, 0)
+    invariant count <= options.pause_budget + options.patience
+    decreases options.pause_budget + options.patience - count
+
+    if pacer.charge(change, options) > change.logged { return count }
+    count += 1
+  }
 }
 
 // A heap's editor and copier, without the locks that they take turns by. The methods are the calls

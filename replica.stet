@@ -8,7 +8,7 @@
 pub module
 
 import tasks { Notify }
-import ./copier { Copier }
+import ./copier { Copier, Progress }
 import ./editor
 import ./handover { Aside, Board, Job, JobSlot, Noticeboard, SideTable, Workbench }
 import ./layout
