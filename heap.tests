@@ -300,6 +300,24 @@ test "no run of writes keeps a collection from ending, while the copier gets tur
   expect heap.stats.switches == 1 and heap.stats.longest_pause <= options.pause_budget
 }
 
+test "rewriting fields doesn't use up the steps that allocation is charged" {
+  var heap = Heap.new(Options { capacity: 1000, root_count: 2, pause_budget: 50 })
+  heap.replace_table(50)
+  heap.add_chain(350)
+  writes = each(0, 10, 20, 49)
+  while heap.stats.switches == 0 {
+    costs = try heap.root(0)
+    heap.change(editor => {
+      for index in 0..writes { editor.set_number(costs, index, 1) }
+      _ = editor.new_mutable(0, 1)
+    })
+
+    heap.safepoint(room: 40)
+  }
+
+  expect heap.stats.forced_switches == 0
+}
+
 test "a small heap matches the model, and keeps to its budget while it has room" (seed: u32) {
   var rng = random.new(seed)
   options = Options {
