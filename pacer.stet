@@ -49,11 +49,12 @@ internal fn Pacer.charge(edit self, change: Change, options: Options) -> Size {
   // Until then, nobody is slowed while half of the room is left.
   claim if @times_log_grew <= options.patience and 2 * change.room >= @room_at_start { result == 0 }
 
-  // After that, a change takes at least twice its share of the steps that may be left.
+  // After that, a change takes at least twice its share of the steps that may be left, besides
+  // those that replay its own writes.
   spec most_steps = change.uncopied + change.log_size
   spec room_before = change.room + change.allocated
   claim if 2 * change.room < @room_at_start {
-    result * room_before >= 2 * change.allocated * most_steps
+    (result - change.logged) * room_before >= 2 * change.allocated * most_steps
   }
 
   // No change takes more than that share, and two steps for each entry and word that it added.
