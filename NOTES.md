@@ -17,7 +17,7 @@
 
 ## Other rules
 - A change counts as growing the log if it adds an entry, and leaves the log longer than the budget and no shorter than the last change did. A shorter log counts as longer than the budget if more entries than that have been added since the copier last scanned a word or caught up. Once more than `patience` have, each change takes two steps for each entry that it adds, until the switch.
-- Allocation is slowed too, once half of the room that a collection began with is gone. A change then takes twice as large a share of the possible remaining steps as it took of the remaining room, so a very large allocation can finish the copy.
+- Allocation is slowed too, once half of the room that a collection began with is gone. A change then takes a step for each entry that it added, and twice as large a share of the possible remaining steps as it took of the remaining room, so a very large allocation can finish the copy.
 - A safepoint may find that the work is deeper than it looked. It then stops at the budget without switching, and no other tries until the copier has caught up.
 - Writes aren't logged between collections, or to an object that was made in the same change.
 - An object that dies after the copier has found it stays until the next collection.

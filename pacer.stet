@@ -76,8 +76,10 @@ internal fn Pacer.charge(edit self, change: Change, options: Options) -> Size {
   @last_log_size = change.log_size
 
   for_writes = if @times_log_grew > options.patience { 2 * Int(change.logged) } else { 0 }
-  for_allocation = if 2 * Int(change.room) < @room_at_start { allocation_share(change) } else { 0 }
-  for_writes + for_allocation
+  if 2 * Int(change.room) >= @room_at_start { return for_writes }
+
+  // Replaying the change's own writes mustn't use up its share.
+  max(for_writes, change.logged) + allocation_share(change)
 }
 
 // New objects fill the heap without growing the log. A change that uses a tenth of the room that's
