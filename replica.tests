@@ -109,3 +109,34 @@ test "tasks can share a heap through a port, beside the copier" {
     cores.each(2, core => if core == 0 { count_in_three_tasks() } else { run_copier() })
   })
 }
+
+fn Heap.put_label(edit self, label: Int) {
+  @change(editor => {
+    object = editor.new_immutable([], [label])
+    editor.set_root(0, object)
+  })
+}
+
+fn Heap.label(self) -> Int { @number(@root(0) else panic("it has a label"), 0) }
+
+// Each heap is made with a Collector of its own, but both then use the nearest.
+fn collect_under_nested_collectors() -> Int {
+  with Collector = new_collector() {
+    var outer = Heap.new(Options { capacity: 100 })
+    outer.put_label(4)
+    with Collector = new_collector() {
+      var inner = Heap.new(Options { capacity: 100 })
+      inner.put_label(6)
+      outer.start_collection()
+      inner.start_collection()
+      while handover.run_batch() {}
+      outer.safepoint(room: 0)
+      outer.label()
+    }
+  }
+}
+
+test "a heap never switches to another's replica" {
+  sim.allow_panics(1)
+  expect tasks.isolated(() => collect_under_nested_collectors()) fails tasks.StopReport { .. }
+}
