@@ -1,6 +1,7 @@
 // These tests run the copier's thread beside the program's.
 import cores
 import random
+import runtime
 import sim
 import ./model { Model, largest_object }
 
@@ -139,4 +140,32 @@ fn collect_under_nested_collectors() -> Int {
 test "a heap never switches to another's replica" {
   sim.allow_panics(1)
   expect tasks.isolated(() => collect_under_nested_collectors()) fails tasks.StopReport { .. }
+}
+
+type Call = change | safepoint | start_collection | drop
+
+fn call_under_another_collector(call: Call, is_collecting: Bool, has_heap: Bool) {
+  with Collector = new_collector() {
+    var heap = Heap.new(Options { capacity: 100 })
+    if is_collecting { heap.start_collection() }
+    with Collector = new_collector() {
+      var other = if has_heap { Heap.new(Options { capacity: 100 }) } else { none }
+      if edit other is some(owner) { owner.start_collection() }
+      match call {
+        :change => heap.put_label(1)
+        :safepoint => heap.safepoint(room: 0)
+        :start_collection => heap.start_collection()
+        :drop => _ = take heap
+      }
+    }
+  }
+}
+
+test "every call that could reach another Collector panics at once" {
+  (call, is_collecting, has_heap) = (each(Call.all), each(false, true), each(false, true))
+  sim.allow_panics(1)
+  expect tasks.isolated(
+    () => call_under_another_collector(call, is_collecting, has_heap)
+  ) fails tasks.StopReport { .. }
+  expect (try runtime.last_stop()).message.contains("made with another Collector")
 }
