@@ -25,7 +25,7 @@ internal locked port Workbench = JobSlot {
   wakes_copier,
 }
 
-internal locked port Noticeboard = Board { read, open, recall, report }
+internal locked port Noticeboard = Board { read, open, belongs_to, recall, report }
 
 // This holds nothing. Its lock lets the program sleep until the loose ends are tied up.
 internal locked port SideTable = Aside { tie_up, wait }
@@ -40,8 +40,18 @@ internal data Job { serial: Int, originals: Frozen<Space>, log: WriteLog, option
 // What the program gets back from a recall. Its next job takes this serial.
 internal data Returned { serial: Int, log: WriteLog, progress: Progress }
 
-internal fn open() {
-  if not Noticeboard.open() { panic("each heap needs a new Collector") }
+// This tells one heap from another, since no two are equal. Nothing waits on it.
+internal type HeapId = Notify
+
+internal fn open() -> HeapId {
+  id = Notify.new()
+  if not Noticeboard.open(id) { panic("each heap needs a new Collector") }
+  id
+}
+
+// A call goes to the nearest Collector, so a heap has to check that it's reached its own.
+internal fn check_collector(id: HeapId) {
+  if not Noticeboard.belongs_to(id) { panic("this heap was made with another Collector") }
 }
 
 // Returns whether the job is worth a pause as it stands. The copier is none if it wasn't recalled.
@@ -65,7 +75,8 @@ internal fn recall_copier() -> Box<Copier> {
 }
 
 // Tells the copier's thread to end.
-internal fn close() {
+internal fn close(id: HeapId) {
+  check_collector(id)
   Noticeboard.recall()
   Workbench.close()
 }
@@ -182,12 +193,17 @@ fn JobSlot.wakes_copier(edit self) -> Bool {
 
 internal data Notice { serial: Int = 0, is_worth_a_pause: Bool? = none }
 
-internal data Board { is_open: Bool = false, notice: Notice = Notice {} }
+internal data Board { owner: HeapId? = none, notice: Notice = Notice {} }
 
 fn Board.read(self) -> Notice { @notice }
 
 // Returns false if another heap got here first.
-fn Board.open(edit self) -> Bool { not replace(edit @is_open, true) }
+fn Board.open(edit self, id: HeapId) -> Bool {
+  if @owner is none { @owner = id }
+  @belongs_to(id)
+}
+
+fn Board.belongs_to(self, id: HeapId) -> Bool { @owner == id }
 
 fn Board.recall(edit self) {
   claim @notice.serial > old @notice.serial and @notice.is_worth_a_pause is none

@@ -5,6 +5,7 @@ part of replica
 const no_budget: Size = 1 << 40
 
 pub unique type Heap {
+  id: handover.HeapId,
   options: Options,
   // Between collections this holds the originals, so that a change costs no more than its body.
   editor: Editor,
@@ -22,7 +23,7 @@ pub unique type Heap {
   mapped: Mapped = Mapped {},
   warm_up: WarmUp = WarmUp {},
   pub readonly stats: Stats = Stats {},
-} cleanup handover.close()
+} cleanup handover.close(id)
   // The originals are only lent during a collection.
   claim @shared is none or @pacer is not none
 
@@ -57,13 +58,14 @@ pub Heap is Objects {
 //
 // Careful: don't make one inside a request, a worker or an isolated call, where the runtime would
 // copy the whole space at each change. Those can use a heap through a shared port.
-pub fn Heap.new(options: Options) -> Heap uses Noticeboard, SideTable, Workbench {
-  handover.open()
+pub fn Heap.new(options: Options) -> Heap uses Noticeboard, SideTable, Workbench, tasks {
+  id = handover.open()
   originals = Space.new(options.capacity, options.root_count)
 
   // Letting a few entries gather merges more repeats, and passes the log between cores less often.
   replay_at = min(options.pause_budget / 16, 64)
   Heap {
+    id,
     options,
     room_after_switch: originals.room(),
     editor: Editor.new(originals),
@@ -73,7 +75,7 @@ pub fn Heap.new(options: Options) -> Heap uses Noticeboard, SideTable, Workbench
 
 // Like `new`, but has the system map both spaces now, so that no change waits for that as the heap
 // fills. It can take over twice the memory.
-pub fn Heap.new_resident(options: Options) -> Heap uses Noticeboard, SideTable, Workbench {
+pub fn Heap.new_resident(options: Options) -> Heap uses Noticeboard, SideTable, Workbench, tasks {
   var heap = Heap.new(options), copier = heap.fetch_copier()
   edit editor = heap.editor
   end = editor.originals.field_count()
@@ -95,6 +97,7 @@ pub fn Heap.is_collecting(self) -> Bool { @pacer is not none }
 // wrote and allocated. The pause budget doesn't limit those.
 pub fn Heap.change<R: Owned, E>(edit self, body: nonblocking fn(edit Editor) -> R fails E) -> R
     fails E uses Noticeboard, SideTable, Workbench {
+  handover.check_collector(@id)
   before = if @is_collecting() { @begin_logging() } else { Usage {} }
   result = body(edit @editor) catch failure {
     @end_change(before)
@@ -185,6 +188,7 @@ fn Heap.end_logging(edit self, before: Usage) {
 // Starts a collection, unless one is under way. One also starts by itself, once half of the room
 // that the last switch left is used.
 pub fn Heap.start_collection(edit self) uses Noticeboard, SideTable, Workbench {
+  handover.check_collector(@id)
   if @is_collecting() { return }
 
   var copier = @fetch_copier()
@@ -212,6 +216,7 @@ pub fn Heap.safepoint(edit self, room: Size) fails OutOfMemory
     budget <= old @options.pause_budget or (originals.room() < room and (old self).room() < room)
   }
 
+  handover.check_collector(@id)
   if @is_collecting() and (handover.news() else @is_worth_a_pause) {
     steps = @pause(@options.pause_budget)
     @stats.longest_pause = max(@stats.longest_pause, steps)

@@ -145,10 +145,12 @@ test "a heap never switches to another's replica" {
 type Call = change | safepoint | start_collection | drop
 
 fn call_under_another_collector(call: Call, is_collecting: Bool, has_heap: Bool) {
-  with Collector = new_collector() {
+  // Each `with` makes a new Collector, even from the same value.
+  parts = new_collector()
+  with Collector = parts {
     var heap = Heap.new(Options { capacity: 100 })
     if is_collecting { heap.start_collection() }
-    with Collector = new_collector() {
+    with Collector = parts {
       var other = if has_heap { Heap.new(Options { capacity: 100 }) } else { none }
       if edit other is some(owner) { owner.start_collection() }
       match call {
@@ -168,4 +170,20 @@ test "every call that could reach another Collector panics at once" {
     () => call_under_another_collector(call, is_collecting, has_heap)
   ) fails tasks.StopReport { .. }
   expect (try runtime.last_stop()).message.contains("made with another Collector")
+}
+
+test "two heaps work side by side, each in a task with its own Collector" {
+  simulate(only: [], () => tasks.each_index(2, task => {
+    with Collector = new_collector() {
+      var heap = Heap.new(Options { capacity: 12 })
+      for label in task..20 by 2 {
+        heap.put_label(label)
+        _ = tasks.sleep(0s)
+        heap.safepoint(room: 2)
+        expect heap.label() == label
+      }
+
+      expect heap.stats.switches > 1
+    }
+  }))
 }
