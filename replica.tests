@@ -64,6 +64,24 @@ test "dropping a heap during a collection ends its copier's thread" {
   expect Workbench.is_closed()
 }
 
+test "a copier whose deadline has passed returns, and leaves the work to the heap" {
+  var heap = Heap.new(Options { capacity: 1000, root_count: 500, batch_size: 10, pause_budget: 0 })
+  heap.put_label(4)
+  heap.start_collection()
+  is_isolated = each(false, true)
+  _ = tasks.within(1s, () => {
+    _ = tasks.sleep(2s)
+    if is_isolated { run_isolated_copier() } else { run_copier() }
+  })
+
+  expect Workbench.advance never called
+  heap.safepoint(room: 0)
+  expect heap.is_collecting()
+  heap.put_label(6)
+  heap.safepoint(room: heap.room() + 2)
+  expect heap.label() == 6
+}
+
 test "a Collector refuses a second heap" {
   var heap = Heap.new(Options { capacity: 10 })
   heap.start_collection()
