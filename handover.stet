@@ -88,7 +88,10 @@ internal type Place = side_table | workbench
 internal fn run_batches(place: Place) {
   wakeup = Workbench.wakeup_key()
   while wakeup.wait_until(() => Workbench.wakes_copier()) and not Workbench.is_closed() {
-    while run_batch(place) {}
+    loop {
+      if not tasks.yield_now() { return }
+      if not run_batch(place) { break }
+    }
   }
 }
 

@@ -81,7 +81,18 @@ fn wait_for_an_isolated_copier() {
   }
 }
 
+// Simulated time stands still during a batch. Here the deadline passes between two of them.
+fn stop_a_busy_copier() {
+  var heap = Heap.new(Options { capacity: 16_000_000, root_count: 8_000_000, batch_size: 1 })
+  heap.start_collection()
+  _ = tasks.within(1ms, () => replica.run_copier())
+  heap.safepoint(room: 0)
+  if not heap.is_collecting() { panic("the copier ignored its deadline") }
+}
+
 fn main() {
+  with replica.Collector = replica.new_collector() { stop_a_busy_copier() }
+
   with replica.Collector = replica.new_collector() {
     cores.each(2, core => if core == 0 { race_the_copier() } else { replica.run_copier() })
   }
