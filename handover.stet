@@ -58,7 +58,10 @@ internal fn check_collector(id: HeapId) {
 internal fn lend(take job: Job, take copier: Box<Copier>?) -> Bool { Workbench.put(job, copier) }
 
 // Returns whether the job is worth a pause, if a batch has changed that since it was lent.
-internal fn news() -> Bool? { Noticeboard.read().is_worth_a_pause }
+internal fn news(id: HeapId) -> Bool? {
+  check_collector(id)
+  Noticeboard.read().is_worth_a_pause
+}
 
 // Afterward the caller has the only reference to the originals, and so can change them in place.
 internal fn recall() -> Returned {

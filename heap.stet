@@ -97,7 +97,6 @@ pub fn Heap.is_collecting(self) -> Bool { @pacer is not none }
 // wrote and allocated. The pause budget doesn't limit those.
 pub fn Heap.change<R: Owned, E>(edit self, body: nonblocking fn(edit Editor) -> R fails E) -> R
     fails E uses Noticeboard, SideTable, Workbench {
-  handover.check_collector(@id)
   before = if @is_collecting() { @begin_logging() } else { Usage {} }
   result = body(edit @editor) catch failure {
     @end_change(before)
@@ -216,8 +215,7 @@ pub fn Heap.safepoint(edit self, room: Size) fails OutOfMemory
     budget <= old @options.pause_budget or (originals.room() < room and (old self).room() < room)
   }
 
-  handover.check_collector(@id)
-  if @is_collecting() and (handover.news() else @is_worth_a_pause) {
+  if @is_collecting() and (handover.news(@id) else @is_worth_a_pause) {
     steps = @pause(@options.pause_budget)
     @stats.longest_pause = max(@stats.longest_pause, steps)
   }
@@ -261,6 +259,7 @@ fn Heap.fetch_copier(edit self) -> Box<Copier> { @copier.take() else handover.re
 
 // Puts the originals and the log back in the editor, and returns how far the copier has got.
 fn Heap.recall(edit self) -> Progress {
+  handover.check_collector(@id)
   handover.Returned { serial, log, progress } = handover.recall()
   @serial = serial
   @editor.log = log

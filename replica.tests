@@ -172,8 +172,9 @@ fn call_under_another_collector(call: Call, is_collecting: Bool, has_heap: Bool)
       var other = if has_heap { Heap.new(Options { capacity: 100 }) } else { none }
       if edit other is some(owner) { owner.start_collection() }
       match call {
-        :change => heap.put_label(1)
-        :safepoint => heap.safepoint(room: 0)
+        // Between collections, these two only use the Collector if they start one.
+        :change => heap.change(editor => _ = editor.new_mutable(0, 60))
+        :safepoint => heap.safepoint(room: if is_collecting { 0 } else { 99 })
         :start_collection => heap.start_collection()
         :drop => _ = take heap
       }
