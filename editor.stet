@@ -67,6 +67,12 @@ pub inline fn Editor.new_mutable(edit self, link_count: Size, number_count: Size
   claim fails == (size_of(link_count, number_count) > old @originals.room())
   claim @log.entries == old @log.entries
   claim if (old self).is_in_order() { makes_only(old self, self) and (fails or @knows(result)) }
+  claim if (old self).is_in_order() and succeeds {
+    @is_mutable(result)
+      and (@link_count(result), @numbers(result).size) == (link_count, number_count)
+      and (every index in 0..link_count { @link(result, index) is none })
+      and every number in @numbers(result) { number == 0 }
+  }
 
   layout = @allocate(link_count, number_count, is_mutable: true)
   spec placed = @originals
@@ -76,7 +82,10 @@ pub inline fn Editor.new_mutable(edit self, link_count: Size, number_count: Size
 
   @originals.cells[offset..offset + link_count].fill(no_link)
   @originals.numbers[numbers_start..numbers_start + number_count].fill(0)
-  proof if (old self).is_in_order() { new_object_keeps_order(old self, placed, self, layout) }
+  proof if (old self).is_in_order() {
+    new_object_keeps_order(old self, placed, self, layout)
+    object_is_in_place(@originals, offset)
+  }
 
   @originals.ref_at(offset)
 }
@@ -87,6 +96,12 @@ pub inline fn Editor.new_immutable(edit self, links: [Ref?], numbers: [Int]) -> 
   claim @log.entries == old @log.entries
   spec is_proper = (old self).is_in_order() and every link in links { (old self).knows(link) }
   claim if is_proper { makes_only(old self, self) and (fails or @knows(result)) }
+  claim if is_proper and succeeds {
+    not @is_mutable(result)
+      and @link_count(result) == links.size
+      and @numbers(result) == numbers
+      and every index in 0..links.size { @link(result, index) == links[index] }
+  }
 
   layout = @allocate(links.size, numbers.size, is_mutable: false)
   spec placed = @originals
@@ -96,6 +111,7 @@ pub inline fn Editor.new_immutable(edit self, links: [Ref?], numbers: [Int]) -> 
       every cell in 0..placed.cells.size {
         if offset <= cell < offset + index {
           is_target(placed.objects, @originals.cells[cell])
+            and leads_to(@originals, cell, links[cell - offset])
         } else {
           @originals.cells[cell] == placed.cells[cell]
         }
@@ -109,6 +125,8 @@ pub inline fn Editor.new_immutable(edit self, links: [Ref?], numbers: [Int]) -> 
   proof if is_proper {
     object_is_in_place(placed, offset)
     new_object_keeps_order(old self, placed, self, layout)
+    object_is_in_place(@originals, offset)
+    if @originals.objects.has(no_link) { object_is_in_place(@originals, no_link) }
   }
 
   @originals.ref_at(offset)
@@ -135,6 +153,8 @@ pub fn Editor.set_root(edit self, index: Int, target: Ref?) {
     (old self).goes_on_as(self) and @root(index) == target
   }
 
+  claim writes_only(old self, self, old @originals.roots_offset + index)
+
   proof if @is_in_order() { space.roots_are_in_place(@originals) }
   @set_link(@originals.roots(), index, target)
   proof if (old self).is_in_order() and (old self).knows(target) {
@@ -150,6 +170,8 @@ pub inline fn Editor.set_link(edit self, object: Ref, index: Int, target: Ref?) 
   claim if is_proper {
     (old self).goes_on_as(self) and @link(object, index) == target
   }
+
+  claim writes_only(old self, self, (old @originals).layout_of(object).link_offset(index))
 
   layout = @originals.layout_of(object)
   cell = layout.link_offset(index)
@@ -170,6 +192,9 @@ pub inline fn Editor.set_number(edit self, object: Ref, index: Int, value: Int) 
   claim if is_proper {
     (old self).goes_on_as(self) and @number(object, index) == value
   }
+
+  spec first_number = old @originals.cells.size + (old @originals).layout_of(object).numbers_start
+  claim writes_only(old self, self, first_number + index)
 
   layout = @originals.layout_of(object)
   at = layout.number_offset(index)
@@ -201,6 +226,13 @@ inline fn Editor.link_to(self, target: Ref?) -> u32 {
 spec fn logs_only_mutable(before: Editor, after: Editor, object: Ref) -> Bool {
   before.is_mutable(object) and every entry in after.log.entries {
     before.log.entries.has(entry) or before.originals.base + entry.object == object.address
+  }
+}
+
+// Every other field is as it was.
+spec fn writes_only(before: Editor, after: Editor, field: Int) -> Bool {
+  every other: Int {
+    other == field or after.originals.value(other) == before.originals.value(other)
   }
 }
 

@@ -94,6 +94,10 @@ proof fn write_keeps_order(editor: Editor, later: Editor, object: Layout, field:
   }
 }
 
+spec fn leads_to(space: Space, cell: Int, link: Ref?) -> Bool {
+  space.value(cell) == if link is some(target) { target.address - space.base } else { no_link }
+}
+
 // Whether the later space has had one object's fields filled in, and is otherwise the same.
 spec fn fills_in(space: Space, later: Space, object: Layout) -> Bool {
   identical(later.plan(), space.plan())
