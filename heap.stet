@@ -121,6 +121,12 @@ inline fn Heap.end_change(edit self, before: Usage) {
 }
 
 fn Heap.begin_logging(edit self) -> Usage {
+  claim @editor.is_logging
+  claim (result.words, result.log_size) == (@editor.originals.used, @editor.log.size())
+  claim last handover.recall returned recalled
+    and result.scanned == recalled.progress.scanned
+    and result.had_caught_up == recalled.progress.has_caught_up(recalled.log)
+
   progress = @recall()
   @editor.start_logging()
   Usage {
@@ -207,6 +213,11 @@ pub fn Heap.safepoint(edit self, room: Size) fails OutOfMemory
     uses Noticeboard, SideTable, Workbench {
   claim succeeds == (@room() >= room)
 
+  // Memory is only refused after a collection that began in this pause, and so saw no change.
+  claim if fails {
+    last Heap.force_switch(heap) returned _ and not heap.is_collecting()
+  }
+
   // If the room is there on entry, this does one piece of work at most, within the budget.
   claim if (old self).room() >= room { succeeds and Heap.force_switch never called }
   claim before Heap.force_switch(heap) { heap.room() < room }
@@ -230,6 +241,7 @@ pub fn Heap.safepoint(edit self, room: Size) fails OutOfMemory
 fn Heap.force_switch(edit self) {
   @start_collection()
   _ = @pause(no_budget)
+  if @is_collecting() { panic("a pause with no budget always switches") }
   @stats.forced_switches += 1
 }
 

@@ -222,7 +222,7 @@ internal fn Space.ref_at(self, offset: u32) -> Ref { Ref { address: @base + offs
 
 // An address from before a switch is below the base, and wraps to one far past the end.
 internal inline fn Space.offset_of(self, object: Ref) -> u32 {
-  claim result <= @roots_offset
+  claim result <= @roots_offset and object.address == @base + result
 
   offset = object.address -% @base
   if offset > @roots_offset { panic("this Ref is from before a switch, or another heap") }
