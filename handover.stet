@@ -65,6 +65,9 @@ internal fn news(id: HeapId) -> Bool? {
 
 // Afterward the caller has the only reference to the originals, and so can change them in place.
 internal fn recall() -> Returned {
+  // The copier is told before the writer waits, or it could run batch after batch meanwhile.
+  claim before Workbench.remove() { Noticeboard.recall called }
+
   Noticeboard.recall()
   Workbench.remove() else panic("the originals were lent")
 }
@@ -163,6 +166,9 @@ fn JobSlot.advance(edit self, serial: Int, place: Place) -> Batch {
 
 // Returns a notice for the program, if there's any news.
 fn JobSlot.put_copier(edit self, take copier: Box<Copier>) -> Notice? {
+  // A pause isn't judged by how things stood before the loose ends were tied up.
+  claim @progress == (old copier).progress()
+
   @progress = copier.progress()
   if not @has_closed { @copier = copier }
 
