@@ -43,8 +43,6 @@ internal fn Mapped.extend(
   ]
 
   for (start, end) in new_fields {
-    invariant changes_nothing(old originals, originals, old log, log)
-
     map_fields(edit originals, edit replica, edit log, start, end)
   }
 

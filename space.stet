@@ -156,7 +156,6 @@ internal inline fn Space.place(edit self, shape: Shape) -> Layout {
     proof if is_in_order {
       large_keeps_valid(plan, large, @plan())
       header_is_added(@cells, plan.objects, Placed { layout: large, first_word: old @used })
-      large_fits(plan, shape)
       prove every offset: u32, field: Int {
         if (old self).owns(offset, field) { @value(field) == (old self).value(field) }
       } by {

@@ -272,14 +272,11 @@ proof fn copying_keeps_sound(work: Work, piece: Piece, later: Work) {
     copying_keeps_field(work, piece, later, to, field)
   }
 
-  prove later.has_right_fields()
   prove every cell: Int {
     times_in(later.spans, cell) == 0 or later.is_spanned_rightly(cell)
   } by {
     if times_in(work.spans, cell) > 0 { span_is_in_use(work, cell) }
   }
-
-  prove later.has_right_spans()
 }
 
 // Whether the scan is at this run, whose first object has this place in the replica.

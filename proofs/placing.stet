@@ -90,8 +90,6 @@ proof fn page_has_room(plan: Plan, shape: Shape, pages: PageTable) {
     plan.free[shape.class()].start == page.spare.cells
       and plan.free[shape.class()].end == page.spare.cells_end
   }
-
-  unfold plan.is_valid()
 }
 
 proof fn next_slot_is_read_back(plan: Plan, shape: Shape, pages: PageTable, offset: u32) {
@@ -116,8 +114,6 @@ proof fn full_page_has_no_debt(pages: PageTable, free: FreeCells, shape: Shape) 
   claim cell_debt(free, pages.page_size()) <= 0
     and ordinal_debt(free) <= 0
     and number_debt(free) <= 0
-
-  prove free.page.placed == free.page.ordinal_count
 }
 
 proof fn small_is_accounted_for(plan: Plan, object: Placed, later: Plan) {
@@ -257,7 +253,6 @@ proof fn small_keeps_valid(plan: Plan, object: Placed, later: Plan) {
     later.free[shape.class()],
     shape.class(),
   )
-  unfold later.is_valid()
 }
 
 // What `Space.place` does for a large object, apart from noting it.
@@ -330,7 +325,6 @@ proof fn roots_alone_are_valid(plan: Plan, roots: Layout) {
   no_words()
   adds_words(SpecMap<u32, Placed>(), roots.offset, object)
   prove plan.is_accounted_for()
-  prove plan.has_objects_in_place()
 }
 
 internal proof fn headers_stay(cells: [u32], later: [u32], objects: SpecMap<u32, Placed>) {

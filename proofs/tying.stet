@@ -42,11 +42,8 @@ proof fn forwarding_keeps_sound(work: Work, start: Int, end: Int, later: Work) {
   claim later.is_sound() and later.position() == work.position()
 
   replica = work.twins.replica
-  unfold work.is_sound()
   prove every cell in 0..replica.cells.size {
     later.twins.replica.value(cell) == replica.value(cell) or replica.is_in_use(cell)
-  } by {
-    if start <= cell < end { span_is_in_use(work, cell) }
   }
 
   stores_keep_valid(replica, later.twins.replica)
@@ -54,8 +51,6 @@ proof fn forwarding_keeps_sound(work: Work, start: Int, end: Int, later: Work) {
     if later.twins.replica.owns(to, field) { later.is_right(to, field) }
   } by {
     field_is_right(work, to, field)
-    if times_in(work.spans, field) > 0 { span_is_in_use(work, field) }
-    unfold work.is_right(to, field)
   }
 
   prove every cell: Int {
