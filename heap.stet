@@ -85,7 +85,7 @@ pub fn Heap.new_resident(options: Options) -> Heap uses Noticeboard, SideTable, 
   heap
 }
 
-// Returns how many words can be allocated before the next switch.
+// Returns how many words can be allocated before the next switch, including the reserve.
 pub fn Heap.room(self) -> Int { @space().room() }
 
 pub fn Heap.is_collecting(self) -> Bool { @pacer is not none }
@@ -117,7 +117,7 @@ inline fn Heap.end_change(edit self, before: Usage) {
     @mapped.extend(edit @editor.originals, edit copier.replica, edit @editor.log)
   }
 
-  if 2 * @editor.originals.room() < @room_after_switch { @start_collection() }
+  if @options.is_half_gone(@editor.originals.room(), @room_after_switch) { @start_collection() }
 }
 
 fn Heap.begin_logging(edit self) -> Usage {
@@ -191,7 +191,7 @@ fn Heap.end_logging(edit self, before: Usage) {
 }
 
 // Starts a collection, unless one is under way. One also starts by itself, once half of the room
-// that the last switch left is used.
+// that the last switch left is used, apart from the reserve.
 pub fn Heap.start_collection(edit self) uses Noticeboard, SideTable, Workbench {
   handover.check_collector(@id)
   if @is_collecting() { return }

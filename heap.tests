@@ -18,6 +18,11 @@ fn Heap.replace_table(edit self, words: Size) {
   })
 }
 
+// Makes an object of this many words that nothing leads to.
+fn Heap.add_garbage(edit self, words: Size) {
+  @change(editor => _ = editor.new_mutable(0, words - 1))
+}
+
 fn Heap.write_costs(edit self, from: Int, to: Int, cost: Int) {
   costs = @root(0) else panic("there's a table")
   @change(editor => {
@@ -318,6 +323,88 @@ test "rewriting fields doesn't use up the steps that allocation is charged" {
   expect heap.stats.forced_switches == 0
 }
 
+test "a collection starts once half of the room outside the reserve is used" {
+  var heap = Heap.new(Options { capacity: 102, reserve: 40 })
+  expect heap.room() == 100
+  heap.add_garbage(30)
+  expect not heap.is_collecting()
+  heap.add_garbage(2)
+  expect heap.is_collecting()
+}
+
+test "the reserve can be asked for and used" {
+  var heap = Heap.new(Options { capacity: 102, reserve: 40 })
+  heap.safepoint(room: 100)
+  expect heap.add_garbage(101) fails NoRoom { wanted: 101, room: 100 }
+  heap.add_garbage(100)
+  expect heap.room() == 0 and heap.stats.switches == 0
+}
+
+test "a reserve that a new heap can't keep is ignored" {
+  var heap = Heap.new(Options { capacity: 102, reserve: each(100, 500, 1 << 56) })
+  heap.add_garbage(50)
+  expect not heap.is_collecting()
+  heap.add_garbage(2)
+  expect heap.is_collecting()
+}
+
+test "a reserve that a switch can't keep is ignored, until one can" {
+  var heap = Heap.new(Options { capacity: 102, reserve: 40 })
+  heap.replace_table(60)
+  heap.safepoint(room: 0)
+  heap.replace_table(20)
+  expect heap.stats.switches == 1 and not heap.is_collecting()
+  heap.add_garbage(2)
+  expect heap.is_collecting()
+
+  heap.safepoint(room: 0)
+  heap.add_garbage(20)
+  expect heap.room() == 60 and not heap.is_collecting()
+  heap.add_garbage(2)
+  expect heap.is_collecting()
+}
+
+test "a change is slowed in proportion to the room that it takes outside the reserve" {
+  var heap = Heap.new(Options { capacity: 13_000, reserve: 3000, root_count: 2, pause_budget: 0 })
+  heap.change(editor => {
+    ballast = editor.new_mutable(0, 5996)
+    editor.set_root(1, ballast)
+  })
+
+  expect heap.is_collecting()
+  heap.add_garbage(2000)
+  expect heap.stats.writer_steps == 0
+  heap.add_garbage(100)
+  expect heap.stats.writer_steps == 1000 and heap.room() == 4900
+
+  // Reaching into the reserve finishes the copy, so the switch fits even this budget.
+  heap.add_garbage(1901)
+  expect heap.stats.writer_steps == 6000
+  heap.safepoint(room: 3000)
+  expect heap.stats.switches == 1 and heap.stats.forced_switches == 0
+}
+
+// Runs a random program that always has room, and returns how the heap stood after each change.
+fn pacing_of(options: Options, seed: u32) -> List<(Bool, Stats)> {
+  with Collector = new_collector() {
+    var heap = Heap.new(options), rng = random.new(seed)
+    heap.add_chain(rng.below(100))
+    List.filled_by(200, round => {
+      heap.safepoint(room: 0)
+      heap.replace_table(2 + rng.below(10))
+      heap.write_costs(0, rng.below(2), round)
+      if rng.below(4) == 0 { _ = handover.run_batch(:workbench) }
+      (heap.is_collecting(), heap.stats)
+    })
+  }
+}
+
+test "a heap with a reserve is paced like one that's that much smaller" (seed: u32, reserve: u16) {
+  smaller = Options { capacity: 500, root_count: 2, batch_size: 4, pause_budget: 5 }
+  larger = Options { ..smaller, capacity: 500 + Int(reserve), reserve }
+  expect pacing_of(larger, seed) == pacing_of(smaller, seed)
+}
+
 test "a small heap matches the model, and keeps to its budget while it has room" (seed: u32) {
   var rng = random.new(seed)
   options = Options {
@@ -326,6 +413,7 @@ test "a small heap matches the model, and keeps to its budget while it has room"
     batch_size: 1 + rng.below(8),
     pause_budget: rng.below(8),
     patience: rng.below(4),
+    reserve: each(0, rng.below(300)),
   }
 
   var heap = if rng.below(2) == 0 { Heap.new(options) } else { Heap.new_resident(options) }

@@ -14,4 +14,18 @@ pub data Options {
   // replayed while the scan stood still. After that, each change takes two of the copier's steps
   // for each write that it logs, until the switch.
   patience: Size = 4,
+  // Collections start, and changes are slowed, as if this many fewer words were free. They can
+  // still be used, so set it to the most that a safepoint asks for.
+  reserve: Size = 0,
 } where size_of(root_count, 0) <= capacity, "the capacity has to hold the roots"
+
+// Returns the words that can be used without reaching into the reserve, when `room` are free. The
+// reserve is ignored if it couldn't be kept to begin with, when `room_at_start` were.
+internal inline fn Options.spare_room(self, room: Int, room_at_start: Int) -> Int {
+  if room_at_start > @reserve { max(room - @reserve, 0) } else { room }
+}
+
+// Whether over half of the spare room has been used since `room_at_start` words were free.
+internal inline fn Options.is_half_gone(self, room: Int, room_at_start: Int) -> Bool {
+  2 * @spare_room(room, room_at_start) < @spare_room(room_at_start, room_at_start)
+}

@@ -46,14 +46,19 @@ internal fn Pacer.charge(edit self, change: Change, options: Options) -> Size {
   claim @times_log_grew >= old @times_log_grew
   claim if @times_log_grew > options.patience { result >= 2 * change.logged }
 
-  // Until then, nobody is slowed while half of the room is left.
-  claim if @times_log_grew <= options.patience and 2 * change.room >= @room_at_start { result == 0 }
+  // The reserve doesn't count as room, unless the collection began with no more than that.
+  spec reserve = if old @room_at_start > options.reserve { options.reserve } else { 0 }
+  spec room = max(change.room - reserve, 0)
+  spec is_short = 2 * room < old @room_at_start - reserve
+
+  // While there's patience, nobody is slowed until half of the room is gone.
+  claim if @times_log_grew <= options.patience and not is_short { result == 0 }
 
   // After that, a change takes at least twice its share of the steps that may be left, besides
   // those that replay its own writes.
   spec most_steps = change.uncopied + change.log_size
-  spec room_before = change.room + change.allocated
-  claim if 2 * change.room < @room_at_start {
+  spec room_before = room + change.allocated
+  claim if is_short {
     (result - change.logged) * room_before >= 2 * change.allocated * most_steps
   }
 
@@ -76,18 +81,19 @@ internal fn Pacer.charge(edit self, change: Change, options: Options) -> Size {
   @last_log_size = change.log_size
 
   for_writes = if @times_log_grew > options.patience { 2 * Int(change.logged) } else { 0 }
-  if 2 * Int(change.room) >= @room_at_start { return for_writes }
+  if not options.is_half_gone(change.room, @room_at_start) { return for_writes }
 
   // Replaying the change's own writes mustn't use up its share.
-  max(for_writes, change.logged) + allocation_share(change)
+  spare_room = options.spare_room(change.room, @room_at_start)
+  max(for_writes, change.logged) + allocation_share(change, spare_room)
 }
 
 // New objects fill the heap without growing the log. A change that uses a tenth of the room that's
 // left takes a fifth of the steps that may be left. A tenth would only finish with the last word of
 // room, which is too late for the safepoint that asks for it.
-fn allocation_share(change: Change) -> Int {
+fn allocation_share(change: Change, spare_room: Int) -> Int {
   if change.allocated == 0 { return 0 }
 
   most_steps = Int(change.uncopied) + change.log_size
-  2 * Int(change.allocated) * most_steps.ceil_div(Int(change.room) + change.allocated)
+  2 * Int(change.allocated) * most_steps.ceil_div(spare_room + change.allocated)
 }

@@ -42,3 +42,22 @@ test "allocation is charged once half of the room is gone" {
   expect pacer.charge(Change { ..change, room: 90 }, patient) == 160
   expect pacer.charge(Change { ..change, room: 0 }, patient) == 1600
 }
+
+// Returns what's charged for allocating 10 words and leaving `room`, with a reserve of 100.
+fn charge_beside_reserve(room_at_start: Int, room: u32) -> Size {
+  var pacer = Pacer { room_at_start }
+  change = Change { ..five_writes, logged: 0, allocated: 10, log_size: 0, room, uncopied: 800 }
+  pacer.charge(change, Options { ..patient, reserve: 100 })
+}
+
+test "a reserve isn't counted as room, and reaching into it is like leaving none" {
+  expect charge_beside_reserve(300, 200) == 0
+  expect charge_beside_reserve(300, 190) == 160
+  expect charge_beside_reserve(300, each(100, 99, 91, 0)) == 1600
+}
+
+test "a collection that begins with no more than the reserve is paced as with none" {
+  expect charge_beside_reserve(101, 91) == 1600
+  expect charge_beside_reserve(100, 50) == 0
+  expect charge_beside_reserve(100, 40) == 320
+}

@@ -1,0 +1,38 @@
+// A daemon that asks every safepoint for its worst case, in a heap that's half live.
+import cores
+import replica { Heap, Objects, Options }
+
+const link_count = 100_000
+const worst_case = 400_000
+
+fn ask_for_the_worst_case() {
+  var heap = Heap.new(Options { capacity: 2_000_000, reserve: worst_case })
+  heap.change(editor => {
+    links = editor.new_mutable(link_count, 0)
+    editor.set_root(0, links)
+    for index in 0..link_count {
+      offer = editor.new_immutable([], [0; 8])
+      editor.set_link(links, index, offer)
+    }
+  })
+
+  for event in 0..2_000_000 {
+    heap.safepoint(room: worst_case)
+    links = heap.root(0) else panic("the table is lost")
+    heap.change(editor => {
+      offer = editor.new_immutable([], [event; 8])
+      editor.set_link(links, event * 7919 % link_count, offer)
+    })
+  }
+
+  Console.print("{heap.stats}")
+  if heap.stats.forced_switches > 0 { panic("a switch was forced") }
+}
+
+fn main() {
+  with replica.Collector = replica.new_collector() { ask_for_the_worst_case() }
+
+  with replica.Collector = replica.new_collector() {
+    cores.each(2, core => if core == 0 { ask_for_the_worst_case() } else { replica.run_copier() })
+  }
+}
