@@ -39,7 +39,8 @@ pub data Stats {
   writer_steps: Int = 0,
 }
 
-// The reachable objects leave too little room.
+// The reachable objects leave too little room. `room` is what's free, and if more was wanted than
+// an empty heap has, a collection might still add to that.
 pub data OutOfMemory { wanted: Int, room: Int }
 
 OutOfMemory is Shown {
@@ -206,24 +207,29 @@ pub fn Heap.start_collection(edit self) uses Noticeboard, SideTable, Workbench {
 
 // Switches to the replica if the remaining work fits the pause budget, and makes sure that `room`
 // words can be allocated. If they can't be, memory has run out, and this pauses for as long as it
-// takes to find them.
+// takes to find them. But if it's already known that they won't be found, it keeps to the budget.
 //
 // This is the only call that moves objects. Keep no Ref across it, even if it fails.
 pub fn Heap.safepoint(edit self, room: Size) fails OutOfMemory
     uses Noticeboard, SideTable, Workbench {
   claim succeeds == (@room() >= room)
 
-  // Memory is only refused after a collection that began in this pause, and so saw no change.
-  claim if fails {
+  // Unless the answer is known, memory is only refused after a collection that began in this pause,
+  // and so saw no change.
+  spec is_known = room > old @options.capacity - size_of(old @options.root_count, 0)
+  claim if fails and not is_known {
     last Heap.force_switch(heap) returned _ and not heap.is_collecting()
   }
 
-  // If the room is there on entry, this does one piece of work at most, within the budget.
+  // If the room is there on entry, or the answer is known, this does one piece of work at most,
+  // within the budget.
   claim if (old self).room() >= room { succeeds and Heap.force_switch never called }
+  claim if is_known { Heap.force_switch never called }
   claim before Heap.force_switch(heap) { heap.room() < room }
   claim if Heap.force_switch never called { Copier.advance.calls.size <= 1 }
   claim before Copier.advance(_, originals, _, budget) {
-    budget <= old @options.pause_budget or (originals.room() < room and (old self).room() < room)
+    budget <= old @options.pause_budget
+      or (originals.room() < room and (old self).room() < room and not is_known)
   }
 
   if @is_collecting() and (handover.news(@id) else @is_worth_a_pause) {
@@ -231,12 +237,18 @@ pub fn Heap.safepoint(edit self, room: Size) fails OutOfMemory
     @stats.longest_pause = max(@stats.longest_pause, steps)
   }
 
-  // A collection that's under way keeps whatever died after it was copied. So it may take a second,
-  // with no writes in it, to free everything.
-  if @room() < room and @is_collecting() { @force_switch() }
-  if @room() < room { @force_switch() }
+  if @room() < room and room <= @most_room() {
+    // A collection that's under way keeps whatever died after it was copied. So it may take a
+    // second, with no writes in it, to free everything.
+    if @is_collecting() { @force_switch() }
+    if @room() < room { @force_switch() }
+  }
+
   if @room() < room { fail OutOfMemory { wanted: room, room: @room() } }
 }
+
+// Returns the most room that a collection might leave.
+fn Heap.most_room(self) -> Int { @options.capacity - size_of(@options.root_count, 0) }
 
 fn Heap.force_switch(edit self) {
   @start_collection()

@@ -165,7 +165,37 @@ test "a heap that has refused memory keeps its objects, and recovers" {
 test "the smallest heaps collect" {
   capacity = each(2, 3)
   var heap = Heap.new(Options { capacity, root_count: each(0, 1) })
+  heap.start_collection()
   expect heap.safepoint(room: 2) fails OutOfMemory { wanted: 2, room: capacity - 2 }
+  expect heap.stats.switches == 1
+}
+
+test "asking for more than an empty heap has is refused without collecting" {
+  var heap = Heap.new(Options { capacity: 102 })
+  heap.add_garbage(40)
+  expect heap.safepoint(room: 101) fails OutOfMemory { wanted: 101, room: 60 }
+  expect heap.stats.switches == 0 and not heap.is_collecting()
+
+  heap.safepoint(room: 100)
+  expect heap.stats.switches == 1 and heap.stats.forced_switches == 1
+}
+
+test "asking for more than an empty heap has still switches, if that fits the budget" {
+  pause_budget = each(1024, 0)
+  var heap = Heap.new(Options { capacity: 102, pause_budget })
+  heap.add_garbage(60)
+  expect heap.is_collecting()
+  (room, switches) = if pause_budget > 0 { (100, 1) } else { (40, 0) }
+  expect heap.safepoint(room: 101) fails OutOfMemory { wanted: 101, room }
+  expect heap.stats.switches == switches and heap.stats.forced_switches == 0
+}
+
+test "an empty heap's room allows for the roots, and not for the reserve" {
+  (root_count, most) = each((0, 100), (1, 100), (2, 99), (50, 51))
+  var heap = Heap.new(Options { capacity: 102, root_count, reserve: each(0, 20) })
+  heap.add_garbage(2)
+  expect heap.safepoint(room: most + 1) fails OutOfMemory { wanted: most + 1, room: most - 2 }
+  expect heap.safepoint(room: most) succeeds
 }
 
 test "the writes of a change that fails still reach the replica" {

@@ -167,6 +167,7 @@ fn call_under_another_collector(call: Call, is_collecting: Bool, has_heap: Bool)
   parts = new_collector()
   with Collector = parts {
     var heap = Heap.new(Options { capacity: 100 })
+    heap.put_label(4)
     if is_collecting { heap.start_collection() }
     with Collector = parts {
       var other = if has_heap { Heap.new(Options { capacity: 100 }) } else { none }
@@ -174,7 +175,7 @@ fn call_under_another_collector(call: Call, is_collecting: Bool, has_heap: Bool)
       match call {
         // Between collections, these two only use the Collector if they start one.
         :change => heap.change(editor => _ = editor.new_mutable(0, 60))
-        :safepoint => heap.safepoint(room: if is_collecting { 0 } else { 99 })
+        :safepoint => heap.safepoint(room: if is_collecting { 0 } else { 98 })
         :start_collection => heap.start_collection()
         :drop => _ = take heap
       }

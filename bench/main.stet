@@ -104,7 +104,7 @@ fn Mesh.time_basics(edit self) {
   between = nanos_of(() => @read_at_random(reads)) / reads
   Console.print("a random link's cost: {during} ns during a collection, {between} ns between them")
 
-  forced = nanos_of(() => @heap.safepoint(room: options.capacity) catch replica.OutOfMemory(_) {})
+  forced = nanos_of(() => @heap.safepoint(room: @heap.room() + 1) catch replica.OutOfMemory(_) {})
   Console.print("a whole collection in one pause: {micros(forced)}")
 }
 
