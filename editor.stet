@@ -13,6 +13,8 @@ pub unique type Editor {
   internal originals: Space,
   internal log: WriteLog,
   internal readonly is_logging: Bool = false,
+  // Every object is known to be reachable, until one is made or a link is set.
+  internal readonly is_all_live: Bool = false,
   // This counts the changes that have been logged.
   serial: Int = 0,
   // The copier has never seen an object that this change made, so writes to it needn't be logged.
@@ -47,6 +49,9 @@ internal fn Editor.start_logging(edit self) {
 }
 
 internal fn Editor.stop_logging(edit self) { @is_logging = false }
+
+// Call this only after a collection that had no change in it.
+internal fn Editor.note_all_live(edit self) { @is_all_live = true }
 
 pub Editor is Objects {
   fn space(self) -> read Space uses nothing { @originals }
@@ -141,6 +146,7 @@ inline fn Editor.allocate(
   size = size_of(link_count, number_count)
   if size > @originals.room() { fail NoRoom { wanted: size, room: @originals.room() } }
 
+  @is_all_live = false
   @originals.place(Shape {
     link_count: u32(link_count),
     number_count: u32(number_count),
@@ -177,6 +183,7 @@ pub inline fn Editor.set_link(edit self, object: Ref, index: Int, target: Ref?) 
   cell = layout.link_offset(index)
   link = @link_to(target)
   @note_write(layout, cell)
+  @is_all_live = false
   @originals.cells[cell] = link
   proof if is_proper {
     object_is_in_place(old @originals, layout.offset)

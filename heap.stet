@@ -217,6 +217,7 @@ pub fn Heap.safepoint(edit self, room: Size) fails OutOfMemory
   // Unless the answer is known, memory is only refused after a collection that began in this pause,
   // and so saw no change.
   spec is_known = room > old @options.capacity - size_of(old @options.root_count, 0)
+    or (old @editor.is_all_live and room > (old self).room())
   claim if fails and not is_known {
     last Heap.force_switch(heap) returned _ and not heap.is_collecting()
   }
@@ -242,13 +243,16 @@ pub fn Heap.safepoint(edit self, room: Size) fails OutOfMemory
     // second, with no writes in it, to free everything.
     if @is_collecting() { @force_switch() }
     if @room() < room { @force_switch() }
+    if @room() < room { @editor.note_all_live() }
   }
 
   if @room() < room { fail OutOfMemory { wanted: room, room: @room() } }
 }
 
 // Returns the most room that a collection might leave.
-fn Heap.most_room(self) -> Int { @options.capacity - size_of(@options.root_count, 0) }
+fn Heap.most_room(self) -> Int {
+  if @editor.is_all_live { @room() } else { @options.capacity - size_of(@options.root_count, 0) }
+}
 
 fn Heap.force_switch(edit self) {
   @start_collection()

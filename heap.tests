@@ -198,6 +198,72 @@ test "an empty heap's room allows for the roots, and not for the reserve" {
   expect heap.safepoint(room: most) succeeds
 }
 
+// Returns a heap that has collected and then refused, with a table of 90 words and 10 free.
+fn refusing_heap(pause_budget: Size = 1024) -> Heap {
+  var heap = Heap.new(Options { capacity: 102, pause_budget })
+  heap.replace_table(90)
+  expect heap.safepoint(room: 11) fails OutOfMemory { wanted: 11, room: 10 }
+  expect heap.stats.switches == 2
+  heap
+}
+
+test "a refusal is repeated without collecting, until something may have died" {
+  var heap = refusing_heap()
+  expect heap.stats.forced_switches == 1
+  for wanted in [11, 50] {
+    expect heap.safepoint(wanted) fails OutOfMemory { wanted, room: 10 }
+  }
+
+  heap.write_costs(0, 1, 5)
+  expect heap.safepoint(room: 11) fails OutOfMemory { wanted: 11, room: 10 }
+  heap.safepoint(room: 10)
+  expect heap.stats.switches == 2 and heap.stats.forced_switches == 1
+  expect heap.number(try heap.root(0), 0) == 5
+
+  heap.add_garbage(4)
+  expect heap.safepoint(room: 11) fails OutOfMemory { wanted: 11, room: 10 }
+  expect heap.stats.forced_switches == 2
+
+  expect heap.change(editor => {
+    editor.set_root(0, none)
+    editor.new_mutable(0, 49)
+  }) fails NoRoom { .. }
+
+  expect heap.safepoint(room: 100) succeeds
+}
+
+test "an object that didn't fit wasn't made, so the refusal still stands" {
+  var heap = refusing_heap()
+  expect heap.add_garbage(11) fails NoRoom { .. }
+  expect heap.safepoint(room: 11) fails OutOfMemory { wanted: 11, room: 10 }
+  expect heap.stats.switches == 2
+}
+
+test "a repeated refusal keeps to the budget during a collection, and outlasts its switch" {
+  var heap = refusing_heap(pause_budget: 10)
+  heap.start_collection()
+  heap.write_costs(0, 5, 7)
+  expect heap.safepoint(room: 11) fails OutOfMemory { wanted: 11, room: 10 }
+  expect heap.is_collecting() and heap.stats.longest_pause <= 10
+
+  catch_up()
+  for _ in 0..2 {
+    expect heap.safepoint(room: 11) fails OutOfMemory { wanted: 11, room: 10 }
+  }
+
+  expect heap.stats.switches == 3 and heap.stats.forced_switches == 2
+}
+
+test "a refusal that switched within the budget doesn't settle the next, since it keeps garbage" {
+  var heap = Heap.new(Options { capacity: 102 })
+  heap.replace_table(60)
+  catch_up()
+  heap.change(editor => editor.set_root(0, none))
+  expect heap.safepoint(room: 101) fails OutOfMemory { wanted: 101, room: 40 }
+  expect heap.stats.switches == 1
+  expect heap.safepoint(room: 100) succeeds
+}
+
 test "the writes of a change that fails still reach the replica" {
   var heap = Heap.new(Options { capacity: 100 })
   heap.replace_table(60)
@@ -469,6 +535,56 @@ test "a small heap matches the model, and keeps to its budget while it has room"
   }
 
   expect heap.stats.switches > 0
+}
+
+// Runs a random program that often asks for too much, and returns how the heap stood after each
+// safepoint. With `skips_known`, it asks for no room where the model knows that it'd be refused.
+fn refusals_of(seed: u32, skips_known: Bool) -> List<(Int, Bool, Stats)> {
+  var rng = random.new(seed)
+  options = Options {
+    capacity: 30 + rng.below(60),
+    root_count: 4,
+    batch_size: 1 + rng.below(8),
+    pause_budget: rng.below(20),
+    reserve: rng.below(2) * rng.below(90),
+  }
+
+  with Collector = new_collector() {
+    var heap = Heap.new(options), model = Model.new(4), refused_at: Int? = none
+    List.filled_by(100, _ => {
+      edits = min(rng.below(3), heap.room() / largest_object)
+      heap.change(editor => model.scramble(edit editor, edit rng, edits))
+      if rng.below(4) == 0 { heap.start_collection() }
+      for _ in 0..rng.below(5) { _ = handover.run_batch() }
+
+      empty_room = options.capacity - 5
+      true_room = empty_room - model.words_of(model.expect_match(heap).keys())
+      wanted = [0, heap.room(), true_room, empty_room][rng.below(4)] + rng.below(2)
+      is_known = wanted > empty_room or (wanted > heap.room() and refused_at == model.graph_edits)
+      forced_switches = heap.stats.forced_switches
+      if is_known and skips_known {
+        heap.safepoint(room: 0)
+      } else if wanted <= true_room {
+        heap.safepoint(wanted)
+      } else {
+        room = room_after_refusal(edit heap, wanted)
+        expect room == heap.room() and (heap.stats.forced_switches == forced_switches) == is_known
+        if wanted <= empty_room { expect room == true_room }
+        if not is_known { refused_at = model.graph_edits }
+      }
+
+      (heap.room(), heap.is_collecting(), heap.stats)
+    })
+  }
+}
+
+fn room_after_refusal(edit heap: Heap, wanted: Size) -> Int {
+  heap.safepoint(wanted) catch refusal { return refusal.room }
+  panic("the safepoint found more room than there is")
+}
+
+test "refusals match the model, and a known one is like asking for no room" (seed: u32) {
+  expect refusals_of(seed, skips_known: false) == refusals_of(seed, skips_known: true)
 }
 
 // This is bench/link_table.stet's load. In the model the table is object 0, and the nodes follow

@@ -7,7 +7,13 @@ import ./space { Objects, Ref }
 pub data Object { links: List<Int?>, numbers: List<Int>, is_mutable: Bool }
 
 // A random object's counts of links and of numbers are each picked from `field_counts`.
-pub type Model { roots: List<Int?>, field_counts: List<Size>, objects: List<Object> = [] }
+pub type Model {
+  roots: List<Int?>,
+  field_counts: List<Size>,
+  objects: List<Object> = [],
+  // This counts the objects that were made, and the links and roots that were set.
+  pub readonly graph_edits: Int = 0,
+}
 
 pub const narrow: List<Size> = [0, 1, 2, 3]
 pub const wide: List<Size> = [0, 0, 1, 2, 7, 8, 13, 15, 16, 17, 40]
@@ -100,6 +106,7 @@ pub fn Model.add(edit self, edit editor: Editor, edit refs: Map<Int, Ref>, objec
   }
 
   @objects.push(object)
+  @graph_edits += 1
   id
 }
 
@@ -112,11 +119,13 @@ pub fn Model.set_number(edit self, edit editor: Editor, refs: Map<Int, Ref>, at:
 
 pub fn Model.set_link(edit self, edit editor: Editor, refs: Map<Int, Ref>, at: Field, to: Int?) {
   @objects[at.id].links[at.index] = to
+  @graph_edits += 1
   editor.set_link(refs[at.id], at.index, ref_of(refs, to))
 }
 
 pub fn Model.set_root(edit self, edit editor: Editor, refs: Map<Int, Ref>, index: Int, to: Int?) {
   @roots[index] = to
+  @graph_edits += 1
   editor.set_root(index, ref_of(refs, to))
 }
 

@@ -27,6 +27,25 @@ fn ask_for_the_worst_case() {
 
   Console.print("{heap.stats}")
   if heap.stats.forced_switches > 0 { panic("a switch was forced") }
+  refuse_oversized_messages(edit heap)
+}
+
+// Only the first refusal that could have gone either way collects.
+fn refuse_oversized_messages(edit heap: Heap) {
+  expect_refusals(edit heap, 2_000_000, 100)
+  if heap.stats.forced_switches > 0 { panic("more than the capacity was collected for") }
+
+  expect_refusals(edit heap, 1_000_000, 1)
+  switches = heap.stats.switches
+  expect_refusals(edit heap, 1_000_000, 100)
+  if heap.stats.switches > switches { panic("a repeated refusal collected") }
+}
+
+fn expect_refusals(edit heap: Heap, room: Size, count: Size) {
+  for _ in 0..count {
+    heap.safepoint(room) catch _ { continue }
+    panic("a safepoint found more room than there is")
+  }
 }
 
 fn main() {
