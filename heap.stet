@@ -15,7 +15,8 @@ pub unique type Heap {
   copier: Box<Copier>?,
   // This is none between collections.
   pacer: Pacer? = none,
-  room_after_switch: Int,
+  // The next collection starts once there's less room than this.
+  collect_below: Int,
   // This is for the next job that's lent.
   serial: Int = 0,
   // This is how things stood when the originals were last lent.
@@ -68,7 +69,7 @@ pub fn Heap.new(options: Options) -> Heap uses Noticeboard, SideTable, Workbench
   Heap {
     id,
     options,
-    room_after_switch: originals.room(),
+    collect_below: options.halfway(originals.room()),
     editor: Editor.new(originals),
     copier: Box.of(Copier.new(options.capacity, replay_at)),
   }
@@ -118,7 +119,7 @@ inline fn Heap.end_change(edit self, before: Usage) {
     @mapped.extend(edit @editor.originals, edit copier.replica, edit @editor.log)
   }
 
-  if @options.is_half_gone(@editor.originals.room(), @room_after_switch) { @start_collection() }
+  if @editor.originals.room() < @collect_below { @start_collection() }
 }
 
 fn Heap.begin_logging(edit self) -> Usage {
@@ -273,7 +274,7 @@ fn Heap.pause(edit self, budget: Size) -> Size {
   @copier = copier
   if pause.has_switched {
     @pacer = none
-    @room_after_switch = @room()
+    @collect_below = @options.halfway(@room())
     @stats.switches += 1
     @warm_up = WarmUp.of(@editor.originals)
   } else {

@@ -428,6 +428,13 @@ test "a collection starts once half of the room outside the reserve is used" {
   expect heap.is_collecting()
 }
 
+test "half of an odd room is rounded the same way with a reserve as with none" {
+  (reserve, words) = (each(0, 1, 40), each(50, 51))
+  var heap = Heap.new(Options { capacity: 103 + reserve, reserve })
+  heap.add_garbage(words)
+  expect heap.is_collecting() == (words > 50)
+}
+
 test "the reserve can be asked for and used" {
   var heap = Heap.new(Options { capacity: 102, reserve: 40 })
   heap.safepoint(room: 100)

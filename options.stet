@@ -19,13 +19,10 @@ pub data Options {
   reserve: Size = 0,
 } where size_of(root_count, 0) <= capacity, "the capacity has to hold the roots"
 
-// Returns the words that can be used without reaching into the reserve, when `room` are free. The
-// reserve is ignored if it couldn't be kept to begin with, when `room_at_start` were.
-internal inline fn Options.spare_room(self, room: Int, room_at_start: Int) -> Int {
-  if room_at_start > @reserve { max(room - @reserve, 0) } else { room }
+// Returns the reserve, or 0 if `room` free words are too few to keep it.
+internal fn Options.reserve_within(self, room: Int) -> Size {
+  if room > @reserve { @reserve } else { 0 }
 }
 
-// Whether over half of the spare room has been used since `room_at_start` words were free.
-internal inline fn Options.is_half_gone(self, room: Int, room_at_start: Int) -> Bool {
-  2 * @spare_room(room, room_at_start) < @spare_room(room_at_start, room_at_start)
-}
+// Returns how many of `room` free words are left when half of those outside the reserve are used.
+internal fn Options.halfway(self, room: Int) -> Int { (room + @reserve_within(room)).ceil_div(2) }

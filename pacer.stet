@@ -81,10 +81,10 @@ internal fn Pacer.charge(edit self, change: Change, options: Options) -> Size {
   @last_log_size = change.log_size
 
   for_writes = if @times_log_grew > options.patience { 2 * Int(change.logged) } else { 0 }
-  if not options.is_half_gone(change.room, @room_at_start) { return for_writes }
+  if change.room >= options.halfway(@room_at_start) { return for_writes }
 
   // Replaying the change's own writes mustn't use up its share.
-  spare_room = options.spare_room(change.room, @room_at_start)
+  spare_room = max(change.room - options.reserve_within(@room_at_start), 0)
   max(for_writes, change.logged) + allocation_share(change, spare_room)
 }
 
