@@ -70,6 +70,7 @@ NoRoom is Shown {
 pub inline fn Editor.new_mutable(edit self, link_count: Size, number_count: Size) -> Ref
     fails NoRoom {
   claim fails == (size_of(link_count, number_count) > old @originals.room())
+  claim if succeeds { not @is_all_live } else { identical(self, old self) }
   claim @log.entries == old @log.entries
   claim if (old self).is_in_order() { makes_only(old self, self) and (fails or @knows(result)) }
   claim if (old self).is_in_order() and succeeds {
@@ -98,6 +99,7 @@ pub inline fn Editor.new_mutable(edit self, link_count: Size, number_count: Size
 // Makes an object that can never be written to.
 pub inline fn Editor.new_immutable(edit self, links: [Ref?], numbers: [Int]) -> Ref fails NoRoom {
   claim fails == (size_of(links.size, numbers.size) > old @originals.room())
+  claim if succeeds { not @is_all_live } else { identical(self, old self) }
   claim @log.entries == old @log.entries
   spec is_proper = (old self).is_in_order() and every link in links { (old self).knows(link) }
   claim if is_proper { makes_only(old self, self) and (fails or @knows(result)) }
@@ -155,6 +157,7 @@ inline fn Editor.allocate(
 }
 
 pub fn Editor.set_root(edit self, index: Int, target: Ref?) {
+  claim not @is_all_live
   claim if (old self).is_in_order() and (old self).knows(target) {
     (old self).goes_on_as(self) and @root(index) == target
   }
@@ -170,6 +173,7 @@ pub fn Editor.set_root(edit self, index: Int, target: Ref?) {
 
 // Panics if the object is immutable, or has no such link.
 pub inline fn Editor.set_link(edit self, object: Ref, index: Int, target: Ref?) {
+  claim not @is_all_live
   claim logs_only_mutable(old self, self, object)
   spec is_proper =
     (old self).is_in_order() and (old self).knows(object) and (old self).knows(target)
@@ -194,6 +198,10 @@ pub inline fn Editor.set_link(edit self, object: Ref, index: Int, target: Ref?) 
 
 // Panics if the object is immutable, or has no such number.
 pub inline fn Editor.set_number(edit self, object: Ref, index: Int, value: Int) {
+  // Setting a number can't make garbage.
+  claim @is_all_live == old @is_all_live
+  claim identical(@originals, Space { ..old @originals, numbers: @originals.numbers })
+
   claim logs_only_mutable(old self, self, object)
   spec is_proper = (old self).is_in_order() and (old self).knows(object)
   claim if is_proper {

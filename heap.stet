@@ -27,6 +27,8 @@ pub unique type Heap {
 } cleanup handover.close(id)
   // The originals are only lent during a collection.
   claim @shared is none or @pacer is not none
+  // Nothing but a safepoint decides that there's no garbage.
+  claim every pub method except [safepoint] { Editor.note_all_live never called }
 
 pub data Stats {
   switches: Int = 0,
@@ -214,6 +216,7 @@ pub fn Heap.start_collection(edit self) uses Noticeboard, SideTable, Workbench {
 pub fn Heap.safepoint(edit self, room: Size) fails OutOfMemory
     uses Noticeboard, SideTable, Workbench {
   claim succeeds == (@room() >= room)
+  claim if fails OutOfMemory(refusal) { refusal.wanted == room and refusal.room == @room() }
 
   // Unless the answer is known, memory is only refused after a collection that began in this pause,
   // and so saw no change.
@@ -222,6 +225,9 @@ pub fn Heap.safepoint(edit self, room: Size) fails OutOfMemory
   claim if fails and not is_known {
     last Heap.force_switch(heap) returned _ and not heap.is_collecting()
   }
+
+  // Only such a refusal is remembered, and it always is.
+  claim @editor.is_all_live == (old @editor.is_all_live or (fails and not is_known))
 
   // If the room is there on entry, or the answer is known, this does one piece of work at most,
   // within the budget.
