@@ -1,7 +1,7 @@
 # Notes
 
 ## Open questions
-There are none.
+- **Should a reserve that can only just be kept be ignored too?** Here it's kept if one word more is free, as the ticket says. So when the live objects leave barely more than the reserve, a small change may do the whole copy. One of 9 words took 5 ms, beside a million live words. Ignoring the reserve sooner would spread that work out, but would force more switches on a program that asks for it.
 
 ## Rules that must always hold
 1. After a switch, everything that I can reach is as it was, field for field. No write is lost.
