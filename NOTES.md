@@ -1,7 +1,7 @@
 # Notes
 
 ## Open questions
-- **Should a reserve that can only just be kept be ignored too?** Here it's kept if one word more is free, as the ticket says. So when the live objects leave barely more than the reserve, a small change may do the whole copy. One of 9 words took 5 ms, beside a million live words. Ignoring the reserve sooner would spread that work out, but would force more switches on a program that asks for it.
+None.
 
 ## Rules that must always hold
 1. After a switch, everything that I can reach is as it was, field for field. No write is lost.
@@ -12,24 +12,29 @@
 6. I'm only told that memory has run out if what I can reach leaves too little room, whatever my reserve is and whatever was refused before.
 7. A refusal whose answer is already known never pauses me for more than my budget.
 8. A reserve never forces a switch. That still takes a safepoint that asks for more than is free.
+9. A handle gives me the very object that I took it for, and all that it leads to, field for field. Or else it's weak and gives none, and at some switch nothing led to that object.
+10. No number of handles makes a switch pause me for more than my budget, unless memory has run out.
+11. What only weak handles lead to never makes memory run out.
 
 ## Other rules
 - A change counts as growing the log if it adds an entry, and leaves the log longer than the budget and no shorter than the last change did. A shorter log counts as longer than the budget if more entries than that have been added since the copier last scanned a word or caught up. Once more than `patience` have, each change takes two steps for each entry that it adds, until the switch.
 - Allocation is slowed too, once half of the room that a collection began with is gone. A change then takes a step for each entry that it added, and twice as large a share of the possible remaining steps as it took of the remaining room, so a very large allocation can finish the copy.
 - Collections start, and changes are slowed, as if the heap had `reserve` fewer words free. During a collection, a change that reaches into the reserve is charged as if it had left no room. `room()`, `NoRoom` and `OutOfMemory` take no account of it.
-- If a new heap or a switch leaves no more than the reserve free, the next collection starts as it would with none. If a collection begins with no more than the reserve free, it's paced as it would be with none.
+- If a new heap or a switch leaves no more than the reserve free, the next collection starts as it would with none. If a collection begins with no more than the reserve free, it's paced as it would be with none. A reserve that can only just be kept is kept.
 - A refusal's answer is already known in two situations. There a safepoint does what one that asks for no room would, and then fails with what `room()` then gives. Every other safepoint collects before it refuses.
-  - It asks for more than the capacity less the roots.
-  - It asks for more than is free, an earlier safepoint has collected and then refused, and since then no object has been made and no link or root has been set. Setting numbers doesn't count, and nor does an object that failed with `NoRoom`. Setting a link to what it already held does.
+  - It asks for more than the capacity less the roots and the handles.
+  - It asks for more than is free, an earlier safepoint has collected and then refused, and since then no object has been made, no link or root has been set and no strong handle has been released. Setting numbers doesn't count, and nor does taking a handle, releasing a weak one, or an object that failed with `NoRoom`. Setting a link to what it already held does.
 - A safepoint whose answer was known hasn't "collected and then refused", even if it switched within the budget, since that switch may have kept garbage.
 - The program starts the copier's thread, by calling `run_copier` on it. The package starts none.
-- A batch's lock covers reading the originals and the log. The copier's thread forwards the links that it copied after it has let go, while the program writes.
+- A batch's lock covers reading the originals and the log, and looking up where weak handles lead. The copier's thread forwards the links that it copied after it has let go, while the program writes.
 - Besides its steps, a pause may wait for the batch that's under way, or finish forwarding its links. It waits for longer if the system suspends the copier's thread in that batch.
 - With no copier's thread, a collection only moves on in pauses and slowed changes, so it needn't end until the heap fills.
 - A safepoint may find that the work is deeper than it looked. It then stops at the budget without switching, and no other tries until the copier has caught up.
 - Writes aren't logged between collections, or to an object that was made in the same change.
-- An object that dies after the copier has found it stays until the next collection.
-- The roots take `size_of(root_count, 0)` words of the capacity.
+- An object that dies after the copier has found it stays until the next collection, and so its weak handles aren't cleared until then.
+- The roots and the handles take `size_of(root_count + handle_count, 0)` words of the capacity, and each collection takes a step for each of those words.
+- If nothing leads to an object when a collection starts, that collection drops it, unless a change in between makes a root, a link or a strong handle lead to it. Reading it, setting its numbers or taking weak handles doesn't save it.
+- During a collection, taking or releasing a handle is logged like setting a root, and counts in `logged_writes`. For an object's weak handles, that's only the first to be taken and the last to be released.
 - While there's anything to scan, the log isn't replayed until it has 64 entries, or a sixteenth of the budget if that's fewer.
 - Until its first collection, a heap maps five thirds of what it holds, in both spaces. Anything more is mapped when it's first used.
 - Addresses are never reused, so a heap panics when 2^64 of them are gone. That takes over six billion switches at the largest capacity, and more at a smaller one.
