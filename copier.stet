@@ -90,8 +90,8 @@ internal unique type Copier {
   internal readonly is_disturbed: ProofOnly<Bool> = proof_only(false),
 }
 
-internal fn Copier.new(capacity: WordCount, replay_at: Size) -> Copier {
-  replica = Space.without_roots(capacity)
+internal fn Copier.new(capacity: WordCount, anchor_count: WordCount, replay_at: Size) -> Copier {
+  replica = Space.without_roots(capacity, anchor_count)
   Copier {
     forwarding: Forwarding.new(replica.ordinal_limit()),
     queue: ScanQueue.new(capacity),
@@ -110,7 +110,7 @@ internal fn Copier.begin(edit self, originals: Space) {
 
   proof if is_ready { roots_are_in_place(originals) }
   @replica.base = originals.base + u64(originals.cells.size)
-  roots = @replica.restart(originals.root_count())
+  roots = @replica.restart(originals.root_link_count())
   @forwarding.restart()
   @forwarding.set(roots.ordinal, roots.offset)
   @queue.push(originals.layout_at(originals.roots_offset), roots.offset, @replica.pages)

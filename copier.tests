@@ -9,7 +9,7 @@ type Rig { editor: Editor, copier: Copier }
 fn Rig.new(capacity: WordCount, root_count: WordCount, replay_at: Size = 0) -> Rig {
   Rig {
     editor: Editor.new(Space.new(capacity, root_count)),
-    copier: Copier.new(capacity, replay_at),
+    copier: Copier.new(capacity, 0, replay_at),
   }
 }
 

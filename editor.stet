@@ -1,4 +1,5 @@
 // Allocation and writes, and the barrier that logs them.
+import ./handles { Handle, HandleTable, NoHandle }
 import ./layout { Layout, Shape, class_count, size_of }
 import ./space {
   Objects, Placed, Ref, Space, WordCount, field_has_one_owner, is_target, link_is_target, no_link,
@@ -12,8 +13,10 @@ part proofs/editor
 pub unique type Editor {
   internal originals: Space,
   internal log: WriteLog,
+  internal readonly handles: HandleTable,
   internal readonly is_logging: Bool = false,
-  // Every object is known to be reachable, until one is made or a link is set.
+  // Every object is known to be reachable, until one is made, a link is set or a strong handle is
+  // released.
   internal readonly is_all_live: Bool = false,
   // This counts the changes that have been logged.
   serial: Int = 0,
@@ -32,6 +35,7 @@ internal fn Editor.new(take originals: Space) -> Editor {
   log = WriteLog.new(originals.capacity, originals.field_count())
   spec now = Snapshot { originals, entries: log.entries }
   Editor {
+    handles: HandleTable.new(originals.anchor_count),
     originals,
     log,
     first_made: List.filled(class_count, Made {}),
@@ -55,6 +59,8 @@ internal fn Editor.note_all_live(edit self) { @is_all_live = true }
 
 pub Editor is Objects {
   fn space(self) -> read Space uses nothing { @originals }
+
+  fn handle_table(self) -> read HandleTable uses nothing { @handles }
 }
 
 // An object didn't fit. Garbage is only given back at a safepoint, so ask for the room there.
@@ -165,6 +171,7 @@ pub fn Editor.set_root(edit self, index: Int, target: Ref?) {
   claim writes_only(old self, self, old @originals.roots_offset + index)
 
   proof if @is_in_order() { space.roots_are_in_place(@originals) }
+  @originals.check_root(index)
   @set_link(@originals.roots(), index, target)
   proof if (old self).is_in_order() and (old self).knows(target) {
     space.roots_are_in_place(@originals)
@@ -219,6 +226,27 @@ pub inline fn Editor.set_number(edit self, object: Ref, index: Int, value: Int) 
     object_is_in_place(old @originals, layout.offset)
     write_keeps_order(old self, self, layout, @originals.cells.size + at, value)
   }
+}
+
+// Takes a handle that keeps the object alive, as a root does.
+pub fn Editor.new_strong_handle(edit self, object: Ref) -> Handle fails NoHandle {
+  link = @originals.offset_of(object)
+  handle = @handles.add()
+  @set_anchor(@handles.anchor_of(handle), link)
+  handle
+}
+
+// Frees a handle's place for another. Reading or releasing it after this is a panic.
+pub fn Editor.release(edit self, handle: Handle) {
+  anchor = @handles.remove(handle)
+  @is_all_live = false
+  @set_anchor(anchor, no_link)
+}
+
+fn Editor.set_anchor(edit self, anchor: u32, link: u32) {
+  cell = @originals.anchor_cell(anchor)
+  @note_write(@originals.layout_at(@originals.roots_offset), cell)
+  @originals.cells[cell] = link
 }
 
 // The write barrier. Every write to an existing object comes through here first.

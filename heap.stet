@@ -56,6 +56,8 @@ pub Heap is Objects {
   fn space(self) -> read Space uses nothing {
     if @shared is some(originals) { originals.value } else { @editor.originals }
   }
+
+  fn handle_table(self) -> read HandleTable uses nothing { @editor.handles }
 }
 
 // Returns a heap whose roots lead nowhere. It panics if the Collector has already had a heap.
@@ -64,7 +66,7 @@ pub Heap is Objects {
 // copy the whole space at each change. Those can use a heap through a shared port.
 pub fn Heap.new(options: Options) -> Heap uses Noticeboard, SideTable, Workbench, tasks {
   id = handover.open()
-  originals = Space.new(options.capacity, options.root_count)
+  originals = Space.new(options.capacity, options.root_count, options.handle_count)
 
   // Letting a few entries gather merges more repeats, and passes the log between cores less often.
   replay_at = min(options.pause_budget / 16, 64)
@@ -73,7 +75,7 @@ pub fn Heap.new(options: Options) -> Heap uses Noticeboard, SideTable, Workbench
     options,
     collect_below: options.halfway(originals.room()),
     editor: Editor.new(originals),
-    copier: Box.of(Copier.new(options.capacity, replay_at)),
+    copier: Box.of(Copier.new(options.capacity, options.handle_count, replay_at)),
   }
 }
 
@@ -212,7 +214,8 @@ pub fn Heap.start_collection(edit self) uses Noticeboard, SideTable, Workbench {
 // words can be allocated. If they can't be, memory has run out, and this pauses for as long as it
 // takes to find them. But if it's already known that they won't be found, it keeps to the budget.
 //
-// This is the only call that moves objects. Keep no Ref across it, even if it fails.
+// This is the only call that moves objects. Keep no Ref across it, even if it fails, but
+// keep a Handle instead.
 pub fn Heap.safepoint(edit self, room: Size) fails OutOfMemory
     uses Noticeboard, SideTable, Workbench {
   claim succeeds == (@room() >= room)
@@ -220,7 +223,8 @@ pub fn Heap.safepoint(edit self, room: Size) fails OutOfMemory
 
   // Unless the answer is known, memory is only refused after a collection that began in this pause,
   // and so saw no change.
-  spec is_known = room > old @options.capacity - size_of(old @options.root_count, 0)
+  spec is_known = room
+      > old @options.capacity - size_of(old @options.root_count + old @options.handle_count, 0)
     or (old @editor.is_all_live and room > (old self).room())
   claim if fails and not is_known {
     last Heap.force_switch(heap) returned _ and not heap.is_collecting()
@@ -258,7 +262,8 @@ pub fn Heap.safepoint(edit self, room: Size) fails OutOfMemory
 
 // Returns the most room that a collection might leave.
 fn Heap.most_room(self) -> Int {
-  if @editor.is_all_live { @room() } else { @options.capacity - size_of(@options.root_count, 0) }
+  if @editor.is_all_live { return @room() }
+  @options.capacity - size_of(@options.root_count + @options.handle_count, 0)
 }
 
 fn Heap.force_switch(edit self) {

@@ -86,7 +86,7 @@ pub fn Turns.new(capacity: WordCount, root_count: WordCount, replay_at: Size) ->
 
   Turns {
     editor: Editor.new(Space.new(capacity, root_count)),
-    copier: Copier.new(capacity, replay_at),
+    copier: Copier.new(capacity, 0, replay_at),
   }
 }
 

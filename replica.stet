@@ -11,6 +11,7 @@ import tasks { Notify }
 import ./copier { Copier, Progress }
 import ./editor
 import ./handover { Aside, Board, Job, JobSlot, Noticeboard, SideTable, Workbench }
+import ./handles { HandleTable }
 import ./layout
 import ./mapping { Mapped }
 import ./options
@@ -25,7 +26,9 @@ pub type Options = options.Options
 pub type WordCount = space.WordCount
 pub type Editor = editor.Editor
 pub type Ref = space.Ref
+pub type Handle = handles.Handle
 pub type NoRoom = editor.NoRoom
+pub type NoHandle = handles.NoHandle
 
 // A Heap and an Editor both read objects through this, so import it by name.
 pub trait Objects = space.Objects

@@ -4,13 +4,17 @@
 // take 32 bits each, in a list of *cells* that's apart from the numbers, and an object is known by
 // the offset of its first link there.
 //
-//     | page | page | page |   free   | header, links | header, roots |
+//     | page | page | page |   free   | header, links | header, roots, anchors |
 //
 // A small object has no header. It's in a *page* of objects that all have its shape, and where its
 // numbers are follows from its place in that. A large one has a header before its links.
 //
+// The roots are the links of one large object. So are the handles' *anchors*, which follow them,
+// and so the copier treats a strong handle just as it does a root.
+//
 // A space has no forwarding information, which is the copier's alone.
 
+import ./handles { Handle, HandleTable }
 import ./layout { Layout, PageTable, Shape, size_of, small_limit, small_shape_count }
 
 part proofs/fields, proofs/fit, proofs/placing, proofs/space
@@ -44,6 +48,7 @@ internal data Space {
   pages: PageTable = PageTable.empty(),
   base: Base = 0,
   roots_offset: u32 = 0,
+  anchor_count: WordCount = 0,
   // These two are in words.
   capacity: WordCount = 0,
   used: WordCount = 0,
@@ -56,18 +61,22 @@ internal data Space {
   objects: ProofOnly<SpecMap<u32, Placed>> = proof_only(SpecMap<u32, Placed>()),
 }
 
-// Returns a space that holds only its roots, which lead nowhere.
-internal fn Space.new(capacity: WordCount, root_count: WordCount) -> Space {
-  require size_of(root_count, 0) <= capacity
+// Returns a space that holds only its roots and anchors, which lead nowhere.
+internal fn Space.new(
+  capacity: WordCount,
+  root_count: WordCount,
+  anchor_count: WordCount = 0,
+) -> Space {
+  require size_of(root_count + anchor_count, 0) <= capacity
   claim result.is_whole() and result.capacity == capacity
 
-  var space = Space.without_roots(capacity)
-  _ = space.restart(root_count)
+  var space = Space.without_roots(capacity, anchor_count)
+  _ = space.restart(root_count + anchor_count)
   space
 }
 
 // The lists have room for any objects that fit the capacity, but the system only maps what's used.
-internal fn Space.without_roots(capacity: WordCount) -> Space {
+internal fn Space.without_roots(capacity: WordCount, anchor_count: WordCount = 0) -> Space {
   claim result.plan().is_sized() and result.capacity == capacity
   claim result.cells.all(cell => cell == no_link)
 
@@ -81,6 +90,7 @@ internal fn Space.without_roots(capacity: WordCount) -> Space {
     cells: List.filled(cell_count, no_link),
     numbers: List.filled(capacity + min(small_limit * spare_cells, spare_numbers << page_bits), 0),
     pages: PageTable.new(page_bits, cell_count),
+    anchor_count,
     capacity,
     lowest_header: u32(cell_count),
     free_cells: List.filled(small_shape_count, FreeCells {}),
@@ -101,7 +111,7 @@ internal fn Space.ordinal_limit(self) -> Size {
   @capacity / 2 + min(small_shape_count, @capacity / 2) * @pages.page_size()
 }
 
-// Forgets every object, and makes a place for the roots.
+// Forgets every object, and makes a place for the roots. Here those include the anchors.
 internal fn Space.restart(edit self, root_count: WordCount) -> Layout {
   claim if (old self).plan().is_sized() and size_of(root_count, 0) <= @capacity {
     @is_valid() and identical(@objects, SpecMap<u32, Placed>()
@@ -135,7 +145,16 @@ internal fn Space.room(self) -> Int { @capacity - @used }
 
 internal fn Space.roots(self) -> Ref { @ref_at(@roots_offset) }
 
-internal fn Space.root_count(self) -> Int { @cells.size - @roots_offset }
+// Returns how many links the roots' object has, which includes the anchors.
+internal fn Space.root_link_count(self) -> Int { @cells.size - @roots_offset }
+
+internal fn Space.root_count(self) -> Int { @root_link_count() - @anchor_count }
+
+internal inline fn Space.check_root(self, index: Int) {
+  if not 0 <= index < @root_count() { panic("there's no such link") }
+}
+
+internal fn Space.anchor_cell(self, anchor: u32) -> Int { @cells.size - @anchor_count + anchor }
 
 // Makes a place for an object that fits. Its fields are left holding whatever was there.
 internal inline fn Space.place(edit self, shape: Shape) -> Layout {
@@ -277,17 +296,34 @@ inline fn Space.link_at(self, cell: Int) -> Ref? {
 }
 
 // Whatever objects can be read from. A read panics if the object has no such field.
-pub trait Objects { internal space(self) -> read Space uses nothing }
+pub trait Objects {
+  internal space(self) -> read Space uses nothing
+  internal handle_table(self) -> read HandleTable uses nothing
+}
+
+// Handles belong to an editor, so a space by itself has none.
+const no_handles = HandleTable.new(0)
 
 Space is Objects {
   fn space(self) -> read Space { self }
+
+  fn handle_table(self) -> read HandleTable { no_handles }
 }
 
 pub inline fn Objects.root(self, index: Int) -> Ref? uses nothing {
   space = @space()
-  if not 0 <= index < space.root_count() { panic("there's no such link") }
+  space.check_root(index)
   space.link_at(space.roots_offset + index)
 }
+
+// Returns a handle's object. It panics if the handle has been released.
+pub inline fn Objects.target(self, handle: Handle) -> Ref? uses nothing {
+  space = @space()
+  space.link_at(space.anchor_cell(@handle_table().anchor_of(handle)))
+}
+
+// Returns how many more handles can be taken.
+pub fn Objects.free_handles(self) -> Size uses nothing { @handle_table().free_count() }
 
 pub inline fn Objects.link(self, object: Ref, index: Int) -> Ref? uses nothing {
   space = @space()

@@ -147,7 +147,7 @@ internal proof fn roots_are_in_place(space: Space) {
     and space.layout_at(space.roots_offset) == roots.layout
     and roots.layout.offset == space.roots_offset
     and roots.layout.ordinal == 1
-    and roots.layout.shape.link_count == space.root_count()
+    and roots.layout.shape.link_count == space.root_link_count()
     and roots.layout.shape.number_count == 0
     and roots.layout.shape.is_mutable
     and roots.layout.shape.size() <= space.capacity

@@ -210,7 +210,7 @@ internal proof fn number_matches(
 internal proof fn roots_are_twins(before: Space, after: Space, pairs: Pairs) {
   require is_replica_of(before, after, pairs)
   claim pairs.moved.get(before.roots_offset) == after.roots_offset
-    and after.root_count() == before.root_count()
+    and after.root_link_count() == before.root_link_count()
   claim before.objects.get(before.roots_offset) is some(roots)
-    and roots.layout.shape.link_count == before.root_count()
+    and roots.layout.shape.link_count == before.root_link_count()
 }
