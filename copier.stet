@@ -9,6 +9,9 @@
 // originals' fields. So a step only takes the field's value, and leaves the rest as a *loose end*
 // that can be tied up while the program writes.
 //
+// The step that copies or replays an anchor also copies its weak link, which leads nowhere in the
+// replica until that object is found. Finding it mends the link, so a switch has nothing to clear.
+//
 // A proof can't follow the copier from one thread to the other, so the claims here say what a call
 // does if the copier is in order. proved.stet shows that it always is.
 import ./forwarding { Forwarding }
@@ -19,6 +22,7 @@ import ./space {
   is_target, link_is_target, no_link, no_words, object_is_in_place, objects_are_apart,
   part_has_fewer_words, roots_are_in_place, stores_keep_valid, words_in,
 }
+import ./weak_links { WeakLinks }
 import ./write_log { Entry, Snapshot, WriteLog, is_logged, is_writable }
 
 // work.stet has the invariant that the claims below keep, so read that first.
@@ -80,6 +84,8 @@ internal unique type Copier {
   unapplied: List<Write> = [],
   // A copy of the first of the originals' pages, to use while the program has those.
   known_pages: PageTable,
+  // The originals' weak links as they were copied, for the same purpose.
+  known_weak: WeakLinks,
   // While there's anything to scan, the log waits until it's this long.
   replay_at: Size,
   // The originals and the log as the copier last saw them, and where each object found is going.
@@ -96,6 +102,7 @@ internal fn Copier.new(capacity: WordCount, anchor_count: WordCount, replay_at: 
     forwarding: Forwarding.new(replica.ordinal_limit()),
     queue: ScanQueue.new(capacity),
     known_pages: PageTable.new(replica.pages.bits, replica.cells.size),
+    known_weak: WeakLinks.new(anchor_count, replica.ordinal_limit()),
     replica,
     replay_at,
   }
@@ -213,12 +220,23 @@ inline fn Copier.take_steps(edit self, originals: Space, edit log: WriteLog, bud
       replayed += 1
       @seen = proof_only(Snapshot { originals, entries: log.entries })
       proof if is_on_track { replay_keeps_sound(work, write, log.entries) }
+      if originals.anchor_at(entry.field) is some(anchor) { @copy_weak_link(originals, anchor) }
     }
   }
 
   start = @scanned
   @scan(originals, budget - replayed)
+  for anchor in originals.anchors_within(start)..originals.anchors_within(@scanned) {
+    @copy_weak_link(originals, u32(anchor))
+  }
+
   replayed + @scanned - start
+}
+
+fn Copier.copy_weak_link(edit self, originals: Space, anchor: u32) {
+  target = originals.layout_at(originals.weak.targets[anchor])
+  @known_weak.set(anchor, target)
+  @replica.weak.set(anchor, @replica.layout_at(@forwarding.get(target.ordinal) else no_link))
 }
 
 simd fn Copier.scan(edit self, originals: Space, budget: Size) {
@@ -505,6 +523,7 @@ inline fn Copier.reserve(edit self, original: Layout) -> u32 {
   place = @replica.place(original.shape)
   @forwarding.set(original.ordinal, place.offset)
   @queue.push(original, place.offset, @replica.pages)
+  if @known_weak.anchor_of(original) is some(anchor) { @replica.weak.set(anchor, place) }
   @pairs = proof_only(@pairs.with_pair(@seen.originals, original.offset, place.offset))
   proof if work.twins.lack(original) {
     replica_has_room(work.twins, original.offset)

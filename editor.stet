@@ -35,7 +35,7 @@ internal fn Editor.new(take originals: Space) -> Editor {
   log = WriteLog.new(originals.capacity, originals.field_count())
   spec now = Snapshot { originals, entries: log.entries }
   Editor {
-    handles: HandleTable.new(originals.anchor_count),
+    handles: HandleTable.new(originals.anchor_count()),
     originals,
     log,
     first_made: List.filled(class_count, Made {}),
@@ -231,22 +231,36 @@ pub inline fn Editor.set_number(edit self, object: Ref, index: Int, value: Int) 
 // Takes a handle that keeps the object alive, as a root does.
 pub fn Editor.new_strong_handle(edit self, object: Ref) -> Handle fails NoHandle {
   link = @originals.offset_of(object)
-  handle = @handles.add()
-  @set_anchor(@handles.anchor_of(handle), link)
+  handle = @handles.add(shared: none)
+  @set_anchor(@handles.anchor_of(handle), strong: link, weak: no_link)
+  handle
+}
+
+// Takes a handle that keeps nothing alive. It's cleared by the switch that drops the object.
+pub fn Editor.new_weak_handle(edit self, object: Ref) -> Handle fails NoHandle {
+  layout = @originals.layout_of(object)
+  shared = @originals.weak.anchor_of(layout)
+  handle = @handles.add(shared)
+  if shared is none {
+    @set_anchor(@handles.anchor_of(handle), strong: no_link, weak: layout.offset)
+  }
+
   handle
 }
 
 // Frees a handle's place for another. Reading or releasing it after this is a panic.
 pub fn Editor.release(edit self, handle: Handle) {
-  anchor = @handles.remove(handle)
-  @is_all_live = false
-  @set_anchor(anchor, no_link)
+  anchor = @handles.remove(handle) else return
+  if @originals.cells[@originals.anchor_cell(anchor)] != no_link { @is_all_live = false }
+  @set_anchor(anchor, strong: no_link, weak: no_link)
 }
 
-fn Editor.set_anchor(edit self, anchor: u32, link: u32) {
+// One entry in the log stands for both of an anchor's links.
+fn Editor.set_anchor(edit self, anchor: u32, strong: u32, weak: u32) {
   cell = @originals.anchor_cell(anchor)
   @note_write(@originals.layout_at(@originals.roots_offset), cell)
-  @originals.cells[cell] = link
+  @originals.cells[cell] = strong
+  @originals.weak.set(anchor, @originals.layout_at(weak))
 }
 
 // The write barrier. Every write to an existing object comes through here first.

@@ -1,8 +1,9 @@
 // Handles as a program sees them. No copier's thread runs, unless a test starts one.
+import cores
 import runtime
 import sim
 import tasks
-import ./replica { Collector, Heap, Objects, Options, OutOfMemory }
+import ./replica { Collector, Heap, Objects, Options, OutOfMemory, Ref }
 
 with Collector = replica.new_collector()
 
@@ -18,6 +19,10 @@ fn hold_label(edit heap: Heap, label: Int) -> Handle {
     object = editor.new_immutable([], [label])
     editor.new_strong_handle(object)
   })
+}
+
+fn object_of(objects: any Objects, handle: Handle) -> Ref {
+  objects.target(handle) else panic("the handle has been cleared")
 }
 
 fn label_of(heap: Heap, handle: Handle) -> Int? { heap.number(try heap.target(handle), 0) }
@@ -45,6 +50,7 @@ test "a released handle is replaced at once, and is never taken for its replacem
     (a, b) = (editor.new_strong_handle(object), editor.new_strong_handle(object))
     expect a != b and editor.target(a) == object and editor.target(b) == object
     expect editor.new_strong_handle(object) fails NoHandle { limit: 2 }
+    expect editor.new_weak_handle(object) fails NoHandle { limit: 2 }
 
     editor.release(a)
     expect editor.free_handles() == 1
@@ -65,31 +71,32 @@ test "a heap with no handle_count has no handles" {
   expect hold_label(edit heap, 1) fails NoHandle { limit: 0 }
 }
 
-type Misuse = read_released | release_twice | stale_object | read_as_root | set_as_root
+type Misuse = read_released | release_twice | stale_strong | stale_weak | read_as_root | set_as_root
 
 table Misuse.message(self) -> Str {
   :read_released or :release_twice => "has been released"
-  :stale_object                    => "before a switch"
+  :stale_strong or :stale_weak     => "before a switch"
   :read_as_root or :set_as_root    => "no such link"
 }
 
 fn commit(misuse: Misuse, reuses: Size) {
   var heap = Heap.new(Options { capacity: 100, handle_count: 2 })
   (released, kept) = (hold_label(edit heap, 1), hold_label(edit heap, 2))
-  stale = heap.target(kept) else panic("it's strong")
+  stale = object_of(heap, kept)
   collect(edit heap)
   heap.change(editor => {
     var latest = released
     for _ in 0..reuses {
       editor.release(latest)
-      latest = editor.new_strong_handle(editor.target(kept) else panic("it's strong"))
+      latest = editor.new_weak_handle(object_of(editor, kept))
     }
 
     if reuses == 0 { editor.release(released) }
     match misuse {
       :read_released => _ = editor.target(released)
       :release_twice => editor.release(released)
-      :stale_object => _ = editor.new_strong_handle(stale)
+      :stale_strong => _ = editor.new_strong_handle(stale)
+      :stale_weak => _ = editor.new_weak_handle(stale)
       :read_as_root => _ = editor.root(1)
       :set_as_root => editor.set_root(1, none)
     }
@@ -115,15 +122,118 @@ test "releasing a strong handle makes the heap forget a refusal" {
   expect heap.safepoint(room: 100) succeeds
 }
 
-test "taking a handle doesn't make the heap forget a refusal" {
+test "taking a handle, or releasing a weak one, doesn't make the heap forget a refusal" {
   var heap = Heap.new(Options { capacity: 104, handle_count: 2 })
   handle = hold_label(edit heap, 1)
   expect heap.safepoint(room: 99) fails OutOfMemory { wanted: 99, room: 98 }
   heap.change(editor => {
-    object = editor.target(handle) else panic("it's strong")
+    object = object_of(editor, handle)
+    weak = editor.new_weak_handle(object)
+    editor.release(weak)
     _ = editor.new_strong_handle(object)
   })
 
   expect heap.safepoint(room: 99) fails OutOfMemory { wanted: 99, room: 98 }
+  expect heap.stats.switches == 1
+}
+
+test "a strong handle keeps what it leads to, and a weak one is cleared once that's dropped" {
+  var heap = Heap.new(Options { capacity: 100, handle_count: 3 })
+  (weak, strong) = heap.change(editor => {
+    (a, b) = (editor.new_immutable([], [7]), editor.new_mutable(1, 1))
+    editor.set_link(b, 0, a)
+    editor.set_number(b, 0, 5)
+    (editor.new_weak_handle(a), editor.new_strong_handle(b))
+  })
+
+  collect(edit heap)
+  expect heap.room() == 90 and label_of(heap, strong) == 5
+  expect heap.link(object_of(heap, strong), 0) == object_of(heap, weak)
+
+  heap.change(editor => editor.release(strong))
+  expect label_of(heap, weak) == 7
+  collect(edit heap)
+  expect heap.target(weak) is none and heap.room() == 95 and heap.free_handles() == 2
+
+  heap.change(editor => editor.release(weak))
+  expect heap.free_handles() == 3
+}
+
+test "a dead cycle's weak handles are cleared together, and no others" {
+  var heap = Heap.new(Options { capacity: 100, handle_count: 4 })
+  (dead, live) = heap.change(editor => {
+    (a, b, c) = (editor.new_mutable(2, 0), editor.new_mutable(1, 0), editor.new_mutable(0, 0))
+    editor.set_link(a, 0, b)
+    editor.set_link(b, 0, a)
+    editor.set_link(a, 1, c)
+    editor.set_root(0, c)
+    ([a, a, b].map(object => editor.new_weak_handle(object)), editor.new_weak_handle(c))
+  })
+
+  collect(edit heap)
+  expect dead.all(handle => heap.target(handle) is none)
+  expect heap.root(0) == object_of(heap, live)
+}
+
+test "a cleared handle stays cleared, though another object takes its object's place" {
+  var heap = Heap.new(Options { capacity: 100, handle_count: 2 })
+  var weak = List<Handle>()
+  for label in 0..2 {
+    collect(edit heap)
+    weak.push(heap.change(editor => {
+      object = editor.new_immutable([], [label])
+      editor.new_weak_handle(object)
+    }))
+  }
+
+  expect weak.map(handle => label_of(heap, handle)) == [none, 1]
+}
+
+fn write_after_the_copier_has_caught_up(sets_root: Bool) {
+  var heap = Heap.new(Options { capacity: 100, handle_count: 2 })
+  (a, b) = heap.change(editor => {
+    (first, second) = (editor.new_mutable(1, 1), editor.new_immutable([], [2]))
+    editor.set_number(first, 0, 1)
+    editor.set_link(first, 0, second)
+    (editor.new_weak_handle(first), editor.new_weak_handle(second))
+  })
+
+  heap.start_collection()
+  _ = tasks.sleep(100ms)
+  heap.change(editor => {
+    object = object_of(editor, a)
+    editor.set_number(object, 0, 3)
+    if sets_root { editor.set_root(0, object) }
+  })
+
+  collect(edit heap)
+  expect heap.stats.switches == 1
+  if sets_root {
+    expect heap.root(0) == object_of(heap, a) and label_of(heap, a) == 3
+    expect heap.link(object_of(heap, a), 0) == object_of(heap, b) and label_of(heap, b) == 2
+  } else {
+    expect heap.target(a) is none and heap.target(b) is none
+  }
+}
+
+test "storing a weak handle's object saves it at the last moment, but writing to it doesn't" {
+  sets_root = each(true, false)
+  simulate(only: [], () => cores.each(2, core => if core == 0 {
+    write_after_the_copier_has_caught_up(sets_root)
+  } else {
+    replica.run_copier()
+  }))
+}
+
+test "what only a weak handle leads to doesn't make memory run out" {
+  var heap = Heap.new(Options { capacity: 103, handle_count: 1 })
+  handle = heap.change(editor => {
+    object = editor.new_mutable(0, 89)
+    editor.new_weak_handle(object)
+  })
+
+  heap.safepoint(room: 11)
+  expect heap.target(handle) is none and heap.stats.switches == 1
+  expect heap.safepoint(room: 101) fails OutOfMemory { wanted: 101, room: 100 }
   expect heap.stats.switches == 1
 }

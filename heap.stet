@@ -86,6 +86,8 @@ pub fn Heap.new_resident(options: Options) -> Heap uses Noticeboard, SideTable, 
   edit editor = heap.editor
   end = editor.originals.field_count()
   mapping.map_fields(edit editor.originals, edit copier.replica, edit editor.log, 0, end)
+  editor.originals.weak.touch_all()
+  copier.replica.weak.touch_all()
   heap.copier = copier
   heap.mapped.finish()
   heap

@@ -10,12 +10,14 @@
 // numbers are follows from its place in that. A large one has a header before its links.
 //
 // The roots are the links of one large object. So are the handles' *anchors*, which follow them,
-// and so the copier treats a strong handle just as it does a root.
+// and so the copier treats a strong handle just as it does a root. A weak handle's anchor leaves
+// that link empty, and uses the weak link that goes with it.
 //
 // A space has no forwarding information, which is the copier's alone.
 
 import ./handles { Handle, HandleTable }
 import ./layout { Layout, PageTable, Shape, size_of, small_limit, small_shape_count }
+import ./weak_links { WeakLinks }
 
 part proofs/fields, proofs/fit, proofs/placing, proofs/space
 
@@ -48,7 +50,7 @@ internal data Space {
   pages: PageTable = PageTable.empty(),
   base: Base = 0,
   roots_offset: u32 = 0,
-  anchor_count: WordCount = 0,
+  weak: WeakLinks = WeakLinks.empty(),
   // These two are in words.
   capacity: WordCount = 0,
   used: WordCount = 0,
@@ -86,15 +88,17 @@ internal fn Space.without_roots(capacity: WordCount, anchor_count: WordCount = 0
   // that there's the empty page, and each shape's newest one may be nearly empty.
   spare_cells = (2 + min(small_shape_count, capacity / 2)) << page_bits
   cell_count = capacity * 5 / 4 + spare_cells
-  Space {
+  var space = Space {
     cells: List.filled(cell_count, no_link),
     numbers: List.filled(capacity + min(small_limit * spare_cells, spare_numbers << page_bits), 0),
     pages: PageTable.new(page_bits, cell_count),
-    anchor_count,
     capacity,
     lowest_header: u32(cell_count),
     free_cells: List.filled(small_shape_count, FreeCells {}),
   }
+
+  space.weak = WeakLinks.new(anchor_count, space.ordinal_limit())
+  space
 }
 
 // The numbers that go with one cell of every small shape, rounded up.
@@ -148,13 +152,25 @@ internal fn Space.roots(self) -> Ref { @ref_at(@roots_offset) }
 // Returns how many links the roots' object has, which includes the anchors.
 internal fn Space.root_link_count(self) -> Int { @cells.size - @roots_offset }
 
-internal fn Space.root_count(self) -> Int { @root_link_count() - @anchor_count }
+internal fn Space.anchor_count(self) -> Size { @weak.targets.size }
+
+internal fn Space.root_count(self) -> Int { @root_link_count() - @anchor_count() }
 
 internal inline fn Space.check_root(self, index: Int) {
   if not 0 <= index < @root_count() { panic("there's no such link") }
 }
 
-internal fn Space.anchor_cell(self, anchor: u32) -> Int { @cells.size - @anchor_count + anchor }
+internal fn Space.anchor_cell(self, anchor: u32) -> Int { @cells.size - @anchor_count() + anchor }
+
+// Returns the anchor that a field belongs to, if any.
+internal inline fn Space.anchor_at(self, field: Size) -> u32? {
+  if @anchor_cell(0) <= field < @cells.size { u32(field - @anchor_cell(0)) } else { none }
+}
+
+// Returns how many anchors are among the first words of a space, which begins with its roots.
+internal fn Space.anchors_within(self, words: Size) -> Size {
+  (words - 1 - @root_count()).clamp(0, @anchor_count())
+}
 
 // Makes a place for an object that fits. Its fields are left holding whatever was there.
 internal inline fn Space.place(edit self, shape: Shape) -> Layout {
@@ -290,10 +306,11 @@ internal fn Space.touch(edit self, field: Size) {
   }
 }
 
-inline fn Space.link_at(self, cell: Int) -> Ref? {
-  target = @cells[cell]
-  if target == no_link { none } else { @ref_at(target) }
+inline fn Space.follow(self, link: u32) -> Ref? {
+  if link == no_link { none } else { @ref_at(link) }
 }
+
+inline fn Space.link_at(self, cell: Int) -> Ref? { @follow(@cells[cell]) }
 
 // Whatever objects can be read from. A read panics if the object has no such field.
 pub trait Objects {
@@ -316,10 +333,12 @@ pub inline fn Objects.root(self, index: Int) -> Ref? uses nothing {
   space.link_at(space.roots_offset + index)
 }
 
-// Returns a handle's object. It panics if the handle has been released.
+// Returns a handle's object, or none if it's weak and a switch has dropped that. It panics if the
+// handle has been released.
 pub inline fn Objects.target(self, handle: Handle) -> Ref? uses nothing {
   space = @space()
-  space.link_at(space.anchor_cell(@handle_table().anchor_of(handle)))
+  anchor = @handle_table().anchor_of(handle)
+  space.link_at(space.anchor_cell(anchor)) else space.follow(space.weak.targets[anchor])
 }
 
 // Returns how many more handles can be taken.

@@ -1,0 +1,38 @@
+// A space's weak links, one for each anchor. They're apart from its cells, so no scan follows them.
+//
+// All of an object's weak handles share one anchor, which can be looked up from the object. So the
+// copier mends them all with one store, however late it finds that object.
+import ./layout { Layout }
+
+internal type WeakLinks {
+  // Each anchor's object, by its offset. It's 0 if there's none.
+  internal readonly targets: List<u32>,
+  // Each object's anchor, by its ordinal. Clearing this would be a long pause, so it's never done,
+  // and an entry only counts if that anchor leads back to the object.
+  anchors: List<u32>,
+}
+
+// The system only maps what's used.
+internal fn WeakLinks.new(anchor_count: Size, ordinal_limit: Size) -> WeakLinks {
+  if anchor_count == 0 { return WeakLinks.empty() }
+  WeakLinks { targets: List.filled(anchor_count, 0), anchors: List.filled(ordinal_limit, 0) }
+}
+
+internal fn WeakLinks.empty() -> WeakLinks { WeakLinks { targets: [], anchors: [] } }
+
+// Has the system map all of it. Only call this while no link leads anywhere.
+internal fn WeakLinks.touch_all(edit self) {
+  @targets.fill(0)
+  @anchors.fill(0)
+}
+
+internal inline fn WeakLinks.anchor_of(self, object: Layout) -> u32? {
+  anchor = try @anchors.get(object.ordinal)
+  if @targets[anchor] == object.offset { anchor } else { none }
+}
+
+// A link to nowhere has a layout too, whose offset and ordinal are 0.
+internal inline fn WeakLinks.set(edit self, anchor: u32, object: Layout) {
+  @targets[anchor] = object.offset
+  @anchors[object.ordinal] = anchor
+}
