@@ -6,10 +6,15 @@ import ./space { Objects }
 // A copier and its originals on one thread, so that a test can choose how their steps interleave.
 type Rig { editor: Editor, copier: Copier }
 
-fn Rig.new(capacity: WordCount, root_count: WordCount, replay_at: Size = 0) -> Rig {
+fn Rig.new(
+  capacity: WordCount,
+  root_count: WordCount,
+  replay_at: Size = 0,
+  handle_count: WordCount = 0,
+) -> Rig {
   Rig {
-    editor: Editor.new(Space.new(capacity, root_count)),
-    copier: Copier.new(capacity, 0, replay_at),
+    editor: Editor.new(Space.new(capacity, root_count, handle_count)),
+    copier: Copier.new(capacity, handle_count, replay_at),
   }
 }
 
@@ -78,8 +83,9 @@ test "a large object is copied across many batches, and repeated writes cost one
 
 test "the replica matches the model, however writes and batches interleave" (seed: u32) {
   (capacity, field_counts) = each((3000, narrow), (40_000, wide))
-  var model = Model.new(8, field_counts), rng = random.new(seed)
-  var rig = Rig.new(capacity, 8, replay_at: rng.below(8))
+  handle_count = each(0, 12)
+  var model = Model.new(8, field_counts, handle_count), rng = random.new(seed)
+  var rig = Rig.new(capacity, 8, replay_at: rng.below(8), handle_count)
   model.scramble(edit rig.editor, edit rng, 60)
   for _ in 0..4 {
     rig.begin()
@@ -90,13 +96,14 @@ test "the replica matches the model, however writes and batches interleave" (see
     }
 
     rig.finish()
-    _ = model.expect_match(rig.editor)
+    model.note_switch(rig.editor)
   }
 
   // With no writes meanwhile, a replica has the reachable objects and nothing else.
   rig.begin()
   rig.finish()
-  expect rig.editor.originals.used == 9 + model.words_of(model.expect_match(rig.editor).keys())
+  model.note_switch(rig.editor)
+  expect rig.editor.originals.used == 9 + handle_count + model.live_words()
 }
 
 // Begins to copy a chain of ten objects, which is 22 steps with the roots.

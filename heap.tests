@@ -401,6 +401,40 @@ test "no run of writes keeps a collection from ending, while the copier gets tur
   expect heap.stats.switches == 1 and heap.stats.longest_pause <= options.pause_budget
 }
 
+test "no run of takes and releases keeps a collection from ending, while the copier gets turns" {
+  options = Options { capacity: 1000, handle_count: 200, batch_size: 4, pause_budget: 5 }
+  var heap = Heap.new(options), held = List<Handle>()
+  (is_weak, batches) = (each(false, true), each(1, 12))
+  heap.change(editor => {
+    for label in 0..50 {
+      object = editor.new_immutable([], [label])
+      held.push(editor.new_strong_handle(object))
+    }
+  })
+
+  heap.start_collection()
+  var others = List<Handle>()
+  for _ in 0..200 {
+    writer_steps = heap.stats.writer_steps
+    heap.change(editor => {
+      while others.pop() is some(handle) { editor.release(handle) }
+      for handle in held {
+        object = editor.target(handle) else panic("it's strong")
+        others.push(
+          if is_weak { editor.new_weak_handle(object) } else { editor.new_strong_handle(object) }
+        )
+      }
+    })
+
+    expect heap.stats.writer_steps - writer_steps <= 2 * held.size
+    heap.safepoint(room: 0)
+    if not heap.is_collecting() { break }
+    for _ in 0..batches { _ = handover.run_batch() }
+  }
+
+  expect heap.stats.switches == 1 and heap.stats.longest_pause <= 5
+}
+
 test "rewriting fields doesn't use up the steps that allocation is charged" {
   var heap = Heap.new(Options { capacity: 1000, root_count: 2, pause_budget: 50 })
   heap.replace_table(50)
@@ -510,9 +544,11 @@ test "a heap with a reserve is paced like one that's that much smaller" (seed: u
 
 test "a small heap matches the model, and keeps to its budget while it has room" (seed: u32) {
   var rng = random.new(seed)
+  handle_count = each(0, 1 + rng.below(20))
   options = Options {
-    capacity: 60 + rng.below(200),
+    capacity: 60 + handle_count + rng.below(200),
     root_count: 8,
+    handle_count,
     batch_size: 1 + rng.below(8),
     pause_budget: rng.below(8),
     patience: rng.below(4),
@@ -520,19 +556,23 @@ test "a small heap matches the model, and keeps to its budget while it has room"
   }
 
   var heap = if rng.below(2) == 0 { Heap.new(options) } else { Heap.new_resident(options) }
-  var model = Model.new(8)
+  var model = Model.new(8, handle_count: handle_count)
   for _ in 0..100 {
     edits = rng.below(6)
     wanted = edits * largest_object
     had_room = heap.room() >= wanted
-    forced_switches = heap.stats.forced_switches
-    live_words = 9 + model.words_of(model.expect_match(heap).keys())
-    if live_words + wanted > options.capacity {
+    Stats { switches, forced_switches, .. } = heap.stats
+    _ = model.expect_match(heap)
+    fits = 9 + handle_count + model.live_words() + wanted <= options.capacity
+    if fits {
+      heap.safepoint(wanted)
+    } else {
       expect heap.safepoint(wanted) fails OutOfMemory { .. }
-      continue
     }
 
-    heap.safepoint(wanted)
+    if heap.stats.switches > switches { model.note_switch(heap) }
+    if not fits { continue }
+
     expect heap.stats.longest_pause <= options.pause_budget
     if had_room { expect heap.stats.forced_switches == forced_switches }
 
@@ -546,29 +586,32 @@ test "a small heap matches the model, and keeps to its budget while it has room"
 
 // Runs a random program that often asks for too much, and returns how the heap stood after each
 // safepoint. With `skips_known`, it asks for no room where the model knows that it'd be refused.
-fn refusals_of(seed: u32, skips_known: Bool) -> List<(Int, Bool, Stats)> {
+fn refusals_of(seed: u32, handle_count: WordCount, skips_known: Bool) -> List<(Int, Bool, Stats)> {
   var rng = random.new(seed)
   options = Options {
-    capacity: 30 + rng.below(60),
+    capacity: 30 + handle_count + rng.below(60),
     root_count: 4,
+    handle_count,
     batch_size: 1 + rng.below(8),
     pause_budget: rng.below(20),
     reserve: rng.below(2) * rng.below(90),
   }
 
   with Collector = new_collector() {
-    var heap = Heap.new(options), model = Model.new(4), refused_at: Int? = none
+    var heap = Heap.new(options), model = Model.new(4, handle_count: handle_count)
+    var refused_at: Int? = none
     List.filled_by(100, _ => {
       edits = min(rng.below(3), heap.room() / largest_object)
       heap.change(editor => model.scramble(edit editor, edit rng, edits))
       if rng.below(4) == 0 { heap.start_collection() }
       for _ in 0..rng.below(5) { _ = handover.run_batch() }
 
-      empty_room = options.capacity - 5
-      true_room = empty_room - model.words_of(model.expect_match(heap).keys())
+      _ = model.expect_match(heap)
+      empty_room = options.capacity - 5 - handle_count
+      true_room = empty_room - model.live_words()
       wanted = [0, heap.room(), true_room, empty_room][rng.below(4)] + rng.below(2)
       is_known = wanted > empty_room or (wanted > heap.room() and refused_at == model.graph_edits)
-      forced_switches = heap.stats.forced_switches
+      Stats { switches, forced_switches, .. } = heap.stats
       if is_known and skips_known {
         heap.safepoint(room: 0)
       } else if wanted <= true_room {
@@ -580,6 +623,7 @@ fn refusals_of(seed: u32, skips_known: Bool) -> List<(Int, Bool, Stats)> {
         if not is_known { refused_at = model.graph_edits }
       }
 
+      if heap.stats.switches > switches { model.note_switch(heap) }
       (heap.room(), heap.is_collecting(), heap.stats)
     })
   }
@@ -591,7 +635,9 @@ fn room_after_refusal(edit heap: Heap, wanted: Size) -> Int {
 }
 
 test "refusals match the model, and a known one is like asking for no room" (seed: u32) {
-  expect refusals_of(seed, skips_known: false) == refusals_of(seed, skips_known: true)
+  handle_count = each(0, 6)
+  expect refusals_of(seed, handle_count, skips_known: false)
+    == refusals_of(seed, handle_count, skips_known: true)
 }
 
 // This is bench/link_table.stet's load. In the model the table is object 0, and the nodes follow

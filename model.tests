@@ -1,32 +1,43 @@
 // A plain model of a heap, whose objects never move or die, and random programs to run on both.
 import random
 import ./editor { Editor }
+import ./handles { Handle, NoHandle }
 import ./space { Objects, Ref }
 
 // Links are positions in the model's list of objects.
 pub data Object { links: List<Int?>, numbers: List<Int>, is_mutable: Bool }
+
+// A handle's object is none once it's been cleared.
+data Held { id: Int?, is_weak: Bool }
 
 // A random object's counts of links and of numbers are each picked from `field_counts`.
 pub type Model {
   roots: List<Int?>,
   field_counts: List<Size>,
   objects: List<Object> = [],
-  // This counts the objects that were made, and the links and roots that were set.
+  handle_count: Size,
+  held: Map<Handle, Held> = Map(),
+  released: Set<Handle> = Set(),
+  // The objects that the next switch may keep.
+  keepable: Set<Int> = Set(),
+  // This counts the objects that were made, the links and roots that were set, and the strong
+  // handles that were released.
   pub readonly graph_edits: Int = 0,
 }
 
 pub const narrow: List<Size> = [0, 1, 2, 3]
 pub const wide: List<Size> = [0, 0, 1, 2, 7, 8, 13, 15, 16, 17, 40]
 
-pub fn Model.new(root_count: Size, field_counts: [Size] = narrow) -> Model {
-  Model { roots: List.filled(root_count, none), field_counts }
+pub fn Model.new(root_count: Size, field_counts: [Size] = narrow, handle_count: Size = 0) -> Model {
+  Model { roots: List.filled(root_count, none), field_counts, handle_count }
 }
 
 // Expects the heap to have the model's graph: the same fields, with the same sharing and cycles.
-// Returns the Ref of each object that can be reached.
+// Returns the Ref of each object that can be reached, even if only from a weak handle.
 pub fn Model.expect_match(self, heap: any Objects) -> Map<Int, Ref> {
   var refs = Map<Int, Ref>(), pending = List<(Int?, Ref?)>()
   for index, root in @roots { pending.push((root, heap.root(index))) }
+  for handle, held in @held { pending.push((held.id, heap.target(handle))) }
   while pending.pop() is some((expected, found)) {
     expect (expected is none) == (found is none)
     id = expected else continue
@@ -44,12 +55,36 @@ pub fn Model.expect_match(self, heap: any Objects) -> Map<Int, Ref> {
   }
 
   expect Set.of(refs.values()).size == refs.size
+  expect heap.free_handles() == @handle_count - @held.size
   refs
 }
 
-// Returns the words that these objects take.
-pub fn Model.words_of(self, ids: [Int]) -> Int {
-  ids.sum(id => max(2, 1 + @objects[id].links.size + @objects[id].numbers.size))
+// Returns the objects that a root, a strong handle or one of `others` leads to, and those too.
+fn Model.reachable(self, others: [Int] = []) -> Set<Int> {
+  var found = Set<Int>(), pending = @roots.filter_map(root => root) + others
+  pending.extend(@held.filter_map((_, held) => if held.is_weak { none } else { held.id }))
+  while pending.pop() is some(id) {
+    if found.add(id) { pending.extend(@objects[id].links.filter_map(link => link)) }
+  }
+
+  found
+}
+
+pub fn Model.live_words(self) -> Int {
+  @reachable().keys().sum(id => max(2, 1 + @objects[id].links.size + @objects[id].numbers.size))
+}
+
+// Call this after each call that has switched. It checks which weak handles were cleared.
+pub fn Model.note_switch(edit self, heap: any Objects) {
+  var dropped = Set<Int>()
+  for handle, edit held in @held {
+    if held.is_weak and heap.target(handle) is none and held.id.take() is some(id) {
+      dropped.add(id)
+    }
+  }
+
+  for id, _ in @expect_match(heap) { expect @keepable.has(id) and not dropped.has(id) }
+  @keepable = @reachable()
 }
 
 // The most words that one of `scramble`'s edits allocates, with `narrow` objects.
@@ -60,18 +95,54 @@ pub fn Model.scramble(edit self, edit editor: Editor, edit rng: random.Rng, edit
   // An object stays in here once it's cut off, so a later edit may write to it or bring it back.
   var refs = @expect_match(editor)
   for _ in 0..edits {
-    match rng.below(4) {
+    match rng.below(if @handle_count > 0 { 8 } else { 4 }) {
       0 => @write_number(edit editor, edit rng, refs)
       1 => {
         target = pick(edit rng, refs)
         @write_link(edit editor, edit rng, refs, target)
       }
-      else => {
+      2 | 3 => {
         id = @add_object(edit editor, edit rng, edit refs)
         @write_link(edit editor, edit rng, refs, id)
       }
+      4 => if pick(edit rng, refs) is some(id) { @take_handle(edit editor, edit rng, refs, id) }
+      5 => {
+        id = @add_object(edit editor, edit rng, edit refs)
+        @take_handle(edit editor, edit rng, refs, id)
+      }
+      else => @release(edit editor, edit rng)
     }
   }
+
+  // A collection may keep whatever has been led to since it started.
+  @keepable = @reachable(if editor.is_logging { @keepable.keys() } else { [] })
+}
+
+fn Model.take_handle(
+  edit self,
+  edit editor: Editor,
+  edit rng: random.Rng,
+  refs: Map<Int, Ref>,
+  id: Int,
+) {
+  is_weak = rng.below(3) > 0
+  handle = {
+    if is_weak { editor.new_weak_handle(refs[id]) } else { editor.new_strong_handle(refs[id]) }
+  } catch refusal {
+    expect @held.size == @handle_count and refusal == NoHandle { limit: @handle_count }
+    return
+  }
+
+  expect not @held.has(handle) and not @released.has(handle)
+  @held[handle] = Held { id, is_weak }
+}
+
+// Releases a handle, which is likelier the more there are.
+fn Model.release(edit self, edit editor: Editor, edit rng: random.Rng) {
+  handle = @held.keys().get(rng.below(@handle_count)) else return
+  editor.release(handle)
+  @released.add(handle)
+  if @held.swap_remove(handle) is some(held) and not held.is_weak { @graph_edits += 1 }
 }
 
 // Picks one of the objects, or sometimes none.

@@ -42,19 +42,24 @@ test "the background thread does all the copying while the program only reads" {
 }
 
 test "no write and no wakeup is lost, in whatever order the two threads run" (seed: u32) {
-  options = Options { capacity: 400, root_count: 4, batch_size: 4, pause_budget: 2 }
+  handle_count = each(0, 8)
+  options = Options { capacity: 400, root_count: 4, handle_count, batch_size: 4, pause_budget: 2 }
   simulate(only: [], () => run(options, heap => {
-    var model = Model.new(4), rng = random.new(seed)
+    var model = Model.new(4, handle_count: handle_count), rng = random.new(seed)
     for _ in 0..8 {
       heap.start_collection()
       heap.change(editor => model.scramble(edit editor, edit rng, 5))
       heap.safepoint(room: 5 * largest_object)
+      if not heap.is_collecting() { model.note_switch(heap) }
       _ = model.expect_match(heap)
       if rng.below(3) == 0 { _ = tasks.sleep(1ms) }
     }
 
-    heap.wait_for_switch()
-    _ = model.expect_match(heap)
+    if heap.is_collecting() {
+      heap.wait_for_switch()
+      model.note_switch(heap)
+    }
+
     expect heap.stats.switches > 0 and heap.stats.forced_switches == 0
   }))
 }
