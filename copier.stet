@@ -220,23 +220,31 @@ inline fn Copier.take_steps(edit self, originals: Space, edit log: WriteLog, bud
       replayed += 1
       @seen = proof_only(Snapshot { originals, entries: log.entries })
       proof if is_on_track { replay_keeps_sound(work, write, log.entries) }
-      if originals.anchor_at(entry.field) is some(anchor) { @copy_weak_link(originals, anchor) }
     }
   }
 
   start = @scanned
   @scan(originals, budget - replayed)
+  if originals.anchor_count() > 0 { @copy_weak_links(originals, start) }
+  replayed + @scanned - start
+}
+
+// Copies the weak links of the anchors that have just been replayed, or scanned since `start`.
+fn Copier.copy_weak_links(edit self, originals: Space, start: Size) {
+  for index in 0..@unapplied.size {
+    anchor = originals.anchor_at(@unapplied[index].entry.field) else continue
+    @copy_weak_link(originals, anchor)
+  }
+
   for anchor in originals.anchors_within(start)..originals.anchors_within(@scanned) {
     @copy_weak_link(originals, u32(anchor))
   }
-
-  replayed + @scanned - start
 }
 
 fn Copier.copy_weak_link(edit self, originals: Space, anchor: u32) {
   target = originals.layout_at(originals.weak.targets[anchor])
   @known_weak.set(anchor, target)
-  @replica.weak.set(anchor, @replica.layout_at(@forwarding.get(target.ordinal) else no_link))
+  @replica.set_weak_link(anchor, @forwarding.get(target.ordinal) else no_link)
 }
 
 simd fn Copier.scan(edit self, originals: Space, budget: Size) {
@@ -523,7 +531,10 @@ inline fn Copier.reserve(edit self, original: Layout) -> u32 {
   place = @replica.place(original.shape)
   @forwarding.set(original.ordinal, place.offset)
   @queue.push(original, place.offset, @replica.pages)
-  if @known_weak.anchor_of(original) is some(anchor) { @replica.weak.set(anchor, place) }
+  if @known_weak.anchor_of(original) is some(anchor) {
+    @replica.set_weak_link(anchor, place.offset)
+  }
+
   @pairs = proof_only(@pairs.with_pair(@seen.originals, original.offset, place.offset))
   proof if work.twins.lack(original) {
     replica_has_room(work.twins, original.offset)

@@ -260,7 +260,7 @@ fn Editor.set_anchor(edit self, anchor: u32, strong: u32, weak: u32) {
   cell = @originals.anchor_cell(anchor)
   @note_write(@originals.layout_at(@originals.roots_offset), cell)
   @originals.cells[cell] = strong
-  @originals.weak.set(anchor, @originals.layout_at(weak))
+  @originals.set_weak_link(anchor, weak)
 }
 
 // The write barrier. Every write to an existing object comes through here first.

@@ -6,7 +6,6 @@
 // and the program only waits for that if it has steps of its own to take.
 import tasks { Notify }
 import ./copier { Copier, Progress }
-import ./options { Options }
 import ./space { Space }
 import ./write_log { WriteLog }
 
@@ -35,7 +34,13 @@ internal locked port SideTable = Aside { tie_up, wait }
 const tries_before_sleep = 32
 
 // The serial counts the recalls, so it tells one loan from the next.
-internal data Job { serial: Int, originals: Frozen<Space>, log: WriteLog, options: Options }
+internal data Job {
+  serial: Int,
+  originals: Frozen<Space>,
+  log: WriteLog,
+  batch_size: Size,
+  pause_budget: Size,
+}
 
 // What the program gets back from a recall. Its next job takes this serial.
 internal data Returned { serial: Int, log: WriteLog, progress: Progress }
@@ -140,7 +145,7 @@ fn JobSlot.put(edit self, take job: Job, take copier: Box<Copier>?) -> Bool {
     @copier = recalled
   }
 
-  @is_worth_a_pause = @progress.is_worth_a_pause(job.log, job.options.pause_budget)
+  @is_worth_a_pause = @progress.is_worth_a_pause(job.log, job.pause_budget)
   @job = job
   if @is_copier_asleep and @wakes_copier() { @wakeup.wake_all() }
   @is_worth_a_pause
@@ -150,7 +155,7 @@ fn JobSlot.put(edit self, take job: Job, take copier: Box<Copier>?) -> Bool {
 fn JobSlot.advance(edit self, serial: Int, place: Place) -> Batch {
   claim Copier.advance.calls.size <= 1
   claim before Copier.advance(_, _, _, budget) {
-    old @job is some(job) and budget == job.options.batch_size and job.serial >= serial
+    old @job is some(job) and budget == job.batch_size and job.serial >= serial
   }
 
   edit job = @job else return :recalled
@@ -158,7 +163,7 @@ fn JobSlot.advance(edit self, serial: Int, place: Place) -> Batch {
   if @progress.has_caught_up(job.log) { return :caught_up }
 
   var copier = @copier.take() else return :recalled
-  copier.advance(job.originals.value, edit job.log, job.options.batch_size)
+  copier.advance(job.originals.value, edit job.log, job.batch_size)
   @progress = copier.progress()
   if @progress.has_loose_ends and place == :side_table { return :loose_ends(copier) }
   :done(@put_copier(copier))
@@ -173,7 +178,7 @@ fn JobSlot.put_copier(edit self, take copier: Box<Copier>) -> Notice? {
   if not @has_closed { @copier = copier }
 
   job = try @job
-  is_worth_a_pause = @progress.is_worth_a_pause(job.log, job.options.pause_budget)
+  is_worth_a_pause = @progress.is_worth_a_pause(job.log, job.pause_budget)
   if is_worth_a_pause == replace(edit @is_worth_a_pause, is_worth_a_pause) { return none }
   Notice { serial: job.serial, is_worth_a_pause }
 }

@@ -318,6 +318,13 @@ fn Heap.lend(edit self) {
   originals = Frozen.of(replace(edit @editor.originals, Space {}))
   @shared = originals
   log = replace(edit @editor.log, WriteLog.empty())
-  job = Job { serial: @serial, originals, log, options: @options }
+  job = Job {
+    serial: @serial,
+    originals,
+    log,
+    batch_size: @options.batch_size,
+    pause_budget: @options.pause_budget,
+  }
+
   @is_worth_a_pause = handover.lend(job, @copier.take())
 }

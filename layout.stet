@@ -58,7 +58,7 @@ data Page {
 
 const reciprocal_bits = 16
 
-internal type PageBits = Int where 6 <= it <= 12
+internal type PageBits = u32 where 6 <= it <= 12
 
 // Each page has `1 << bits` cells, for objects of one shape. The first is left empty.
 internal type PageTable { pages: List<Page>, internal readonly bits: PageBits, mask: u32 }

@@ -44,6 +44,8 @@ type Base = u64 where it <= 0xffff_ffff_0000_0000
 
 // An object's address is `base` plus its offset. Each new space begins where the last one's
 // addresses ended, so the ordinary bounds check catches a Ref from before a switch.
+//
+// Each change in a collection moves this record, which gets slower once it's over 192 bytes.
 internal data Space {
   cells: List<u32> = [],
   numbers: List<Int> = [],
@@ -82,7 +84,7 @@ internal fn Space.without_roots(capacity: WordCount, anchor_count: WordCount = 0
   claim result.plan().is_sized() and result.capacity == capacity
   claim result.cells.all(cell => cell == no_link)
 
-  page_bits = (capacity.bit_width() - 8).clamp(6, 12)
+  page_bits = u32((capacity.bit_width() - 8).clamp(6, 12))
 
   // Neither a header nor the unused end of a page takes an object past 5 cells for 4 words. Besides
   // that there's the empty page, and each shape's newest one may be nearly empty.
@@ -162,9 +164,14 @@ internal inline fn Space.check_root(self, index: Int) {
 
 internal fn Space.anchor_cell(self, anchor: u32) -> Int { @cells.size - @anchor_count() + anchor }
 
+internal fn Space.set_weak_link(edit self, anchor: u32, link: u32) {
+  @weak.set(anchor, @layout_at(link))
+}
+
 // Returns the anchor that a field belongs to, if any.
 internal inline fn Space.anchor_at(self, field: Size) -> u32? {
-  if @anchor_cell(0) <= field < @cells.size { u32(field - @anchor_cell(0)) } else { none }
+  anchor = field - @anchor_cell(0)
+  if 0 <= anchor < @anchor_count() { u32(anchor) } else { none }
 }
 
 // Returns how many anchors are among the first words of a space, which begins with its roots.
