@@ -18,9 +18,10 @@ import ./forwarding { Forwarding }
 import ./layout { Layout, PageTable }
 import ./scan_queue { Run, ScanQueue, is_pushed, is_removed }
 import ./space {
-  Placed, Ref, Space, WordCount, adds_words, field_has_one_owner, field_is_in_place, is_part_of,
-  is_target, link_is_target, no_link, no_words, object_is_in_place, objects_are_apart,
-  part_has_fewer_words, roots_are_in_place, stores_keep_valid, words_in,
+  Placed, Ref, Space, WordCount, adds_words, are_weak_links_of, has_weak_link, sets_weak_link,
+  ordinals_are_apart, field_has_one_owner, field_is_in_place, is_part_of, is_target, link_is_target,
+  no_link, no_words, object_is_in_place, objects_are_apart, part_has_fewer_words,
+  roots_are_in_place, stores_keep_valid, words_in,
 }
 import ./weak_links { WeakLinks }
 import ./write_log { Entry, Snapshot, WriteLog, is_logged, is_writable }
@@ -32,6 +33,7 @@ part proofs/pairs
 part proofs/runs
 part proofs/switching
 part proofs/tying
+part proofs/weak_links
 part proofs/work
 
 // How many runs ahead of the scan their fields are fetched from memory.
@@ -177,7 +179,11 @@ internal fn Copier.advance(
 
   @is_disturbed = proof_only(@is_disturbed or not identical(@seen, now))
   @seen = proof_only(now)
-  proof if can_go_on { writers_keep_sound((old self).work(), @seen) }
+  proof if can_go_on {
+    writers_keep_sound((old self).work(), @seen)
+    writers_keep_weak_links((old self).weak_work(), old @seen, @scanned, @seen)
+  }
+
   @known_pages.catch_up(originals.pages, budget)
   @tie_up(originals)
   var steps = 0
@@ -209,7 +215,13 @@ inline fn Copier.take_steps(edit self, originals: Space, edit log: WriteLog, bud
   var replayed = 0
   if log.size() >= @replay_at or @scanned == @replica.used {
     while replayed < budget and log.pop() is some(entry) {
-      invariant if is_on_track { @is_on_track(originals) and @seen.entries == log.entries }
+      invariant if is_on_track { @is_copying_from(originals) and @seen.entries == log.entries }
+      invariant every field: Int {
+        if is_logged(old log.entries, field) {
+          is_logged(log.entries, field) or has_write(@unapplied, field)
+        }
+      }
+
       invariant if is_on_track {
         every write in @unapplied { not is_logged(log.entries, write.entry.field) }
       }
@@ -225,33 +237,88 @@ inline fn Copier.take_steps(edit self, originals: Space, edit log: WriteLog, bud
 
   start = @scanned
   @scan(originals, budget - replayed)
+  proof if is_on_track {
+    unfold (old self).weak_work().is_right(old log.entries, start)
+  }
+
   if originals.anchor_count() > 0 { @copy_weak_links(originals, start) }
   replayed + @scanned - start
 }
 
 // Copies the weak links of the anchors that have just been replayed, or scanned since `start`.
 fn Copier.copy_weak_links(edit self, originals: Space, start: Size) {
+  spec is_on_track = (old self).is_copying_from(originals) and (old self).weak_work().is_sized()
+  claim if is_on_track {
+    @is_copying_from(originals) and (old self).weak_work().is_kept_in(@weak_work())
+  }
+
+  claim if is_on_track {
+    every anchor: u32 {
+      is_due = has_write(@unapplied, originals.anchor_cell(anchor))
+        or originals.anchors_within(start) <= anchor < originals.anchors_within(@scanned)
+      if is_due and anchor < originals.anchor_count() { @weak_work().has_copied(anchor) }
+    }
+  }
+
   for index in 0..@unapplied.size {
+    invariant if is_on_track {
+      @is_copying_from(originals) and (old self).weak_work().is_kept_in(@weak_work())
+    }
+
+    invariant if is_on_track {
+      every anchor: u32 {
+        if has_write(@unapplied[..index], originals.anchor_cell(anchor))
+            and anchor < originals.anchor_count() {
+          @weak_work().has_copied(anchor)
+        }
+      }
+    }
+
     anchor = originals.anchor_at(@unapplied[index].entry.field) else continue
     @copy_weak_link(originals, anchor)
   }
 
+  spec replayed = @weak_work()
   for anchor in originals.anchors_within(start)..originals.anchors_within(@scanned) {
+    invariant if is_on_track {
+      @is_copying_from(originals) and replayed.is_kept_in(@weak_work()) and every done: u32 {
+        if originals.anchors_within(start) <= done < anchor { @weak_work().has_copied(done) }
+      }
+    }
+
     @copy_weak_link(originals, u32(anchor))
   }
 }
 
 fn Copier.copy_weak_link(edit self, originals: Space, anchor: u32) {
-  target = originals.layout_at(originals.weak.targets[anchor])
+  spec is_on_track = (old self).is_copying_from(originals) and (old self).weak_work().is_sized()
+  claim if is_on_track {
+    @is_copying_from(originals)
+      and (old self).weak_work().is_kept_in(@weak_work())
+      and @weak_work().has_copied(anchor)
+  }
+
+  link = originals.weak.targets[anchor]
+  target = originals.layout_at(link)
+  proof if is_on_track {
+    weak_link_is_looked_up(@work(), anchor)
+    ordinals_are_apart(originals, link)
+  }
+
   @known_weak.set(anchor, target)
   @replica.set_weak_link(anchor, @forwarding.get(target.ordinal) else no_link)
+  proof if is_on_track {
+    forwarding_keeps_sound((old self).work(), 0, 0, @work())
+    copying_keeps_weak_links((old self).work(), old @known_weak, anchor, @weak_work())
+  }
 }
 
 simd fn Copier.scan(edit self, originals: Space, budget: Size) {
   claim 0 <= @scanned - old @scanned <= budget
   claim @loose_end_count() - (old self).loose_end_count() <= @scanned - old @scanned
-  spec is_on_track = (old self).is_on_track(originals)
-  claim if is_on_track { @is_on_track(originals) }
+  spec is_on_track = (old self).is_copying_from(originals)
+  claim if is_on_track { @is_copying_from(originals) }
+  claim identical(@weak_work(), (old self).weak_work())
 
   var left: Size = budget
   while left > 0 and @queue.waiting().first() is some(run) {
@@ -428,6 +495,7 @@ inline fn Copier.tie_up_by(edit self, layout_at: pure fn(u32) -> Layout?) {
         @work().holding(cell, span.end).is_sound()
           and @work().position() == @scanned
           and @has_no_garbage()
+          and @has_right_weak_links()
       }
 
       spec work = @work().holding(cell, span.end)
@@ -527,6 +595,9 @@ inline fn forward_found(
 inline fn Copier.reserve(edit self, original: Layout) -> u32 {
   spec work = (old self).work()
   claim if work.twins.lack(original) { work.reserves_at(original.offset, result, @work()) }
+  claim if work.twins.lack(original) and (old self).has_right_weak_links() {
+    @has_right_weak_links()
+  }
 
   place = @replica.place(original.shape)
   @forwarding.set(original.ordinal, place.offset)
@@ -540,6 +611,9 @@ inline fn Copier.reserve(edit self, original: Layout) -> u32 {
     replica_has_room(work.twins, original.offset)
     object_is_in_place(@replica, place.offset)
     unfold @replica.plan().is_valid()
+    if (old self).has_right_weak_links() {
+      finding_keeps_weak_links(work.twins, @known_weak, original, place, @work().twins)
+    }
   }
 
   place.offset
@@ -591,7 +665,7 @@ internal fn Copier.try_switch(
     scan_is_within_replica(@work())
     replica_is_no_larger(@work())
     prove @replica.room() >= originals.room()
-    if has_switched { finished_replica_matches(@work()) }
+    if has_switched { finished_replica_matches(@work(), @known_weak) }
   }
 
   @has_hidden_work = not has_switched

@@ -2,8 +2,8 @@
 import ./handles { Handle, HandleTable, NoHandle }
 import ./layout { Layout, Shape, class_count, size_of }
 import ./space {
-  Objects, Placed, Ref, Space, WordCount, field_has_one_owner, is_target, link_is_target, no_link,
-  object_is_in_place, stores_keep_valid,
+  Objects, Placed, Ref, Space, WordCount, are_weak_links_of, sets_weak_link, field_has_one_owner,
+  is_target, link_is_target, no_link, object_is_in_place, stores_keep_valid,
 }
 import ./write_log { Entry, Snapshot, WriteLog, is_logged, leads_on }
 
@@ -50,6 +50,7 @@ internal fn Editor.start_logging(edit self) {
   @is_logging = true
   @serial += 1
   @at_start = proof_only(@now())
+  proof if (old self).is_in_order() { space.roots_are_in_place(@originals) }
 }
 
 internal fn Editor.stop_logging(edit self) { @is_logging = false }
@@ -169,6 +170,7 @@ pub fn Editor.set_root(edit self, index: Int, target: Ref?) {
   }
 
   claim writes_only(old self, self, old @originals.roots_offset + index)
+  claim index < @originals.root_count()
 
   proof if @is_in_order() { space.roots_are_in_place(@originals) }
   @originals.check_root(index)
@@ -230,19 +232,49 @@ pub inline fn Editor.set_number(edit self, object: Ref, index: Int, value: Int) 
 
 // Takes a handle that keeps the object alive, as a root does.
 pub fn Editor.new_strong_handle(edit self, object: Ref) -> Handle fails NoHandle {
+  claim fails == ((old self).free_handles() == 0)
+  claim if fails { identical(self, old self) } else { is_new_handle(old self, self, result) }
+  claim @is_all_live == old @is_all_live
+  claim if (old self).is_in_order() and (old self).knows(object) {
+    changes_only_anchors(old self, self)
+      and (fails or (@target(result) == object and not @handles.slot_of(result).is_weak))
+  }
+
   link = @originals.offset_of(object)
-  handle = @handles.add(shared: none)
-  @set_anchor(@handles.anchor_of(handle), strong: link, weak: no_link)
+  handle = @handles.add(is_weak: false, shared: none)
+  @set_anchor(@handles.slot_of(handle).anchor, strong: link, weak: no_link)
+  proof if (old self).is_in_order() and (old self).knows(object) {
+    object_is_in_place(old @originals, link)
+  }
+
   handle
 }
 
 // Takes a handle that keeps nothing alive. It's cleared by the switch that drops the object.
 pub fn Editor.new_weak_handle(edit self, object: Ref) -> Handle fails NoHandle {
+  claim fails == ((old self).free_handles() == 0)
+  claim if fails { identical(self, old self) } else { is_new_handle(old self, self, result) }
+  claim @is_all_live == old @is_all_live
+  claim if (old self).is_in_order() and (old self).knows(object) {
+    changes_only_anchors(old self, self) and (fails or @target(result) == object)
+  }
+
+  // It makes no link that the copier follows.
+  claim every cell, link in @originals.cells {
+    link == no_link or link == (old @originals.cells)[cell]
+  }
+
   layout = @originals.layout_of(object)
   shared = @originals.weak.anchor_of(layout)
-  handle = @handles.add(shared)
+  proof if @is_in_order() and @knows(object) {
+    object_is_in_place(@originals, @originals.offset_of(object))
+    unfold are_weak_links_of(@originals.weak, @originals.objects)
+    prove shared is not none or can_link_weakly(@originals, layout.offset)
+  }
+
+  handle = @handles.add(is_weak: true, shared)
   if shared is none {
-    @set_anchor(@handles.anchor_of(handle), strong: no_link, weak: layout.offset)
+    @set_anchor(@handles.slot_of(handle).anchor, strong: no_link, weak: layout.offset)
   }
 
   handle
@@ -250,17 +282,37 @@ pub fn Editor.new_weak_handle(edit self, object: Ref) -> Handle fails NoHandle {
 
 // Frees a handle's place for another. Reading or releasing it after this is a panic.
 pub fn Editor.release(edit self, handle: Handle) {
+  claim (old @handles).find(handle) is not none and @handles.find(handle) is none
+  claim @free_handles() == (old self).free_handles() + 1
+  claim every other: Handle { other == handle or keeps_handle(old self, self, other) }
+  claim @is_all_live == (old @is_all_live and (old @handles).slot_of(handle).is_weak)
+  claim if (old self).is_in_order() { changes_only_anchors(old self, self) }
+
+  if not @handles.slot_of(handle).is_weak { @is_all_live = false }
   anchor = @handles.remove(handle) else return
-  if @originals.cells[@originals.anchor_cell(anchor)] != no_link { @is_all_live = false }
   @set_anchor(anchor, strong: no_link, weak: no_link)
 }
 
 // One entry in the log stands for both of an anchor's links.
 fn Editor.set_anchor(edit self, anchor: u32, strong: u32, weak: u32) {
-  cell = @originals.anchor_cell(anchor)
-  @note_write(@originals.layout_at(@originals.roots_offset), cell)
+  spec is_proper = (old self).is_in_order()
+    and is_target(old @originals.objects, strong)
+    and can_link_weakly(old @originals, weak)
+  claim if is_proper {
+    (old self).goes_on_as(self) and @originals.weak.targets[anchor] == weak
+  }
+
+  (cell, roots) = (@originals.anchor_cell(anchor), @originals.layout_at(@originals.roots_offset))
+  @note_write(roots, cell)
   @originals.cells[cell] = strong
+  spec stored = self
   @originals.set_weak_link(anchor, weak)
+  proof if is_proper {
+    space.roots_are_in_place(old @originals)
+    if @is_logging { roots_are_not_new(old self) }
+    write_keeps_order(old self, stored, roots, cell, strong)
+    weak_link_keeps_order(stored, self, anchor, weak)
+  }
 }
 
 // The write barrier. Every write to an existing object comes through here first.
@@ -296,4 +348,28 @@ spec fn writes_only(before: Editor, after: Editor, field: Int) -> Bool {
 // The objects that were there are as they were.
 spec fn makes_only(before: Editor, after: Editor) -> Bool {
   before.goes_on_as(after) and before.originals.is_kept_in(after.originals)
+}
+
+// The handle leads where it did, or else it wasn't in use and still isn't.
+internal spec fn keeps_handle(before: Editor, after: Editor, handle: Handle) -> Bool {
+  after.handles.find(handle) == before.handles.find(handle)
+    and if before.handles.find(handle) is some(slot) {
+      after.originals.base == before.originals.base
+        and after.originals.link_of(slot) == before.originals.link_of(slot)
+    }
+}
+
+// The handle is unlike any earlier one, and the others are as they were.
+spec fn is_new_handle(before: Editor, after: Editor, handle: Handle) -> Bool {
+  before.handles.last_serial < handle.serial <= after.handles.last_serial
+    and after.free_handles() == before.free_handles() - 1
+    and every other: Handle { other == handle or keeps_handle(before, after, other) }
+}
+
+// Every root, and every field of an object, is as it was.
+spec fn changes_only_anchors(before: Editor, after: Editor) -> Bool {
+  before.goes_on_as(after) and every field: Int {
+    before.originals.anchor_cell(0) <= field < before.originals.cells.size
+      or after.originals.value(field) == before.originals.value(field)
+  }
 }

@@ -4,7 +4,7 @@
 
 // Refers to an object across switches, until it's released. Use it only with the heap that it came
 // from.
-pub type Handle { slot: u32, serial: Int }
+pub type Handle { slot: u32, internal readonly serial: Int where it > unused }
 
 Handle is Equal
 
@@ -19,7 +19,7 @@ NoHandle is Shown {
 const unused = 0
 
 // A slot has the serial of the handle that's in it, so an older one is told apart.
-data Slot { serial: Int = unused, anchor: u32 = 0 }
+internal data Slot { serial: Int = unused, anchor: u32 = 0, is_weak: Bool = false }
 
 // There are as many anchors as slots, so one is free whenever a slot is.
 internal type HandleTable {
@@ -28,10 +28,26 @@ internal type HandleTable {
   // How many handles have each anchor.
   sharers: List<u32>,
   free_anchors: List<u32>,
-  last_serial: Int = unused,
+  internal readonly last_serial: Int = unused,
+}
+  claim @sharers.size == @slots.size
+  claim every slot in @slots { slot.serial <= @last_serial and slot.anchor < @slots.size }
+  claim @last_serial >= unused
+  claim are_distinct(@free_slots) and are_distinct(@free_anchors)
+  claim every index in @free_slots { @slots.get(index) is some(slot) and slot.serial == unused }
+  claim every anchor in @free_anchors { @sharers.get(anchor) == 0 }
+  claim @free_slots.size == @slots.count(slot => slot.serial == unused)
+  claim every anchor, count in @sharers {
+    count == @slots.count(slot => slot.serial != unused and slot.anchor == anchor)
+  }
+
+spec fn are_distinct(indexes: [u32]) -> Bool {
+  every i in 0..indexes.size, j in 0..i { indexes[i] != indexes[j] }
 }
 
 internal fn HandleTable.new(handle_count: Size) -> HandleTable {
+  claim result.free_count() == handle_count and result.limit() == handle_count
+
   all = List.filled_by(handle_count, index => u32(handle_count - 1 - index))
   HandleTable {
     slots: List.filled(handle_count, Slot {}),
@@ -41,26 +57,66 @@ internal fn HandleTable.new(handle_count: Size) -> HandleTable {
   }
 }
 
+internal fn HandleTable.limit(self) -> Size { @slots.size }
+
 internal fn HandleTable.free_count(self) -> Size { @free_slots.size }
 
-internal inline fn HandleTable.anchor_of(self, handle: Handle) -> u32 {
-  if @slots.get(handle.slot) is some(slot) and slot.serial == handle.serial { return slot.anchor }
-  panic("this handle has been released, or is from another heap")
+// Returns none if the handle has been released.
+internal inline fn HandleTable.find(self, handle: Handle) -> Slot? {
+  slot = try @slots.get(handle.slot)
+  if slot.serial == handle.serial { slot } else { none }
+}
+
+internal inline fn HandleTable.slot_of(self, handle: Handle) -> Slot {
+  @find(handle) else panic("this handle has been released, or is from another heap")
+}
+
+// Whether any handle has this anchor.
+internal spec fn HandleTable.uses_anchor(self, anchor: u32) -> Bool {
+  any handle: Handle { @find(handle) is some(slot) and slot.anchor == anchor }
 }
 
 // The handle gets an anchor of its own, unless it's given one that's in use.
-internal fn HandleTable.add(edit self, shared: u32?) -> Handle fails NoHandle {
-  slot = @free_slots.pop() else fail NoHandle { limit: @slots.size }
+internal fn HandleTable.add(edit self, is_weak: Bool, shared: u32?) -> Handle fails NoHandle {
+  require shared is not some(used) or @sharers[used] > 0
+  claim fails == ((old self).free_count() == 0) and @limit() == (old self).limit()
+  claim if fails NoHandle(refusal) { refusal.limit == @limit() and identical(self, old self) }
+  claim if succeeds {
+    @free_count() == (old self).free_count() - 1
+      and result.serial == @last_serial
+      and @last_serial > old @last_serial
+      and (old self).find(result) is none
+      and every other: Handle { other == result or @find(other) == (old self).find(other) }
+  }
+
+  claim if succeeds {
+    @find(result) is some(slot)
+      and slot.is_weak == is_weak
+      and if shared is some(anchor) {
+        slot.anchor == anchor
+      } else {
+        not (old self).uses_anchor(slot.anchor)
+      }
+  }
+
+  slot = @free_slots.pop() else fail NoHandle { limit: @limit() }
   anchor = shared else @free_anchors.pop() else panic("an anchor is free whenever a slot is")
   @sharers[anchor] += 1
   @last_serial += 1
-  @slots[slot] = Slot { serial: @last_serial, anchor }
+  @slots[slot] = Slot { serial: @last_serial, anchor, is_weak }
   Handle { slot, serial: @last_serial }
 }
 
 // Returns the handle's anchor, if no other has it.
 internal fn HandleTable.remove(edit self, handle: Handle) -> u32? {
-  anchor = @anchor_of(handle)
+  claim (old self).find(handle) is not none and @find(handle) is none
+  claim @free_count() == (old self).free_count() + 1 and @limit() == (old self).limit()
+  claim every other: Handle { other == handle or @find(other) == (old self).find(other) }
+  claim if result is some(anchor) {
+    anchor == (old self).slot_of(handle).anchor and not @uses_anchor(anchor)
+  }
+
+  anchor = @slot_of(handle).anchor
   @slots[handle.slot] = Slot {}
   @free_slots.push(handle.slot)
   @sharers[anchor] -= 1

@@ -1,7 +1,8 @@
 // Rules about several calls, each stated on a function that makes them.
-import ./copier { Copier, Pairs, is_compact, is_replica_of }
-import ./editor { Editor }
+import ./copier { Copier, Pairs, is_compact, is_reachable, is_replica_of }
+import ./editor { Editor, keeps_handle }
 import ./forwarding { Forwarding }
+import ./handles { Handle }
 import ./layout { Shape, size_of }
 import ./mapping { Mapped }
 import ./options { Options }
@@ -75,18 +76,31 @@ pub unique type Turns {
   } else {
     @copier.is_ready_for(@editor.originals) and @editor.log.size() == 0 and not @editor.is_logging
   }
+  // Making or writing an object moves no handle. A program is never given a Ref to the roots.
+  claim every pub method except [new_strong_handle, new_weak_handle, release, pause, set_link] {
+    keeps_handles(old @editor, @editor)
+  }
+
+spec fn keeps_handles(before: Editor, after: Editor) -> Bool {
+  every handle: Handle { keeps_handle(before, after, handle) }
+}
 
 // Whether the later space's addresses begin where the earlier one's have ended.
 spec fn comes_after(earlier: Space, later: Space) -> Bool {
   later.base >= earlier.base + earlier.cells.size
 }
 
-pub fn Turns.new(capacity: WordCount, root_count: WordCount, replay_at: Size) -> Turns {
-  require size_of(root_count, 0) <= capacity
+pub fn Turns.new(
+  capacity: WordCount,
+  root_count: WordCount,
+  handle_count: WordCount,
+  replay_at: Size,
+) -> Turns {
+  require size_of(root_count + handle_count, 0) <= capacity
 
   Turns {
-    editor: Editor.new(Space.new(capacity, root_count)),
-    copier: Copier.new(capacity, 0, replay_at),
+    editor: Editor.new(Space.new(capacity, root_count, handle_count)),
+    copier: Copier.new(capacity, handle_count, replay_at),
   }
 }
 
@@ -134,8 +148,15 @@ pub fn Turns.set_root(edit self, index: Int, target: Ref?) {
 pub fn Turns.set_link(edit self, object: Ref, index: Int, target: Ref?) {
   require @editor.is_logging == @is_collecting
   proved require @editor.knows(object) and @editor.knows(target)
+  claim object == old @editor.originals.roots() or keeps_handles(old @editor, @editor)
 
   @editor.set_link(object, index, target)
+  proof {
+    spec originals = old @editor.originals
+    object_is_in_place(originals, originals.offset_of(object))
+    space.roots_are_in_place(originals)
+    space.objects_are_apart(originals.plan(), originals.offset_of(object), originals.roots_offset)
+  }
 }
 
 pub fn Turns.set_number(edit self, object: Ref, index: Int, value: Int) {
@@ -143,6 +164,26 @@ pub fn Turns.set_number(edit self, object: Ref, index: Int, value: Int) {
   proved require @editor.knows(object)
 
   @editor.set_number(object, index, value)
+}
+
+pub fn Turns.new_strong_handle(edit self, object: Ref) -> Handle {
+  require @editor.is_logging == @is_collecting
+  proved require @editor.knows(object)
+
+  @editor.new_strong_handle(object)
+}
+
+pub fn Turns.new_weak_handle(edit self, object: Ref) -> Handle {
+  require @editor.is_logging == @is_collecting
+  proved require @editor.knows(object)
+
+  @editor.new_weak_handle(object)
+}
+
+pub fn Turns.release(edit self, handle: Handle) {
+  require @editor.is_logging == @is_collecting
+
+  @editor.release(handle)
 }
 
 pub fn Turns.map_ahead(edit self, edit mapped: Mapped) {
@@ -178,6 +219,8 @@ pub fn Turns.pause(edit self, budget: Size) {
       and comes_after(old @editor.originals, @editor.originals)
   }
 
+  claim identical(@editor.handles, old @editor.handles)
+
   // A forced pause always switches, and one with no change before it frees all of the garbage.
   claim if budget > old @editor.log.size() + old @editor.originals.used { not @is_collecting }
   claim @is_collecting
@@ -202,6 +245,48 @@ pub proof fn roots_are_kept(before: Editor, after: Editor, pairs: Pairs, index: 
   claim pairs.are_twins(old_space, new_space, before.root(index), after.root(index))
 
   copier.link_matches(old_space, new_space, pairs, old_space.roots_offset, index)
+}
+
+// So does each handle, unless it's weak and its object has no twin. Then it's cleared, and stays
+// so.
+pub proof fn handles_are_kept(before: Editor, after: Editor, pairs: Pairs, handle: Handle) {
+  spec (old_space, new_space) = (before.originals, after.originals)
+
+  require before.is_in_order(), is_replica_of(old_space, new_space, pairs)
+  require identical(after.handles, before.handles), before.handles.find(handle) is not none
+
+  claim before.target(handle) returns _ and after.target(handle) returns _
+  claim pairs.are_twins(old_space, new_space, before.target(handle), after.target(handle))
+    or (before.handles.slot_of(handle).is_weak
+      and after.target(handle) is none
+      and before.target(handle) is some(object)
+      and pairs.forward(object.address - old_space.base) is none)
+
+  copier.anchor_matches(old_space, new_space, pairs, before.handles.slot_of(handle).anchor)
+}
+
+// A switch only clears a weak handle if no root and no strong handle leads to its object.
+pub proof fn live_objects_keep_their_handles(
+  before: Editor,
+  after: Editor,
+  pairs: Pairs,
+  handle: Handle,
+) {
+  spec (old_space, new_space) = (before.originals, after.originals)
+
+  require before.is_in_order(), is_replica_of(old_space, new_space, pairs)
+  require identical(after.handles, before.handles), before.handles.find(handle) is not none
+
+  claim if before.target(handle) is some(object)
+      and is_reachable(old_space, old_space.offset_of(object)) {
+    after.target(handle) is not none
+  }
+
+  handles_are_kept(before, after, pairs, handle)
+  if before.target(handle) is some(object)
+      and is_reachable(old_space, u32(object.address - old_space.base)) {
+    copier.reachable_has_twin(old_space, new_space, pairs, u32(object.address - old_space.base))
+  }
 }
 
 // So does each link of a twin, and so everything that can be reached has one.

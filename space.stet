@@ -15,7 +15,7 @@
 //
 // A space has no forwarding information, which is the copier's alone.
 
-import ./handles { Handle, HandleTable }
+import ./handles { Handle, HandleTable, Slot }
 import ./layout { Layout, PageTable, Shape, size_of, small_limit, small_shape_count }
 import ./weak_links { WeakLinks }
 
@@ -73,6 +73,7 @@ internal fn Space.new(
 ) -> Space {
   require size_of(root_count + anchor_count, 0) <= capacity
   claim result.is_whole() and result.capacity == capacity
+  claim (result.root_count(), result.anchor_count()) == (root_count, anchor_count)
 
   var space = Space.without_roots(capacity, anchor_count)
   _ = space.restart(root_count + anchor_count)
@@ -83,6 +84,7 @@ internal fn Space.new(
 internal fn Space.without_roots(capacity: WordCount, anchor_count: WordCount = 0) -> Space {
   claim result.plan().is_sized() and result.capacity == capacity
   claim result.cells.all(cell => cell == no_link)
+  claim result.anchor_count() == anchor_count and result.weak.targets.all(link => link == no_link)
 
   page_bits = u32((capacity.bit_width() - 8).clamp(6, 12))
 
@@ -165,6 +167,11 @@ internal inline fn Space.check_root(self, index: Int) {
 internal fn Space.anchor_cell(self, anchor: u32) -> Int { @cells.size - @anchor_count() + anchor }
 
 internal fn Space.set_weak_link(edit self, anchor: u32, link: u32) {
+  claim if (old self).is_valid() and is_target(@objects, link) {
+    sets_weak_link(old @weak, @weak, @objects, anchor, link)
+  }
+
+  proof if @is_valid() and is_target(@objects, link) { ordinals_are_apart(self, link) }
   @weak.set(anchor, @layout_at(link))
 }
 
@@ -344,8 +351,12 @@ pub inline fn Objects.root(self, index: Int) -> Ref? uses nothing {
 // handle has been released.
 pub inline fn Objects.target(self, handle: Handle) -> Ref? uses nothing {
   space = @space()
-  anchor = @handle_table().anchor_of(handle)
-  space.link_at(space.anchor_cell(anchor)) else space.follow(space.weak.targets[anchor])
+  Slot { anchor, is_weak, .. } = @handle_table().slot_of(handle)
+  if is_weak {
+    space.follow(space.weak.targets[anchor])
+  } else {
+    space.link_at(space.anchor_cell(anchor))
+  }
 }
 
 // Returns how many more handles can be taken.

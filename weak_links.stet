@@ -9,7 +9,7 @@ internal type WeakLinks {
   internal readonly targets: List<u32>,
   // Each object's anchor, by its ordinal. Clearing this would be a long pause, so it's never done,
   // and an entry only counts if that anchor leads back to the object.
-  anchors: List<u32>,
+  internal readonly anchors: List<u32>,
 }
 
 // The system only maps what's used.

@@ -2,7 +2,7 @@
 part of copier
 
 // Whether these offsets include the roots', and every one that a link of theirs leads to.
-spec fn is_closed(originals: Space, offsets: Set<u32>) -> Bool {
+spec fn is_closed(originals: Space, offsets: SpecSet<u32>) -> Bool {
   offsets.has(originals.roots_offset) and every from: u32, cell: Int {
     if offsets.has(from) and originals.owns(from, cell) and 0 <= cell < originals.cells.size {
       offsets.has(originals.cells[cell])
@@ -13,7 +13,7 @@ spec fn is_closed(originals: Space, offsets: Set<u32>) -> Bool {
 internal spec fn is_reachable(originals: Space, offset: u32) -> Bool {
   opaque
 
-  every offsets: Set<u32> {
+  every offsets: SpecSet<u32> {
     if is_closed(originals, offsets) { offsets.has(offset) }
   }
 }
@@ -74,4 +74,24 @@ internal spec fn is_compact(originals: Space, replica: Space, pairs: Pairs) -> B
   is_part_of(pairs.found, originals.objects)
     and pairs.are_reachable(originals)
     and replica.used == words_in(pairs.found)
+}
+
+// The other way round, a finished replica lacks nothing that can be reached.
+internal proof fn reachable_has_twin(before: Space, after: Space, pairs: Pairs, offset: u32) {
+  require is_replica_of(before, after, pairs), is_reachable(before, offset)
+  claim pairs.forward(offset) is not none
+
+  spec kept = SpecSet.of(pairs.moved.keys()).with_key(no_link)
+  prove every from: u32, cell: Int {
+    if kept.has(from) and before.owns(from, cell) and 0 <= cell < before.cells.size {
+      kept.has(before.cells[cell])
+    }
+  } by {
+    field_is_in_place(before, from, cell)
+    ordinals_are_apart(before, no_link)
+    link_matches(before, after, pairs, from, cell - from)
+  }
+
+  prove is_closed(before, kept)
+  unfold is_reachable(before, offset)
 }

@@ -11,6 +11,7 @@ internal spec fn Copier.is_ready_for(self, originals: Space) -> Bool {
     and @replica.cells.size == originals.cells.size
     and @replica.capacity == originals.capacity
     and @replica.pages.bits == originals.pages.bits
+    and @replica.anchor_count() == originals.anchor_count()
     and @known_pages.bits == originals.pages.bits
 }
 
@@ -24,7 +25,7 @@ internal spec fn is_replica_of(originals: Space, replica: Space, pairs: Pairs) -
   opaque
 
   twins = Twins { originals, replica, pairs }
-  twins.are_paired() and every to: u32, field: Int {
+  twins.are_paired() and twins.have_same_weak_links() and every to: u32, field: Int {
     if replica.owns(to, field) { twins.match_at(to, field) }
   }
 }
@@ -89,17 +90,19 @@ proof fn replica_is_no_larger(work: Work) {
   part_has_fewer_words(work.twins.originals, work.twins.pairs.found)
 }
 
-proof fn finished_replica_matches(work: Work) {
+proof fn finished_replica_matches(work: Work, known: WeakLinks) {
   spec twins = work.twins
 
   require work.is_sound(), work.position() == twins.replica.used
   require work.entries.is_empty(), work.spans.is_empty(), work.writes.is_empty()
+  require twins.weak_work(known).is_right(work.entries, twins.replica.used)
 
   claim is_replica_of(twins.originals, twins.replica, twins.pairs) and twins.replica.is_whole()
   claim work.runs.is_empty() and work.words_done == 0 and twins.originals.plan().is_sized()
   claim twins.are_paired()
 
   scan_is_within_replica(work)
+  finished_weak_links_match(work, known)
   prove every to: u32, field: Int {
     if twins.replica.owns(to, field) { twins.match_at(to, field) }
   } by {

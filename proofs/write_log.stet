@@ -18,12 +18,17 @@ internal spec fn Snapshot.is_in_order(self) -> Bool {
   @originals.is_whole() and every entry in @entries { is_writable(@originals, entry) }
 }
 
-// No object has moved, no entry has left the log, and each field that has changed is in it.
+// No object has moved, no entry has left the log, and each field that has changed is in it. So
+// is each anchor whose weak link has.
 internal spec fn Snapshot.leads_to(self, later: Snapshot) -> Bool {
   opaque
 
   @originals.grows_into(later.originals)
     and @entries.is_prefix_of(later.entries)
+    and (every anchor: u32 {
+      is_logged(later.entries, @originals.anchor_cell(anchor))
+        or later.originals.weak.targets.get(anchor) == @originals.weak.targets.get(anchor)
+    })
     and every offset: u32, field: Int {
       if @originals.owns(offset, field) {
         is_logged(later.entries, field) or later.originals.value(field) == @originals.value(field)
