@@ -50,7 +50,6 @@ internal fn Editor.start_logging(edit self) {
   @is_logging = true
   @serial += 1
   @at_start = proof_only(@now())
-  proof if (old self).is_in_order() { space.roots_are_in_place(@originals) }
 }
 
 internal fn Editor.stop_logging(edit self) { @is_logging = false }
@@ -175,9 +174,6 @@ pub fn Editor.set_root(edit self, index: Int, target: Ref?) {
   proof if @is_in_order() { space.roots_are_in_place(@originals) }
   @originals.check_root(index)
   @set_link(@originals.roots(), index, target)
-  proof if (old self).is_in_order() and (old self).knows(target) {
-    space.roots_are_in_place(@originals)
-  }
 }
 
 // Panics if the object is immutable, or has no such link.

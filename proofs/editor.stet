@@ -172,8 +172,6 @@ proof fn roots_are_not_new(editor: Editor) {
   claim not editor.is_new(editor.originals.layout_at(editor.originals.roots_offset))
 
   space.roots_are_in_place(editor.originals)
-  unfold editor.at_start.leads_to(editor.now())
-  unfold are_newer(editor.first_made, editor.serial, editor.at_start.originals.objects)
 }
 
 // Whether an anchor can be given this weak link, since no other leads to the same object.

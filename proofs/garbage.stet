@@ -91,7 +91,4 @@ internal proof fn reachable_has_twin(before: Space, after: Space, pairs: Pairs, 
     ordinals_are_apart(before, no_link)
     link_matches(before, after, pairs, from, cell - from)
   }
-
-  prove is_closed(before, kept)
-  unfold is_reachable(before, offset)
 }

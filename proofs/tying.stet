@@ -42,10 +42,6 @@ proof fn forwarding_keeps_sound(work: Work, start: Int, end: Int, later: Work) {
   claim later.is_sound() and later.position() == work.position()
 
   replica = work.twins.replica
-  prove every cell in 0..replica.cells.size {
-    later.twins.replica.value(cell) == replica.value(cell) or replica.is_in_use(cell)
-  }
-
   stores_keep_valid(replica, later.twins.replica)
   prove every to: u32, field: Int {
     if later.twins.replica.owns(to, field) { later.is_right(to, field) }

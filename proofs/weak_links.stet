@@ -58,14 +58,6 @@ proof fn writers_keep_weak_links(work: WeakWork, seen: Snapshot, scanned: Size, 
 
   spec later = WeakWork { ..work, originals: now.originals }
   claim later.is_right(now.entries, scanned)
-
-  unfold seen.leads_to(now)
-  unfold work.is_right(seen.entries, scanned)
-  prove every anchor: u32 {
-    if work.has_copied(anchor) and not is_logged(now.entries, work.originals.anchor_cell(anchor)) {
-      later.has_copied(anchor)
-    }
-  }
 }
 
 proof fn weak_link_is_looked_up(work: Work, anchor: u32) {
@@ -80,7 +72,6 @@ proof fn weak_link_is_looked_up(work: Work, anchor: u32) {
   claim is_target(originals.objects, link) and originals.is_whole() and work.twins.are_paired()
 
   unfold work.is_sound()
-  unfold are_weak_links_of(originals.weak, originals.objects)
   ordinals_are_apart(originals, link)
   space_reads_layouts(originals, link)
   link_is_looked_up(work, link, originals.layout_at(link))
@@ -119,7 +110,6 @@ proof fn copying_keeps_weak_links(work: Work, known: WeakLinks, anchor: u32, lat
   prove every other: u32 {
     if before.has_copied(other) { later.has_copied(other) }
   } by {
-    unfold before.has_copied(other)
     has_twin(work.twins, originals.weak.targets[other])
   }
 }
@@ -147,11 +137,6 @@ proof fn finding_keeps_weak_links(
   claim twins.weak_work(known).is_kept_in(later.weak_work(known))
 
   object_is_in_place(twins.originals, original.offset)
-  prove every anchor: u32 {
-    if twins.weak_work(known).has_copied(anchor) { later.weak_work(known).has_copied(anchor) }
-  } by {
-    unfold twins.weak_work(known).has_copied(anchor)
-  }
 }
 
 // A weak link leads to its object's twin, and is cleared just if there's none.
@@ -172,10 +157,7 @@ proof fn finished_weak_links_match(work: Work, known: WeakLinks) {
   claim work.twins.have_same_weak_links() and are_weak_links_of(replica.weak, replica.objects)
   claim replica.root_count() >= 0
 
-  unfold work.is_sound()
-  roots_are_in_place(replica)
   object_is_in_place(replica, replica.roots_offset)
-  prove originals.anchors_within(replica.used) == originals.anchor_count()
   prove every anchor: u32 {
     anchor >= originals.anchor_count() or weak_work.has_copied(anchor)
   }
@@ -194,8 +176,6 @@ internal proof fn anchor_matches(before: Space, after: Space, pairs: Pairs, anch
   claim weak == no_link or pairs.forward(weak) != no_link
 
   unfold is_replica_of(before, after, pairs)
-  roots_are_twins(before, after, pairs)
   link_matches(before, after, pairs, before.roots_offset, cell - before.roots_offset)
-  has_twin(Twins { originals: before, replica: after, pairs }, weak)
   ordinals_are_apart(after, no_link)
 }
