@@ -35,6 +35,7 @@ None.
 - The roots and the handles take `size_of(root_count + handle_count, 0)` words of the capacity, and each collection takes a step for each of those words.
 - If nothing leads to an object when a collection starts, that collection drops it, unless a change in between makes a root, a link or a strong handle lead to it. Reading it, setting its numbers or taking weak handles doesn't save it.
 - During a collection, taking or releasing a handle is logged like setting a root, and counts in `logged_writes`. For an object's weak handles, that's only the first to be taken and the last to be released.
+- `target` gives an optional for both kinds of handle, and it's never none for a strong one.
 - While there's anything to scan, the log isn't replayed until it has 64 entries, or a sixteenth of the budget if that's fewer.
 - Until its first collection, a heap maps five thirds of what it holds, in both spaces. Anything more is mapped when it's first used.
 - Addresses are never reused, so a heap panics when 2^64 of them are gone. That takes over six billion switches at the largest capacity, and more at a smaller one.

@@ -33,6 +33,7 @@ internal type HandleTable {
   claim @sharers.size == @slots.size
   claim every slot in @slots { slot.serial <= @last_serial and slot.anchor < @slots.size }
   claim @last_serial >= unused
+  claim every method { @last_serial >= old @last_serial }
   claim are_distinct(@free_slots) and are_distinct(@free_anchors)
   claim every index in @free_slots { @slots.get(index) is some(slot) and slot.serial == unused }
   claim every anchor in @free_anchors { @sharers.get(anchor) == 0 }
