@@ -15,6 +15,8 @@ None.
 9. A handle gives me the very object that I took it for, and all that it leads to, field for field. Or else it's weak and gives none, and at some switch nothing led to that object.
 10. No number of handles makes a switch pause me for more than my budget, unless memory has run out.
 11. What only weak handles lead to never makes memory run out.
+12. A handle that `cleared_handle` gives me is weak, is in use, and reads as none.
+13. `cleared_handle` only gives me none if no handle is like that.
 
 ## Other rules
 - A change counts as growing the log if it adds an entry, and leaves the log longer than the budget and no shorter than the last change did. A shorter log counts as longer than the budget if more entries than that have been added since the copier last scanned a word or caught up. Once more than `patience` have, each change takes two steps for each entry that it adds, until the switch.
@@ -35,6 +37,7 @@ None.
 - The roots and the handles take `size_of(root_count + handle_count, 0)` words of the capacity, and each collection takes a step for each of those words.
 - If nothing leads to an object when a collection starts, that collection drops it, unless a change in between makes a root, a link or a strong handle lead to it. Reading it, setting its numbers or taking weak handles doesn't save it.
 - During a collection, taking or releasing a handle is logged like setting a root, and counts in `logged_writes`. For an object's weak handles, that's only the first to be taken and the last to be released.
+- `cleared_handle` takes constant time, and may give any of the cleared handles. It gives the same one until there's a release or a switch, even if handles are taken in between. Any release or switch may change which.
 - `target` gives an optional for both kinds of handle, and it's never none for a strong one.
 - While there's anything to scan, the log isn't replayed until it has 64 entries, or a sixteenth of the budget if that's fewer.
 - Until its first collection, a heap maps five thirds of what it holds, in both spaces. Anything more is mapped when it's first used.
