@@ -302,7 +302,7 @@ fn Editor.set_anchor(edit self, anchor: u32, strong: u32, weak: u32) {
   @note_write(roots, cell)
   @originals.cells[cell] = strong
   spec stored = self
-  @originals.set_weak_link(anchor, weak)
+  @originals.set_weak_link(anchor, weak, is_held: weak != no_link)
   proof if is_proper {
     space.roots_are_in_place(old @originals)
     if @is_logging { roots_are_not_new(old self) }

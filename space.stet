@@ -166,13 +166,15 @@ internal inline fn Space.check_root(self, index: Int) {
 
 internal fn Space.anchor_cell(self, anchor: u32) -> Int { @cells.size - @anchor_count() + anchor }
 
-internal fn Space.set_weak_link(edit self, anchor: u32, link: u32) {
+// If the anchor has weak handles and the link leads nowhere, those count as cleared.
+internal fn Space.set_weak_link(edit self, anchor: u32, link: u32, is_held: Bool) {
   claim if (old self).is_valid() and is_target(@objects, link) {
     sets_weak_link(old @weak, @weak, @objects, anchor, link)
   }
 
   proof if @is_valid() and is_target(@objects, link) { ordinals_are_apart(self, link) }
   @weak.set(anchor, @layout_at(link))
+  @weak.set_cleared(anchor, is_held and link == no_link)
 }
 
 // Returns the anchor that a field belongs to, if any.
@@ -357,6 +359,12 @@ pub inline fn Objects.target(self, handle: Handle) -> Ref? uses nothing {
   } else {
     space.link_at(space.anchor_cell(anchor))
   }
+}
+
+// Returns a weak handle that's been cleared and not yet released, or none if there's no such
+// handle. It takes constant time, and gives the same one until there's a release or a switch.
+pub fn Objects.cleared_handle(self) -> Handle? uses nothing {
+  @handle_table().newest_on(try @space().weak.cleared_anchor())
 }
 
 // Returns how many more handles can be taken.

@@ -2,6 +2,7 @@
 //
 // All of an object's weak handles share one anchor, which can be looked up from the object. So the
 // copier mends them all with one store, however late it finds that object.
+import ./anchor_set { AnchorSet }
 import ./layout { Layout }
 
 internal type WeakLinks {
@@ -10,20 +11,28 @@ internal type WeakLinks {
   // Each object's anchor, by its ordinal. Clearing this would be a long pause, so it's never done,
   // and an entry only counts if that anchor leads back to the object.
   internal readonly anchors: List<u32>,
+  // The anchors that have weak handles and no object. It's boxed to keep a space small, and is none
+  // if there are no anchors.
+  cleared: Box<AnchorSet>? = none,
 }
 
 // The system only maps what's used.
 internal fn WeakLinks.new(anchor_count: Size, ordinal_limit: Size) -> WeakLinks {
   if anchor_count == 0 { return WeakLinks.empty() }
-  WeakLinks { targets: List.filled(anchor_count, 0), anchors: List.filled(ordinal_limit, 0) }
+  WeakLinks {
+    targets: List.filled(anchor_count, 0),
+    anchors: List.filled(ordinal_limit, 0),
+    cleared: Box.of(AnchorSet.new(anchor_count)),
+  }
 }
 
 internal fn WeakLinks.empty() -> WeakLinks { WeakLinks { targets: [], anchors: [] } }
 
-// Has the system map all of it. Only call this while no link leads anywhere.
+// Has the system map all of it. Only call this while no anchor is in use.
 internal fn WeakLinks.touch_all(edit self) {
   @targets.fill(0)
   @anchors.fill(0)
+  if edit @cleared is some(cleared) { cleared.touch_all() }
 }
 
 internal inline fn WeakLinks.anchor_of(self, object: Layout) -> u32? {
@@ -35,4 +44,20 @@ internal inline fn WeakLinks.anchor_of(self, object: Layout) -> u32? {
 internal inline fn WeakLinks.set(edit self, anchor: u32, object: Layout) {
   @targets[anchor] = object.offset
   @anchors[object.ordinal] = anchor
+}
+
+internal inline fn WeakLinks.is_cleared(self, anchor: u32) -> Bool {
+  @cleared is some(cleared) and cleared.has(anchor)
+}
+
+// Whether an anchor has weak handles, cleared or not.
+internal inline fn WeakLinks.is_held(self, anchor: u32) -> Bool {
+  @targets.get(anchor) is some(link) and (link != 0 or @is_cleared(anchor))
+}
+
+internal fn WeakLinks.cleared_anchor(self) -> u32? { (try @cleared).pick() }
+
+internal inline fn WeakLinks.set_cleared(edit self, anchor: u32, is_cleared: Bool) {
+  edit cleared = @cleared else panic("there are anchors")
+  cleared.put(anchor, is_cleared)
 }
