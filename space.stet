@@ -173,8 +173,7 @@ internal fn Space.set_weak_link(edit self, anchor: u32, link: u32, is_held: Bool
   }
 
   proof if @is_valid() and is_target(@objects, link) { ordinals_are_apart(self, link) }
-  @weak.set(anchor, @layout_at(link))
-  @weak.set_cleared(anchor, is_held and link == no_link)
+  @weak.set(anchor, @layout_at(link), is_cleared: is_held and link == no_link)
 }
 
 // Returns the anchor that a field belongs to, if any.

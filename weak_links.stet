@@ -8,46 +8,56 @@ import ./layout { Layout }
 internal type WeakLinks {
   // Each anchor's object, by its offset. It's 0 if there's none.
   internal readonly targets: List<u32>,
+  // This is boxed to keep a space small, and is none if there are no anchors.
+  internal readonly index: Box<AnchorIndex>?,
+}
+
+// The ways to find an anchor.
+internal data AnchorIndex {
   // Each object's anchor, by its ordinal. Clearing this would be a long pause, so it's never done,
   // and an entry only counts if that anchor leads back to the object.
-  internal readonly anchors: List<u32>,
-  // The anchors that have weak handles and no object. It's boxed to keep a space small, and is none
-  // if there are no anchors.
-  cleared: Box<AnchorSet>? = none,
+  by_ordinal: List<u32>,
+  // The anchors that have weak handles and no object.
+  cleared: AnchorSet,
 }
 
 // The system only maps what's used.
 internal fn WeakLinks.new(anchor_count: Size, ordinal_limit: Size) -> WeakLinks {
   if anchor_count == 0 { return WeakLinks.empty() }
-  WeakLinks {
-    targets: List.filled(anchor_count, 0),
-    anchors: List.filled(ordinal_limit, 0),
-    cleared: Box.of(AnchorSet.new(anchor_count)),
+
+  index = AnchorIndex {
+    by_ordinal: List.filled(ordinal_limit, 0),
+    cleared: AnchorSet.new(anchor_count),
   }
+
+  WeakLinks { targets: List.filled(anchor_count, 0), index: Box.of(index) }
 }
 
-internal fn WeakLinks.empty() -> WeakLinks { WeakLinks { targets: [], anchors: [] } }
+internal fn WeakLinks.empty() -> WeakLinks { WeakLinks { targets: [], index: none } }
 
 // Has the system map all of it. Only call this while no anchor is in use.
 internal fn WeakLinks.touch_all(edit self) {
+  edit index = @index else return
   @targets.fill(0)
-  @anchors.fill(0)
-  if edit @cleared is some(cleared) { cleared.touch_all() }
+  index.by_ordinal.fill(0)
+  index.cleared.touch_all()
 }
 
 internal inline fn WeakLinks.anchor_of(self, object: Layout) -> u32? {
-  anchor = try @anchors.get(object.ordinal)
+  anchor = try (try @index).by_ordinal.get(object.ordinal)
   if @targets[anchor] == object.offset { anchor } else { none }
 }
 
 // A link to nowhere has a layout too, whose offset and ordinal are 0.
-internal inline fn WeakLinks.set(edit self, anchor: u32, object: Layout) {
+internal inline fn WeakLinks.set(edit self, anchor: u32, object: Layout, is_cleared: Bool = false) {
+  edit index = @index else panic("there are anchors")
   @targets[anchor] = object.offset
-  @anchors[object.ordinal] = anchor
+  index.by_ordinal[object.ordinal] = anchor
+  index.cleared.put(anchor, is_cleared)
 }
 
 internal inline fn WeakLinks.is_cleared(self, anchor: u32) -> Bool {
-  @cleared is some(cleared) and cleared.has(anchor)
+  @index is some(index) and index.cleared.has(anchor)
 }
 
 // Whether an anchor has weak handles, cleared or not.
@@ -55,9 +65,4 @@ internal inline fn WeakLinks.is_held(self, anchor: u32) -> Bool {
   @targets.get(anchor) is some(link) and (link != 0 or @is_cleared(anchor))
 }
 
-internal fn WeakLinks.cleared_anchor(self) -> u32? { (try @cleared).pick() }
-
-internal inline fn WeakLinks.set_cleared(edit self, anchor: u32, is_cleared: Bool) {
-  edit cleared = @cleared else panic("there are anchors")
-  cleared.put(anchor, is_cleared)
-}
+internal fn WeakLinks.cleared_anchor(self) -> u32? { (try @index).cleared.pick() }

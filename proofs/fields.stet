@@ -47,7 +47,9 @@ internal spec fn has_weak_link(
 ) -> Bool {
   weak.targets.get(anchor) == link
     and (link == no_link
-      or (objects.get(link) is some(object) and weak.anchors.get(object.layout.ordinal) == anchor))
+      or (objects.get(link) is some(object)
+        and weak.index is some(index)
+        and index.by_ordinal.get(object.layout.ordinal) == anchor))
 }
 
 // No weak link dangles, and no two lead to one object.
