@@ -104,6 +104,7 @@ test "the replica matches the model, however writes and batches interleave" (see
   rig.finish()
   model.note_switch(rig.editor)
   expect rig.editor.originals.used == 9 + handle_count + model.live_words()
+  model.drain(edit rig.editor)
 }
 
 // Begins to copy a chain of ten objects, which is 22 steps with the roots.

@@ -4,6 +4,7 @@ import random
 import runtime
 import sim
 import tasks
+import ./handover
 import ./replica { Collector, Heap, Objects, Options, OutOfMemory, Ref }
 
 with Collector = replica.new_collector()
@@ -362,4 +363,25 @@ test "a heap with no handle_count gives no cleared handle" {
   expect heap.cleared_handle() is none
   collect(edit heap)
   expect heap.cleared_handle() is none
+}
+
+test "a cleared handle that's released during a collection isn't given after it" {
+  var heap = Heap.new(Options { capacity: 100, handle_count: 3, batch_size: 1 })
+  handles = hold_weakly(edit heap, 3)
+  collect(edit heap)
+  heap.start_collection()
+  for _ in 0..each(0..=5) { expect handover.run_batch() }
+
+  // A handle of either kind may take its anchor.
+  is_weak = each<Bool?>(none, false, true)
+  heap.change(editor => {
+    editor.release(handles[1])
+    object = editor.new_immutable([], [3])
+    editor.set_root(0, object)
+    if is_weak == true { _ = editor.new_weak_handle(object) }
+    if is_weak == false { _ = editor.new_strong_handle(object) }
+  })
+
+  collect(edit heap)
+  expect_drained(edit heap, [handles[0], handles[2]])
 }

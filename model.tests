@@ -18,6 +18,8 @@ pub type Model {
   handle_count: Size,
   held: Map<Handle, Held> = Map(),
   released: Set<Handle> = Set(),
+  // What `cleared_handle` gave after the last release or switch.
+  given: Handle? = none,
   // The objects that the next switch may keep.
   keepable: Set<Int> = Set(),
   // This counts the objects that were made, the links and roots that were set, and the strong
@@ -56,7 +58,15 @@ pub fn Model.expect_match(self, heap: any Objects) -> Map<Int, Ref> {
 
   expect Set.of(refs.values()).size == refs.size
   expect heap.free_handles() == @handle_count - @held.size
+  expect heap.cleared_handle() == @given
   refs
+}
+
+// A release or a switch lets the heap give any cleared handle, but none only if there's none.
+fn Model.note_given(edit self, heap: any Objects) {
+  @given = heap.cleared_handle()
+  cleared = @held.keys().filter(handle => @held[handle] == Held { id: none, is_weak: true })
+  expect if @given is some(handle) { cleared.has(handle) } else { cleared.is_empty() }
 }
 
 // Returns the objects that a root, a strong handle or one of `others` leads to, and those too.
@@ -83,6 +93,7 @@ pub fn Model.note_switch(edit self, heap: any Objects) {
     }
   }
 
+  @note_given(heap)
   for id, _ in @expect_match(heap) { expect @keepable.has(id) and not dropped.has(id) }
   @keepable = @reachable()
 }
@@ -95,7 +106,7 @@ pub fn Model.scramble(edit self, edit editor: Editor, edit rng: random.Rng, edit
   // An object stays in here once it's cut off, so a later edit may write to it or bring it back.
   var refs = @expect_match(editor)
   for _ in 0..edits {
-    match rng.below(if @handle_count > 0 { 8 } else { 4 }) {
+    match rng.below(if @handle_count > 0 { 9 } else { 4 }) {
       0 => @write_number(edit editor, edit rng, refs)
       1 => {
         target = pick(edit rng, refs)
@@ -110,8 +121,14 @@ pub fn Model.scramble(edit self, edit editor: Editor, edit rng: random.Rng, edit
         id = @add_object(edit editor, edit rng, edit refs)
         @take_handle(edit editor, edit rng, refs, id)
       }
-      else => @release(edit editor, edit rng)
+      6 => if editor.cleared_handle() is some(handle) { @release(edit editor, handle) }
+      // This is likelier the more handles there are.
+      else => if @held.keys().get(rng.below(@handle_count)) is some(handle) {
+        @release(edit editor, handle)
+      }
     }
+
+    expect editor.cleared_handle() == @given
   }
 
   // A collection may keep whatever has been led to since it started.
@@ -137,12 +154,16 @@ fn Model.take_handle(
   @held[handle] = Held { id, is_weak }
 }
 
-// Releases a handle, which is likelier the more there are.
-fn Model.release(edit self, edit editor: Editor, edit rng: random.Rng) {
-  handle = @held.keys().get(rng.below(@handle_count)) else return
+fn Model.release(edit self, edit editor: Editor, handle: Handle) {
   editor.release(handle)
   @released.add(handle)
   if @held.swap_remove(handle) is some(held) and not held.is_weak { @graph_edits += 1 }
+  @note_given(editor)
+}
+
+// Releases the handles that are given, which have to be all of the cleared ones.
+pub fn Model.drain(edit self, edit editor: Editor) {
+  while editor.cleared_handle() is some(handle) { @release(edit editor, handle) }
 }
 
 // Picks one of the objects, or sometimes none.
