@@ -17,7 +17,11 @@ internal fn AnchorSet.touch_all(edit self) {
   @size = 0
 }
 
+internal fn AnchorSet.list(self) -> [u32] { @members[..@size] }
+
 internal inline fn AnchorSet.has(self, anchor: u32) -> Bool {
+  claim result == @list().has(anchor)
+
   @positions.get(anchor) is some(position) and position < @size and @members[position] == anchor
 }
 
@@ -28,7 +32,7 @@ internal fn AnchorSet.pick(self) -> u32? {
     every other: u32 { not @has(other) }
   }
 
-  @members[..@size].last()
+  @list().last()
 }
 
 // Puts an anchor in the set, or takes it out.

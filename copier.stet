@@ -19,9 +19,9 @@ import ./forwarding { Forwarding }
 import ./layout { Layout, PageTable }
 import ./scan_queue { Run, ScanQueue, is_pushed, is_removed }
 import ./space {
-  Placed, Ref, Space, WordCount, adds_words, are_weak_links_of, has_weak_link, sets_weak_link,
-  ordinals_are_apart, field_has_one_owner, field_is_in_place, is_part_of, is_target, link_is_target,
-  no_link, no_words, object_is_in_place, objects_are_apart, part_has_fewer_words,
+  Placed, Ref, Space, WordCount, adds_words, are_weak_links_of, has_weak_link, sets_held,
+  sets_weak_link, ordinals_are_apart, field_has_one_owner, field_is_in_place, is_part_of, is_target,
+  link_is_target, no_link, no_words, object_is_in_place, objects_are_apart, part_has_fewer_words,
   roots_are_in_place, stores_keep_valid, words_in,
 }
 import ./weak_links { WeakLinks }

@@ -2,9 +2,10 @@
 import ./handles { Handle, HandleTable, NoHandle }
 import ./layout { Layout, Shape, class_count, size_of }
 import ./space {
-  Objects, Placed, Ref, Space, WordCount, are_weak_links_of, sets_weak_link, field_has_one_owner,
-  is_target, link_is_target, no_link, object_is_in_place, stores_keep_valid,
+  Objects, Placed, Ref, Space, WordCount, are_weak_links_of, sets_held, sets_weak_link,
+  field_has_one_owner, is_target, link_is_target, no_link, object_is_in_place, stores_keep_valid,
 }
+import ./weak_links { WeakLinks }
 import ./write_log { Entry, Snapshot, WriteLog, is_logged, leads_on }
 
 part proofs/editor
@@ -31,6 +32,7 @@ data Made { serial: Int = 0, ordinal: Int = 0 }
 
 internal fn Editor.new(take originals: Space) -> Editor {
   claim if originals.is_whole() { result.is_in_order() }
+  claim if every anchor: u32 { not originals.weak.is_held(anchor) } { result.has_right_anchors() }
 
   log = WriteLog.new(originals.capacity, originals.field_count())
   spec now = Snapshot { originals, entries: log.entries }
@@ -236,6 +238,12 @@ pub fn Editor.new_strong_handle(edit self, object: Ref) -> Handle fails NoHandle
       and (fails or (@target(result) == object and not @handles.slot_of(result).is_weak))
   }
 
+  claim if (old self).is_in_order()
+      and (old self).knows(object)
+      and (old self).has_right_anchors() {
+    @has_right_anchors() and @cleared_handle() == (old self).cleared_handle()
+  }
+
   link = @originals.offset_of(object)
   handle = @handles.add(is_weak: false, shared: none)
   @set_anchor(@handles.slot_of(handle).anchor, strong: link, weak: no_link)
@@ -253,6 +261,12 @@ pub fn Editor.new_weak_handle(edit self, object: Ref) -> Handle fails NoHandle {
   claim @is_all_live == old @is_all_live
   claim if (old self).is_in_order() and (old self).knows(object) {
     changes_only_anchors(old self, self) and (fails or @target(result) == object)
+  }
+
+  claim if (old self).is_in_order()
+      and (old self).knows(object)
+      and (old self).has_right_anchors() {
+    @has_right_anchors() and @cleared_handle() == (old self).cleared_handle()
   }
 
   // It makes no link that the copier follows.
@@ -283,6 +297,7 @@ pub fn Editor.release(edit self, handle: Handle) {
   claim every other: Handle { other == handle or keeps_handle(old self, self, other) }
   claim @is_all_live == (old @is_all_live and (old @handles).slot_of(handle).is_weak)
   claim if (old self).is_in_order() { changes_only_anchors(old self, self) }
+  claim if (old self).is_in_order() and (old self).has_right_anchors() { @has_right_anchors() }
 
   if not @handles.slot_of(handle).is_weak { @is_all_live = false }
   anchor = @handles.remove(handle) else return
@@ -295,7 +310,9 @@ fn Editor.set_anchor(edit self, anchor: u32, strong: u32, weak: u32) {
     and is_target(old @originals.objects, strong)
     and can_link_weakly(old @originals, weak)
   claim if is_proper {
-    (old self).goes_on_as(self) and @originals.weak.targets[anchor] == weak
+    (old self).goes_on_as(self)
+      and @originals.weak.targets[anchor] == weak
+      and sets_held(old @originals.weak, @originals.weak, anchor, weak != no_link)
   }
 
   (cell, roots) = (@originals.anchor_cell(anchor), @originals.layout_at(@originals.roots_offset))

@@ -39,7 +39,9 @@ internal type HandleTable {
   internal readonly last_serial: Int = unused,
 }
   claim @neighbors.size == @slots.size and @newest.size == @slots.size and @slots.size < no_slot
-  claim every slot in @slots { slot.serial <= @last_serial and slot.anchor < @slots.size }
+  claim every slot in @slots {
+    unused <= slot.serial <= @last_serial and slot.anchor < @slots.size
+  }
   claim @last_serial >= unused
   claim every method { @last_serial >= old @last_serial }
   claim are_distinct(@free_slots) and are_distinct(@free_anchors)
@@ -110,6 +112,8 @@ internal inline fn HandleTable.slot_of(self, handle: Handle) -> Slot {
 
 // Returns one of the handles that have this anchor, and panics if none does.
 internal fn HandleTable.newest_on(self, anchor: u32) -> Handle {
+  claim @find(result) is some(found) and found.anchor == anchor
+
   slot = @newest[anchor]
   Handle { slot, serial: @slots[slot].serial }
 }
@@ -159,6 +163,8 @@ internal fn HandleTable.remove(edit self, handle: Handle) -> u32? {
   claim every other: Handle { other == handle or @find(other) == (old self).find(other) }
   claim if result is some(anchor) {
     anchor == (old self).slot_of(handle).anchor and not @uses_anchor(anchor)
+  } else {
+    @uses_anchor((old self).slot_of(handle).anchor)
   }
 
   anchor = @slot_of(handle).anchor
@@ -167,7 +173,10 @@ internal fn HandleTable.remove(edit self, handle: Handle) -> u32? {
   Neighbors { older, newer } = @neighbors[handle.slot]
   if older != no_slot { @neighbors[older].newer = newer }
   if newer != no_slot { @neighbors[newer].older = older } else { @newest[anchor] = older }
-  if @newest[anchor] != no_slot { return none }
+  if @newest[anchor] != no_slot {
+    prove @find(@newest_on(anchor)) is some(slot) and slot.anchor == anchor
+    return none
+  }
 
   @free_anchors.push(anchor)
   anchor

@@ -74,6 +74,7 @@ internal fn Space.new(
   require size_of(root_count + anchor_count, 0) <= capacity
   claim result.is_whole() and result.capacity == capacity
   claim (result.root_count(), result.anchor_count()) == (root_count, anchor_count)
+  claim every anchor: u32 { not result.weak.is_held(anchor) }
 
   var space = Space.without_roots(capacity, anchor_count)
   _ = space.restart(root_count + anchor_count)
@@ -170,10 +171,11 @@ internal fn Space.anchor_cell(self, anchor: u32) -> Int { @cells.size - @anchor_
 internal fn Space.set_weak_link(edit self, anchor: u32, link: u32, is_held: Bool) {
   claim if (old self).is_valid() and is_target(@objects, link) {
     sets_weak_link(old @weak, @weak, @objects, anchor, link)
+      and sets_held(old @weak, @weak, anchor, is_held or link != no_link)
   }
 
   proof if @is_valid() and is_target(@objects, link) { ordinals_are_apart(self, link) }
-  @weak.set(anchor, @layout_at(link), is_cleared: is_held and link == no_link)
+  @weak.set(anchor, @layout_at(link), is_held)
 }
 
 // Returns the anchor that a field belongs to, if any.

@@ -11,6 +11,9 @@ internal type WeakLinks {
   // This is boxed to keep a space small, and is none if there are no anchors.
   internal readonly index: Box<AnchorIndex>?,
 }
+  claim if @index is some(index) {
+    every anchor in index.cleared.list() { @targets.get(anchor) == 0 }
+  }
 
 // The ways to find an anchor.
 internal data AnchorIndex {
@@ -48,12 +51,13 @@ internal inline fn WeakLinks.anchor_of(self, object: Layout) -> u32? {
   if @targets[anchor] == object.offset { anchor } else { none }
 }
 
-// A link to nowhere has a layout too, whose offset and ordinal are 0.
-internal inline fn WeakLinks.set(edit self, anchor: u32, object: Layout, is_cleared: Bool = false) {
+// A link to nowhere has a layout too, whose offset and ordinal are 0. With that, the anchor counts
+// as cleared if it has weak handles.
+internal inline fn WeakLinks.set(edit self, anchor: u32, object: Layout, is_held: Bool = false) {
   edit index = @index else panic("there are anchors")
   @targets[anchor] = object.offset
   index.by_ordinal[object.ordinal] = anchor
-  index.cleared.put(anchor, is_cleared)
+  index.cleared.put(anchor, is_held and object.offset == 0)
 }
 
 internal inline fn WeakLinks.is_cleared(self, anchor: u32) -> Bool {

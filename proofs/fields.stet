@@ -88,6 +88,13 @@ internal spec fn sets_weak_link(
     }
 }
 
+// Whether the later weak links only differ, in which anchors have weak handles, by this one.
+internal spec fn sets_held(weak: WeakLinks, later: WeakLinks, anchor: u32, is_held: Bool) -> Bool {
+  every other: u32 {
+    later.is_held(other) == if other == anchor { is_held } else { weak.is_held(other) }
+  }
+}
+
 internal proof fn ordinals_are_apart(space: Space, link: u32) {
   require space.is_valid(), is_target(space.objects, link)
   claim space.layout_at(link) returns _ and space.layout_at(link).offset == link
