@@ -665,8 +665,9 @@ internal fn Copier.try_switch(
   has_switched = @progress().has_caught_up(log)
   proof if can_go_on {
     scan_is_within_replica(@work())
-    replica_is_no_larger(@work())
-    prove @replica.room() >= originals.room()
+
+    // This is why the check below never fails.
+    prove @replica.room() >= originals.room() by { replica_is_no_larger(@work()) }
     if has_switched { finished_replica_matches(@work(), @known_weak) }
   }
 

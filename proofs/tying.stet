@@ -54,8 +54,6 @@ proof fn forwarding_keeps_sound(work: Work, start: Int, end: Int, later: Work) {
   } by {
     span_is_in_use(work, cell)
   }
-
-  prove later.has_right_spans()
 }
 
 // What the table says about a link is where it leads in the replica, if that's been found.

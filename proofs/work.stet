@@ -201,16 +201,13 @@ proof fn replay_keeps_sound(work: Work, write: Write, entries: [Entry]) {
   spec later = Work { ..work, entries, writes: work.writes + [write] }
   claim later.is_sound()
 
-  originals = work.twins.originals
   prove every to: u32, field: Int {
     if later.twins.replica.owns(to, field) { later.is_right(to, field) }
   } by {
     field_is_right(work, to, field)
   }
 
-  prove later.has_right_fields()
   prove later.has_right_spans()
-  prove is_writable(originals, work.entries[entries.size])
 }
 
 // What `Copier.reserve` does.
