@@ -521,6 +521,17 @@ test "a change is slowed in proportion to the room that it takes outside the res
   expect heap.stats.switches == 1 and heap.stats.forced_switches == 0
 }
 
+test "linking each table in a later change forces no switch" {
+  var heap = Heap.new(Options { capacity: 1000, pause_budget: 10, reserve: each(21, 0) })
+  for _ in 0..200 {
+    costs = heap.change(editor => editor.new_mutable(0, 20))
+    heap.change(editor => editor.set_root(0, costs))
+    heap.safepoint(room: 21)
+  }
+
+  expect heap.stats.switches > 0 and heap.stats.forced_switches == 0
+}
+
 // Runs a random program that always has room, and returns how the heap stood after each change.
 fn pacing_of(options: Options, seed: u32) -> List<(Bool, Stats)> {
   with Collector = new_collector() {
