@@ -532,6 +532,78 @@ test "linking each table in a later change forces no switch" {
   expect heap.stats.switches > 0 and heap.stats.forced_switches == 0
 }
 
+// A program whose objects are often linked long after they're made.
+type Builder {
+  rng: random.Rng,
+  // This leads to what the event has made so far.
+  newest: Ref? = none,
+  // This may have been set aside in any earlier event.
+  set_aside: Handle? = none,
+}
+
+// Makes one random edit, which allocates no more than `words`.
+fn Builder.take_turn(edit self, edit editor: Editor, words: Size) {
+  match @rng.below(9) {
+    0 | 1 => editor.set_root(1, @newest)
+    2 => if @set_aside is some(handle) { editor.set_root(2, editor.target(handle)) }
+    3 => if @newest is some(object) {
+      if @set_aside.take() is some(handle) { editor.release(handle) }
+      @set_aside = editor.new_weak_handle(object)
+    }
+    4 => if editor.root(0) is some(costs) {
+      for index in 0..@rng.below(20) { editor.set_number(costs, index, 1) }
+    }
+    else => @newest = editor.new_immutable([@newest], List.filled(@rng.below(words - 1), 0))
+  }
+}
+
+test "a collection that keeps its reserve ends within the budget, however work is cut" (seed: u32) {
+  var rng = random.new(seed), builder = Builder { rng: random.new(seed) }
+  (edits, words) = (1 + rng.below(8), 2 + rng.below(30))
+  options = Options {
+    capacity: 100 + (4 + rng.below(8)) * edits * words,
+    root_count: 3,
+    handle_count: 1,
+    batch_size: 1 + rng.below(30),
+    pause_budget: rng.below(12),
+    patience: rng.below(5),
+    reserve: edits * words,
+  }
+
+  var heap = Heap.new(options), keeps_reserve = true
+  heap.replace_table(21)
+  (longest_change, most_batches, kinds) = (1 + rng.below(3), rng.below(3), 1 + rng.below(2))
+  for _ in 0..60 {
+    // There are few kinds of event, or a lucky one would end each collection.
+    builder.rng = random.new(Int(seed) + 1 + rng.below(kinds))
+    builder.newest = none
+    var edits_left = edits
+    while edits_left > 0 {
+      count = min(1 + rng.below(longest_change), edits_left)
+      (was_collecting, room, before) = (heap.is_collecting(), heap.room(), heap.stats)
+      heap.change(editor => {
+        for _ in 0..count { builder.take_turn(edit editor, words) }
+      })
+
+      adds_work = heap.room() < room or heap.stats.logged_writes > before.logged_writes
+      expect adds_work or heap.stats.writer_steps == before.writer_steps
+      if not was_collecting { keeps_reserve = heap.room() > options.reserve }
+      for _ in 0..rng.below(most_batches + 1) { _ = handover.run_batch() }
+      edits_left -= count
+    }
+
+    // If a switch keeps too much garbage, another may be forced after it.
+    Stats { switches, forced_switches, .. } = heap.stats
+    heap.safepoint(room: options.reserve)
+    forced = heap.stats.forced_switches - forced_switches
+    if keeps_reserve {
+      expect forced == 0 or forced < heap.stats.switches - switches
+    }
+  }
+
+  expect heap.stats.longest_pause <= options.pause_budget
+}
+
 // Runs a random program that always has room, and returns how the heap stood after each change.
 fn pacing_of(options: Options, seed: u32) -> List<(Bool, Stats)> {
   with Collector = new_collector() {
