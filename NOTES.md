@@ -1,14 +1,14 @@
 # Notes
 
 ## Open questions
-None.
+- Should the change that starts a collection be slowed, if it also reaches into the reserve? Today it isn't. That collection begins with no more than the reserve free, so its reserve doesn't count as kept, and rule 14 doesn't cover it. The next safepoint may then be forced, where the same work in smaller changes would have finished the copy. It takes one change that uses over half of the room that the last switch left outside the reserve.
 
 ## Rules that must always hold
 1. After a switch, everything that I can reach is as it was, field for field. No write is lost.
 2. Reading never looks up where an object is going, and never waits for the copier.
 3. An immutable object is never logged, and a field that I write many times waits in the log once.
 4. A switch never pauses me for more than my budget, unless memory has run out.
-5. If my writes keep growing the log, I'm slowed down, and the collection still ends. I'm only slowed in proportion to what I write and allocate.
+5. If my writes keep growing the log, I'm slowed down, and the collection still ends. Over a collection, I'm only slowed in proportion to what I write and allocate. A change that adds no work is never slowed.
 6. I'm only told that memory has run out if what I can reach leaves too little room, whatever my reserve is and whatever was refused before.
 7. A refusal whose answer is already known never pauses me for more than my budget.
 8. A reserve never forces a switch. That still takes a safepoint that asks for more than is free.
@@ -17,10 +17,12 @@ None.
 11. What only weak handles lead to never makes memory run out.
 12. A handle that `cleared_handle` gives me is weak, is in use, and reads as none.
 13. `cleared_handle` only gives me none if no handle is like that.
+14. While my reserve is kept and covers what I ask for, a collection ends within my budget, however I cut my work into changes.
 
 ## Other rules
 - A change counts as growing the log if it adds an entry, and leaves the log longer than the budget and no shorter than the last change did. A shorter log counts as longer than the budget if more entries than that have been added since the copier last scanned a word or caught up. Once more than `patience` have, each change takes two steps for each entry that it adds, until the switch.
 - Allocation is slowed too, once half of the room that a collection began with is gone. A change then takes a step for each entry that it added, and twice as large a share of the possible remaining steps as it took of the remaining room, so a very large allocation can finish the copy.
+- If the copier's work runs out before a change has taken its share for allocation, the rest is owed by the next change of that collection that logs or allocates anything. No more is carried over than the words that may be left to copy. Steps that were charged for writes aren't carried over.
 - Collections start, and changes are slowed, as if the heap had `reserve` fewer words free. During a collection, a change that reaches into the reserve is charged as if it had left no room. `room()`, `NoRoom` and `OutOfMemory` take no account of it.
 - If a new heap or a switch leaves no more than the reserve free, the next collection starts as it would with none. If a collection begins with no more than the reserve free, it's paced as it would be with none. A reserve that can only just be kept is kept.
 - A refusal's answer is already known in two situations. There a safepoint does what one that asks for no room would, and then fails with what `room()` then gives. Every other safepoint collects before it refuses.

@@ -102,7 +102,8 @@ pub fn Heap.is_collecting(self) -> Bool { @pacer is not none }
 // fails, what it has already done stays done.
 //
 // Careful: if the copier is behind, this then takes some of its steps, in proportion to what `body`
-// wrote and allocated. The pause budget doesn't limit those.
+// wrote and allocated. It may also take those that earlier changes' objects were charged, if it
+// links them. The pause budget doesn't limit any of these.
 pub fn Heap.change<R: Owned, E>(edit self, body: nonblocking fn(edit Editor) -> R fails E) -> R
     fails E uses Noticeboard, SideTable, Workbench {
   before = if @is_collecting() { @begin_logging() } else { Usage {} }
@@ -166,6 +167,9 @@ fn Heap.end_logging(edit self, before: Usage) {
 
   claim after Pacer.charge returned steps { steps == 0 or Copier.advance called }
   claim Copier.advance.calls.size <= 1
+  claim after Copier.advance(_, _, _, budget) returned taken {
+    Pacer.settle(untaken: budget - taken) called
+  }
 
   // A slowed writer does away with more work than it logged, or leaves none for the next pause.
   claim before Heap.lend(heap) {
@@ -191,8 +195,10 @@ fn Heap.end_logging(edit self, before: Usage) {
   steps = if edit @pacer is some(pacer) { pacer.charge(change, @options) } else { 0 }
   if steps > 0 {
     var copier = @fetch_copier()
-    @stats.writer_steps += copier.advance(@editor.originals, edit @editor.log, steps)
+    taken = copier.advance(@editor.originals, edit @editor.log, steps)
     @copier = copier
+    @stats.writer_steps += taken
+    if edit @pacer is some(pacer) { pacer.settle(untaken: steps - taken) }
   }
 
   @lend()

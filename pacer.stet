@@ -22,9 +22,12 @@ internal data Pacer {
   last_scanned: Size = 0,
   // The entries that have been logged since the copier last scanned a word or caught up.
   logged_in_stall: Size = 0,
+  // The steps that allocation has been charged, and that no change has taken yet. An object gives
+  // the copier no work until something leads to it, and a later change may be the one to link it.
+  owed: Size = 0,
 }
 
-// Returns the steps that a writer has to take for its change.
+// Returns the steps that a writer has to take for its change. If there are any, call `settle` next.
 internal fn Pacer.charge(edit self, change: Change, options: Options) -> Size {
   // A change that adds no work is never slowed.
   claim if change.logged == 0 and change.allocated == 0 { result == 0 }
@@ -62,8 +65,10 @@ internal fn Pacer.charge(edit self, change: Change, options: Options) -> Size {
     (result - change.logged) * room_before >= 2 * change.allocated * most_steps
   }
 
-  // No change takes more than that share, and two steps for each entry and word that it added.
-  claim result
+  // No change adds more to the bill than that share, and two steps for each entry and word that it
+  // added. Anything else that it takes was charged to an earlier one, and `settle` strikes it off.
+  claim result > 0 or @owed <= old @owed
+  claim result - old @owed
     <= 2 * (change.logged + change.allocated)
       + 2 * change.allocated * most_steps / max(room_before, 1)
 
@@ -82,10 +87,21 @@ internal fn Pacer.charge(edit self, change: Change, options: Options) -> Size {
 
   for_writes = if @times_log_grew > options.patience { 2 * Int(change.logged) } else { 0 }
   if change.room >= options.halfway(@room_at_start) { return for_writes }
+  if change.logged == 0 and change.allocated == 0 { return 0 }
+
+  // There's no need to carry over more steps than could ever be taken.
+  spare_room = max(change.room - options.reserve_within(@room_at_start), 0)
+  @owed = min(@owed, change.uncopied) + allocation_share(change, spare_room)
 
   // Replaying the change's own writes mustn't use up its share.
-  spare_room = max(change.room - options.reserve_within(@room_at_start), 0)
-  max(for_writes, change.logged) + allocation_share(change, spare_room)
+  max(for_writes, change.logged) + @owed
+}
+
+// Notes how many of the last charge's steps weren't taken, because the copier's work ran out.
+internal fn Pacer.settle(edit self, untaken: Size) {
+  claim @owed <= untaken
+
+  @owed = min(@owed, untaken)
 }
 
 // New objects fill the heap without growing the log. A change that uses a tenth of the room that's

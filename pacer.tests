@@ -40,7 +40,21 @@ test "allocation is charged once half of the room is gone" {
   change = Change { ..five_writes, logged: 0, allocated: 10, log_size: 0, room: 100, uncopied: 800 }
   expect pacer.charge(change, patient) == 0
   expect pacer.charge(Change { ..change, room: 90 }, patient) == 160
+  pacer.settle(untaken: 0)
   expect pacer.charge(Change { ..change, room: 0 }, patient) == 1600
+}
+
+test "allocation's steps that weren't taken go to the next change that adds work, just once" {
+  var pacer = Pacer { room_at_start: 200 }
+  idle = Change { ..five_writes, logged: 0, log_size: 0, room: 90, uncopied: 800 }
+  expect pacer.charge(Change { ..idle, allocated: 10 }, patient) == 160
+  pacer.settle(untaken: 100)
+  expect pacer.charge(idle, patient) == 0
+
+  link = Change { ..idle, logged: 1, log_size: 1 }
+  expect pacer.charge(link, patient) == 101
+  pacer.settle(untaken: 0)
+  expect pacer.charge(link, patient) == 1
 }
 
 // Returns what's charged for allocating 10 words and leaving `room`, with a reserve of 100.

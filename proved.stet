@@ -56,6 +56,21 @@ pub fn changes_until_slowed(edit pacer: Pacer, change: Change, options: Options)
   }
 }
 
+// A change that reaches into the reserve is charged for all that may be left to do. Whatever it
+// doesn't copy stays owed, so the same goes for each later change that adds work, even by one link.
+// Each of them leaves the copier caught up, and so the next safepoint switches with no steps.
+pub fn steps_in_reserve(edit pacer: Pacer, change: Change, options: Options, copied: u32) -> Size {
+  require change.room <= options.reserve < pacer.room_at_start, copied <= change.uncopied
+  require change.allocated > 0
+    or (pacer.owed >= change.uncopied and change.log_size == change.logged and change.logged > 0)
+  claim result >= change.log_size + change.uncopied
+  claim pacer.owed >= change.uncopied - copied
+
+  steps = pacer.charge(change, options)
+  pacer.settle(untaken: steps - change.log_size - copied)
+  steps
+}
+
 // A heap's editor and copier, without the locks that they take turns by. The methods are the calls
 // that a Heap and its copier's thread make, so the claim holds after any number, in any order.
 pub unique type Turns {
