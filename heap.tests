@@ -401,6 +401,37 @@ test "no run of writes keeps a collection from ending, while the copier gets tur
   expect heap.stats.switches == 1 and heap.stats.longest_pause <= options.pause_budget
 }
 
+test "safepoints alone end a collection, with no copier's thread" {
+  (handle_count, words, room) = each((2000, 2, 997_996), (0, 5001, 994_997))
+  (pause_budget, most_safepoints) = each((1024, 1000), (1, 1_000_000))
+  var heap = Heap.new(Options { capacity: 1_000_000, handle_count, pause_budget })
+  heap.replace_table(words)
+  heap.start_collection()
+  for _ in 0..most_safepoints {
+    heap.safepoint(room: 0)
+    if not heap.is_collecting() { break }
+  }
+
+  expect heap.stats.switches == 1 and heap.room() == room
+  expect heap.stats.forced_switches == 0 and heap.stats.longest_pause <= pause_budget
+}
+
+test "a collection ends though changes that add nothing to the log shut the copier out" {
+  var heap = Heap.new(Options { capacity: 1000, pause_budget: 10 })
+  heap.replace_table(101)
+  heap.start_collection()
+  if each(false, true) { catch_up() }
+  var event = 0
+  while heap.is_collecting() and event < 2000 {
+    event += 1
+    heap.write_costs(0, 100, event)
+    heap.safepoint(room: 0)
+  }
+
+  expect heap.stats.switches == 1 and heap.stats.longest_pause <= 10
+  expect heap.numbers(try heap.root(0)) == List.filled(100, event)
+}
+
 test "no run of takes and releases keeps a collection from ending, while the copier gets turns" {
   options = Options { capacity: 1000, handle_count: 200, batch_size: 4, pause_budget: 5 }
   var heap = Heap.new(options), held = List<Handle>()

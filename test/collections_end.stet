@@ -34,7 +34,62 @@ fn build_each_chain_in_ten_changes(edit heap: Heap) {
   }
 }
 
-type Load = tables | chains
+fn rewrite_a_table_back_to_back(edit heap: Heap) {
+  (costs, dead) = heap.change(editor => {
+    (kept, loose) = (editor.new_mutable(0, 100_000), editor.new_mutable(0, 1))
+    editor.set_root(0, kept)
+    (kept, editor.new_weak_handle(loose))
+  })
+
+  heap.start_collection()
+  var event = 0
+  while heap.is_collecting() {
+    event += 1
+    if event > 2000 { panic("the collection didn't end") }
+    heap.change(editor => {
+      for index in 0..100_000 { editor.set_number(costs, index, event) }
+    })
+
+    heap.safepoint(room: 0)
+  }
+
+  moved = heap.root(0) else panic("the table is lost")
+  if heap.numbers(moved) != List.filled(100_000, event) { panic("a number is wrong") }
+  if heap.target(dead) is not none { panic("the handle wasn't cleared") }
+}
+
+fn read_a_table_back_to_back(edit heap: Heap) {
+  nodes = heap.change(editor => {
+    links = editor.new_mutable(1_000_000, 0)
+    editor.set_root(0, links)
+    for index in 0..1_000_000 {
+      node = editor.new_mutable(0, 1)
+      editor.set_link(links, index, node)
+    }
+
+    links
+  })
+
+  heap.start_collection()
+  for _ in 0..200_000 {
+    heap.change(editor => {
+      var total = 0
+      for index in 0..1000 { total += editor.number(node_at(editor, nodes, index), 0) }
+      editor.set_number(node_at(editor, nodes, 0), 0, total + 1)
+    })
+
+    heap.safepoint(room: 0)
+    if not heap.is_collecting() { return }
+  }
+
+  panic("the collection didn't end")
+}
+
+fn node_at(objects: any Objects, nodes: Ref, index: Int) -> Ref {
+  objects.link(nodes, index) else panic("a node is lost")
+}
+
+type Load = tables | chains | rewrites | reads
 type Thread = absent | ordinary | isolated
 
 fn run(load: Load, options: Options, thread: Thread) {
@@ -42,6 +97,8 @@ fn run(load: Load, options: Options, thread: Thread) {
   match load {
     :tables => link_each_table_later(edit heap)
     :chains => build_each_chain_in_ten_changes(edit heap)
+    :rewrites => rewrite_a_table_back_to_back(edit heap)
+    :reads => read_a_table_back_to_back(edit heap)
   }
 
   Console.print("{load}, with the thread {thread}: {heap.stats}")
@@ -69,4 +126,6 @@ fn main() {
   }
 
   run_each_way(:chains, Options { capacity: 150_000, reserve: 3000 })
+  run_each_way(:rewrites, Options { capacity: 1_000_000, handle_count: 1 })
+  run_each_way(:reads, Options { capacity: 8_000_000 })
 }
