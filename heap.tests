@@ -635,6 +635,42 @@ test "a collection that keeps its reserve ends within the budget, however work i
   expect heap.stats.longest_pause <= options.pause_budget
 }
 
+test "safepoints end every collection, whatever the changes and the copier do" (seed: u32) {
+  var rng = random.new(seed), builder = Builder { rng: random.new(seed) }
+  options = Options {
+    capacity: 400,
+    root_count: 3,
+    handle_count: 1,
+    batch_size: 1 + rng.below(8),
+    pause_budget: 1 + rng.below(40),
+    patience: rng.below(5),
+  }
+
+  var heap = Heap.new(options)
+  heap.replace_table(21 + rng.below(30))
+  heap.add_chain(rng.below(60))
+  heap.start_collection()
+
+  // The copier's thread may get a batch at each event, now and then, or never after the first.
+  batch_every = [1, 1 + rng.below(300), 1 << 30][rng.below(3)]
+  (changes, edits, kinds) = (rng.below(3), rng.below(4), 1 + rng.below(3))
+  for event in 0..5000 {
+    builder.rng = random.new(Int(seed) + 1 + rng.below(kinds))
+    for _ in 0..changes {
+      heap.change(editor => {
+        for _ in 0..edits { builder.take_turn(edit editor, 2) }
+      }) catch NoRoom(_) {}
+    }
+
+    if event % batch_every == 0 { _ = handover.run_batch() }
+    heap.safepoint(room: 0)
+    if not heap.is_collecting() { break }
+  }
+
+  expect heap.stats.switches == 1 and heap.stats.forced_switches == 0
+  expect heap.stats.longest_pause <= options.pause_budget
+}
+
 // Runs a random program that always has room, and returns how the heap stood after each change.
 fn pacing_of(options: Options, seed: u32) -> List<(Bool, Stats)> {
   with Collector = new_collector() {
