@@ -18,6 +18,7 @@
 12. A handle that `cleared_handle` gives me is weak, is in use, and reads as none.
 13. `cleared_handle` only gives me none if no handle is like that.
 14. While my reserve is kept and covers what I ask for, a collection ends within my budget, however I cut my work into changes.
+15. If I keep calling safepoints, with any budget but 0, a collection ends, whatever my changes do and whether or not the copier's thread runs.
 
 ## Other rules
 - A change counts as growing the log if it adds an entry, and leaves the log longer than the budget and no shorter than the last change did. A shorter log counts as longer than the budget if more entries than that have been added since the copier last scanned a word or caught up. Once more than `patience` have, each change takes two steps for each entry that it adds, until the switch.
@@ -32,8 +33,8 @@
 - The program starts the copier's thread, by calling `run_copier` on it. The package starts none.
 - A batch's lock covers reading the originals and the log, and looking up where weak handles lead. The copier's thread forwards the links that it copied after it has let go, while the program writes.
 - Besides its steps, a pause may wait for the batch that's under way, or finish forwarding its links. It waits for longer if the system suspends the copier's thread in that batch.
-- With no copier's thread, a collection only moves on in pauses and slowed changes, so it needn't end until the heap fills.
-- A safepoint may find that the work is deeper than it looked. It then stops at the budget without switching, and no other tries until the copier has caught up.
+- Words count toward the pace that safepoints keep to whoever copies them, and replayed writes don't count. A safepoint may hear of the thread's words up to 1,023 late.
+- A safepoint may find that the work is deeper than it looked. It then stops at the budget without switching. After any pause that doesn't switch, no other is tried until the copier has caught up or has fallen behind the pace.
 - Writes aren't logged between collections, or to an object that was made in the same change.
 - An object that dies after the copier has found it stays until the next collection, and so its weak handles aren't cleared until then.
 - The roots and the handles take `size_of(root_count + handle_count, 0)` words of the capacity, and each collection takes a step for each of those words.

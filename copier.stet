@@ -58,7 +58,7 @@ internal data Progress {
   scanned: Size = 0,
   unscanned: Int = 0,
   has_loose_ends: Bool = false,
-  // A pause found more work than was known, and the copier hasn't caught up since.
+  // A pause ran out of budget, and the copier hasn't caught up since.
   has_hidden_work: Bool = false,
 }
 

@@ -33,6 +33,9 @@ internal locked port SideTable = Aside { tie_up, wait }
 // sooner than a thread can be woken.
 const tries_before_sleep = 32
 
+// A report costs the next safepoint a cache miss, so progress is only news this often.
+const words_between_reports = 1024
+
 // The serial counts the recalls, so it tells one loan from the next.
 internal data Job {
   serial: Int,
@@ -42,8 +45,16 @@ internal data Job {
   pause_budget: Size,
 }
 
+fn Job.outlook(self, progress: Progress) -> Outlook {
+  is_worth_a_pause = progress.is_worth_a_pause(@log, @pause_budget)
+  Outlook { is_worth_a_pause, scanned: progress.scanned }
+}
+
 // What the program gets back from a recall. Its next job takes this serial.
 internal data Returned { serial: Int, log: WriteLog, progress: Progress }
+
+// What a safepoint goes by, so that it needn't wait for a batch to see how the job stands.
+internal data Outlook { is_worth_a_pause: Bool = false, scanned: Size = 0 }
 
 // This tells one heap from another, since no two are equal. Nothing waits on it.
 internal type HeapId = Notify
@@ -59,13 +70,13 @@ internal fn check_collector(id: HeapId) {
   if not Noticeboard.belongs_to(id) { panic("this heap was made with another Collector") }
 }
 
-// Returns whether the job is worth a pause as it stands. The copier is none if it wasn't recalled.
-internal fn lend(take job: Job, take copier: Box<Copier>?) -> Bool { Workbench.put(job, copier) }
+// Returns how the job stands. The copier is none if it wasn't recalled.
+internal fn lend(take job: Job, take copier: Box<Copier>?) -> Outlook { Workbench.put(job, copier) }
 
-// Returns whether the job is worth a pause, if a batch has changed that since it was lent.
-internal fn news(id: HeapId) -> Bool? {
+// Returns how the job stands, if there's been any news since it was lent.
+internal fn news(id: HeapId) -> Outlook? {
   check_collector(id)
-  Noticeboard.read().is_worth_a_pause
+  Noticeboard.read().outlook
 }
 
 // Afterward the caller has the only reference to the originals, and so can change them in place.
@@ -133,22 +144,22 @@ internal data JobSlot {
   // This is the copier's when it was last here.
   progress: Progress = Progress {},
   // This is what the program was last told.
-  is_worth_a_pause: Bool = false,
+  outlook: Outlook = Outlook {},
   is_copier_asleep: Bool = false,
   has_closed: Bool = false,
   wakeup: Notify,
 }
 
-fn JobSlot.put(edit self, take job: Job, take copier: Box<Copier>?) -> Bool {
+fn JobSlot.put(edit self, take job: Job, take copier: Box<Copier>?) -> Outlook {
   if take copier is some(recalled) {
     @progress = recalled.progress()
     @copier = recalled
   }
 
-  @is_worth_a_pause = @progress.is_worth_a_pause(job.log, job.pause_budget)
+  @outlook = job.outlook(@progress)
   @job = job
   if @is_copier_asleep and @wakes_copier() { @wakeup.wake_all() }
-  @is_worth_a_pause
+  @outlook
 }
 
 // Leaves a job from before this serial alone, since the program is waiting for it.
@@ -178,9 +189,12 @@ fn JobSlot.put_copier(edit self, take copier: Box<Copier>) -> Notice? {
   if not @has_closed { @copier = copier }
 
   job = try @job
-  is_worth_a_pause = @progress.is_worth_a_pause(job.log, job.pause_budget)
-  if is_worth_a_pause == replace(edit @is_worth_a_pause, is_worth_a_pause) { return none }
-  Notice { serial: job.serial, is_worth_a_pause }
+  outlook = job.outlook(@progress)
+  has_moved_on = outlook.scanned - @outlook.scanned >= words_between_reports
+  if outlook.is_worth_a_pause == @outlook.is_worth_a_pause and not has_moved_on { return none }
+
+  @outlook = outlook
+  Notice { serial: job.serial, outlook }
 }
 
 fn JobSlot.remove(edit self) -> Returned? {
@@ -208,7 +222,7 @@ fn JobSlot.wakes_copier(edit self) -> Bool {
   not @is_copier_asleep
 }
 
-internal data Notice { serial: Int = 0, is_worth_a_pause: Bool? = none }
+internal data Notice { serial: Int = 0, outlook: Outlook? = none }
 
 internal data Board { owner: HeapId? = none, notice: Notice = Notice {} }
 
@@ -223,7 +237,7 @@ fn Board.open(edit self, id: HeapId) -> Bool {
 fn Board.belongs_to(self, id: HeapId) -> Bool { @owner == id }
 
 fn Board.recall(edit self) {
-  claim @notice.serial > old @notice.serial and @notice.is_worth_a_pause is none
+  claim @notice.serial > old @notice.serial and @notice.outlook is none
 
   @notice = Notice { serial: @notice.serial + 1 }
 }

@@ -20,7 +20,7 @@ pub unique type Heap {
   // This is for the next job that's lent.
   serial: Int = 0,
   // This is how things stood when the originals were last lent.
-  is_worth_a_pause: Bool = false,
+  outlook: Outlook = Outlook {},
   mapped: Mapped = Mapped {},
   warm_up: WarmUp = WarmUp {},
   pub readonly stats: Stats = Stats {},
@@ -222,6 +222,9 @@ pub fn Heap.start_collection(edit self) uses Noticeboard, SideTable, Workbench {
 // words can be allocated. If they can't be, memory has run out, and this pauses for as long as it
 // takes to find them. But if it's already known that they won't be found, it keeps to the budget.
 //
+// If the copier isn't getting on, this takes some of its steps, within the budget. So with any
+// budget but 0, a collection ends if this keeps being called.
+//
 // This is the only call that moves objects. Keep no Ref across it, even if it fails, but
 // keep a Handle instead.
 pub fn Heap.safepoint(edit self, room: Size) fails OutOfMemory
@@ -252,7 +255,12 @@ pub fn Heap.safepoint(edit self, room: Size) fails OutOfMemory
       or (originals.room() < room and (old self).room() < room and not is_known)
   }
 
-  if @is_collecting() and (handover.news(@id) else @is_worth_a_pause) {
+  // During a collection, any budget but 0 is used unless the pacer says that the scan is on time.
+  claim if (old self).is_collecting() and old @options.pause_budget > 0 {
+    Heap.pause(budget: old @options.pause_budget) called or Pacer.is_overdue returned false
+  }
+
+  if @should_pause() {
     steps = @pause(@options.pause_budget)
     @stats.longest_pause = max(@stats.longest_pause, steps)
   }
@@ -266,6 +274,13 @@ pub fn Heap.safepoint(edit self, room: Size) fails OutOfMemory
   }
 
   if @room() < room { fail OutOfMemory { wanted: room, room: @room() } }
+}
+
+// Each safepoint asks this once. It pauses if it may be able to switch, or if the scan is overdue.
+inline fn Heap.should_pause(edit self) -> Bool {
+  edit pacer = @pacer else return false
+  outlook = handover.news(@id) else @outlook
+  outlook.is_worth_a_pause or (@options.pause_budget > 0 and pacer.is_overdue(outlook.scanned))
 }
 
 // Returns the most room that a collection might leave.
@@ -283,7 +298,7 @@ fn Heap.force_switch(edit self) {
 
 // Tries to finish the collection on this thread, and returns the steps that it took.
 fn Heap.pause(edit self, budget: Size) -> Size {
-  claim result <= budget
+  claim result <= budget and (result == budget or not @is_collecting())
   claim @room() >= (old self).room()
   claim Copier.advance.calls.size == 1
 
@@ -332,5 +347,5 @@ fn Heap.lend(edit self) {
     pause_budget: @options.pause_budget,
   }
 
-  @is_worth_a_pause = handover.lend(job, @copier.take())
+  @outlook = handover.lend(job, @copier.take())
 }

@@ -105,7 +105,7 @@ test "no batch starts once a writer is waiting" {
 test "a late report neither lets a batch past a waiting writer, nor puts off the switch" {
   var heap = Heap.new(Options { capacity: 100, batch_size: 1 })
   heap.start_collection()
-  late = handover.Notice { serial: Noticeboard.read().serial, is_worth_a_pause: false }
+  late = handover.Notice { serial: Noticeboard.read().serial, outlook: Outlook {} }
   heap.replace_table(10)
   Noticeboard.report(late)
   heap.safepoint(room: 0)
@@ -414,6 +414,24 @@ test "safepoints alone end a collection, with no copier's thread" {
 
   expect heap.stats.switches == 1 and heap.room() == room
   expect heap.stats.forced_switches == 0 and heap.stats.longest_pause <= pause_budget
+}
+
+test "safepoints take no steps with a budget of 0, or while the copier keeps up" {
+  (pause_budget, batches) = each((0, 0), (10, 1))
+  var heap = Heap.new(Options { capacity: 100_000, batch_size: 32, pause_budget })
+  heap.replace_table(49_000)
+  heap.start_collection()
+  has_changes = each(false, true)
+  for _ in 0..1500 {
+    if has_changes {
+      heap.change(_ => {})
+    }
+
+    for _ in 0..batches { expect handover.run_batch() }
+    heap.safepoint(room: 0)
+  }
+
+  expect heap.is_collecting() and heap.stats == Stats {}
 }
 
 test "a collection ends though changes that add nothing to the log shut the copier out" {

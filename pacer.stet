@@ -1,5 +1,16 @@
-// Decides when to slow the writers, which they pay for by taking some of the copier's steps.
+// Decides when the program takes some of the copier's steps, in a slowed change or at a safepoint.
 import ./options { Options }
+
+// The scan has to average this many words for each safepoint. In the benchmark, the copier's thread
+// does several times as many.
+const least_pace = 32
+
+// The scan starts this far ahead, which gives the thread 128 safepoints to wake in. Any longer, and
+// a cache that's out of handles would lose too many takes.
+const first_lead = 128 * least_pace
+
+// However well the scan has done, it can't stand still for more than 1024 safepoints.
+const most_lead = 1024 * least_pace
 
 // What one change did, and how it left the collection. Sizes are in words or in log entries.
 internal data Change {
@@ -25,6 +36,10 @@ internal data Pacer {
   // The steps that allocation has been charged, and that no change has taken yet. An object gives
   // the copier no work until something leads to it, and a later change may be the one to link it.
   owed: Size = 0,
+  // The words by which the scan was ahead of the least pace at the last safepoint, and how far it
+  // had got then.
+  lead: Size = first_lead,
+  scanned_at_safepoint: Size = 0,
 }
 
 // Returns the steps that a writer has to take for its change. If there are any, call `settle` next.
@@ -102,6 +117,21 @@ internal fn Pacer.settle(edit self, untaken: Size) {
   claim @owed <= untaken
 
   @owed = min(@owed, untaken)
+}
+
+// Counts a safepoint, and returns whether it should take steps because the scan has fallen behind.
+// There may be no copier's thread, or changes may come so close together that it gets no turns.
+//
+// Replaying the log doesn't count as getting on, since writers can refill that forever.
+internal fn Pacer.is_overdue(edit self, scanned: Size) -> Bool {
+  // A copier that keeps the pace is left to it.
+  claim if scanned >= old @scanned_at_safepoint + 32 { not result }
+
+  gained = max(scanned - @scanned_at_safepoint, 0)
+  @scanned_at_safepoint += gained
+  lead = min(@lead + gained, most_lead)
+  @lead = max(lead - least_pace, 0)
+  lead < least_pace
 }
 
 // New objects fill the heap without growing the log. A change that uses a tenth of the room that's

@@ -57,6 +57,19 @@ test "allocation's steps that weren't taken go to the next change that adds work
   expect pacer.charge(link, patient) == 1
 }
 
+// Returns how many safepoints pass before one is overdue, if the scan gets this far and stops.
+fn safepoints_before_help(scanned: Size) -> Int {
+  var pacer = Pacer { room_at_start: 500 }, count = 0
+  while not pacer.is_overdue(scanned) { count += 1 }
+  count
+}
+
+test safepoints_before_help {
+  0         => 128
+  1024      => 160
+  1_000_000 => 1024
+}
+
 // Returns what's charged for allocating 10 words and leaving `room`, with a reserve of 100.
 fn charge_beside_reserve(room_at_start: Int, room: u32) -> Size {
   var pacer = Pacer { room_at_start }

@@ -56,6 +56,23 @@ pub fn changes_until_slowed(edit pacer: Pacer, change: Change, options: Options)
   }
 }
 
+// Safepoints can't be put off for free. After the first 128, each one that leaves the work to the
+// copier has been paid for by 32 words of the scan, and there are only so many of those.
+pub fn safepoints_put_off(room_at_start: Int, scanned_at_each: [Size], words: Size) -> Int {
+  require every scanned in scanned_at_each { scanned <= words }
+  claim result <= 128 + words / 32
+
+  var pacer = Pacer { room_at_start }, count = 0
+  for scanned in scanned_at_each {
+    invariant pacer.scanned_at_safepoint <= words
+    invariant 32 * count + pacer.lead <= 32 * 128 + pacer.scanned_at_safepoint
+
+    if not pacer.is_overdue(scanned) { count += 1 }
+  }
+
+  count
+}
+
 // A change that reaches into the reserve is charged for all that may be left to do. Whatever it
 // doesn't copy stays owed, so the same goes for each later change that adds work, even by one link.
 // Each of them leaves the copier caught up, and so the next safepoint switches with no steps.

@@ -10,7 +10,7 @@ pub module
 import tasks { Notify }
 import ./copier { Copier, Progress }
 import ./editor
-import ./handover { Aside, Board, Job, JobSlot, Noticeboard, SideTable, Workbench }
+import ./handover { Aside, Board, Job, JobSlot, Noticeboard, Outlook, SideTable, Workbench }
 import ./handles { HandleTable }
 import ./layout
 import ./mapping { Mapped }
