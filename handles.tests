@@ -385,3 +385,44 @@ test "a cleared handle that's released during a collection isn't given after it"
   collect(edit heap)
   expect_drained(edit heap, [handles[0], handles[2]])
 }
+
+fn take_handle(edit editor: replica.Editor, object: Ref, is_weak: Bool) -> Handle {
+  if is_weak { editor.new_weak_handle(object) } else { editor.new_strong_handle(object) }
+}
+
+// Fails to take a third handle, in a change that either goes on afterward or fails too.
+fn expect_no_handle(edit heap: Heap, object: Ref, is_weak: Bool, goes_on: Bool) {
+  if goes_on {
+    heap.change(editor => {
+      expect take_handle(edit editor, object, is_weak) fails NoHandle { limit: 2 }
+    })
+  } else {
+    expect heap.change(editor => take_handle(edit editor, object, is_weak)) fails NoHandle {
+      limit: 2,
+    }
+  }
+}
+
+test "a failed take starts a collection, if a weak handle is in use and none is cleared" {
+  var heap = Heap.new(Options { capacity: 1000, handle_count: 2 })
+  (is_weak, goes_on) = (each(false, true), each(false, true))
+  strong = hold_label(edit heap, 1)
+  weak = hold_weakly(edit heap, 1)[0]
+  expect not heap.is_collecting()
+
+  expect_no_handle(edit heap, object_of(heap, strong), is_weak, goes_on)
+  expect heap.is_collecting() and label_of(heap, weak) == 0
+  heap.safepoint(room: 0)
+  expect heap.stats.switches == 1 and heap.stats.forced_switches == 0
+  expect heap.target(weak) is none and label_of(heap, strong) == 1
+
+  expect_no_handle(edit heap, object_of(heap, strong), is_weak, goes_on)
+  expect not heap.is_collecting()
+}
+
+test "a failed take starts no collection if every handle is strong" {
+  var heap = Heap.new(Options { capacity: 1000, handle_count: 2 })
+  handles = [hold_label(edit heap, 1), hold_label(edit heap, 2)]
+  expect_no_handle(edit heap, object_of(heap, handles[0]), each(false, true), each(false, true))
+  expect not heap.is_collecting()
+}

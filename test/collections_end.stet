@@ -89,7 +89,26 @@ fn node_at(objects: any Objects, nodes: Ref, index: Int) -> Ref {
   objects.link(nodes, index) else panic("a node is lost")
 }
 
-type Load = tables | chains | rewrites | reads
+// Returns how many takes fail, in a cache whose entries all die at once.
+fn fill_a_cache(edit heap: Heap) -> Int {
+  var failures = 0
+  for event in 0..100_000 {
+    heap.safepoint(room: 2)
+    heap.change(editor => {
+      for _ in 0..2 {
+        if editor.cleared_handle() is some(handle) { editor.release(handle) }
+      }
+
+      route = editor.new_immutable([], [event])
+      _ = editor.new_weak_handle(route) catch _ { failures += 1 }
+    })
+  }
+
+  Console.print("{failures} takes failed")
+  failures
+}
+
+type Load = tables | chains | rewrites | reads | small_cache | large_cache
 type Thread = absent | ordinary | isolated
 
 fn run(load: Load, options: Options, thread: Thread) {
@@ -99,6 +118,8 @@ fn run(load: Load, options: Options, thread: Thread) {
     :chains => build_each_chain_in_ten_changes(edit heap)
     :rewrites => rewrite_a_table_back_to_back(edit heap)
     :reads => read_a_table_back_to_back(edit heap)
+    :small_cache => if fill_a_cache(edit heap) != 497 { panic("the wrong number of takes failed") }
+    :large_cache => if fill_a_cache(edit heap) >= 10_000 { panic("too many takes failed") }
   }
 
   Console.print("{load}, with the thread {thread}: {heap.stats}")
@@ -128,4 +149,8 @@ fn main() {
   run_each_way(:chains, Options { capacity: 150_000, reserve: 3000 })
   run_each_way(:rewrites, Options { capacity: 1_000_000, handle_count: 1 })
   run_each_way(:reads, Options { capacity: 8_000_000 })
+  run_each_way(:large_cache, Options { capacity: 1_000_000, handle_count: 2000 })
+  with replica.Collector = replica.new_collector() {
+    run(:small_cache, Options { capacity: 1_000_000, handle_count: 200 }, :absent)
+  }
 }
