@@ -752,6 +752,23 @@ test "a small heap matches the model, and keeps to its budget while it has room"
   expect heap.stats.switches > 0
 }
 
+test "in a roomy heap, just the failed takes that it could help start a collection" (seed: u32) {
+  var rng = random.new(seed)
+  handle_count = 1 + rng.below(4)
+  var heap = Heap.new(Options { capacity: 10_000, root_count: 2, handle_count })
+  var model = Model.new(2, handle_count: handle_count)
+  for _ in 0..60 {
+    (was_collecting, calls) = (heap.is_collecting(), model.calls_for_collection)
+    heap.change(editor => model.scramble(edit editor, edit rng, rng.below(6)))
+    expect heap.is_collecting() == (was_collecting or model.calls_for_collection > calls)
+
+    if heap.is_collecting() and rng.below(3) == 0 {
+      heap.safepoint(room: 0)
+      if not heap.is_collecting() { model.note_switch(heap) }
+    }
+  }
+}
+
 // Runs a random program that often asks for too much, and returns how the heap stood after each
 // safepoint. With `skips_known`, it asks for no room where the model knows that it'd be refused.
 fn refusals_of(seed: u32, handle_count: WordCount, skips_known: Bool) -> List<(Int, Bool, Stats)> {

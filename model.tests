@@ -25,6 +25,8 @@ pub type Model {
   // This counts the objects that were made, the links and roots that were set, and the strong
   // handles that were released.
   pub readonly graph_edits: Int = 0,
+  // This counts the takes that failed while some weak handle was in use, and none was cleared.
+  pub readonly calls_for_collection: Int = 0,
 }
 
 pub const narrow: List<Size> = [0, 1, 2, 3]
@@ -147,6 +149,8 @@ fn Model.take_handle(
     if is_weak { editor.new_weak_handle(refs[id]) } else { editor.new_strong_handle(refs[id]) }
   } catch refusal {
     expect @held.size == @handle_count and refusal == NoHandle { limit: @handle_count }
+    weak = @held.values().filter(held => held.is_weak)
+    if not weak.is_empty() and weak.all(held => held.id is not none) { @calls_for_collection += 1 }
     return
   }
 
