@@ -40,6 +40,7 @@
 - The roots and the handles take `size_of(root_count + handle_count, 0)` words of the capacity, and each collection takes a step for each of those words.
 - If nothing leads to an object when a collection starts, that collection drops it, unless a change in between makes a root, a link or a strong handle lead to it. Reading it, setting its numbers or taking weak handles doesn't save it.
 - During a collection, taking or releasing a handle is logged like setting a root, and counts in `logged_writes`. For an object's weak handles, that's only the first to be taken and the last to be released.
+- Whether a failed take starts a collection goes by the handles at the moment that it fails, whatever the change releases afterward. One that fails during a collection doesn't start another after it.
 - Taking a handle doesn't change which one `cleared_handle` gives. Any release or switch may, even if the one that it gave is still in use.
 - `target` gives an optional for both kinds of handle, and it's never none for a strong one.
 - While there's anything to scan, the log isn't replayed until it has 64 entries, or a sixteenth of the budget if that's fewer.

@@ -19,6 +19,8 @@ pub unique type Editor {
   // Every object is known to be reachable, until one is made, a link is set or a strong handle is
   // released.
   internal readonly is_all_live: Bool = false,
+  // Since the last switch, a take has failed that a collection might have freed a handle for.
+  internal readonly wants_collection: Bool = false,
   // This counts the changes that have been logged.
   serial: Int = 0,
   // The copier has never seen an object that this change made, so writes to it needn't be logged.
@@ -58,6 +60,8 @@ internal fn Editor.stop_logging(edit self) { @is_logging = false }
 
 // Call this only after a collection that had no change in it.
 internal fn Editor.note_all_live(edit self) { @is_all_live = true }
+
+internal fn Editor.note_switch(edit self) { @wants_collection = false }
 
 pub Editor is Objects {
   fn space(self) -> read Space uses nothing { @originals }
@@ -231,7 +235,7 @@ pub inline fn Editor.set_number(edit self, object: Ref, index: Int, value: Int) 
 // Takes a handle that keeps the object alive, as a root does.
 pub fn Editor.new_strong_handle(edit self, object: Ref) -> Handle fails NoHandle {
   claim fails == ((old self).free_handles() == 0)
-  claim if fails { identical(self, old self) } else { is_new_handle(old self, self, result) }
+  claim if fails { is_refusal(old self, self) } else { is_new_handle(old self, self, result) }
   claim @is_all_live == old @is_all_live
   claim if (old self).is_in_order() and (old self).knows(object) {
     changes_only_anchors(old self, self)
@@ -245,7 +249,7 @@ pub fn Editor.new_strong_handle(edit self, object: Ref) -> Handle fails NoHandle
   }
 
   link = @originals.offset_of(object)
-  handle = @handles.add(is_weak: false, shared: none)
+  handle = @add_handle(is_weak: false, shared: none)
   @set_anchor(@handles.slot_of(handle).anchor, strong: link, weak: no_link)
   proof if (old self).is_in_order() and (old self).knows(object) {
     object_is_in_place(old @originals, link)
@@ -257,7 +261,7 @@ pub fn Editor.new_strong_handle(edit self, object: Ref) -> Handle fails NoHandle
 // Takes a handle that keeps nothing alive. It's cleared by the switch that drops the object.
 pub fn Editor.new_weak_handle(edit self, object: Ref) -> Handle fails NoHandle {
   claim fails == ((old self).free_handles() == 0)
-  claim if fails { identical(self, old self) } else { is_new_handle(old self, self, result) }
+  claim if fails { is_refusal(old self, self) } else { is_new_handle(old self, self, result) }
   claim @is_all_live == old @is_all_live
   claim if (old self).is_in_order() and (old self).knows(object) {
     changes_only_anchors(old self, self) and (fails or @target(result) == object)
@@ -282,12 +286,21 @@ pub fn Editor.new_weak_handle(edit self, object: Ref) -> Handle fails NoHandle {
     prove shared is not none or can_link_weakly(@originals, layout.offset)
   }
 
-  handle = @handles.add(is_weak: true, shared)
+  handle = @add_handle(is_weak: true, shared)
   if shared is none {
     @set_anchor(@handles.slot_of(handle).anchor, strong: no_link, weak: layout.offset)
   }
 
   handle
+}
+
+// A collection can only help by clearing a weak handle, and isn't needed while there's a cleared
+// one to release.
+inline fn Editor.add_handle(edit self, is_weak: Bool, shared: u32?) -> Handle fails NoHandle {
+  @handles.add(is_weak, shared) catch refusal {
+    if @handles.weak_count > 0 and @cleared_handle() is none { @wants_collection = true }
+    fail refusal
+  }
 }
 
 // Frees a handle's place for another. Reading or releasing it after this is a panic.
@@ -372,9 +385,17 @@ internal spec fn keeps_handle(before: Editor, after: Editor, handle: Handle) -> 
     }
 }
 
+// All that a failed take does is to ask for a collection, if some weak handle is in use and none is
+// cleared.
+spec fn is_refusal(before: Editor, after: Editor) -> Bool {
+  could_help = before.handles.weak_count > 0 and before.originals.weak.cleared_anchor() is none
+  identical(after, Editor { ..before, wants_collection: before.wants_collection or could_help })
+}
+
 // The handle is unlike any earlier one, and the others are as they were.
 spec fn is_new_handle(before: Editor, after: Editor, handle: Handle) -> Bool {
   before.handles.last_serial < handle.serial <= after.handles.last_serial
+    and after.wants_collection == before.wants_collection
     and after.free_handles() == before.free_handles() - 1
     and every other: Handle { other == handle or keeps_handle(before, after, other) }
 }

@@ -37,6 +37,8 @@ internal type HandleTable {
   newest: List<u32>,
   free_anchors: List<u32>,
   internal readonly last_serial: Int = unused,
+  // How many weak handles are in use, cleared or not.
+  internal readonly weak_count: Size = 0,
 }
   claim @neighbors.size == @slots.size and @newest.size == @slots.size and @slots.size < no_slot
   claim every slot in @slots {
@@ -48,6 +50,7 @@ internal type HandleTable {
   claim every index in @free_slots { @slots.get(index) is some(slot) and slot.serial == unused }
   claim every anchor in @free_anchors { @newest.get(anchor) == no_slot }
   claim @free_slots.size == @slots.count(slot => slot.serial == unused)
+  claim @weak_count == @slots.count(slot => slot.serial != unused and slot.is_weak)
   // An anchor's chain has all of its handles, and no others.
   claim every anchor, head in @newest { head == no_slot or is_on(@slots, head, anchor) }
   claim every index, slot in @slots {
@@ -152,6 +155,7 @@ internal fn HandleTable.add(edit self, is_weak: Bool, shared: u32?) -> Handle fa
   if older != no_slot { @neighbors[older].newer = slot }
   @neighbors[slot] = Neighbors { older }
   @last_serial += 1
+  if is_weak { @weak_count += 1 }
   @slots[slot] = Slot { serial: @last_serial, anchor, is_weak }
   Handle { slot, serial: @last_serial }
 }
@@ -167,7 +171,8 @@ internal fn HandleTable.remove(edit self, handle: Handle) -> u32? {
     @uses_anchor((old self).slot_of(handle).anchor)
   }
 
-  anchor = @slot_of(handle).anchor
+  Slot { anchor, is_weak, .. } = @slot_of(handle)
+  if is_weak { @weak_count -= 1 }
   @slots[handle.slot] = Slot {}
   @free_slots.push(handle.slot)
   Neighbors { older, newer } = @neighbors[handle.slot]

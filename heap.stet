@@ -126,7 +126,7 @@ inline fn Heap.end_change(edit self, before: Usage) {
     @mapped.extend(edit @editor.originals, edit copier.replica, edit @editor.log)
   }
 
-  if @editor.originals.room() < @collect_below { @start_collection() }
+  if @editor.originals.room() < @collect_below or @editor.wants_collection { @start_collection() }
 }
 
 fn Heap.begin_logging(edit self) -> Usage {
@@ -205,7 +205,8 @@ fn Heap.end_logging(edit self, before: Usage) {
 }
 
 // Starts a collection, unless one is under way. One also starts by itself, once half of the room
-// that the last switch left is used, apart from the reserve.
+// that the last switch left is used, apart from the reserve. So does one after a change that ran
+// out of handles, if some were weak and none was cleared.
 pub fn Heap.start_collection(edit self) uses Noticeboard, SideTable, Workbench {
   handover.check_collector(@id)
   if @is_collecting() { return }
@@ -308,6 +309,7 @@ fn Heap.pause(edit self, budget: Size) -> Size {
   @copier = copier
   if pause.has_switched {
     @pacer = none
+    @editor.note_switch()
     @collect_below = @options.halfway(@room())
     @stats.switches += 1
     @warm_up = WarmUp.of(@editor.originals)
