@@ -87,6 +87,11 @@ internal fn Space.without_roots(capacity: WordCount, anchor_count: WordCount = 0
   claim result.cells.all(cell => cell == no_link)
   claim result.anchor_count() == anchor_count and result.weak.targets.all(link => link == no_link)
 
+  // README.md's limits on memory rest on these. A cell takes 4 bytes, and a number 8.
+  claim 4 * result.cells.size + 8 * result.numbers.size
+    <= max(19 * capacity, 13 * capacity + 665_000)
+  claim result.plan().ordinal_limit() <= max(capacity * 3 / 4, capacity / 2 + 32_768)
+
   page_bits = u32((capacity.bit_width() - 8).clamp(6, 12))
 
   // Neither a header nor the unused end of a page takes an object past 5 cells for 4 words. Besides

@@ -1,11 +1,11 @@
 // The most memory that a heap takes. Each case is a process of its own, which reads its own peak.
 import exec
 import io
-import replica { Heap, Options }
+import replica { Heap, Objects, Options }
 
 const mebibyte = 1 << 20
 
-type Use = resident | every_shape
+type Use = resident | every_shape | worst | worst_with_handles
 
 fn add_every_shape(edit heap: Heap) {
   for link_count in 0..16 {
@@ -18,6 +18,67 @@ fn add_every_shape(edit heap: Heap) {
   }
 }
 
+fn collect(edit heap: Heap) {
+  heap.start_collection()
+  while heap.is_collecting() { heap.safepoint(room: 0) }
+}
+
+fn empty(edit heap: Heap) {
+  heap.change(editor => editor.set_root(0, none))
+  for _ in 0..2 { collect(edit heap) }
+}
+
+// The smallest objects, in shapes that alternate, fill the copier's queue and its tables.
+fn fill_with_small_objects(edit heap: Heap) {
+  count = (heap.room() - 2) / 3
+  heap.change(editor => {
+    links = editor.new_mutable(count, 0)
+    editor.set_root(0, links)
+    for index in 0..count {
+      object = editor.new_mutable(index % 2, 1 - index % 2)
+      editor.set_link(links, index, object)
+      if editor.cleared_handle() is some(handle) { editor.release(handle) }
+      if editor.free_handles() > 0 { _ = editor.new_weak_handle(object) }
+    }
+  })
+}
+
+// Rewriting a table as large as the heap fills the log.
+fn fill_the_log(edit heap: Heap) {
+  count = heap.room() - 1
+  costs = heap.change(editor => editor.new_mutable(0, count))
+  heap.start_collection()
+  heap.change(editor => {
+    for index in 0..count { editor.set_number(costs, index, 1) }
+  })
+}
+
+// A resident heap has mapped both spaces, so this goes on to all that a collection uses.
+fn use_everything(edit heap: Heap) {
+  for _ in 0..2 {
+    if heap.room() > 10_000 { add_every_shape(edit heap) }
+    fill_with_small_objects(edit heap)
+    collect(edit heap)
+    empty(edit heap)
+  }
+
+  fill_the_log(edit heap)
+  empty(edit heap)
+}
+
+fn handle_count_for(use: Use, capacity: Int) -> Int {
+  if use == :worst_with_handles { capacity / 4 } else { 0 }
+}
+
+// These are README.md's limits.
+fn limit_for(use: Use, capacity: Int) -> Int {
+  4 * mebibyte + match use {
+    :resident | :every_shape => 40 * capacity
+    :worst => 64 * capacity
+    :worst_with_handles => 74 * capacity + 80 * handle_count_for(use, capacity)
+  }
+}
+
 fn peak_bytes() -> Int {
   status = io.read_text("/proc/self/status")
   line = status.lines().first_where(line => line.starts_with("VmHWM:")) else panic("it's listed")
@@ -25,11 +86,15 @@ fn peak_bytes() -> Int {
 }
 
 fn measure(use: Use, capacity: replica.WordCount) {
-  options = Options { capacity }
+  options = Options { capacity, handle_count: handle_count_for(use, capacity) }
   var heap = if use == :every_shape { Heap.new(options) } else { Heap.new_resident(options) }
-  if use == :every_shape {
-    add_every_shape(edit heap)
-    if capacity - heap.room() != 8196 { panic("the room is wrong") }
+  match use {
+    :resident => {}
+    :every_shape => {
+      add_every_shape(edit heap)
+      if capacity - heap.room() != 8196 { panic("the room is wrong") }
+    }
+    :worst | :worst_with_handles => use_everything(edit heap)
   }
 
   Console.print("{peak_bytes()}")
@@ -52,4 +117,15 @@ fn main() {
   expect_peak(:resident, 524_288, 24 * mebibyte)
   expect_peak(:resident, 1_048_576, 44 * mebibyte)
   expect_peak(:every_shape, 1_000_000, 43 * mebibyte)
+
+  // Pages double in size at a power of two, so that's where they waste the most.
+  for bits in 4..=23 {
+    for capacity in [(1 << bits) - 1, 1 << bits] {
+      for use in Use.all {
+        if use != :every_shape or capacity >= 8196 {
+          expect_peak(use, capacity, limit_for(use, capacity))
+        }
+      }
+    }
+  }
 }
