@@ -19,6 +19,7 @@
 13. `cleared_handle` only gives me none if no handle is like that.
 14. While my reserve is kept and covers what I ask for, a collection ends within my budget, however I cut my work into changes.
 15. If I keep calling safepoints, with any budget but 0, a collection ends, whatever my changes do and whether or not the copier's thread runs.
+16. A heap never takes more memory than the limit that README.md gives.
 
 ## Other rules
 - A change counts as growing the log if it adds an entry, and leaves the log longer than the budget and no shorter than the last change did. A shorter log counts as longer than the budget if more entries than that have been added since the copier last scanned a word or caught up. Once more than `patience` have, each change takes two steps for each entry that it adds, until the switch.
@@ -44,5 +45,5 @@
 - Taking a handle doesn't change which one `cleared_handle` gives. Any release or switch may, even if the one that it gave is still in use.
 - `target` gives an optional for both kinds of handle, and it's never none for a strong one.
 - While there's anything to scan, the log isn't replayed until it has 64 entries, or a sixteenth of the budget if that's fewer.
-- Until its first collection, a heap maps five thirds of what it holds, in both spaces. Anything more is mapped when it's first used.
+- Until its first collection, a heap maps five thirds of what it holds, in both spaces, counting a whole page for each small shape that it has any of. Anything more is mapped when it's first used.
 - Addresses are never reused, so a heap panics when 2^64 of them are gone. That takes over six billion switches at the largest capacity, and more at a smaller one.

@@ -92,7 +92,9 @@ internal fn Space.without_roots(capacity: WordCount, anchor_count: WordCount = 0
     <= max(19 * capacity, 13 * capacity + 665_000)
   claim result.plan().ordinal_limit() <= max(capacity * 3 / 4, capacity / 2 + 32_768)
 
-  page_bits = u32((capacity.bit_width() - 8).clamp(6, 12))
+  // Every shape may have a nearly empty page, and with their numbers those take 10 KB for each cell
+  // of a page. So a page is kept to a 2048th of the capacity, unless it's the smallest.
+  page_bits = u32((capacity.bit_width() - 12).clamp(6, 12))
 
   // Neither a header nor the unused end of a page takes an object past 5 cells for 4 words. Besides
   // that there's the empty page, and each shape's newest one may be nearly empty.

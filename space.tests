@@ -73,7 +73,8 @@ test "objects that fit the capacity fit the lists, and don't overlap" {
 }
 
 test "every position in the largest pages is worked out exactly" {
-  var space = Space.new(1 << 19, 1)
+  var space = Space.new(1 << 23, 1)
+  expect space.pages.page_size() == 4096
   shape = Shape { link_count: u32(each(0..small_limit)), number_count: 1, is_mutable: false }
   for index in 0..5000 { expect space.place(shape).numbers_start == index }
 }

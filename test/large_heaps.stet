@@ -83,9 +83,12 @@ fn collect_a_full_heap(capacity: Size, link_count: Size, number_count: Size) {
   check_chain(heap, length, link_count, number_count)
 }
 
+// These have each size of page.
+const capacities = [16, 32, 64, 128, 256, 512, 1000, 2000, 4000, 8000, 9000].map(n => 1000 * n)
+
 fn main() {
-  // These have each size of page. The chains take the most ordinals, numbers and cells.
-  for capacity in [16_000, 32_000, 64_000, 128_000, 256_000, 512_000, 1_000_000, 8_000_000] {
+  // The chains take the most ordinals, numbers and cells.
+  for capacity in capacities {
     for (link_count, number_count) in [(1, 0), (1, 15), (13, 0), (15, 0), (16, 0), (3, 90)] {
       with replica.Collector = replica.new_collector() {
         collect_a_full_heap(capacity, link_count, number_count)

@@ -75,7 +75,7 @@ fn limit_for(use: Use, capacity: Int) -> Int {
   4 * mebibyte + match use {
     :resident | :every_shape => 40 * capacity
     :worst => 64 * capacity
-    :worst_with_handles => 74 * capacity + 80 * handle_count_for(use, capacity)
+    :worst_with_handles => 74 * capacity + 80 * handle_count_for(use, capacity) + mebibyte
   }
 }
 
