@@ -34,7 +34,7 @@
 - The program starts the copier's thread, by calling `run_copier` on it. The package starts none.
 - A batch's lock covers reading the originals and the log, and looking up where weak handles lead. The copier's thread forwards the links that it copied after it has let go, while the program writes.
 - Besides its steps, a pause may wait for the batch that's under way, or finish forwarding its links. It waits for longer if the system suspends the copier's thread in that batch.
-- Words count toward the pace that safepoints keep to whoever copies them, and replayed writes don't count. A safepoint may hear of the thread's words up to 1,023 late.
+- The pace of 32 words for each safepoint counts what the thread, slowed changes and pauses copy, and not the writes that they replay. A safepoint may not yet know of the thread's last 1,023 words.
 - A safepoint may find that the work is deeper than it looked. It then stops at the budget without switching. After any pause that doesn't switch, no other is tried until the copier has caught up or has fallen behind the pace.
 - Writes aren't logged between collections, or to an object that was made in the same change.
 - An object that dies after the copier has found it stays until the next collection, and so its weak handles aren't cleared until then.
