@@ -2,6 +2,7 @@
 
 ## Open questions
 - Should the change that starts a collection be slowed, if it also reaches into the reserve? Today it isn't. That collection begins with no more than the reserve free, so its reserve doesn't count as kept, and rule 14 doesn't cover it. The next safepoint may then be forced, where the same work in smaller changes would have finished the copy. It takes one change that uses over half of the room that the last switch left outside the reserve.
+- Should rule 15 override `patience`? Today it doesn't. If each event rewrites more fields than the budget, only slowing the writer can end the collection, and that still waits for `patience` such changes. So a huge `patience` puts the end off for as long.
 
 ## Rules that must always hold
 1. After a switch, everything that I can reach is as it was, field for field. No write is lost.
