@@ -1,3 +1,4 @@
+import runtime
 import sim
 import tasks
 
@@ -70,6 +71,13 @@ type Misuse =
   | stale_target
   | stale_initial_link
 
+table Misuse.message(self) -> Str {
+  :immutable_number or :immutable_link                => "this object is immutable"
+  :number_past_end or :number_before_start            => "there's no such number"
+  :link_past_end or :root_past_end                    => "there's no such link"
+  :stale_read or :stale_target or :stale_initial_link => "before a switch"
+}
+
 fn commit(misuse: Misuse) {
   var editor = new_editor(20)
   editor.originals.base = 100
@@ -93,4 +101,5 @@ test "a misuse panics" {
   misuse = each(Misuse.all)
   sim.allow_panics(1)
   expect tasks.isolated(() => commit(misuse)) fails tasks.StopReport { .. }
+  expect (try runtime.last_stop()).message.contains(misuse.message())
 }

@@ -426,3 +426,51 @@ test "a failed take starts no collection if every handle is strong" {
   expect_no_handle(edit heap, object_of(heap, handles[0]), each(false, true), each(false, true))
   expect not heap.is_collecting()
 }
+
+test "a failed take starts a collection, though the change then releases the weak handle" {
+  var heap = Heap.new(Options { capacity: 1000, handle_count: 1 })
+  weak = hold_weakly(edit heap, 1)[0]
+  heap.change(editor => {
+    object = object_of(editor, weak)
+    expect editor.new_strong_handle(object) fails NoHandle { limit: 1 }
+    editor.release(weak)
+  })
+
+  expect heap.is_collecting() and heap.free_handles() == 1
+  heap.safepoint(room: 0)
+  expect heap.stats.switches == 1 and heap.room() == 997 and heap.cleared_handle() is none
+}
+
+// Fails to take a second handle for the object of the heap's only one.
+fn expect_no_second_handle(edit heap: Heap, only: Handle) {
+  object = object_of(heap, only)
+  expect heap.change(editor => editor.new_weak_handle(object)) fails NoHandle { limit: 1 }
+}
+
+test "a take that fails during a collection starts no other after it, but the next one does" {
+  var heap = Heap.new(Options { capacity: 1000, handle_count: 1 })
+  weak = hold_weakly(edit heap, 1)[0]
+  heap.change(editor => editor.set_root(0, editor.target(weak)))
+  heap.start_collection()
+  expect_no_second_handle(edit heap, weak)
+  heap.safepoint(room: 0)
+  heap.change(_ => {})
+  expect heap.stats.switches == 1 and not heap.is_collecting()
+
+  expect_no_second_handle(edit heap, weak)
+  expect heap.is_collecting()
+  heap.safepoint(room: 0)
+  expect heap.stats.switches == 2 and heap.root(0) == object_of(heap, weak)
+}
+
+test "with a budget of 0, the collection that a failed take starts waits to be forced" {
+  var heap = Heap.new(Options { capacity: 1000, handle_count: 1, pause_budget: 0 })
+  weak = hold_weakly(edit heap, 1)[0]
+  expect_no_second_handle(edit heap, weak)
+  for _ in 0..10_000 { heap.safepoint(room: 0) }
+  expect heap.is_collecting() and heap.room() == 995
+
+  heap.safepoint(room: 996)
+  expect heap.stats.switches == 1 and heap.stats.forced_switches == 1
+  expect heap.room() == 997 and heap.cleared_handle() == weak
+}

@@ -162,6 +162,23 @@ test "a heap that has refused memory keeps its objects, and recovers" {
   expect heap.safepoint(room: 90) succeeds
 }
 
+test "a refusal says what was wanted, and what there is" {
+  var heap = Heap.new(Options { capacity: 102 }), messages = List<Text>()
+  heap.replace_table(90)
+  heap.add_garbage(11) catch refusal { messages.push("{refusal}") }
+  heap.safepoint(room: 11) catch refusal { messages.push("{refusal}") }
+  costs = try heap.root(0)
+  _ = heap.change(editor => editor.new_strong_handle(costs)) catch refusal {
+    messages.push("{refusal}")
+  }
+
+  expect messages == [
+    "an object needs 11 words, and 10 are free until a safepoint",
+    "11 words are wanted, and the heap's capacity leaves 10",
+    "no handle is free, and the heap's limit is 0",
+  ]
+}
+
 test "the smallest heaps collect" {
   capacity = each(2, 3)
   var heap = Heap.new(Options { capacity, root_count: each(0, 1) })
@@ -450,6 +467,21 @@ test "a collection ends though changes that add nothing to the log shut the copi
   expect heap.numbers(try heap.root(0)) == List.filled(100, event)
 }
 
+test "writers get their patience before a collection is made to end" {
+  (patience, last_event) = each((4, 136), (1000, 1132))
+  var heap = Heap.new(Options { capacity: 1000, pause_budget: 10, patience })
+  heap.replace_table(101)
+  heap.start_collection()
+  for event in 1..=last_event {
+    expect heap.is_collecting()
+    heap.write_costs(0, 100, event)
+    heap.safepoint(room: 0)
+  }
+
+  expect heap.stats.switches == 1 and heap.stats.forced_switches == 0
+  expect heap.numbers(try heap.root(0)) == List.filled(100, last_event)
+}
+
 test "no run of takes and releases keeps a collection from ending, while the copier gets turns" {
   options = Options { capacity: 1000, handle_count: 200, batch_size: 4, pause_budget: 5 }
   var heap = Heap.new(options), held = List<Handle>()
@@ -568,6 +600,19 @@ test "a change is slowed in proportion to the room that it takes outside the res
   expect heap.stats.writer_steps == 6000
   heap.safepoint(room: 3000)
   expect heap.stats.switches == 1 and heap.stats.forced_switches == 0
+}
+
+test "the change that starts a collection isn't slowed, even if it reaches into the reserve" {
+  var heap = Heap.new(Options { capacity: 10_002, reserve: 4000 })
+  heap.replace_table(3000)
+  (pieces, writer_steps, forced_switches) =
+    each<(List<Size>, Int, Int)>(([3002], 0, 1), ([2, 3000], 3002, 0))
+  for words in pieces { heap.add_garbage(words) }
+  expect heap.stats.writer_steps == writer_steps
+
+  heap.safepoint(room: 4000)
+  expect heap.stats.switches == 1 and heap.stats.forced_switches == forced_switches
+  expect heap.room() == 7000
 }
 
 test "linking each table in a later change forces no switch" {

@@ -95,6 +95,8 @@ test "a Collector refuses a second heap" {
     ..,
   }
 
+  expect (try runtime.last_stop()).message.contains("each heap needs a new Collector")
+
   heap.safepoint(room: 0)
   expect heap.stats.switches == 1
 }
