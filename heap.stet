@@ -82,7 +82,7 @@ pub fn Heap.new(options: Options) -> Heap uses Noticeboard, SideTable, Workbench
 // Like `new`, but has the system map both spaces now, so that no change waits for that as the heap
 // fills. It can take over twice the memory.
 pub fn Heap.new_resident(options: Options) -> Heap uses Noticeboard, SideTable, Workbench, tasks {
-  var heap = Heap.new(options), copier = heap.fetch_copier()
+  var heap = Heap.new(options), copier = fetch_copier(edit heap.copier)
   edit editor = heap.editor
   end = editor.originals.field_count()
   mapping.map_fields(edit editor.originals, edit copier.replica, edit editor.log, 0, end)
@@ -168,40 +168,44 @@ fn Heap.end_logging(edit self, before: Usage) {
   claim after Pacer.charge returned steps { steps == 0 or Copier.advance called }
   claim Copier.advance.calls.size <= 1
   claim after Copier.advance(_, _, _, budget) returned taken {
-    Pacer.settle(untaken: budget - taken) called
+    Debt.settle(untaken: budget - taken) called
   }
 
   // A slowed writer does away with more work than it logged, or leaves none for the next pause.
   claim before Heap.lend(heap) {
-    is_slowed = heap.pacer is some(pacer) and pacer.times_log_grew > heap.options.patience
+    is_slowed = heap.pacer is some(pacer) and pacer.patience.times_log_grew > heap.options.patience
     if is_slowed and heap.stats.writer_steps - old @stats.writer_steps < 2 * logged {
       heap.copier is some(copier) and copier.progress().has_caught_up(heap.editor.log)
     }
   }
 
+  edit pacer = @pacer else panic("a change is only logged during a collection")
   @editor.stop_logging()
-  (used, log_size) = (@editor.originals.used, @editor.log.size())
-  change = Change {
+  change = change_since(before, @editor)
+  @stats.logged_writes += change.logged
+  steps = pacer.charge(change, @options)
+  if steps > 0 {
+    var copier = fetch_copier(edit @copier)
+    taken = copier.advance(@editor.originals, edit @editor.log, steps)
+    @copier = copier
+    @stats.writer_steps += taken
+    pacer.debt.settle(untaken: steps - taken)
+  }
+
+  @lend()
+}
+
+inline fn change_since(before: Usage, editor: Editor) -> Change {
+  (used, log_size) = (editor.originals.used, editor.log.size())
+  Change {
     logged: u32(log_size - before.log_size),
     allocated: u32(used - before.words),
     log_size: u32(log_size),
-    room: u32(@editor.originals.room()),
+    room: u32(editor.originals.room()),
     uncopied: u32(used - before.scanned),
     scanned: before.scanned,
     had_caught_up: before.had_caught_up,
   }
-
-  @stats.logged_writes += change.logged
-  steps = if edit @pacer is some(pacer) { pacer.charge(change, @options) } else { 0 }
-  if steps > 0 {
-    var copier = @fetch_copier()
-    taken = copier.advance(@editor.originals, edit @editor.log, steps)
-    @copier = copier
-    @stats.writer_steps += taken
-    if edit @pacer is some(pacer) { pacer.settle(untaken: steps - taken) }
-  }
-
-  @lend()
 }
 
 // Starts a collection, unless one is under way. One also starts by itself, once half of the room
@@ -211,11 +215,11 @@ pub fn Heap.start_collection(edit self) uses Noticeboard, SideTable, Workbench {
   handover.check_collector(@id)
   if @is_collecting() { return }
 
-  var copier = @fetch_copier()
+  var copier = fetch_copier(edit @copier)
   copier.begin(@editor.originals)
   @copier = copier
   @mapped.finish()
-  @pacer = Pacer { room_at_start: @room() }
+  @pacer = Pacer.new(room_at_start: @room())
   @lend()
 }
 
@@ -256,16 +260,12 @@ pub fn Heap.safepoint(edit self, room: Size) fails OutOfMemory
       or (originals.room() < room and (old self).room() < room and not is_known)
   }
 
-  // During a collection, any budget but 0 is used unless the pacer says that the scan is on time.
+  // During a collection, any budget but 0 is used unless the scan is on time.
   claim if (old self).is_collecting() and old @options.pause_budget > 0 {
-    Heap.pause(budget: old @options.pause_budget) called or Pacer.is_overdue returned false
+    Heap.pause(budget: old @options.pause_budget) called or Pace.count_safepoint returned :on_time
   }
 
-  if @should_pause() {
-    steps = @pause(@options.pause_budget)
-    @stats.longest_pause = max(@stats.longest_pause, steps)
-  }
-
+  @pause_if_due()
   if @room() < room and room <= @most_room() {
     // A collection that's under way keeps whatever died after it was copied. So it may take a
     // second, with no writes in it, to free everything.
@@ -277,11 +277,18 @@ pub fn Heap.safepoint(edit self, room: Size) fails OutOfMemory
   if @room() < room { fail OutOfMemory { wanted: room, room: @room() } }
 }
 
-// Each safepoint asks this once. It pauses if it may be able to switch, or if the scan is overdue.
-inline fn Heap.should_pause(edit self) -> Bool {
-  edit pacer = @pacer else return false
+// Pauses within the budget if that may end in a switch. Otherwise this safepoint counts against the
+// scan's pace, and only pauses if the scan is overdue.
+inline fn Heap.pause_if_due(edit self) {
+  edit pacer = @pacer else return
   outlook = handover.news(@id) else @outlook
-  outlook.is_worth_a_pause or (@options.pause_budget > 0 and pacer.is_overdue(outlook.scanned))
+  if not outlook.is_worth_a_pause {
+    if @options.pause_budget == 0 { return }
+    if pacer.pace.count_safepoint(outlook.scanned) == :on_time { return }
+  }
+
+  steps = @pause(@options.pause_budget)
+  @stats.longest_pause = max(@stats.longest_pause, steps)
 }
 
 // Returns the most room that a collection might leave.
@@ -304,7 +311,7 @@ fn Heap.pause(edit self, budget: Size) -> Size {
   claim Copier.advance.calls.size == 1
 
   _ = @recall()
-  var copier = @fetch_copier()
+  var copier = fetch_copier(edit @copier)
   pause = copier.try_switch(edit @editor.originals, edit @editor.log, budget)
   @copier = copier
   if pause.has_switched {
@@ -320,7 +327,10 @@ fn Heap.pause(edit self, budget: Size) -> Size {
   pause.steps
 }
 
-fn Heap.fetch_copier(edit self) -> Box<Copier> { @copier.take() else handover.recall_copier() }
+// Takes the copier from the heap, or recalls it if it's lent.
+fn fetch_copier(edit kept: Box<Copier>?) -> Box<Copier> {
+  kept.take() else handover.recall_copier()
+}
 
 // Puts the originals and the log back in the editor, and returns how far the copier has got.
 fn Heap.recall(edit self) -> Progress {

@@ -13,7 +13,7 @@ const five_writes = Change {
 // Returns what's charged for changes that each log five writes, and leave the log at these sizes.
 // The scan moves on between them.
 fn charges(log_sizes: [u32]) -> List<Size> {
-  var pacer = Pacer { room_at_start: 500 }, charged = List<Size>()
+  var pacer = Pacer.new(room_at_start: 500), charged = List<Size>()
   for scanned, log_size in log_sizes {
     charged.push(pacer.charge(Change { ..five_writes, log_size, scanned }, patient))
   }
@@ -29,50 +29,37 @@ test charges {
 }
 
 test "refilling a short log is charged while the scan stands still, unless the copier catches up" {
-  var pacer = Pacer { room_at_start: 500 }
+  var pacer = Pacer.new(room_at_start: 500)
   had_caught_up = each(false, true)
   charged = List.filled_by(6, _ => pacer.charge(Change { ..five_writes, had_caught_up }, patient))
   expect charged == if had_caught_up { [0, 0, 0, 0, 0, 0] } else { [0, 0, 0, 0, 10, 10] }
 }
 
 test "allocation is charged once half of the room is gone" {
-  var pacer = Pacer { room_at_start: 200 }
+  var pacer = Pacer.new(room_at_start: 200)
   change = Change { ..five_writes, logged: 0, allocated: 10, log_size: 0, room: 100, uncopied: 800 }
   expect pacer.charge(change, patient) == 0
   expect pacer.charge(Change { ..change, room: 90 }, patient) == 160
-  pacer.settle(untaken: 0)
+  pacer.debt.settle(untaken: 0)
   expect pacer.charge(Change { ..change, room: 0 }, patient) == 1600
 }
 
 test "allocation's steps that weren't taken go to the next change that adds work, just once" {
-  var pacer = Pacer { room_at_start: 200 }
+  var pacer = Pacer.new(room_at_start: 200)
   idle = Change { ..five_writes, logged: 0, log_size: 0, room: 90, uncopied: 800 }
   expect pacer.charge(Change { ..idle, allocated: 10 }, patient) == 160
-  pacer.settle(untaken: 100)
+  pacer.debt.settle(untaken: 100)
   expect pacer.charge(idle, patient) == 0
 
   link = Change { ..idle, logged: 1, log_size: 1 }
   expect pacer.charge(link, patient) == 101
-  pacer.settle(untaken: 0)
+  pacer.debt.settle(untaken: 0)
   expect pacer.charge(link, patient) == 1
-}
-
-// Returns how many safepoints pass before one is overdue, if the scan gets this far and stops.
-fn safepoints_before_help(scanned: Size) -> Int {
-  var pacer = Pacer { room_at_start: 500 }, count = 0
-  while not pacer.is_overdue(scanned) { count += 1 }
-  count
-}
-
-test safepoints_before_help {
-  0         => 128
-  1024      => 160
-  1_000_000 => 1024
 }
 
 // Returns what's charged for allocating 10 words and leaving `room`, with a reserve of 100.
 fn charge_beside_reserve(room_at_start: Int, room: u32) -> Size {
-  var pacer = Pacer { room_at_start }
+  var pacer = Pacer.new(room_at_start)
   change = Change { ..five_writes, logged: 0, allocated: 10, log_size: 0, room, uncopied: 800 }
   pacer.charge(change, Options { ..patient, reserve: 100 })
 }

@@ -1,4 +1,5 @@
 // Rules about several calls, each stated on a function that makes them.
+import ./change { Change }
 import ./copier { Copier, Pairs, is_compact, is_reachable, is_replica_of }
 import ./editor { Editor, keeps_handle }
 import ./forwarding { Forwarding }
@@ -6,7 +7,7 @@ import ./handles { Handle }
 import ./layout { Shape, size_of }
 import ./mapping { Mapped }
 import ./options { Options }
-import ./pacer { Change, Pacer }
+import ./pacer { Pacer }
 import ./space { Objects, Ref, Space, WordCount, has_a_place, object_is_in_place }
 import ./write_log { leads_on, leads_to_itself }
 
@@ -39,16 +40,18 @@ pub fn objects_fit(capacity: WordCount, root_count: WordCount, shapes: [Shape]) 
 // Writers can't hold the scan still for free. If each change leaves the log as the last one did,
 // however short that is, only so many go by before one takes more steps than it logs.
 pub fn changes_until_slowed(edit pacer: Pacer, change: Change, options: Options) -> Int {
-  require change.logged > 0, not change.had_caught_up, pacer.times_log_grew >= 0
-  require change.scanned == pacer.last_scanned, change.log_size == pacer.last_log_size
+  require change.logged > 0, not change.had_caught_up, pacer.patience.times_log_grew >= 0
+  require change.scanned == pacer.patience.last_scanned,
+    change.log_size == pacer.patience.last_log_size
   claim terminates
   claim result <= options.pause_budget + options.patience
 
   var count = 0
   loop {
-    invariant change.scanned == pacer.last_scanned and change.log_size == pacer.last_log_size
-    invariant pacer.logged_in_stall >= count
-    invariant pacer.times_log_grew >= max(count - options.pause_budget, 0)
+    invariant change.scanned == pacer.patience.last_scanned
+      and change.log_size == pacer.patience.last_log_size
+    invariant pacer.patience.logged_in_stall >= count
+    invariant pacer.patience.times_log_grew >= max(count - options.pause_budget, 0)
     decreases options.pause_budget + options.patience - count
 
     if pacer.charge(change, options) > change.logged { return count }
@@ -62,12 +65,12 @@ pub fn safepoints_put_off(room_at_start: Int, scanned_at_each: [Size], words: Si
   require every scanned in scanned_at_each { scanned <= words }
   claim result <= 128 + words / 32
 
-  var pacer = Pacer { room_at_start }, count = 0
+  var pace = Pacer.new(room_at_start).pace, count = 0
   for scanned in scanned_at_each {
-    invariant pacer.scanned_at_safepoint <= words
-    invariant 32 * count + pacer.lead <= 32 * 128 + pacer.scanned_at_safepoint
+    invariant pace.scanned <= words
+    invariant 32 * count + pace.lead <= 32 * 128 + pace.scanned
 
-    if not pacer.is_overdue(scanned) { count += 1 }
+    if pace.count_safepoint(scanned) == :on_time { count += 1 }
   }
 
   count
@@ -77,14 +80,16 @@ pub fn safepoints_put_off(room_at_start: Int, scanned_at_each: [Size], words: Si
 // doesn't copy stays owed, so the same goes for each later change that adds work, even by one link.
 // Each of them leaves the copier caught up, and so the next safepoint switches with no steps.
 pub fn steps_in_reserve(edit pacer: Pacer, change: Change, options: Options, copied: u32) -> Size {
-  require change.room <= options.reserve < pacer.room_at_start, copied <= change.uncopied
+  require change.room <= options.reserve < pacer.debt.room_at_start, copied <= change.uncopied
   require change.allocated > 0
-    or (pacer.owed >= change.uncopied and change.log_size == change.logged and change.logged > 0)
+    or (pacer.debt.owed >= change.uncopied
+      and change.log_size == change.logged
+      and change.logged > 0)
   claim result >= change.log_size + change.uncopied
-  claim pacer.owed >= change.uncopied - copied
+  claim pacer.debt.owed >= change.uncopied - copied
 
   steps = pacer.charge(change, options)
-  pacer.settle(untaken: steps - change.log_size - copied)
+  pacer.debt.settle(untaken: steps - change.log_size - copied)
   steps
 }
 

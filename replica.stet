@@ -8,14 +8,17 @@
 pub module
 
 import tasks { Notify }
+import ./change { Change }
 import ./copier { Copier, Progress }
+import ./debt { Debt }
 import ./editor
 import ./handover { Aside, Board, Job, JobSlot, Noticeboard, Outlook, SideTable, Workbench }
 import ./handles { HandleTable }
 import ./layout
 import ./mapping { Mapped }
 import ./options
-import ./pacer { Change, Pacer }
+import ./pace { Pace }
+import ./pacer { Pacer }
 import ./space { Space }
 import ./warm_up { WarmUp }
 import ./write_log { WriteLog }
