@@ -1,7 +1,7 @@
 // Builds a compact replica of the reachable originals, a few steps at a time. It only reads the
 // originals, so they stay usable until the switch.
 //
-// Finding an object only reserves its place, and adds it to a queue. Its fields are copied when the
+// Finding an object only gives it a place, and adds it to a queue. Its fields are copied when the
 // scan of that queue gets there, and the work can stop at any word of the largest object. A *step*
 // copies one word, or replays one logged write.
 //
@@ -59,17 +59,18 @@ internal data Progress {
   unscanned: Int = 0,
   has_loose_ends: Bool = false,
   // A pause ran out of budget, and the copier hasn't caught up since.
-  has_hidden_work: Bool = false,
+  pause_ran_out: Bool = false,
 }
 
 internal fn Progress.has_caught_up(self, log: WriteLog) -> Bool {
   log.size() == 0 and @unscanned == 0 and not @has_loose_ends
 }
 
-// A long chain looks like one object's work at every link. So after one pause has been wasted, the
-// next waits until the copier has caught up.
+// Whether a pause is likely to switch. A long chain looks like one object's work at every link, so
+// once a pause has run out of budget, this is false until the copier has caught up. A safepoint may
+// still pause before then, if the scan is overdue.
 internal fn Progress.is_worth_a_pause(self, log: WriteLog, budget: Size) -> Bool {
-  not @has_hidden_work and log.size() + @unscanned <= budget
+  not @pause_ran_out and log.size() + @unscanned <= budget
 }
 
 internal unique type Copier {
@@ -81,7 +82,7 @@ internal unique type Copier {
   words_done: Size = 0,
   // The words that have been copied in all.
   internal readonly scanned: Size = 0,
-  has_hidden_work: Bool = false,
+  pause_ran_out: Bool = false,
   // These are the loose ends. The spans' links still lead to originals.
   unforwarded: List<Span> = [],
   unapplied: List<Write> = [],
@@ -141,7 +142,7 @@ internal fn Copier.progress(self) -> Progress {
     scanned: @scanned,
     unscanned: @replica.used - @scanned,
     has_loose_ends: not @unforwarded.is_empty() or not @unapplied.is_empty(),
-    has_hidden_work: @has_hidden_work,
+    pause_ran_out: @pause_ran_out,
   }
 }
 
@@ -201,7 +202,7 @@ internal fn Copier.advance(
     if steps < budget or seems_done { @tie_up(originals) }
   }
 
-  if @progress().has_caught_up(log) { @has_hidden_work = false }
+  if @progress().has_caught_up(log) { @pause_ran_out = false }
   steps
 }
 
@@ -509,17 +510,17 @@ inline fn Copier.tie_up_by(edit self, layout_at: pure fn(u32) -> Layout?) {
 
       proof if is_on_track { link_is_looked_up(work, @replica.cells[cell], target) }
       if @forwarding.get(target.ordinal) is none {
-        link = @reserve(target)
-        spec reserved = @work().holding(cell, span.end)
+        link = @place_twin(target)
+        spec placed = @work().holding(cell, span.end)
         proof if is_on_track {
-          reserved_keeps_sound(work, target.offset, link, reserved)
+          placed_twin_keeps_sound(work, target.offset, link, placed)
           if not @is_disturbed { found_object_is_reachable(work, cell, target.offset, link) }
         }
 
         @replica.cells[cell] = link
         cell += 1
         proof if is_on_track {
-          forwarding_keeps_sound(reserved, cell - 1, cell, @work().holding(cell, span.end))
+          forwarding_keeps_sound(placed, cell - 1, cell, @work().holding(cell, span.end))
         }
       } else {
         spec start = cell
@@ -557,9 +558,9 @@ inline fn Copier.tie_up_by(edit self, layout_at: pure fn(u32) -> Layout?) {
       if number < 0 {
         target = layout_at(u32(value)) else return
         proof if is_on_track { link_is_looked_up(work, u32(value), target) }
-        link = @forwarding.get(target.ordinal) else @reserve(target)
+        link = @forwarding.get(target.ordinal) else @place_twin(target)
         proof if is_on_track and work.forwarding.lookup(target.ordinal) is none {
-          reserved_keeps_sound(work, target.offset, link, @work())
+          placed_twin_keeps_sound(work, target.offset, link, @work())
         }
 
         spec work = @work()
@@ -593,10 +594,10 @@ inline fn forward_found(
 }
 
 // Gives an object that's just been found a place in the replica, and returns its offset. There's
-// always room, since the spaces are the same size and nothing is reserved twice.
-inline fn Copier.reserve(edit self, original: Layout) -> u32 {
+// always room, since the spaces are the same size and nothing is placed twice.
+inline fn Copier.place_twin(edit self, original: Layout) -> u32 {
   spec work = (old self).work()
-  claim if work.twins.lack(original) { work.reserves_at(original.offset, result, @work()) }
+  claim if work.twins.lack(original) { work.places_twin_at(original.offset, result, @work()) }
   claim if work.twins.lack(original) and (old self).has_right_weak_links() {
     @has_right_weak_links()
   }
@@ -671,7 +672,7 @@ internal fn Copier.try_switch(
     if has_switched { finished_replica_matches(@work(), @known_weak) }
   }
 
-  @has_hidden_work = not has_switched
+  @pause_ran_out = not has_switched
 
   if @replica.room() < originals.room() { panic("the replica has outgrown the originals") }
 

@@ -128,7 +128,7 @@ test "the switch goes ahead exactly when the remaining work fits the budget" {
   expect (rig.editor.root(0) == head) == (budget < 22)
 }
 
-test "after a wasted pause, there's no other until the copier has caught up" {
+test "once a pause has run out of budget, no switch looks likely until the copier has caught up" {
   var rig = rig_with_chain()
   expect rig.is_worth_a_pause(4) and not rig.is_worth_a_pause(1)
   expect not rig.try_switch(4).has_switched

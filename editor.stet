@@ -21,8 +21,8 @@ pub unique type Editor {
   internal readonly is_all_live: Bool = false,
   // Since the last switch, a take has failed that a collection might have freed a handle for.
   internal readonly wants_collection: Bool = false,
-  // This counts the changes that have been logged.
-  serial: Int = 0,
+  // This goes up as each logged change begins.
+  change_number: Int = 0,
   // The copier has never seen an object that this change made, so writes to it needn't be logged.
   // There's one of these for each class.
   first_made: List<Made>,
@@ -30,7 +30,8 @@ pub unique type Editor {
   internal readonly at_start: ProofOnly<Snapshot>,
 }
 
-data Made { serial: Int = 0, ordinal: Int = 0 }
+// The first mutable object of a class that some change made.
+data Made { change_number: Int = 0, ordinal: Int = 0 }
 
 internal fn Editor.new(take originals: Space) -> Editor {
   claim if originals.is_whole() { result.is_in_order() }
@@ -52,7 +53,7 @@ internal fn Editor.start_logging(edit self) {
   claim if (old self).is_in_order() { @is_in_order() }
 
   @is_logging = true
-  @serial += 1
+  @change_number += 1
   @at_start = proof_only(@now())
 }
 
@@ -96,7 +97,9 @@ pub inline fn Editor.new_mutable(edit self, link_count: Size, number_count: Size
   spec placed = @originals
   Layout { shape, offset, numbers_start, ordinal } = layout
   edit first = @first_made[shape.class()]
-  if first.serial != @serial { first = Made { serial: @serial, ordinal } }
+  if first.change_number != @change_number {
+    first = Made { change_number: @change_number, ordinal }
+  }
 
   @originals.cells[offset..offset + link_count].fill(no_link)
   @originals.numbers[numbers_start..numbers_start + number_count].fill(0)
@@ -349,7 +352,7 @@ inline fn Editor.note_write(edit self, object: Layout, field: Int) {
 
 fn Editor.is_new(self, object: Layout) -> Bool {
   first = @first_made[object.shape.class()]
-  first.serial == @serial and object.ordinal >= first.ordinal
+  first.change_number == @change_number and object.ordinal >= first.ordinal
 }
 
 // Going by the offset keeps a stale Ref out of the heap.

@@ -36,9 +36,9 @@ const tries_before_sleep = 32
 // A report costs the next safepoint a cache miss, so progress is only news this often.
 const words_between_reports = 1024
 
-// The serial counts the recalls, so it tells one loan from the next.
+// The loan's number goes up at each recall.
 internal data Job {
-  serial: Int,
+  loan_number: Int,
   originals: Frozen<Space>,
   log: WriteLog,
   batch_size: Size,
@@ -50,8 +50,8 @@ fn Job.outlook(self, progress: Progress) -> Outlook {
   Outlook { is_worth_a_pause, scanned: progress.scanned }
 }
 
-// What the program gets back from a recall. Its next job takes this serial.
-internal data Returned { serial: Int, log: WriteLog, progress: Progress }
+// What the program gets back from a recall. The number is for its next loan.
+internal data Returned { loan_number: Int, log: WriteLog, progress: Progress }
 
 // What a safepoint goes by, so that it needn't wait for a batch to see how the job stands.
 internal data Outlook { is_worth_a_pause: Bool = false, scanned: Size = 0 }
@@ -119,9 +119,9 @@ internal fn run_batches(place: Place) {
 
 // Runs one batch, or returns false if the copier has nothing to do for now.
 internal fn run_batch(place: Place = :side_table) -> Bool {
-  serial = Noticeboard.read().serial
+  loan_number = Noticeboard.read().loan_number
   for _ in 0..tries_before_sleep {
-    notice = match Workbench.advance(serial, place) {
+    notice = match Workbench.advance(loan_number, place) {
       // Trying again at once would keep the program from getting the lock to lend the job.
       :recalled => if tasks.sleep(0s) is :woke { continue } else { return false }
       :caught_up => return false
@@ -162,15 +162,15 @@ fn JobSlot.put(edit self, take job: Job, take copier: Box<Copier>?) -> Outlook {
   @outlook
 }
 
-// Leaves a job from before this serial alone, since the program is waiting for it.
-fn JobSlot.advance(edit self, serial: Int, place: Place) -> Batch {
+// Leaves the job of an earlier loan alone, since the program is waiting for it.
+fn JobSlot.advance(edit self, loan_number: Int, place: Place) -> Batch {
   claim Copier.advance.calls.size <= 1
   claim before Copier.advance(_, _, _, budget) {
-    old @job is some(job) and budget == job.batch_size and job.serial >= serial
+    old @job is some(job) and budget == job.batch_size and job.loan_number >= loan_number
   }
 
   edit job = @job else return :recalled
-  if job.serial < serial { return :recalled }
+  if job.loan_number < loan_number { return :recalled }
   if @progress.has_caught_up(job.log) { return :caught_up }
 
   var copier = @copier.take() else return :recalled
@@ -194,12 +194,12 @@ fn JobSlot.put_copier(edit self, take copier: Box<Copier>) -> Notice? {
   if outlook.is_worth_a_pause == @outlook.is_worth_a_pause and not has_moved_on { return none }
 
   @outlook = outlook
-  Notice { serial: job.serial, outlook }
+  Notice { loan_number: job.loan_number, outlook }
 }
 
 fn JobSlot.remove(edit self) -> Returned? {
   job = try @job.take()
-  Returned { serial: job.serial + 1, log: take job.log, progress: @progress }
+  Returned { loan_number: job.loan_number + 1, log: take job.log, progress: @progress }
 }
 
 fn JobSlot.remove_copier(edit self) -> Box<Copier>? { @copier.take() }
@@ -222,7 +222,7 @@ fn JobSlot.wakes_copier(edit self) -> Bool {
   not @is_copier_asleep
 }
 
-internal data Notice { serial: Int = 0, outlook: Outlook? = none }
+internal data Notice { loan_number: Int = 0, outlook: Outlook? = none }
 
 internal data Board { owner: HeapId? = none, notice: Notice = Notice {} }
 
@@ -237,19 +237,19 @@ fn Board.open(edit self, id: HeapId) -> Bool {
 fn Board.belongs_to(self, id: HeapId) -> Bool { @owner == id }
 
 fn Board.recall(edit self) {
-  claim @notice.serial > old @notice.serial and @notice.outlook is none
+  claim @notice.loan_number > old @notice.loan_number and @notice.outlook is none
 
-  @notice = Notice { serial: @notice.serial + 1 }
+  @notice = Notice { loan_number: @notice.loan_number + 1 }
 }
 
 // A late report is about a job that's been recalled.
 fn Board.report(edit self, notice: Notice) {
-  claim @notice == if notice.serial == old @notice.serial { notice } else { old @notice }
+  claim @notice == if notice.loan_number == old @notice.loan_number { notice } else { old @notice }
 
   // No report undoes a recall, which would let batches go ahead of a waiting writer.
-  claim @notice.serial == old @notice.serial
+  claim @notice.loan_number == old @notice.loan_number
 
-  if notice.serial == @notice.serial { @notice = notice }
+  if notice.loan_number == @notice.loan_number { @notice = notice }
 }
 
 internal data Aside {}

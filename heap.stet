@@ -17,8 +17,7 @@ pub unique type Heap {
   pacer: Pacer? = none,
   // The next collection starts once there's less room than this.
   collect_below: Int,
-  // This is for the next job that's lent.
-  serial: Int = 0,
+  next_loan_number: Int = 0,
   // This is how things stood when the originals were last lent.
   outlook: Outlook = Outlook {},
   mapped: Mapped = Mapped {},
@@ -335,8 +334,8 @@ fn fetch_copier(edit kept: Box<Copier>?) -> Box<Copier> {
 // Puts the originals and the log back in the editor, and returns how far the copier has got.
 fn Heap.recall(edit self) -> Progress {
   handover.check_collector(@id)
-  handover.Returned { serial, log, progress } = handover.recall()
-  @serial = serial
+  handover.Returned { loan_number, log, progress } = handover.recall()
+  @next_loan_number = loan_number
   @editor.log = log
 
   // This has to follow the recall, or it would copy the whole space.
@@ -352,7 +351,7 @@ fn Heap.lend(edit self) {
   @shared = originals
   log = replace(edit @editor.log, WriteLog.empty())
   job = Job {
-    serial: @serial,
+    loan_number: @next_loan_number,
     originals,
     log,
     batch_size: @options.batch_size,

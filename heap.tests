@@ -105,7 +105,7 @@ test "no batch starts once a writer is waiting" {
 test "a late report neither lets a batch past a waiting writer, nor puts off the switch" {
   var heap = Heap.new(Options { capacity: 100, batch_size: 1 })
   heap.start_collection()
-  late = handover.Notice { serial: Noticeboard.read().serial, outlook: Outlook {} }
+  late = handover.Notice { loan_number: Noticeboard.read().loan_number, outlook: Outlook {} }
   heap.replace_table(10)
   Noticeboard.report(late)
   heap.safepoint(room: 0)
@@ -368,7 +368,7 @@ test "a collection ends though each change puts back the entries that a batch re
   heap.add_chain(2000)
   heap.start_collection()
 
-  // This pause finds hidden work. After 13 batches, what's left of it would fit the budget.
+  // This pause runs out of budget. After 13 batches, the work that's left would fit it.
   heap.safepoint(room: 0)
   for _ in 0..each(13, 0) { expect handover.run_batch() }
   for round in 0..50 {

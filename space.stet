@@ -127,25 +127,26 @@ internal fn Space.ordinal_limit(self) -> Size {
   @capacity / 2 + min(small_shape_count, @capacity / 2) * @pages.page_size()
 }
 
-// Forgets every object, and makes a place for the roots. Here those include the anchors.
-internal fn Space.restart(edit self, root_count: WordCount) -> Layout {
-  claim if (old self).plan().is_sized() and size_of(root_count, 0) <= @capacity {
+// Forgets every object, and makes a place for the one that holds the roots and the anchors.
+internal fn Space.restart(edit self, root_link_count: WordCount) -> Layout {
+  claim if (old self).plan().is_sized() and size_of(root_link_count, 0) <= @capacity {
     @is_valid() and identical(@objects, SpecMap<u32, Placed>()
       .with_entry(@roots_offset, Placed { layout: result, first_word: 0 }))
   }
 
-  claim @cells.size == old @cells.size and @roots_offset == @cells.size - root_count
+  claim @cells.size == old @cells.size and @roots_offset == @cells.size - root_link_count
   claim every cell in @roots_offset..@cells.size { @cells[cell] == (old @cells)[cell] }
-  claim result.offset == @roots_offset and @used == size_of(root_count, 0)
+  claim result.offset == @roots_offset and @used == size_of(root_link_count, 0)
 
   @pages.restart()
   @free_cells.fill(FreeCells {})
   @lowest_header = u32(@cells.size)
   @numbers_used = 0
   @ordinals_used = 1
-  @used = size_of(root_count, 0)
+  @used = size_of(root_link_count, 0)
 
-  roots = @place_large(Shape { link_count: u32(root_count), number_count: 0, is_mutable: true })
+  roots =
+    @place_large(Shape { link_count: u32(root_link_count), number_count: 0, is_mutable: true })
   @roots_offset = roots.offset
   @objects = proof_only(
     SpecMap<u32, Placed>().with_entry(roots.offset, Placed { layout: roots, first_word: 0 }),

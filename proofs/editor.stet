@@ -14,12 +14,12 @@ internal spec fn Editor.knows(self, object: Ref?) -> Bool {
 }
 
 // What counts as new was made in this change.
-spec fn are_newer(first_made: [Made], serial: Int, objects: SpecMap<u32, Placed>) -> Bool {
+spec fn are_newer(first_made: [Made], change_number: Int, objects: SpecMap<u32, Placed>) -> Bool {
   opaque
 
   every _, object in objects {
     first_made.get(object.layout.shape.class()) is some(first)
-      and (first.serial < serial or object.layout.ordinal < first.ordinal)
+      and (first.change_number < change_number or object.layout.ordinal < first.ordinal)
   }
 }
 
@@ -27,11 +27,11 @@ internal spec fn Editor.is_in_order(self) -> Bool {
   @now().is_in_order()
     and @handles.limit() == @originals.anchor_count()
     and @first_made.size == class_count
-    and (every first in @first_made { first.serial <= @serial })
+    and (every first in @first_made { first.change_number <= @change_number })
     and if @is_logging {
       @at_start.leads_to(@now())
         and @at_start.originals.objects.has(@originals.roots_offset)
-        and are_newer(@first_made, @serial, @at_start.originals.objects)
+        and are_newer(@first_made, @change_number, @at_start.originals.objects)
     }
 }
 
@@ -77,11 +77,11 @@ proof fn store_keeps_whole(space: Space, later: Space, offset: u32, field: Int, 
 spec fn Editor.writes(self, object: Layout, field: Size, later: Editor) -> Bool {
   entry = Entry { object: object.offset, field }
   first = @first_made.get(object.shape.class()) else return false
-  is_new = first.serial == @serial and object.ordinal >= first.ordinal
+  is_new = first.change_number == @change_number and object.ordinal >= first.ordinal
   object.shape.is_mutable
     and later.first_made == @first_made
     and identical(later.handles, @handles)
-    and (later.is_logging, later.serial) == (@is_logging, @serial)
+    and (later.is_logging, later.change_number) == (@is_logging, @change_number)
     and identical(later.at_start, @at_start)
     and (later.log.entries == @log.entries
       or (@is_logging and later.log.entries == @log.entries + [entry]))
@@ -100,7 +100,7 @@ proof fn write_keeps_order(editor: Editor, later: Editor, object: Layout, field:
   if editor.is_logging {
     start = editor.at_start
     unfold start.leads_to(editor.now())
-    unfold are_newer(editor.first_made, editor.serial, start.originals.objects)
+    unfold are_newer(editor.first_made, editor.change_number, start.originals.objects)
     prove every offset: u32 {
       if start.originals.owns(offset, field) { is_logged(later.log.entries, field) }
     } by {
@@ -160,11 +160,11 @@ proof fn new_object_keeps_order(editor: Editor, placed: Space, later: Editor, ob
   require space.plan().is_older_than(object), space.is_kept_in(placed), placed.base == space.base
   require fills_in(placed, later.originals, object), identical(later.log, editor.log)
   require identical(placed.weak, space.weak), identical(later.handles, editor.handles)
-  require (later.is_logging, later.serial) == (editor.is_logging, editor.serial)
+  require (later.is_logging, later.change_number) == (editor.is_logging, editor.change_number)
   require identical(later.at_start, editor.at_start)
   require later.first_made == editor.first_made
     or later.first_made == editor.first_made.with_item_at(class, Made {
-      serial: editor.serial,
+      change_number: editor.change_number,
       ordinal: object.ordinal,
     })
 
@@ -174,7 +174,7 @@ proof fn new_object_keeps_order(editor: Editor, placed: Space, later: Editor, ob
   if editor.is_logging {
     start = editor.at_start
     leads_on(start, editor.now(), later.now())
-    prove are_newer(later.first_made, later.serial, start.originals.objects)
+    prove are_newer(later.first_made, later.change_number, start.originals.objects)
   }
 }
 

@@ -232,8 +232,8 @@ proof fn storing_keeps_sound(work: Work, write: Write, later: Work) {
   }
 }
 
-proof fn reserved_keeps_sound(work: Work, from: u32, to: u32, later: Work) {
-  require work.is_sound(), work.reserves_at(from, to, later)
+proof fn placed_twin_keeps_sound(work: Work, from: u32, to: u32, later: Work) {
+  require work.is_sound(), work.places_twin_at(from, to, later)
   claim later.is_sound() and later.position() == work.position()
   claim later.twins.pairs.forward(from) == to
   claim every cell: Int {
@@ -251,7 +251,7 @@ proof fn reserved_keeps_sound(work: Work, from: u32, to: u32, later: Work) {
   claim every other, place in work.twins.pairs.moved { later.twins.pairs.moved.get(other) == place }
 
   place = later.twins.replica.objects[to].layout
-  reserving_keeps_sound(work, from, place, later)
+  placing_twin_keeps_sound(work, from, place, later)
   unfold work.is_sound()
 }
 

@@ -210,8 +210,8 @@ proof fn replay_keeps_sound(work: Work, write: Write, entries: [Entry]) {
   prove later.has_right_spans()
 }
 
-// What `Copier.reserve` does.
-spec fn Work.reserves(self, from: u32, place: Layout, later: Work) -> Bool {
+// What `Copier.place_twin` does.
+spec fn Work.places_twin(self, from: u32, place: Layout, later: Work) -> Bool {
   original = @twins.originals.objects.get(from) else return false
   ordinal = original.layout.ordinal
   @twins.gain(from, place, later.twins)
@@ -228,7 +228,7 @@ spec fn Work.reserves(self, from: u32, place: Layout, later: Work) -> Bool {
     })
 }
 
-proof fn reserving_keeps_field(
+proof fn placing_twin_keeps_field(
   work: Work,
   from: u32,
   place: Layout,
@@ -236,7 +236,7 @@ proof fn reserving_keeps_field(
   to: u32,
   field: Int,
 ) {
-  require work.is_sound(), work.reserves(from, place, later), later.position() == work.position()
+  require work.is_sound(), work.places_twin(from, place, later), later.position() == work.position()
   require work.twins.grow_into(later.twins), later.twins.replica.owns(to, field)
   claim later.is_right(to, field)
 
@@ -251,8 +251,8 @@ proof fn copied_field_is_kept(replica: Space, later: Space, position: Int, field
   claim is_copied(later, position, field) and later.value(field) == replica.value(field)
 }
 
-proof fn reserving_keeps_sound(work: Work, from: u32, place: Layout, later: Work) {
-  require work.is_sound(), work.reserves(from, place, later)
+proof fn placing_twin_keeps_sound(work: Work, from: u32, place: Layout, later: Work) {
+  require work.is_sound(), work.places_twin(from, place, later)
   claim later.is_sound() and later.position() == work.position()
   claim later.twins.pairs.forward(from) == place.offset
   claim every cell: Int {
@@ -268,7 +268,7 @@ proof fn reserving_keeps_sound(work: Work, from: u32, place: Layout, later: Work
   prove every to: u32, field: Int {
     if later.twins.replica.owns(to, field) { later.is_right(to, field) }
   } by {
-    reserving_keeps_field(work, from, place, later, to, field)
+    placing_twin_keeps_field(work, from, place, later, to, field)
   }
 
   prove every cell: Int {
@@ -281,10 +281,10 @@ proof fn reserving_keeps_sound(work: Work, from: u32, place: Layout, later: Work
   }
 }
 
-spec fn Work.reserves_at(self, from: u32, to: u32, later: Work) -> Bool {
+spec fn Work.places_twin_at(self, from: u32, to: u32, later: Work) -> Bool {
   later.twins.replica.objects.get(to) is some(twin)
     and twin.layout.offset == to
-    and @reserves(from, twin.layout, later)
+    and @places_twin(from, twin.layout, later)
 }
 
 // Whether this is an original that has no place in the replica yet.
