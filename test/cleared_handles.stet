@@ -1,6 +1,6 @@
 // Asking which handle to release: it keeps a cache from filling, and is quick among a million.
-import cores
 import replica { Handle, Heap, Objects, Options }
+import ./harness { Thread, beside, check_pauses, collect }
 
 const million = 1_000_000
 
@@ -21,17 +21,6 @@ fn release_two_at_each_event() {
       entries[editor.new_weak_handle(object)] = event
     })
   }
-}
-
-fn collect(edit heap: Heap) {
-  heap.start_collection()
-  start = Clock.monotonic()
-  while heap.is_collecting() {
-    if Clock.monotonic() - start > 30s { panic("the collection didn't end") }
-    heap.safepoint(room: 0)
-  }
-
-  if heap.stats.forced_switches > 0 or heap.stats.longest_pause > 1024 { panic("a pause was long") }
 }
 
 // If asking or releasing looked through the handles, this would take many minutes.
@@ -78,26 +67,23 @@ fn find_them_among_a_million(handles_per_object: Size) {
   })
 
   if not entries.is_empty() or heap.cleared_handle() is not none { panic("a handle is left") }
+  check_pauses(heap)
+}
+
+type Load = cache | one_for_each_object | all_for_one_object
+
+fn run(load: Load, thread: Thread) {
+  Log.line("{load}, with the thread {thread}")
+  with replica.Collector = replica.new_collector() {
+    beside(thread, () => match load {
+      :cache => release_two_at_each_event()
+      :one_for_each_object => find_them_among_a_million(handles_per_object: 1)
+      :all_for_one_object => find_them_among_a_million(handles_per_object: million)
+    })
+  }
 }
 
 fn main() {
-  with replica.Collector = replica.new_collector() { release_two_at_each_event() }
-
-  with replica.Collector = replica.new_collector() {
-    cores.each(2, core => if core == 0 {
-      release_two_at_each_event()
-    } else {
-      replica.run_copier()
-    })
-  }
-
-  for handles_per_object in [1, million] {
-    with replica.Collector = replica.new_collector() {
-      cores.each(2, core => if core == 0 {
-        find_them_among_a_million(handles_per_object)
-      } else {
-        replica.run_copier()
-      })
-    }
-  }
+  run(:cache, :absent)
+  for load in Load.all { run(load, :ordinary) }
 }

@@ -1,7 +1,6 @@
 // Collections end within the budget, with no copier's thread and with either kind.
-import cores
 import replica { Heap, Objects, Options, Ref }
-import tasks
+import ./harness { Thread, beside, check_pauses }
 
 fn link_each_table_later(edit heap: Heap) {
   for _ in 0..2000 {
@@ -104,17 +103,24 @@ fn fill_a_cache(edit heap: Heap) -> Int {
     })
   }
 
-  Console.print("{failures} takes failed")
+  Log.line("  {failures} takes failed")
   failures
 }
 
-type Load = tables | chains | rewrites | reads | small_cache | large_cache
-type Thread = absent | ordinary | isolated
+table Load            | options: Options {
+  tables              | Options { capacity: 100_000 }
+  tables_with_reserve | Options { capacity: 100_000, reserve: 2001 }
+  chains              | Options { capacity: 150_000, reserve: 3000 }
+  rewrites            | Options { capacity: 1_000_000, handle_count: 1 }
+  reads               | Options { capacity: 8_000_000 }
+  small_cache         | Options { capacity: 1_000_000, handle_count: 200 }
+  large_cache         | Options { capacity: 1_000_000, handle_count: 2000 }
+}
 
-fn run(load: Load, options: Options, thread: Thread) {
-  var heap = Heap.new(options)
-  match load {
-    :tables => link_each_table_later(edit heap)
+fn Load.run(self) {
+  var heap = Heap.new(@options)
+  match self {
+    :tables | :tables_with_reserve => link_each_table_later(edit heap)
     :chains => build_each_chain_in_ten_changes(edit heap)
     :rewrites => rewrite_a_table_back_to_back(edit heap)
     :reads => read_a_table_back_to_back(edit heap)
@@ -122,35 +128,17 @@ fn run(load: Load, options: Options, thread: Thread) {
     :large_cache => if fill_a_cache(edit heap) >= 10_000 { panic("too many takes failed") }
   }
 
-  Console.print("{load}, with the thread {thread}: {heap.stats}")
-  if heap.stats.forced_switches > 0 { panic("a switch was forced") }
-  if heap.stats.longest_pause > options.pause_budget { panic("a pause was long") }
-}
-
-fn run_each_way(load: Load, options: Options) {
-  for thread in Thread.all {
-    with replica.Collector = replica.new_collector() {
-      cores.each(2, core => if core == 0 {
-        run(load, options, thread)
-      } else if thread == :ordinary {
-        replica.run_copier()
-      } else if thread == :isolated {
-        tasks.isolated(() => replica.run_isolated_copier())
-      })
-    }
-  }
+  check_pauses(heap)
 }
 
 fn main() {
-  for reserve in [2001, 0] {
-    run_each_way(:tables, Options { capacity: 100_000, reserve })
-  }
+  for load in Load.all {
+    for thread in Thread.all {
+      // The small cache's exact count is for a heap with no thread.
+      if load == :small_cache and thread != :absent { continue }
 
-  run_each_way(:chains, Options { capacity: 150_000, reserve: 3000 })
-  run_each_way(:rewrites, Options { capacity: 1_000_000, handle_count: 1 })
-  run_each_way(:reads, Options { capacity: 8_000_000 })
-  run_each_way(:large_cache, Options { capacity: 1_000_000, handle_count: 2000 })
-  with replica.Collector = replica.new_collector() {
-    run(:small_cache, Options { capacity: 1_000_000, handle_count: 200 }, :absent)
+      Log.line("{load}, with the thread {thread}")
+      with replica.Collector = replica.new_collector() { beside(thread, () => load.run()) }
+    }
   }
 }

@@ -9,7 +9,7 @@ const chain_root = shape_count
 
 fn counts_of(shape: Size) -> (Size, Size) { (shape / 2 / side, shape / 2 % side) }
 
-fn add_every_shape(edit heap: Heap) {
+fn root_every_shape(edit heap: Heap) {
   heap.change(editor => {
     for shape in 0..shape_count {
       (link_count, number_count) = counts_of(shape)
@@ -72,7 +72,7 @@ fn check_chain(heap: Heap, length: Int, link_count: Size, number_count: Size) {
 
 fn collect_a_full_heap(capacity: Size, link_count: Size, number_count: Size) {
   var heap = Heap.new(Options { capacity, root_count: shape_count + 1 })
-  add_every_shape(edit heap)
+  root_every_shape(edit heap)
   length = add_chain(edit heap, link_count, number_count)
   room = heap.room()
 

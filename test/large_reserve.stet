@@ -1,6 +1,6 @@
 // A daemon that asks every safepoint for its worst case, in a heap that's half live.
-import cores
 import replica { Heap, Objects, Options }
+import ./harness { Thread, beside, check_pauses }
 
 const link_count = 100_000
 const worst_case = 400_000
@@ -25,8 +25,7 @@ fn ask_for_the_worst_case() {
     })
   }
 
-  Console.print("{heap.stats}")
-  if heap.stats.forced_switches > 0 { panic("a switch was forced") }
+  check_pauses(heap)
   refuse_oversized_messages(edit heap)
 }
 
@@ -49,9 +48,7 @@ fn expect_refusals(edit heap: Heap, room: Size, count: Size) {
 }
 
 fn main() {
-  with replica.Collector = replica.new_collector() { ask_for_the_worst_case() }
-
-  with replica.Collector = replica.new_collector() {
-    cores.each(2, core => if core == 0 { ask_for_the_worst_case() } else { replica.run_copier() })
+  for thread in [Thread.absent, :ordinary] {
+    with replica.Collector = replica.new_collector() { beside(thread, ask_for_the_worst_case) }
   }
 }

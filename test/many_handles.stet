@@ -1,27 +1,12 @@
 // Handles by the million: no number of them lengthens a pause, or forces a switch.
-import cores
 import replica { Handle, Heap, Objects, Options, Ref }
-import tasks
+import ./harness { Thread, beside, check_pauses, collect, wait_for_switch }
 
 const million = 1_000_000
 const large = Options { capacity: 8_000_000, handle_count: million }
 
 fn take_handle(edit editor: replica.Editor, object: Ref, number: Int) -> Handle {
   if number % 2 == 0 { editor.new_strong_handle(object) } else { editor.new_weak_handle(object) }
-}
-
-fn wait_for_switch(edit heap: Heap) {
-  start = Clock.monotonic()
-  while heap.is_collecting() {
-    if Clock.monotonic() - start > 30s { panic("the collection didn't end") }
-    heap.safepoint(room: 0)
-  }
-}
-
-fn check_pauses(heap: Heap) {
-  Console.print("{heap.stats}")
-  if heap.stats.switches == 0 { panic("there was no switch") }
-  if heap.stats.forced_switches > 0 or heap.stats.longest_pause > 1024 { panic("a pause was long") }
 }
 
 fn clear_half_of_them() {
@@ -35,8 +20,7 @@ fn clear_half_of_them() {
     numbers[handle] = number
   }
 
-  heap.start_collection()
-  wait_for_switch(edit heap)
+  collect(edit heap)
   if numbers.size != million { panic("two handles were equal") }
   for handle, number in numbers {
     found = heap.target(handle).map(object => heap.number(object, 0))
@@ -55,7 +39,7 @@ fn save_an_object_that_they_share() {
   })
 
   heap.start_collection()
-  if tasks.sleep(100ms) is not :woke { panic("the script was canceled") }
+  harness.sleep(100ms)
   heap.change(editor => editor.set_root(0, editor.target(handles[0])))
   wait_for_switch(edit heap)
   root = heap.root(0) else panic("the object is lost")
@@ -88,26 +72,20 @@ fn replace_one_at_each_event() {
   check_pauses(heap)
 }
 
+type Load = replacing | clearing | sharing
+
+fn run(load: Load, thread: Thread) {
+  Log.line("{load}, with the thread {thread}")
+  with replica.Collector = replica.new_collector() {
+    beside(thread, () => match load {
+      :replacing => replace_one_at_each_event()
+      :clearing => clear_half_of_them()
+      :sharing => save_an_object_that_they_share()
+    })
+  }
+}
+
 fn main() {
-  with replica.Collector = replica.new_collector() { replace_one_at_each_event() }
-
-  with replica.Collector = replica.new_collector() {
-    cores.each(2, core => if core == 0 {
-      replace_one_at_each_event()
-    } else {
-      replica.run_copier()
-    })
-  }
-
-  with replica.Collector = replica.new_collector() {
-    cores.each(2, core => if core == 0 { clear_half_of_them() } else { replica.run_copier() })
-  }
-
-  with replica.Collector = replica.new_collector() {
-    cores.each(2, core => if core == 0 {
-      save_an_object_that_they_share()
-    } else {
-      replica.run_copier()
-    })
-  }
+  run(:replacing, :absent)
+  for load in Load.all { run(load, :ordinary) }
 }

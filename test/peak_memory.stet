@@ -2,12 +2,13 @@
 import exec
 import io
 import replica { Heap, Objects, Options }
+import ./harness { collect }
 
 const mebibyte = 1 << 20
 
 type Use = resident | every_shape | worst | worst_with_handles
 
-fn add_every_shape(edit heap: Heap) {
+fn add_garbage_of_every_shape(edit heap: Heap) {
   for link_count in 0..16 {
     for number_count in 0..16 {
       heap.change(editor => {
@@ -16,11 +17,6 @@ fn add_every_shape(edit heap: Heap) {
       })
     }
   }
-}
-
-fn collect(edit heap: Heap) {
-  heap.start_collection()
-  while heap.is_collecting() { heap.safepoint(room: 0) }
 }
 
 fn empty(edit heap: Heap) {
@@ -56,7 +52,7 @@ fn fill_the_log(edit heap: Heap) {
 // A resident heap has mapped both spaces, so this goes on to all that a collection uses.
 fn use_everything(edit heap: Heap) {
   for _ in 0..2 {
-    if heap.room() > 10_000 { add_every_shape(edit heap) }
+    if heap.room() > 10_000 { add_garbage_of_every_shape(edit heap) }
     fill_with_small_objects(edit heap)
     collect(edit heap)
     empty(edit heap)
@@ -91,7 +87,7 @@ fn measure(use: Use, capacity: replica.WordCount) {
   match use {
     :resident => {}
     :every_shape => {
-      add_every_shape(edit heap)
+      add_garbage_of_every_shape(edit heap)
       if capacity - heap.room() != 8196 { panic("the room is wrong") }
     }
     :worst | :worst_with_handles => use_everything(edit heap)

@@ -1,8 +1,8 @@
 // What simulated threads can't show: a real race with the copier, and what a handover costs.
-import cores
 import random
 import replica { Heap, Objects, Options, Ref }
 import tasks
+import ./harness { Thread, beside, check_pauses, wait_for_switch }
 
 const node_count = 2000
 
@@ -52,9 +52,8 @@ fn race_the_copier() {
     check_labels(heap, labels[..rng.below(100)])
   }
 
-  Console.print("{heap.stats}")
   if heap.stats.switches < 100 { panic("too few switches were checked") }
-  if heap.stats.forced_switches > 0 or heap.stats.longest_pause > 16 { panic("a pause was long") }
+  check_pauses(heap, budget: 16)
 }
 
 // If the copier kept its reference to the originals, each change would silently copy all 128 MB.
@@ -72,13 +71,8 @@ fn change_a_large_heap() {
 // If the copier were copied on its way between locks, each batch would copy all of the replica.
 fn wait_for_an_isolated_copier() {
   var heap = Heap.new(Options { capacity: 16_000_000, root_count: 4_000_000 })
-  start = Clock.monotonic()
   heap.start_collection()
-  while heap.is_collecting() {
-    if Clock.monotonic() - start > 30s { panic("a batch takes time in proportion to the heap") }
-    if tasks.sleep(1ms) is not :woke { panic("the script was canceled") }
-    heap.safepoint(room: 0)
-  }
+  wait_for_switch(edit heap, nap: 1ms)
 }
 
 // Simulated time stands still during a batch. Here the deadline passes between two of them.
@@ -90,22 +84,23 @@ fn stop_a_busy_copier() {
   if not heap.is_collecting() { panic("the copier ignored its deadline") }
 }
 
-fn main() {
-  with replica.Collector = replica.new_collector() { stop_a_busy_copier() }
+type Load = deadline | race | large_changes | waiting
 
+fn run(load: Load, thread: Thread) {
+  Log.line("{load}, with the thread {thread}")
   with replica.Collector = replica.new_collector() {
-    cores.each(2, core => if core == 0 { race_the_copier() } else { replica.run_copier() })
-  }
-
-  with replica.Collector = replica.new_collector() {
-    cores.each(2, core => if core == 0 { change_a_large_heap() } else { replica.run_copier() })
-  }
-
-  with replica.Collector = replica.new_collector() {
-    cores.each(2, core => if core == 0 {
-      wait_for_an_isolated_copier()
-    } else {
-      tasks.isolated(() => replica.run_isolated_copier())
+    beside(thread, () => match load {
+      :deadline => stop_a_busy_copier()
+      :race => race_the_copier()
+      :large_changes => change_a_large_heap()
+      :waiting => wait_for_an_isolated_copier()
     })
   }
+}
+
+fn main() {
+  run(:deadline, :absent)
+  run(:race, :ordinary)
+  run(:large_changes, :ordinary)
+  run(:waiting, :isolated)
 }
