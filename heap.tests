@@ -2,44 +2,21 @@
 import random
 import sim
 import ./editor { NoRoom }
+import ./helpers { add_ballast, add_chain, add_garbage, catch_up, replace_table, write_costs }
 import ./model { Field, Model, Object, largest_object }
 
 with Collector = new_collector()
 
-fn catch_up() {
-  while handover.run_batch() {}
-}
-
-// Puts a new table of this many words in root 0.
-fn Heap.replace_table(edit self, words: Size) {
-  @change(editor => {
-    costs = editor.new_mutable(0, words - 1)
-    editor.set_root(0, costs)
-  })
-}
-
-// Makes an object of this many words that nothing leads to.
-fn Heap.add_garbage(edit self, words: Size) {
-  @change(editor => _ = editor.new_mutable(0, words - 1))
-}
-
-fn Heap.write_costs(edit self, from: Int, to: Int, cost: Int) {
-  costs = @root(0) else panic("there's a table")
-  @change(editor => {
-    for index in from..to { editor.set_number(costs, index, cost) }
-  })
-}
-
 test "a collection starts once half of the room is used, and objects only move at a safepoint" {
   var heap = Heap.new(Options { capacity: 102 })
-  for _ in 0..5 { heap.replace_table(10) }
+  for _ in 0..5 { replace_table(edit heap, 10) }
   expect not heap.is_collecting() and heap.stats.logged_writes == 0
-  heap.replace_table(10)
+  replace_table(edit heap, 10)
   expect heap.is_collecting()
 
   costs = try heap.root(0)
   catch_up()
-  heap.write_costs(0, 1, 5)
+  write_costs(edit heap, 0, 1, 5)
   expect heap.root(0) == costs and heap.number(costs, 0) == 5
 
   heap.safepoint(room: 0)
@@ -50,19 +27,19 @@ test "a collection starts once half of the room is used, and objects only move a
 
 test "the next collection waits for half of the room that a switch left" {
   var heap = Heap.new(Options { capacity: 102 })
-  heap.replace_table(80)
+  replace_table(edit heap, 80)
   heap.safepoint(room: 0)
   expect heap.stats.switches == 1 and heap.room() == 20
 
   words = each(10, 11)
-  heap.replace_table(words)
+  replace_table(edit heap, words)
   expect heap.is_collecting() == (words > 10)
 }
 
 test "a Ref from before a switch is refused, even if it was made during the collection" {
   var heap = Heap.new(Options { capacity: 100 })
   heap.start_collection()
-  heap.replace_table(10)
+  replace_table(edit heap, 10)
   stale = try heap.root(0)
   for _ in 0..each(1, 2) {
     heap.start_collection()
@@ -75,7 +52,7 @@ test "a Ref from before a switch is refused, even if it was made during the coll
 
 test "a batch takes no more than its size" {
   var heap = Heap.new(Options { capacity: 1000, batch_size: 10 })
-  heap.replace_table(98)
+  replace_table(edit heap, 98)
   heap.start_collection()
   var batches = 0
   while handover.run_batch() { batches += 1 }
@@ -84,11 +61,11 @@ test "a batch takes no more than its size" {
 
 test "a change goes ahead while the copier is aside, and its write wins over the loose end" {
   var heap = Heap.new(Options { capacity: 100, root_count: 2, batch_size: 2 })
-  heap.replace_table(10)
+  replace_table(edit heap, 10)
   heap.start_collection()
   :loose_ends(copier) = Workbench.advance(0, :side_table) else panic("one root has been copied")
 
-  heap.replace_table(20)
+  replace_table(edit heap, 20)
   _ = Workbench.put_copier(SideTable.tie_up(copier))
   heap.safepoint(room: 0)
   expect heap.stats.switches == 1 and heap.numbers(try heap.root(0)).size == 19
@@ -106,7 +83,7 @@ test "a late report neither lets a batch past a waiting writer, nor puts off the
   var heap = Heap.new(Options { capacity: 100, batch_size: 1 })
   heap.start_collection()
   late = handover.Notice { loan_number: Noticeboard.read().loan_number, outlook: Outlook {} }
-  heap.replace_table(10)
+  replace_table(edit heap, 10)
   Noticeboard.report(late)
   heap.safepoint(room: 0)
   expect heap.stats.switches == 1
@@ -120,11 +97,11 @@ test "a late report neither lets a batch past a waiting writer, nor puts off the
 
 test "a log that's longer than the budget puts off the switch" {
   var heap = Heap.new(Options { capacity: 1000, pause_budget: 10 })
-  heap.replace_table(100)
+  replace_table(edit heap, 100)
   heap.start_collection()
   catch_up()
   writes = each(9, 10, 11, 99)
-  heap.write_costs(0, writes, 5)
+  write_costs(edit heap, 0, writes, 5)
   heap.safepoint(room: heap.room())
   expect heap.is_collecting() == (writes > 10)
   expect heap.stats.longest_pause == if writes > 10 { 0 } else { writes }
@@ -132,8 +109,8 @@ test "a log that's longer than the budget puts off the switch" {
 
 test "when memory has run out, the switch ignores the budget" {
   var heap = Heap.new(Options { capacity: 302, pause_budget: 10 })
-  for _ in 0..2 { heap.replace_table(100) }
-  heap.write_costs(0, 99, 5)
+  for _ in 0..2 { replace_table(edit heap, 100) }
+  write_costs(edit heap, 0, 99, 5)
   heap.safepoint(room: 100)
   expect heap.stats.switches == 0
 
@@ -144,7 +121,7 @@ test "when memory has run out, the switch ignores the budget" {
 
 test "what died after it was copied is freed before memory is refused" {
   var heap = Heap.new(Options { capacity: 102, pause_budget: each(0, 10) })
-  heap.replace_table(100)
+  replace_table(edit heap, 100)
   catch_up()
   heap.change(editor => editor.set_root(0, none))
   heap.safepoint(room: 100)
@@ -153,19 +130,19 @@ test "what died after it was copied is freed before memory is refused" {
 
 test "a heap that has refused memory keeps its objects, and recovers" {
   var heap = Heap.new(Options { capacity: 102 })
-  heap.replace_table(90)
-  heap.write_costs(0, 89, 5)
+  replace_table(edit heap, 90)
+  write_costs(edit heap, 0, 89, 5)
   expect heap.safepoint(room: 11) fails OutOfMemory { wanted: 11, room: 10 }
   expect heap.numbers(try heap.root(0)) == List.filled(89, 5)
 
-  heap.replace_table(10)
+  replace_table(edit heap, 10)
   expect heap.safepoint(room: 90) succeeds
 }
 
 test "a refusal says what was wanted, and what there is" {
   var heap = Heap.new(Options { capacity: 102 }), messages = List<Text>()
-  heap.replace_table(90)
-  heap.add_garbage(11) catch refusal { messages.push("{refusal}") }
+  replace_table(edit heap, 90)
+  add_garbage(edit heap, 11) catch refusal { messages.push("{refusal}") }
   heap.safepoint(room: 11) catch refusal { messages.push("{refusal}") }
   costs = try heap.root(0)
   _ = heap.change(editor => editor.new_strong_handle(costs)) catch refusal {
@@ -189,7 +166,7 @@ test "the smallest heaps collect" {
 
 test "asking for more than an empty heap has is refused without collecting" {
   var heap = Heap.new(Options { capacity: 102 })
-  heap.add_garbage(40)
+  add_garbage(edit heap, 40)
   expect heap.safepoint(room: 101) fails OutOfMemory { wanted: 101, room: 60 }
   expect heap.stats.switches == 0 and not heap.is_collecting()
 
@@ -200,7 +177,7 @@ test "asking for more than an empty heap has is refused without collecting" {
 test "asking for more than an empty heap has still switches, if that fits the budget" {
   pause_budget = each(1024, 0)
   var heap = Heap.new(Options { capacity: 102, pause_budget })
-  heap.add_garbage(60)
+  add_garbage(edit heap, 60)
   expect heap.is_collecting()
   (room, switches) = if pause_budget > 0 { (100, 1) } else { (40, 0) }
   expect heap.safepoint(room: 101) fails OutOfMemory { wanted: 101, room }
@@ -210,7 +187,7 @@ test "asking for more than an empty heap has still switches, if that fits the bu
 test "an empty heap's room allows for the roots, and not for the reserve" {
   (root_count, most) = each((0, 100), (1, 100), (2, 99), (50, 51))
   var heap = Heap.new(Options { capacity: 102, root_count, reserve: each(0, 20) })
-  heap.add_garbage(2)
+  add_garbage(edit heap, 2)
   expect heap.safepoint(room: most + 1) fails OutOfMemory { wanted: most + 1, room: most - 2 }
   expect heap.safepoint(room: most) succeeds
 }
@@ -218,7 +195,7 @@ test "an empty heap's room allows for the roots, and not for the reserve" {
 // Returns a heap that has collected and then refused, with a table of 90 words and 10 free.
 fn refusing_heap(pause_budget: Size = 1024) -> Heap {
   var heap = Heap.new(Options { capacity: 102, pause_budget })
-  heap.replace_table(90)
+  replace_table(edit heap, 90)
   expect heap.safepoint(room: 11) fails OutOfMemory { wanted: 11, room: 10 }
   expect heap.stats.switches == 2
   heap
@@ -231,13 +208,13 @@ test "a refusal is repeated without collecting, until something may have died" {
     expect heap.safepoint(wanted) fails OutOfMemory { wanted, room: 10 }
   }
 
-  heap.write_costs(0, 1, 5)
+  write_costs(edit heap, 0, 1, 5)
   expect heap.safepoint(room: 11) fails OutOfMemory { wanted: 11, room: 10 }
   heap.safepoint(room: 10)
   expect heap.stats.switches == 2 and heap.stats.forced_switches == 1
   expect heap.number(try heap.root(0), 0) == 5
 
-  heap.add_garbage(4)
+  add_garbage(edit heap, 4)
   expect heap.safepoint(room: 11) fails OutOfMemory { wanted: 11, room: 10 }
   expect heap.stats.forced_switches == 2
 
@@ -251,7 +228,7 @@ test "a refusal is repeated without collecting, until something may have died" {
 
 test "an object that didn't fit wasn't made, so the refusal still stands" {
   var heap = refusing_heap()
-  expect heap.add_garbage(11) fails NoRoom { .. }
+  expect add_garbage(edit heap, 11) fails NoRoom { .. }
   expect heap.safepoint(room: 11) fails OutOfMemory { wanted: 11, room: 10 }
   expect heap.stats.switches == 2
 }
@@ -259,7 +236,7 @@ test "an object that didn't fit wasn't made, so the refusal still stands" {
 test "a repeated refusal keeps to the budget during a collection, and outlasts its switch" {
   var heap = refusing_heap(pause_budget: 10)
   heap.start_collection()
-  heap.write_costs(0, 5, 7)
+  write_costs(edit heap, 0, 5, 7)
   expect heap.safepoint(room: 11) fails OutOfMemory { wanted: 11, room: 10 }
   expect heap.is_collecting() and heap.stats.longest_pause <= 10
 
@@ -273,7 +250,7 @@ test "a repeated refusal keeps to the budget during a collection, and outlasts i
 
 test "a refusal that switched within the budget doesn't settle the next, since it keeps garbage" {
   var heap = Heap.new(Options { capacity: 102 })
-  heap.replace_table(60)
+  replace_table(edit heap, 60)
   catch_up()
   heap.change(editor => editor.set_root(0, none))
   expect heap.safepoint(room: 101) fails OutOfMemory { wanted: 101, room: 40 }
@@ -283,7 +260,7 @@ test "a refusal that switched within the budget doesn't settle the next, since i
 
 test "the writes of a change that fails still reach the replica" {
   var heap = Heap.new(Options { capacity: 100 })
-  heap.replace_table(60)
+  replace_table(edit heap, 60)
   costs = try heap.root(0)
   catch_up()
   expect heap.change(editor => {
@@ -298,12 +275,12 @@ test "the writes of a change that fails still reach the replica" {
 test "writers that outrun the copier are slowed, until the switch fits the budget" {
   var heap = Heap.new(Options { capacity: 5000, batch_size: 5, pause_budget: 10, patience: 3 })
   batches = each(0, 1, 4)
-  heap.replace_table(1001)
+  replace_table(edit heap, 1001)
   heap.start_collection()
   var round = 0
   while heap.is_collecting() and round < 100 {
     start = round * 20 % 1000
-    heap.write_costs(start, start + 20, round)
+    write_costs(edit heap, start, start + 20, round)
     expect (heap.stats.writer_steps > 0) == (round >= 3)
     heap.safepoint(room: 0)
     for _ in 0..batches { _ = handover.run_batch() }
@@ -316,63 +293,44 @@ test "writers that outrun the copier are slowed, until the switch fits the budge
   // The next collection starts with a clean slate.
   writer_steps = heap.stats.writer_steps
   heap.start_collection()
-  heap.write_costs(0, 20, 0)
+  write_costs(edit heap, 0, 20, 0)
   expect heap.stats.writer_steps == writer_steps
 }
 
 test "a change is slowed in proportion to the room that it takes" {
   var heap = Heap.new(Options { capacity: 10_000, root_count: 2, pause_budget: 0 })
-  heap.change(editor => {
-    ballast = editor.new_mutable(0, 5996)
-    editor.set_root(1, ballast)
-  })
-
-  heap.change(editor => _ = editor.new_mutable(0, 1999))
+  add_ballast(edit heap, 5997)
+  add_garbage(edit heap, 2000)
   expect heap.is_collecting() and heap.room() == 2000 and heap.stats.writer_steps == 0
 
   // There are 6000 live words, and a little over 8000 that might be.
   (words, steps) = each((2, 20), (100, 1000), (1000, 6000))
-  heap.change(editor => _ = editor.new_mutable(0, words - 1))
+  add_garbage(edit heap, words)
   expect heap.stats.writer_steps == steps
 }
 
 test "steady allocation forces no switch, even if the copier never runs" {
   var heap = Heap.new(Options { capacity: 5000, root_count: 2, pause_budget: 10 })
-  live_words = each(100, 2000, 4500)
-  heap.change(editor => {
-    ballast = editor.new_mutable(0, live_words)
-    editor.set_root(1, ballast)
-  })
-
+  add_ballast(edit heap, each(101, 2001, 4501))
   for _ in 0..2000 {
     heap.safepoint(room: 10)
-    heap.replace_table(10)
+    replace_table(edit heap, 10)
   }
 
   expect heap.stats.switches >= 4 and heap.stats.forced_switches == 0
 }
 
-// Puts a chain of this many objects, of two words each, in root 1.
-fn Heap.add_chain(edit self, length: Size) {
-  @change(editor => {
-    for _ in 0..length {
-      head = editor.new_immutable([editor.root(1)], [])
-      editor.set_root(1, head)
-    }
-  })
-}
-
 test "a collection ends though each change puts back the entries that a batch replayed" {
   var heap = Heap.new(Options { capacity: 20_000, root_count: 2 })
-  heap.replace_table(501)
-  heap.add_chain(2000)
+  replace_table(edit heap, 501)
+  add_chain(edit heap, 2000)
   heap.start_collection()
 
   // This pause runs out of budget. After 13 batches, the work that's left would fit it.
   heap.safepoint(room: 0)
   for _ in 0..each(13, 0) { expect handover.run_batch() }
   for round in 0..50 {
-    heap.write_costs(0, 500, round)
+    write_costs(edit heap, 0, 500, round)
     _ = handover.run_batch()
     heap.safepoint(room: 0)
   }
@@ -382,10 +340,10 @@ test "a collection ends though each change puts back the entries that a batch re
 
 test "writers aren't slowed while the scan moves on, or once the copier has caught up" {
   var heap = Heap.new(Options { capacity: 1000, batch_size: 8, pause_budget: 5, patience: 0 })
-  heap.replace_table(100)
+  replace_table(edit heap, 100)
   heap.start_collection()
   for round in 0..50 {
-    heap.write_costs(0, 4, round)
+    write_costs(edit heap, 0, 4, round)
     expect handover.run_batch()
   }
 
@@ -403,13 +361,13 @@ test "no run of writes keeps a collection from ending, while the copier gets tur
   }
 
   var heap = Heap.new(options)
-  heap.replace_table(50)
-  heap.add_chain(rng.below(30))
+  replace_table(edit heap, 50)
+  add_chain(edit heap, rng.below(30))
   heap.start_collection()
   (fewest_writes, spread) = (rng.below(30), 1 + rng.below(10))
   for round in 0..5000 {
     start = rng.below(spread)
-    heap.write_costs(start, start + fewest_writes + rng.below(spread), round)
+    write_costs(edit heap, start, start + fewest_writes + rng.below(spread), round)
     heap.safepoint(room: 0)
     if not heap.is_collecting() { break }
     _ = handover.run_batch()
@@ -422,7 +380,7 @@ test "safepoints alone end a collection, with no copier's thread" {
   (handle_count, words, room) = each((2000, 2, 997_996), (0, 5001, 994_997))
   (pause_budget, most_safepoints) = each((1024, 1000), (1, 1_000_000))
   var heap = Heap.new(Options { capacity: 1_000_000, handle_count, pause_budget })
-  heap.replace_table(words)
+  replace_table(edit heap, words)
   heap.start_collection()
   for _ in 0..most_safepoints {
     heap.safepoint(room: 0)
@@ -436,7 +394,7 @@ test "safepoints alone end a collection, with no copier's thread" {
 test "safepoints take no steps with a budget of 0, or while the copier keeps up" {
   (pause_budget, batches) = each((0, 0), (10, 1))
   var heap = Heap.new(Options { capacity: 100_000, batch_size: 32, pause_budget })
-  heap.replace_table(49_000)
+  replace_table(edit heap, 49_000)
   heap.start_collection()
   has_changes = each(false, true)
   for _ in 0..1500 {
@@ -453,13 +411,13 @@ test "safepoints take no steps with a budget of 0, or while the copier keeps up"
 
 test "a collection ends though changes that add nothing to the log shut the copier out" {
   var heap = Heap.new(Options { capacity: 1000, pause_budget: 10 })
-  heap.replace_table(101)
+  replace_table(edit heap, 101)
   heap.start_collection()
   if each(false, true) { catch_up() }
   var event = 0
   while heap.is_collecting() and event < 2000 {
     event += 1
-    heap.write_costs(0, 100, event)
+    write_costs(edit heap, 0, 100, event)
     heap.safepoint(room: 0)
   }
 
@@ -470,11 +428,11 @@ test "a collection ends though changes that add nothing to the log shut the copi
 test "writers get their patience before a collection is made to end" {
   (patience, last_event) = each((4, 136), (1000, 1132))
   var heap = Heap.new(Options { capacity: 1000, pause_budget: 10, patience })
-  heap.replace_table(101)
+  replace_table(edit heap, 101)
   heap.start_collection()
   for event in 1..=last_event {
     expect heap.is_collecting()
-    heap.write_costs(0, 100, event)
+    write_costs(edit heap, 0, 100, event)
     heap.safepoint(room: 0)
   }
 
@@ -518,8 +476,8 @@ test "no run of takes and releases keeps a collection from ending, while the cop
 
 test "rewriting fields doesn't use up the steps that allocation is charged" {
   var heap = Heap.new(Options { capacity: 1000, root_count: 2, pause_budget: 50 })
-  heap.replace_table(50)
-  heap.add_chain(350)
+  replace_table(edit heap, 50)
+  add_chain(edit heap, 350)
   writes = each(0, 10, 20, 49)
   while heap.stats.switches == 0 {
     costs = try heap.root(0)
@@ -537,66 +495,62 @@ test "rewriting fields doesn't use up the steps that allocation is charged" {
 test "a collection starts once half of the room outside the reserve is used" {
   var heap = Heap.new(Options { capacity: 102, reserve: 40 })
   expect heap.room() == 100
-  heap.add_garbage(30)
+  add_garbage(edit heap, 30)
   expect not heap.is_collecting()
-  heap.add_garbage(2)
+  add_garbage(edit heap, 2)
   expect heap.is_collecting()
 }
 
 test "half of an odd room is rounded the same way with a reserve as with none" {
   (reserve, words) = (each(0, 1, 40), each(50, 51))
   var heap = Heap.new(Options { capacity: 103 + reserve, reserve })
-  heap.add_garbage(words)
+  add_garbage(edit heap, words)
   expect heap.is_collecting() == (words > 50)
 }
 
 test "the reserve can be asked for and used" {
   var heap = Heap.new(Options { capacity: 102, reserve: 40 })
   heap.safepoint(room: 100)
-  expect heap.add_garbage(101) fails NoRoom { wanted: 101, room: 100 }
-  heap.add_garbage(100)
+  expect add_garbage(edit heap, 101) fails NoRoom { wanted: 101, room: 100 }
+  add_garbage(edit heap, 100)
   expect heap.room() == 0 and heap.stats.switches == 0
 }
 
 test "a reserve that a new heap can't keep is ignored" {
   var heap = Heap.new(Options { capacity: 102, reserve: each(100, 500, 1 << 56) })
-  heap.add_garbage(50)
+  add_garbage(edit heap, 50)
   expect not heap.is_collecting()
-  heap.add_garbage(2)
+  add_garbage(edit heap, 2)
   expect heap.is_collecting()
 }
 
 test "a reserve that a switch can't keep is ignored, until one can" {
   var heap = Heap.new(Options { capacity: 102, reserve: 40 })
-  heap.replace_table(60)
+  replace_table(edit heap, 60)
   heap.safepoint(room: 0)
-  heap.replace_table(20)
+  replace_table(edit heap, 20)
   expect heap.stats.switches == 1 and not heap.is_collecting()
-  heap.add_garbage(2)
+  add_garbage(edit heap, 2)
   expect heap.is_collecting()
 
   heap.safepoint(room: 0)
-  heap.add_garbage(20)
+  add_garbage(edit heap, 20)
   expect heap.room() == 60 and not heap.is_collecting()
-  heap.add_garbage(2)
+  add_garbage(edit heap, 2)
   expect heap.is_collecting()
 }
 
 test "a change is slowed in proportion to the room that it takes outside the reserve" {
   var heap = Heap.new(Options { capacity: 13_000, reserve: 3000, root_count: 2, pause_budget: 0 })
-  heap.change(editor => {
-    ballast = editor.new_mutable(0, 5996)
-    editor.set_root(1, ballast)
-  })
-
+  add_ballast(edit heap, 5997)
   expect heap.is_collecting()
-  heap.add_garbage(2000)
+  add_garbage(edit heap, 2000)
   expect heap.stats.writer_steps == 0
-  heap.add_garbage(100)
+  add_garbage(edit heap, 100)
   expect heap.stats.writer_steps == 1000 and heap.room() == 4900
 
   // Reaching into the reserve finishes the copy, so the switch fits even this budget.
-  heap.add_garbage(1901)
+  add_garbage(edit heap, 1901)
   expect heap.stats.writer_steps == 6000
   heap.safepoint(room: 3000)
   expect heap.stats.switches == 1 and heap.stats.forced_switches == 0
@@ -604,10 +558,10 @@ test "a change is slowed in proportion to the room that it takes outside the res
 
 test "the change that starts a collection isn't slowed, even if it reaches into the reserve" {
   var heap = Heap.new(Options { capacity: 10_002, reserve: 4000 })
-  heap.replace_table(3000)
+  replace_table(edit heap, 3000)
   (pieces, writer_steps, forced_switches) =
     each<(List<Size>, Int, Int)>(([3002], 0, 1), ([2, 3000], 3002, 0))
-  for words in pieces { heap.add_garbage(words) }
+  for words in pieces { add_garbage(edit heap, words) }
   expect heap.stats.writer_steps == writer_steps
 
   heap.safepoint(room: 4000)
@@ -665,7 +619,7 @@ test "a collection that keeps its reserve ends within the budget, however work i
   }
 
   var heap = Heap.new(options), keeps_reserve = true
-  heap.replace_table(21)
+  replace_table(edit heap, 21)
   (longest_change, most_batches, kinds) = (1 + rng.below(3), rng.below(3), 1 + rng.below(2))
   for _ in 0..60 {
     // There are few kinds of event, or a lucky one would end each collection.
@@ -710,8 +664,8 @@ test "safepoints end every collection, whatever the changes and the copier do" (
   }
 
   var heap = Heap.new(options)
-  heap.replace_table(21 + rng.below(30))
-  heap.add_chain(rng.below(60))
+  replace_table(edit heap, 21 + rng.below(30))
+  add_chain(edit heap, rng.below(60))
   heap.start_collection()
 
   // The copier's thread may get a batch at each event, now and then, or never after the first.
@@ -738,11 +692,11 @@ test "safepoints end every collection, whatever the changes and the copier do" (
 fn pacing_of(options: Options, seed: u32) -> List<(Bool, Stats)> {
   with Collector = new_collector() {
     var heap = Heap.new(options), rng = random.new(seed)
-    heap.add_chain(rng.below(100))
+    add_chain(edit heap, rng.below(100))
     List.filled_by(200, round => {
       heap.safepoint(room: 0)
-      heap.replace_table(2 + rng.below(10))
-      heap.write_costs(0, rng.below(2), round)
+      replace_table(edit heap, 2 + rng.below(10))
+      write_costs(edit heap, 0, rng.below(2), round)
       if rng.below(4) == 0 { _ = handover.run_batch(:workbench) }
       (heap.is_collecting(), heap.stats)
     })

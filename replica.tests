@@ -3,6 +3,7 @@ import cores
 import random
 import runtime
 import sim
+import ./helpers { add_garbage, catch_up }
 import ./model { Model, largest_object }
 
 with Collector = new_collector()
@@ -155,7 +156,7 @@ fn collect_under_nested_collectors() -> Int {
       inner.put_label(6)
       outer.start_collection()
       inner.start_collection()
-      while handover.run_batch() {}
+      catch_up()
       outer.safepoint(room: 0)
       outer.label()
     }
@@ -181,7 +182,7 @@ fn call_under_another_collector(call: Call, is_collecting: Bool, has_heap: Bool)
       if edit other is some(owner) { owner.start_collection() }
       match call {
         // Between collections, these two only use the Collector if they start one.
-        :change => heap.change(editor => _ = editor.new_mutable(0, 60))
+        :change => add_garbage(edit heap, 61)
         :safepoint => heap.safepoint(room: if is_collecting { 0 } else { 98 })
         :start_collection => heap.start_collection()
         :drop => _ = take heap

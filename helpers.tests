@@ -1,0 +1,43 @@
+// What the tests of a whole heap share.
+import ./handover
+import ./replica { Heap, Objects }
+
+// Runs the copier's batches until it has nothing to do, as its thread would.
+pub fn catch_up() {
+  while handover.run_batch() {}
+}
+
+// Puts a new table of this many words in root 0.
+pub fn replace_table(edit heap: Heap, words: Size) { put_numbers(edit heap, root: 0, words) }
+
+pub fn write_costs(edit heap: Heap, from: Int, to: Int, cost: Int) {
+  costs = heap.root(0) else panic("there's a table")
+  heap.change(editor => {
+    for index in from..to { editor.set_number(costs, index, cost) }
+  })
+}
+
+// Puts an object of this many words in root 1, to give the copier work.
+pub fn add_ballast(edit heap: Heap, words: Size) { put_numbers(edit heap, root: 1, words) }
+
+fn put_numbers(edit heap: Heap, root: Int, words: Size) {
+  heap.change(editor => {
+    object = editor.new_mutable(0, words - 1)
+    editor.set_root(root, object)
+  })
+}
+
+// Puts a chain of this many objects, of two words each, in root 1.
+pub fn add_chain(edit heap: Heap, length: Size) {
+  heap.change(editor => {
+    for _ in 0..length {
+      head = editor.new_immutable([editor.root(1)], [])
+      editor.set_root(1, head)
+    }
+  })
+}
+
+// Makes an object of this many words that nothing leads to.
+pub fn add_garbage(edit heap: Heap, words: Size) {
+  heap.change(editor => _ = editor.new_mutable(0, words - 1))
+}
