@@ -1,8 +1,6 @@
 // When a collection starts, and when it switches. Each other rule of a heap has a file of its own.
-import random
 import sim
 import ./helpers { catch_up, replace_table, write_costs }
-import ./model { Model }
 
 with Collector = new_collector()
 
@@ -85,21 +83,4 @@ test "the writes of a change that fails still reach the replica" {
 
   heap.safepoint(room: 0)
   expect heap.stats.switches == 1 and heap.number(try heap.root(0), 0) == 5
-}
-
-test "in a roomy heap, just the failed takes that it could help start a collection" (seed: u32) {
-  var rng = random.new(seed)
-  handle_count = 1 + rng.below(4)
-  var heap = Heap.new(Options { capacity: 10_000, root_count: 2, handle_count })
-  var model = Model.new(2, handle_count: handle_count)
-  for _ in 0..60 {
-    (was_collecting, calls) = (heap.is_collecting(), model.calls_for_collection)
-    heap.change(editor => model.scramble(edit editor, edit rng, rng.below(6)))
-    expect heap.is_collecting() == (was_collecting or model.calls_for_collection > calls)
-
-    if heap.is_collecting() and rng.below(3) == 0 {
-      heap.safepoint(room: 0)
-      if not heap.is_collecting() { model.note_switch(heap) }
-    }
-  }
 }

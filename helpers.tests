@@ -1,6 +1,6 @@
 // What the tests of a whole heap share.
 import ./handover
-import ./replica { Heap, Objects }
+import ./replica { Handle, Heap, Objects, Ref }
 
 // Runs the copier's batches until it has nothing to do, as its thread would.
 pub fn catch_up() {
@@ -41,3 +41,32 @@ pub fn add_chain(edit heap: Heap, length: Size) {
 pub fn add_garbage(edit heap: Heap, words: Size) {
   heap.change(editor => _ = editor.new_mutable(0, words - 1))
 }
+
+// Runs a whole collection, which has to fit the budget.
+pub fn collect(edit heap: Heap) {
+  heap.start_collection()
+  heap.safepoint(room: 0)
+  expect not heap.is_collecting()
+}
+
+// Makes an object of two words, which only the handle leads to.
+pub fn hold_label(edit heap: Heap, label: Int) -> Handle {
+  heap.change(editor => {
+    object = editor.new_immutable([], [label])
+    editor.new_strong_handle(object)
+  })
+}
+
+// Makes this many objects, which nothing leads to, and takes a weak handle for each.
+pub fn hold_weakly(edit heap: Heap, count: Size) -> List<Handle> {
+  heap.change(editor => List.filled_by(count, label => {
+    object = editor.new_immutable([], [label])
+    editor.new_weak_handle(object)
+  }))
+}
+
+pub fn object_of(objects: any Objects, handle: Handle) -> Ref {
+  objects.target(handle) else panic("the handle has been cleared")
+}
+
+pub fn label_of(heap: Heap, handle: Handle) -> Int? { heap.number(try heap.target(handle), 0) }

@@ -1,7 +1,7 @@
 // When a safepoint refuses memory, and when it knows the answer without collecting.
 import random
 import ./handover
-import ./helpers { add_garbage, catch_up, replace_table, write_costs }
+import ./helpers { add_garbage, catch_up, hold_label, object_of, replace_table, write_costs }
 import ./model { Model, largest_object }
 import ./replica { Collector, Heap, NoRoom, Objects, Options, OutOfMemory, Stats, WordCount }
 
@@ -144,6 +144,46 @@ test "a refusal that switched within the budget doesn't settle the next, since i
   expect heap.safepoint(room: 101) fails OutOfMemory { wanted: 101, room: 40 }
   expect heap.stats.switches == 1
   expect heap.safepoint(room: 100) succeeds
+}
+
+test "releasing a strong handle makes the heap forget a refusal" {
+  var heap = Heap.new(Options { capacity: 103, handle_count: 1 })
+  handle = heap.change(editor => {
+    object = editor.new_mutable(0, 89)
+    editor.new_strong_handle(object)
+  })
+
+  expect heap.safepoint(room: 11) fails OutOfMemory { wanted: 11, room: 10 }
+  heap.change(editor => editor.release(handle))
+  expect heap.safepoint(room: 100) succeeds
+}
+
+test "taking a handle, or releasing a weak one, doesn't make the heap forget a refusal" {
+  var heap = Heap.new(Options { capacity: 104, handle_count: 2 })
+  handle = hold_label(edit heap, 1)
+  expect heap.safepoint(room: 99) fails OutOfMemory { wanted: 99, room: 98 }
+  heap.change(editor => {
+    object = object_of(editor, handle)
+    weak = editor.new_weak_handle(object)
+    editor.release(weak)
+    _ = editor.new_strong_handle(object)
+  })
+
+  expect heap.safepoint(room: 99) fails OutOfMemory { wanted: 99, room: 98 }
+  expect heap.stats.switches == 1
+}
+
+test "what only a weak handle leads to doesn't make memory run out" {
+  var heap = Heap.new(Options { capacity: 103, handle_count: 1 })
+  handle = heap.change(editor => {
+    object = editor.new_mutable(0, 89)
+    editor.new_weak_handle(object)
+  })
+
+  heap.safepoint(room: 11)
+  expect heap.target(handle) is none and heap.stats.switches == 1
+  expect heap.safepoint(room: 101) fails OutOfMemory { wanted: 101, room: 100 }
+  expect heap.stats.switches == 1
 }
 
 // Runs a random program that often asks for too much, and returns how the heap stood after each
