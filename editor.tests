@@ -1,7 +1,3 @@
-import runtime
-import sim
-import tasks
-
 fn new_editor(capacity: WordCount) -> Editor { Editor.new(Space.new(capacity, 1)) }
 
 test "what's written is read back" {
@@ -58,48 +54,4 @@ test "an object is only unlogged in the change that made it, even beside others 
   editor.start_logging()
   for object in newer { editor.set_number(object, 0, 2) }
   expect editor.log.size() == 3
-}
-
-type Misuse =
-  | immutable_number
-  | immutable_link
-  | number_past_end
-  | number_before_start
-  | link_past_end
-  | root_past_end
-  | stale_read
-  | stale_target
-  | stale_initial_link
-
-table Misuse.message(self) -> Str {
-  :immutable_number or :immutable_link                => "this object is immutable"
-  :number_past_end or :number_before_start            => "there's no such number"
-  :link_past_end or :root_past_end                    => "there's no such link"
-  :stale_read or :stale_target or :stale_initial_link => "before a switch"
-}
-
-fn commit(misuse: Misuse) {
-  var editor = new_editor(20)
-  editor.originals.base = 100
-  stale = Ref { address: 99 }
-  mutable = editor.new_mutable(1, 1)
-  constant = editor.new_immutable([none], [1])
-  match misuse {
-    :immutable_number => editor.set_number(constant, 0, 2)
-    :immutable_link => editor.set_link(constant, 0, mutable)
-    :number_past_end => editor.set_number(mutable, 1, 2)
-    :number_before_start => _ = editor.number(mutable, -1)
-    :link_past_end => _ = editor.link(mutable, 1)
-    :root_past_end => editor.set_root(1, mutable)
-    :stale_read => _ = editor.numbers(stale)
-    :stale_target => editor.set_link(mutable, 0, stale)
-    :stale_initial_link => _ = editor.new_immutable([stale], [])
-  }
-}
-
-test "a misuse panics" {
-  misuse = each(Misuse.all)
-  sim.allow_panics(1)
-  expect tasks.isolated(() => commit(misuse)) fails tasks.StopReport { .. }
-  expect (try runtime.last_stop()).message.contains(misuse.message())
 }

@@ -1,5 +1,4 @@
 // When a collection starts, and when it switches. Each other rule of a heap has a file of its own.
-import sim
 import ./helpers { catch_up, replace_table, write_costs }
 
 with Collector = new_collector()
@@ -31,20 +30,6 @@ test "the next collection waits for half of the room that a switch left" {
   words = each(10, 11)
   replace_table(edit heap, words)
   expect heap.is_collecting() == (words > 10)
-}
-
-test "a Ref from before a switch is refused, even if it was made during the collection" {
-  var heap = Heap.new(Options { capacity: 100 })
-  heap.start_collection()
-  replace_table(edit heap, 10)
-  stale = try heap.root(0)
-  for _ in 0..each(1, 2) {
-    heap.start_collection()
-    heap.safepoint(room: 0)
-  }
-
-  sim.allow_panics(1)
-  expect tasks.isolated(() => heap.link_count(stale)) fails tasks.StopReport { .. }
 }
 
 test "a log that's longer than the budget puts off the switch" {

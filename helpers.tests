@@ -1,4 +1,7 @@
 // What the tests of a whole heap share.
+import runtime
+import sim
+import tasks
 import ./handover
 import ./replica { Handle, Heap, Objects, Ref }
 
@@ -70,3 +73,10 @@ pub fn object_of(objects: any Objects, handle: Handle) -> Ref {
 }
 
 pub fn label_of(heap: Heap, handle: Handle) -> Int? { heap.number(try heap.target(handle), 0) }
+
+// Expects a call to panic, with these words in its message.
+pub fn expect_panic<E: Copy>(words: Str, call: concurrent fn() fails E) {
+  sim.allow_panics(1)
+  expect tasks.isolated(() => call()) fails tasks.StopReport { .. }
+  expect (try runtime.last_stop()).message.contains(words)
+}

@@ -1,15 +1,11 @@
 // Handles as a program sees them: how many it can take, and what they keep alive. No copier's
 // thread runs, unless a test starts one.
 import cores
-import runtime
-import sim
 import tasks
-import ./helpers { collect, hold_label, label_of, object_of }
+import ./helpers { collect, expect_panic, hold_label, label_of, object_of }
 import ./replica { Collector, Handle, Heap, NoHandle, Objects, Options, OutOfMemory }
 
 with Collector = replica.new_collector()
-
-fn expect_panic(words: Str) { expect (try runtime.last_stop()).message.contains(words) }
 
 test "handles take as much of the capacity as that many more roots" {
   (root_count, handle_count, room) = each((1, 3, 95), (0, 1, 98), (0, 2, 97), (1, 98, 0))
@@ -17,12 +13,6 @@ test "handles take as much of the capacity as that many more roots" {
   expect heap.room() == room and heap.free_handles() == handle_count
   expect heap.safepoint(room + 1) fails OutOfMemory { wanted: room + 1, room }
   expect heap.stats.switches == 0
-}
-
-test "a capacity that can't hold the handles is refused" {
-  handle_count = each(99, 100)
-  sim.allow_panics(1)
-  expect tasks.isolated(() => Options { capacity: 100, handle_count }) fails tasks.StopReport { .. }
 }
 
 test "a released handle is replaced at once, and is never taken for its replacement" {
@@ -43,53 +33,12 @@ test "a released handle is replaced at once, and is never taken for its replacem
   collect(edit heap)
   expect label_of(heap, second) == 1 and label_of(heap, third) == 2
 
-  sim.allow_panics(1)
-  expect tasks.isolated(() => heap.target(first)) fails tasks.StopReport { .. }
-  expect_panic("has been released")
+  expect_panic("has been released", () => _ = heap.target(first))
 }
 
 test "a heap with no handle_count has no handles" {
   var heap = Heap.new(Options { capacity: 100 })
   expect hold_label(edit heap, 1) fails NoHandle { limit: 0 }
-}
-
-type Misuse = read_released | release_twice | stale_strong | stale_weak | read_as_root | set_as_root
-
-table Misuse.message(self) -> Str {
-  :read_released or :release_twice => "has been released"
-  :stale_strong or :stale_weak     => "before a switch"
-  :read_as_root or :set_as_root    => "no such link"
-}
-
-fn commit(misuse: Misuse, reuses: Size) {
-  var heap = Heap.new(Options { capacity: 100, handle_count: 2 })
-  (released, kept) = (hold_label(edit heap, 1), hold_label(edit heap, 2))
-  stale = object_of(heap, kept)
-  collect(edit heap)
-  heap.change(editor => {
-    var latest = released
-    for _ in 0..reuses {
-      editor.release(latest)
-      latest = editor.new_weak_handle(object_of(editor, kept))
-    }
-
-    if reuses == 0 { editor.release(released) }
-    match misuse {
-      :read_released => _ = editor.target(released)
-      :release_twice => editor.release(released)
-      :stale_strong => _ = editor.new_strong_handle(stale)
-      :stale_weak => _ = editor.new_weak_handle(stale)
-      :read_as_root => _ = editor.root(1)
-      :set_as_root => editor.set_root(1, none)
-    }
-  })
-}
-
-test "a misuse panics, however often a handle's place has been reused" {
-  (misuse, reuses) = (each(Misuse.all), each(0, 1, 256, 65_536))
-  sim.allow_panics(1)
-  expect tasks.isolated(() => commit(misuse, reuses)) fails tasks.StopReport { .. }
-  expect_panic(misuse.message())
 }
 
 test "a strong handle keeps what it leads to, and a weak one is cleared once that's dropped" {

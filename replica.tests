@@ -1,9 +1,7 @@
 // These tests run the copier's thread beside the program's.
 import cores
 import random
-import runtime
-import sim
-import ./helpers { add_garbage, catch_up }
+import ./helpers { add_garbage, catch_up, expect_panic }
 import ./model { Model, largest_object }
 
 with Collector = new_collector()
@@ -91,13 +89,7 @@ test "a copier whose deadline has passed returns, and leaves the work to the hea
 test "a Collector refuses a second heap" {
   var heap = Heap.new(Options { capacity: 10 })
   heap.start_collection()
-  sim.allow_panics(1)
-  expect tasks.isolated(() => Heap.new(Options { capacity: 10 }).room()) fails tasks.StopReport {
-    ..,
-  }
-
-  expect (try runtime.last_stop()).message.contains("each heap needs a new Collector")
-
+  expect_panic("each heap needs a new Collector", () => _ = Heap.new(Options { capacity: 10 }))
   heap.safepoint(room: 0)
   expect heap.stats.switches == 1
 }
@@ -164,8 +156,7 @@ fn collect_under_nested_collectors() -> Int {
 }
 
 test "a heap never switches to another's replica" {
-  sim.allow_panics(1)
-  expect tasks.isolated(() => collect_under_nested_collectors()) fails tasks.StopReport { .. }
+  expect_panic("made with another Collector", () => _ = collect_under_nested_collectors())
 }
 
 type Call = change | safepoint | start_collection | drop
@@ -193,11 +184,9 @@ fn call_under_another_collector(call: Call, is_collecting: Bool, has_heap: Bool)
 
 test "every call that could reach another Collector panics at once" {
   (call, is_collecting, has_heap) = (each(Call.all), each(false, true), each(false, true))
-  sim.allow_panics(1)
-  expect tasks.isolated(
-    () => call_under_another_collector(call, is_collecting, has_heap)
-  ) fails tasks.StopReport { .. }
-  expect (try runtime.last_stop()).message.contains("made with another Collector")
+  expect_panic("made with another Collector", () => {
+    call_under_another_collector(call, is_collecting, has_heap)
+  })
 }
 
 test "two heaps work side by side, each in a task with its own Collector" {
