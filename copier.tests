@@ -1,7 +1,7 @@
 import random
 import ./editor { Editor }
 import ./model { Model, narrow, wide }
-import ./space { Objects }
+import ./objects { Objects }
 
 // A copier and its originals on one thread, so that a test can choose how their steps interleave.
 type Rig { editor: Editor, copier: Copier }

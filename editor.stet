@@ -1,9 +1,10 @@
 // Allocation and writes, and the barrier that logs them.
 import ./handles { Handle, HandleTable, NoHandle }
 import ./layout { Layout, Shape, class_count, size_of }
+import ./objects { Objects }
 import ./space {
-  Objects, Placed, Ref, Space, WordCount, are_weak_links_of, sets_held, sets_weak_link,
-  field_has_one_owner, is_target, link_is_target, no_link, object_is_in_place, stores_keep_valid,
+  Placed, Ref, Space, WordCount, are_weak_links_of, sets_held, sets_weak_link, field_has_one_owner,
+  is_target, link_is_target, no_link, object_is_in_place, stores_keep_valid,
 }
 import ./weak_links { WeakLinks }
 import ./write_log { Entry, Snapshot, WriteLog, is_logged, leads_on }

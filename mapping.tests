@@ -1,7 +1,7 @@
 import random
 import ./editor { Editor }
 import ./model { Model, wide }
-import ./space { Objects }
+import ./objects { Objects }
 
 test "touching every field changes no object, even the last one made" {
   var editor = Editor.new(Space.new(100, 1))

@@ -2,7 +2,8 @@
 import random
 import ./editor { Editor }
 import ./handles { Handle, NoHandle }
-import ./space { Objects, Ref }
+import ./objects { Objects }
+import ./space { Ref }
 
 // Links are positions in the model's list of objects.
 pub data Object { links: List<Int?>, numbers: List<Int>, is_mutable: Bool }

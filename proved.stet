@@ -6,9 +6,10 @@ import ./forwarding { Forwarding }
 import ./handles { Handle }
 import ./layout { Shape, size_of }
 import ./mapping { Mapped }
+import ./objects { Objects }
 import ./options { Options }
 import ./pacer { Pacer }
-import ./space { Objects, Ref, Space, WordCount, has_a_place, object_is_in_place }
+import ./space { Ref, Space, WordCount, has_a_place, object_is_in_place }
 import ./write_log { leads_on, leads_to_itself }
 
 // Any objects that fit the capacity fit a space, and their ordinals fit its forwarding table.

@@ -16,6 +16,7 @@ import ./handover { Aside, Board, Job, JobSlot, Noticeboard, Outlook, SideTable,
 import ./handles { HandleTable }
 import ./layout
 import ./mapping { Mapped }
+import ./objects
 import ./options
 import ./pace { Pace }
 import ./pacer { Pacer }
@@ -34,7 +35,7 @@ pub type NoRoom = editor.NoRoom
 pub type NoHandle = handles.NoHandle
 
 // A Heap and an Editor both read objects through this, so import it by name.
-pub trait Objects = space.Objects
+pub trait Objects = objects.Objects
 
 // What one heap and its copier share. Provide it around both of their threads.
 pub port Collector {}

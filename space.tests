@@ -1,3 +1,6 @@
+import ./editor { Editor }
+import ./objects { Objects }
+
 test size_of {
   0, 0 => 2
   1, 0 => 2
@@ -19,7 +22,7 @@ test "an object's layout gives back the shape that it was placed with" (
 test "a new space holds only its roots, which lead nowhere" {
   space = Space.new(10, 3)
   expect space.room() == 6
-  expect space.root(each(0..3)) is none
+  expect Editor.new(space).root(each(0..3)) is none
 }
 
 test "an object's links and numbers are read from where its layout says" {
@@ -32,10 +35,11 @@ test "an object's links and numbers are read from where its layout says" {
   space.cells[offset + 1] = offset
   space.numbers[numbers_start..numbers_start + 2].copy_from([-7, 9])
 
-  object = try space.root(0)
-  expect space.link_count(object) == link_count and not space.is_mutable(object)
-  expect space.link(object, 0) is none and space.link(object, 1) == object
-  expect space.numbers(object) == [-7, 9] and space.number(object, 1) == 9
+  editor = Editor.new(space)
+  object = try editor.root(0)
+  expect editor.link_count(object) == link_count and not editor.is_mutable(object)
+  expect editor.link(object, 0) is none and editor.link(object, 1) == object
+  expect editor.numbers(object) == [-7, 9] and editor.number(object, 1) == 9
 }
 
 fn small_shapes() -> List<Shape> {
@@ -65,10 +69,11 @@ test "objects that fit the capacity fit the lists, and don't overlap" {
   }
 
   expect Set.of(placed.map(layout => layout.ordinal)).size == placed.size
+  editor = Editor.new(space)
   for index, layout in placed {
     expect space.layout_at(layout.offset) == layout and layout.ordinal < space.ordinal_limit()
     expect space.cells[layout.offset..][..layout.shape.link_count].all(cell => cell == index)
-    expect space.numbers(space.ref_at(layout.offset)).all(number => number == index)
+    expect editor.numbers(space.ref_at(layout.offset)).all(number => number == index)
   }
 }
 
