@@ -18,7 +18,7 @@ spec fn number_debt(free: FreeCells) -> Int {
 
 spec fn open_page_count(free: [FreeCells]) -> Int { free.count(cells => cells.end > 0) }
 
-// The lists are as long as `Space.without_roots` makes them.
+// The lists are as long as `Sizes.of` says.
 internal spec fn Plan.is_sized(self) -> Bool {
   page_size = @pages.page_size()
   spare_cells = (2 + min(small_shape_count, @capacity / 2)) * page_size
