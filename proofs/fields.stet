@@ -203,11 +203,6 @@ internal proof fn link_is_target(space: Space, offset: u32, cell: Int) {
   claim is_target(space.objects, space.value(cell))
 }
 
-internal proof fn field_is_kept(space: Space, later: Space, offset: u32, field: Int) {
-  require space.is_valid(), space.is_kept_in(later), space.owns(offset, field)
-  claim later.value(field) == space.value(field)
-}
-
 internal proof fn stays_as_good(first: Space, second: Space, third: Space) {
   require first.is_as_good_as(second), second.is_as_good_as(third)
   claim first.is_as_good_as(third)

@@ -327,20 +327,6 @@ proof fn roots_alone_are_valid(plan: Plan, roots: Layout) {
   prove plan.is_accounted_for()
 }
 
-internal proof fn headers_stay(cells: [u32], later: [u32], objects: SpecMap<u32, Placed>) {
-  require has_headers(cells, objects), later.size == cells.size
-  require every _, object in objects {
-    object.page > 0
-      or every cell in max(object.layout.offset - header_size, 0)..min(
-        object.layout.offset, cells.size,
-      ) {
-        later[cell] == cells[cell]
-      }
-  }
-
-  claim has_headers(later, objects)
-}
-
 proof fn header_is_added(cells: [u32], objects: SpecMap<u32, Placed>, object: Placed) {
   require has_headers(cells, objects), object.page > 0 or has_header(cells, object.layout)
   claim has_headers(cells, objects.with_entry(object.layout.offset, object))

@@ -209,11 +209,3 @@ internal proof fn number_matches(
   field = after.cells.size + after.layout_of(to).numbers_start + index
   twins_match_at(before, after, pairs, u32(from.address - before.base), field)
 }
-
-internal proof fn roots_are_twins(before: Space, after: Space, pairs: Pairs) {
-  require is_replica_of(before, after, pairs)
-  claim pairs.moved.get(before.roots_offset) == after.roots_offset
-    and after.root_link_count() == before.root_link_count()
-  claim before.objects.get(before.roots_offset) is some(roots)
-    and roots.layout.shape.link_count == before.root_link_count()
-}
