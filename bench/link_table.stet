@@ -7,6 +7,7 @@ import clock { FineClock }
 import cores
 import random
 import replica { Editor, Heap, Objects, Options, Ref }
+import ./waits { Waits }
 
 const neighbor_count = 8
 const busy_node_count = 16
@@ -96,36 +97,6 @@ fn Daemon.survey(edit self) {
     }
   }
 }
-
-const nanos_per_bucket = 50
-
-// A histogram. Its last bucket counts every wait of a millisecond or more.
-type Waits { buckets: List<Int> = List.filled(20_001, 0), longest: Int = 0 }
-
-fn Waits.add(edit self, nanos: Int) {
-  @buckets[min(nanos / nanos_per_bucket, @buckets.size - 1)] += 1
-  @longest = max(@longest, nanos)
-}
-
-// Returns the time that only one wait in `rarity` is longer than.
-fn Waits.tail(self, rarity: Int) -> Text {
-  var longer = @buckets.sum() / rarity
-  for index, count in reverse @buckets {
-    longer -= count
-    if longer < 0 { return micros(min((index + 1) * nanos_per_bucket, @longest)) }
-  }
-
-  "none"
-}
-
-Waits is Shown {
-  fn text(self) -> Text {
-    tails = "99% {@tail(100)}, 99.9% {@tail(1000)}, 99.99% {@tail(10_000)}"
-    "median {@tail(2)}, {tails}, longest {micros(@longest)}"
-  }
-}
-
-fn micros(nanos: Int) -> Text { "{(F64(nanos) / 1000.0).to_fixed(2)} us" }
 
 fn run(load: Load, times_waits: Bool) {
   start = FineClock.nanos()

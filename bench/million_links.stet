@@ -4,6 +4,7 @@ import clock { FineClock }
 import cores
 import random
 import replica { Editor, Heap, Objects, Options, Ref }
+import ./waits { Waits, micros }
 
 const link_count = 1_000_000
 const options = Options { capacity: 10_000_000 }
@@ -65,24 +66,15 @@ fn nanos_of<E>(work: fn() fails E) -> Int {
   FineClock.nanos() - start
 }
 
-fn micros(nanos: Int) -> Text { "{(F64(nanos) / 1000.0).to_fixed(1)} us" }
-
-fn print_times(name: Str, take times: List<Int>) {
-  times.sort()
-  worst = times.last() else return
-  (median, tail) = (times[times.size / 2], times[times.size * 999 / 1000])
-  Console.print("  {name}: median {micros(median)}, 99.9% {micros(tail)}, worst {micros(worst)}")
-}
-
 fn Mesh.time_load(edit self, load: Load) {
-  var safepoints = List<Int>(), switches = List<Int>(), changes = List<Int>()
+  var safepoints = Waits {}, switches = Waits {}, changes = Waits {}
   for event in 0..load.events {
     switch_count = @heap.stats.switches
     pause = nanos_of(() => @heap.safepoint(room: load.updates * replica.size_of(0, 2)))
-    if @heap.stats.switches > switch_count { switches.push(pause) } else { safepoints.push(pause) }
+    if @heap.stats.switches > switch_count { switches.add(pause) } else { safepoints.add(pause) }
 
     indexes = List.filled_by(load.updates, _ => @rng.below(link_count))
-    changes.push(nanos_of(() => @heap.change(editor => {
+    changes.add(nanos_of(() => @heap.change(editor => {
       for index in indexes { update(edit editor, index, event) }
     })))
 
@@ -91,9 +83,9 @@ fn Mesh.time_load(edit self, load: Load) {
   }
 
   Console.print("after the {load.name} load: {@heap.stats}")
-  print_times("switch", switches)
-  print_times("other safepoint", safepoints)
-  print_times("change", changes)
+  Console.print("  switch: {switches}")
+  Console.print("  other safepoint: {safepoints}")
+  Console.print("  change: {changes}")
 }
 
 // A new Mesh is over half full, so its first collection is under way.
