@@ -40,7 +40,7 @@ internal fn Patience.after(self, change: Change, options: Options) -> Patience {
   is_over_budget = max(Int(change.log_size), logged_in_stall) > options.pause_budget
   has_grown = change.logged > 0 and is_over_budget and change.log_size >= @last_log_size
   Patience {
-    times_log_grew: @times_log_grew + Int(has_grown),
+    times_log_grew: if has_grown { @times_log_grew + 1 } else { @times_log_grew },
     last_log_size: change.log_size,
     last_scanned: change.scanned,
     logged_in_stall,
