@@ -1,4 +1,4 @@
-// README.md's cache that's keyed by address, and drops its dead entries a few at a time.
+// A cache that's keyed by address, and drops its dead entries a few at a time.
 import replica { Editor, Handle, Objects, Ref }
 
 type AddressCache { routes: Map<u32, Handle> = Map(), addresses: Map<Handle, u32> = Map() }

@@ -1,4 +1,4 @@
-// README.md's cache, which keeps no route alive.
+// A cache with a fixed number of lines, which keeps no route alive.
 import replica { Editor, Handle, Objects, Ref }
 
 // Each line uses one handle at most, so allow for that many in `handle_count`.
